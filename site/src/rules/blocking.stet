@@ -1,0 +1,61 @@
+// Works out who was boxed in, when, and by whom.
+import ./span { Span }
+import ./stay { Mooring, Stay }
+
+// A time for which one outer boat was in the way of a boat that was ready to leave.
+pub data Block { outer: Mooring, during: Span }
+
+// The rule as the brief gives it: she's ready to leave, and an outer boat overlaps her length.
+pub spec fn is_boxed_in(stay: Stay, wharf: [Mooring], minute: Int) -> Bool {
+  minute >= stay.loading.to and any own in stay.moorings {
+    any outer in wharf { covers(outer, own, minute) }
+  }
+}
+
+pub spec fn covers(outer: Mooring, inner: Mooring, minute: Int) -> Bool {
+  inner.during.from <= minute < inner.during.to
+    and outer.during.from <= minute < outer.during.to
+    and outer.row > inner.row
+    and max(outer.along.from, inner.along.from) < min(outer.along.to, inner.along.to)
+}
+
+pub fn find_blocks(stay: Stay, wharf: [Mooring]) -> List<Block> {
+  claim every minute: Int {
+    (any block in result { block.during.has(minute) }) == is_boxed_in(stay, wharf, minute)
+  }
+
+  // No boat is blamed for a minute in which she wasn't in the way.
+  claim every block in result {
+    wharf.has(block.outer) and every minute in block.during.from..block.during.to {
+      any own in stay.moorings { covers(block.outer, own, minute) }
+    }
+  }
+
+  var blocks = List<Block>()
+  for own in stay.moorings { blocks.append(blocks_at(own, stay.loading.to, wharf)) }
+
+  blocks
+}
+
+fn blocks_at(own: Mooring, ready_at: Int, wharf: [Mooring]) -> List<Block> {
+  claim every minute: Int {
+    (any block in result { block.during.has(minute) })
+      == (minute >= ready_at and any outer in wharf { covers(outer, own, minute) })
+  }
+
+  claim every block in result {
+    wharf.has(block.outer)
+      and every minute in block.during.from..block.during.to { covers(block.outer, own, minute) }
+  }
+
+  if own.during.to <= ready_at { return [] }
+  ready = Span(max(own.during.from, ready_at), own.during.to)
+  var blocks = List<Block>()
+  for outer in wharf {
+    if outer.during.overlaps(ready) and outer.is_outside(own) {
+      blocks.push(Block { outer, during: outer.during.within(ready) })
+    }
+  }
+
+  blocks
+}

@@ -1,0 +1,15 @@
+// Small stays for the tests of the rules.
+import ./span { Span }
+import ./stay { Mooring, Stay }
+
+// A boat that keeps to one place.
+pub fn moored(id: Int, row: Int, along: Span, during: Span, loading: Span) -> Stay {
+  boat = "Boat {id}"
+  Stay {
+    id,
+    boat,
+    during,
+    loading,
+    moorings: [Mooring { line: id, stay: id, boat, row, along, during }],
+  }
+}
