@@ -1,0 +1,63 @@
+// Finds the records that can't both be true. They're only reported, since nobody but the manager
+// can know which one is wrong.
+import ./span { Span }
+import ./stay { Mooring }
+
+pub data Clash { first: Mooring, second: Mooring }
+
+pub fn Clash.during(self) -> Span { @first.during.within(@second.during) }
+
+// If a clash isn't two boats in one place, it's one boat in two.
+pub fn Clash.is_one_place(self) -> Bool { have_one_place(@first, @second) }
+
+fn have_one_place(a: Mooring, b: Mooring) -> Bool { a.row == b.row and a.along.overlaps(b.along) }
+
+spec fn is_at(mooring: Mooring, row: Int, point: Int, minute: Int) -> Bool {
+  mooring.row == row
+    and mooring.along.from <= point < mooring.along.to
+    and mooring.during.from <= minute < mooring.during.to
+}
+
+spec fn contradict(a: Mooring, b: Mooring) -> Bool {
+  at_one_time = max(a.during.from, b.during.from) < min(a.during.to, b.during.to)
+  in_one_place = a.row == b.row and max(a.along.from, b.along.from) < min(a.along.to, b.along.to)
+  at_one_time and (in_one_place or a.boat == b.boat)
+}
+
+pub fn find_clashes(wharf: [Mooring]) -> List<Clash> {
+  claim every j, second in wharf {
+    every first in wharf[..j] {
+      if contradict(first, second) { result.has(Clash { first, second }) }
+    }
+  }
+
+  claim every clash in result {
+    contradict(clash.first, clash.second) and wharf.has(clash.first) and wharf.has(clash.second)
+  }
+
+  var clashes = List<Clash>()
+  for j, second in wharf {
+    for first in wharf[..j] {
+      if not first.during.overlaps(second.during) { continue }
+      if have_one_place(first, second) or first.boat == second.boat {
+        clashes.push(Clash { first, second })
+      }
+    }
+  }
+
+  clashes
+}
+
+// If nothing is flagged, then no spot on the water ever has two boats on it.
+pub proof fn no_clash_is_hidden(
+  wharf: [Mooring],
+  i: Int,
+  j: Int,
+  row: Int,
+  point: Int,
+  minute: Int,
+) {
+  require 0 <= i < j < wharf.size
+  require is_at(wharf[i], row, point, minute) and is_at(wharf[j], row, point, minute)
+  claim not find_clashes(wharf).is_empty()
+}
