@@ -1,0 +1,29 @@
+// The columns of the records, and the headings that they're known by.
+pub table Column | heading: Str    | is_required: Bool | other_headings: Str {
+  boat           | "Boat"          | true              | "name dhow vessel boatname"
+  arrived        | "Arrived"       | true              | "arrival tiedup time"
+  position       | "Position"      | true              | "positionm quayposition"
+  row            | "Row"           | true              | "abreast tier"
+  length         | "Length"        | true              | "lengthm loa"
+  loading_from   | "Loading from"  | false             | "loadingstart loadstart loadingstarted"
+  loading_to     | "Loading to"    | false             | "loadingend loadend loadingfinished ready"
+  loading_hours  | "Loading hours" | false             | "loadhours"
+  left           | "Left"          | false             | "departed departure sailed"
+}
+
+// Capitals, spaces and punctuation don't matter, so "Length (m)" is the length.
+pub fn Column.with_heading(heading: Str) -> Column? {
+  wanted = letters(heading)
+  Column.all.first_where(
+    column => letters(column.heading) == wanted
+      or column.other_headings.split(' ').any(other => other == wanted)
+  )
+}
+
+fn letters(text: Str) -> Text {
+  text.lower_ascii().bytes.filter(byte => byte is 'a'..='z').into_text_lossy()
+}
+
+expect Column.with_heading(" Length (m)") == Column.length
+expect Column.with_heading("load_end") == Column.loading_to
+expect Column.with_heading("Cargo") is none and Column.with_heading("") is none
