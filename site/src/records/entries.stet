@@ -1,0 +1,145 @@
+// Reads pasted text a line at a time. A line that can't be read is reported, and never guessed at.
+import csv
+import unicode
+import ./clock
+import ./columns { Column }
+import ./metres { metre }
+
+// These are far beyond any dhow wharf. They catch a number that's in the wrong column.
+const most_rows = 20
+const longest_quay = 20_000 * metre
+const longest_boat = 500 * metre
+const longest_loading = 10_000 * clock.hour
+
+// One line, on which a boat ties up somewhere.
+pub data Entry {
+  line: Int,
+  boat: Text,
+  at: Int,
+  position: Int,
+  row: Int,
+  length: Int?,
+  loading_from: Int?,
+  loading_to: Int?,
+  loading_minutes: Int?,
+  left: Int?,
+}
+
+// Why a line was left out.
+pub data Problem { key line: Int, boat: Text = "", message: Text }
+
+// Fails if nothing at all can be read.
+pub fn read_entries(text: Str, edit problems: List<Problem>) -> List<Entry> {
+  rows = read_rows(text) catch error {
+    fail Problem {
+      line: error.line,
+      message: "The text can't be split into cells: {error.kind.message()}.",
+    }
+  }
+
+  (heading_line, headings) = rows.first() else return []
+  columns = read_headings(heading_line, headings)
+  var entries = List<Entry>()
+  for (number, cells) in rows[1..] {
+    entries.push(Line { number, columns, cells }.entry()) catch problem { problems.push(problem) }
+  }
+
+  entries
+}
+
+// The cells of each line that isn't blank, with the line's number.
+fn read_rows(text: Str) -> List<(Int, List<Text>)> {
+  separator = csv.guess_separator(text)
+  repaired =
+    csv.repair(text, separator, csv.Leniency { quotes: :allow_bare, trim_around_quotes: true })
+  var reader = csv.reader(repaired, separator), rows = List<(Int, List<Text>)>()
+  while reader.next() {
+    if not reader.row.all(cell => cell.is_blank()) { rows.push((reader.line, reader.row)) }
+  }
+
+  rows
+}
+
+fn read_headings(line: Int, headings: [Text]) -> List<Column?> {
+  columns = headings.map(heading => Column.with_heading(heading))
+  missing = Column.all.filter(column => column.is_required and not columns.has(column))
+  if not missing.is_empty() {
+    names = missing.map(column => "{column.heading}").join(", ")
+    fail Problem { line, message: "The first line has to name the columns. It's missing {names}." }
+  }
+
+  if Column.all.first_where(column => columns.count(it => it == column) > 1) is some(twice) {
+    fail Problem { line, message: "Two columns both mean {twice.heading}. Rename one of them." }
+  }
+
+  columns
+}
+
+type Line { number: Int, columns: [Column?], cells: [Text] }
+
+fn Line.entry(self) -> Entry {
+  if @cells.size > @columns.size and not @cells[@columns.size..].all(cell => cell.is_blank()) {
+    fail @problem("There are more cells than columns. Put quotes round a cell that has a comma.")
+  }
+
+  if @cell(:boat).is_empty() { fail @problem("Boat is blank.") }
+
+  Entry {
+    line: @number,
+    boat: @cell(:boat),
+    at: @required(:arrived),
+    position: @required(:position),
+    row: @required(:row),
+    length: @optional(:length),
+    loading_from: @optional(:loading_from),
+    loading_to: @optional(:loading_to),
+    loading_minutes: @optional(:loading_hours),
+    left: @optional(:left),
+  }
+}
+
+fn Line.cell(self, column: Column) -> Str {
+  at = @columns.find(column) else return ""
+  unicode.trim(@cells.get(at) else return "")
+}
+
+fn Line.required(self, column: Column) -> Int {
+  @optional(column) else fail @problem("{column.heading} is blank.")
+}
+
+fn Line.optional(self, column: Column) -> Int? {
+  text = @cell(column)
+  if text.is_empty() { return none }
+  value = parse(column, text)
+    else fail @problem("{column.heading} should be {expected(column)}, not “{text}”.")
+  value
+}
+
+fn Line.problem(self, message: Str) -> Problem {
+  Problem { line: @number, boat: @cell(:boat), message }
+}
+
+fn parse(column: Column, text: Str) -> Int? {
+  match column {
+    :position => in_range(try metres.parse(text), 0, longest_quay)
+    :length => in_range(try metres.parse(text), metre, longest_boat)
+    :row => in_range(try text.to_int(), 1, most_rows)
+    :loading_hours =>
+      in_range(try ((try text.to_float()) * 60.0).round().to_int(), 0, longest_loading)
+    else => clock.parse(text)
+  }
+}
+
+fn expected(column: Column) -> Text {
+  match column {
+    :position => "from 0 to {metres.number(longest_quay)} metres, with two decimals at most"
+    :length => "from 1 to {metres.number(longest_boat)} metres, with two decimals at most"
+    :row => "a whole number from 1, against the quay, to {most_rows}"
+    :loading_hours => "a number of hours such as 36.5"
+    else => "a date and time such as 2025-11-03 14:30"
+  }
+}
+
+fn in_range(value: Int, least: Int, most: Int) -> Int? {
+  if least <= value <= most { value } else { none }
+}

@@ -1,0 +1,41 @@
+const headings = "Boat,Arrived,Position,Row,Length\n"
+
+test "a paste from a spreadsheet may have its columns in any order, and others besides" {
+  var problems = List<Problem>()
+  text = "Row\tCargo\tDhow\tLength (m)\tPosition\tArrival\r\n\r\n2\tRice, tea\t Al Noor \t28.5\t100\t1/1/1970 2:00\r\n\t\t\t\r\n"
+  [entry] = read_entries(text, edit problems) else panic("there should be one")
+  expect (entry.line, entry.at, entry.position, entry.row) == (3, 120, 10_000, 2)
+  expect entry.boat == "Al Noor" and entry.length == 2850 and problems.is_empty()
+}
+
+test "a bad line is reported by its number, and the others are still read" {
+  (bad, reason) = each(
+    (",1970-01-01 00:00,0,1,30", "Boat is blank."),
+    ("B,,0,1,30", "Arrived is blank."),
+    ("B,Tuesday,0,1,30", "Arrived should be a date and time"),
+    ("B,1970-01-01 00:00,-5,1,30", "Position should be"),
+    ("B,1970-01-01 00:00,0,0,30", "Row should be"),
+    ("B,1970-01-01 00:00,0,1,0", "Length should be"),
+    ("B,1970-01-01 00:00,0,1,30,5", "There are more cells"),
+  )
+
+  var problems = List<Problem>()
+  entries = read_entries("{headings}{bad}\nA,1970-01-01 00:00,0,1,30", edit problems)
+  expect entries.map(entry => entry.line) == [3] and problems.map(problem => problem.line) == [2]
+  expect problems[0].message.starts_with(reason)
+}
+
+test "text with missing or doubled headings, or an open quote, is refused whole" {
+  var problems = List<Problem>()
+  expect read_entries("Boat,Arrived,Length", edit problems) fails Problem {
+    message: "The first line has to name the columns. It's missing Position, Row.",
+    ..,
+  }
+
+  expect read_entries("Name,{headings}", edit problems) fails Problem {
+    message: "Two columns both mean Boat. Rename one of them.",
+    ..,
+  }
+
+  expect read_entries("{headings}\"A,1", edit problems) fails Problem { line: 2, .. }
+}
