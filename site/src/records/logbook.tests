@@ -1,0 +1,87 @@
+import ../rules/span { Span }
+import ../rules/stay { all_moorings }
+import ./clock
+
+// In these lines, "@90" stands for minute 90.
+fn read_lines(lines: List<Text>) -> Logbook {
+  written = lines.map(line => line.split(',').list().map(spelled_out).join(","))
+  Logbook.read(
+    "Boat,Arrived,Position,Row,Length,Loading from,Loading to,Left,Loading hours\n{written.join("\n")}"
+  )
+}
+
+fn spelled_out(cell: Str) -> Text { clock.iso(cell.strip_prefix("@")?.to_int() else return cell) }
+
+fn only_stay(lines: List<Text>) -> Stay {
+  logbook = read_lines(lines)
+  expect logbook.problems == [] and logbook.stays.size == 1
+  logbook.stays[0]
+}
+
+test "a move is a line with no length, or one that starts as the last one ends" {
+  (first, second) = each(
+    ("Noor,@0,10,2,30,@25,@50,@90", "Noor,@20,50,1"),
+    ("NOOR,@20,50,1,,@25,@50,@90", "Noor,@0,10,2,30"),
+    ("Noor,@0,10,2,30,,,@20", "Noor,@20,50,1,30,@25,@50,@90"),
+  )
+
+  stay = only_stay([first, second])
+  expect stay.during == Span(0, 90) and stay.loading == Span(25, 50)
+  expect stay.moorings.map(it => (it.row, it.along, it.during))
+    == [(2, Span(1000, 4000), Span(0, 20)), (1, Span(5000, 8000), Span(20, 90))]
+}
+
+test "loading hours count from when she reaches the quay, unless a start or an end is given" {
+  expect only_stay(["Noor,@0,10,2,30,,,,1.5", "Noor,@20,50,1"]).loading == Span(20, 110)
+  expect only_stay(["Noor,@0,10,2,30,@5,,,1.5"]).loading == Span(5, 95)
+  expect only_stay(["Noor,@0,10,1,30,,@100,,1.5"]).loading == Span(10, 100)
+}
+
+test "a boat that leaves without loading is never ready while she's there" {
+  expect only_stay(["Noor,@0,10,2,30,,,@40"]).loading == Span(40, 40)
+}
+
+test "a boat that comes back has two stays" {
+  logbook = read_lines(["Noor,@100,10,1,30,@100,@150", "Noor,@0,10,1,30,@0,@50,@60"])
+  expect logbook.stays.map(it => (it.id, it.is_departure_estimated)) == [(3, false), (2, true)]
+}
+
+test "times that are out of order are reported, and not adjusted" {
+  (line, reason) = each(
+    ("Noor,@10,0,1,30,@5,@50", "Her loading starts before she arrives."),
+    ("Noor,@10,0,1,30,@50,@20", "Her loading ends before it starts."),
+    ("Noor,@10,0,1,30,@10,@50,@40", "She leaves before her loading ends."),
+    ("Noor,@10,0,1,30,,,@10", "Left has to be later than Arrived."),
+    ("Noor,@10,0,2,30,,,,5", "Loading from is blank, and she never reaches the quay."),
+  )
+
+  logbook = read_lines([line])
+  expect logbook.stays.is_empty() and logbook.problems.map(it => it.message) == [reason]
+}
+
+test "a move after she has left is reported, and her stay is kept" {
+  logbook = read_lines(["Noor,@0,10,1,30,@0,@50,@60", "Noor,@70,50,1"])
+  expect logbook.stays.size == 1 and logbook.problems.map(it => it.line) == [3]
+}
+
+test "a move whose arrival can't be read doesn't stretch an earlier stay" {
+  logbook = read_lines(["Noor,@0,10,1,30,@0,@50", "Noor,soon,10,2,30,@910,@950", "Noor,@900,50,1"])
+  expect logbook.stays.map(it => it.during) == [Span(0, 50)]
+  expect logbook.problems.map(it => it.line) == [3, 4]
+}
+
+type Small = Int where 0 <= it <= 6
+
+test "no line is lost or used twice" (
+  rows: List<(Bool, Small, Small, Small?, Small?, Small?, Small?)>,
+) {
+  lines = rows.map(((boat, at, row, length, from, to, left)) => {
+    times = [from, to, left].map(time => time.map(it => "@{it}") else "").join(",")
+    "{boat},@{at},0,{row},{length.map(it => "{it}") else ""},{times}"
+  })
+
+  logbook = read_lines(lines)
+  accounted_for =
+    all_moorings(logbook.stays).map(it => it.line) + logbook.problems.map(it => it.line)
+  expect accounted_for.sorted() == List.filled_by(rows.size, i => i + 2)
+}
