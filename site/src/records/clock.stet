@@ -2,9 +2,7 @@
 // clocks never change, so there's no need for a time zone.
 import time
 import ../rules/span { Span }
-
-pub const hour = 60
-pub const day = 24 * hour
+import ../rules/units { day, hour }
 
 const ms_per_minute = 60_000
 const weekday_names = ["Mon", "Tue", "Wed", "Thu", "Fri", "Sat", "Sun"]

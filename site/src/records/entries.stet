@@ -1,15 +1,16 @@
 // Reads pasted text a line at a time. A line that can't be read is reported, and never guessed at.
 import csv
 import unicode
+import ../rules/units { hour, metre }
 import ./clock
 import ./columns { Column }
-import ./metres { metre }
+import ./metres
 
 // These are far beyond any dhow wharf. They catch a number that's in the wrong column.
 const most_rows = 20
 const longest_quay = 20_000 * metre
 const longest_boat = 500 * metre
-const longest_loading = 10_000 * clock.hour
+const longest_loading = 10_000 * hour
 
 // One line, on which a boat ties up somewhere.
 pub data Entry {

@@ -2,8 +2,6 @@
 // never depends on rounding.
 import ../rules/span { Span }
 
-pub const metre = 100
-
 type Metres = Decimal(2)
 
 // Reads "28.5" or "28.5 m".

@@ -1,0 +1,101 @@
+import ./fixtures { moored }
+import ./stay { Mooring, Stay }
+
+test "a period is shared out by boat, by spell and by stretch of quay" {
+  season = Season([
+    moored(1, 1, Span(0, 3000), Span(0, 100), Span(0, 10)),
+    moored(2, 1, Span(4000, 7000), Span(0, 100), Span(0, 30)),
+    moored(3, 2, Span(2000, 5000), Span(0, 60), Span(50, 60)),
+    moored(4, 1, Span(9000, 9900), Span(0, 20), Span(0, 20)),
+  ])
+
+  period = Span(20, 70)
+  expect total(season, period) == Tally { working: 20, waiting: 30, boxed_in: 70, idle: 20 }
+  expect shares(season, period).map(it => (it.stay, it.tally.boxed_in, it.held_others))
+    == [(1, 40, 0), (2, 30, 0), (3, 0, 70)]
+  expect delays(season, :boxed_in, period).map(it => (it.stay, it.during))
+    == [(1, Span(20, 60)), (2, Span(30, 60))]
+  expect stretches(season, :boxed_in, period).map(it => it.minutes) == [40, 0, 30, 0, 0, 0]
+}
+
+// The rest of this file compares whole seasons with a model that steps through them a minute at a
+// time. The numbers are small so that the boats get in each other's way.
+type Small = Int where 0 <= it <= 5
+type Row = Int where 1 <= it <= 3
+type Place { row: Row, position: Small, minutes: Small }
+
+type Plan {
+  arrives: Small,
+  first: Place,
+  second: Place?,
+  loading: (Small, Small),
+  is_recorded: Bool,
+}
+
+const last_minute = 20
+
+fn planned(id: Int, plan: Plan) -> Stay {
+  var moorings = List<Mooring>(), now: Int = plan.arrives
+  for place in [some(plan.first), plan.second].filter_map(it => it) {
+    (along, during) = (Span(place.position, place.position + 3), Span(now, now + place.minutes + 1))
+    moorings.push(Mooring { line: id, stay: id, boat: "{id}", row: place.row, along, during })
+    now = during.to
+  }
+
+  loading =
+    Span.between(min(plan.arrives + plan.loading.0, now), min(plan.arrives + plan.loading.1, now))
+  Stay {
+    id,
+    boat: "{id}",
+    during: Span(plan.arrives, now),
+    loading,
+    moorings,
+    is_departure_estimated: not plan.is_recorded,
+  }
+}
+
+fn model(stays: [Stay], period: Span) -> List<Tally> {
+  var tallies = List.filled(stays.size, Tally {}), gone = Set<Int>()
+  for minute in 0..last_minute {
+    places = stays.filter_map(stay => stay.moorings.last_where(it => it.during.from <= minute))
+    for place in places.sorted_by(it => -it.row) {
+      stay = stays[place.stay]
+      is_covered = places.any(
+        other => not gone.has(other.stay)
+          and other.row > place.row
+          and (other.along.from - place.along.from).abs() < 3
+      )
+      if minute >= stay.during.to and not (stay.is_departure_estimated and is_covered) {
+        gone.add(stay.id)
+      }
+
+      if gone.has(stay.id) or minute < period.from or minute >= period.to { continue }
+
+      edit tally = tallies[stay.id]
+      if minute < stay.loading.from {
+        if place.row > 1 { tally.waiting += 1 } else { tally.idle += 1 }
+      } else if minute < stay.loading.to {
+        tally.working += 1
+      } else if is_covered {
+        tally.boxed_in += 1
+      } else {
+        tally.idle += 1
+      }
+    }
+  }
+
+  tallies
+}
+
+test "every figure agrees with the model" (plans: List<Plan>, from: Small, length: Small) {
+  stays = List.filled_by(plans.size, id => planned(id, plans[id]))
+  (season, period) = (Season(stays), Span(from, from + 4 * length))
+  expected = model(stays, period)
+  expect shares(season, period).map(it => it.tally) == expected.filter(it => it.total() > 0)
+  for activity in Activity.all {
+    minutes = expected.sum(it => it.minutes(activity))
+    expect total(season, period).minutes(activity) == minutes
+    expect delays(season, activity, period).sum(it => it.during.length()) == minutes
+    expect stretches(season, activity, period).sum(it => it.minutes) == minutes
+  }
+}
