@@ -45,6 +45,24 @@ pub fn Season.at(self, minute: Int) -> List<Piece> {
   @pieces.filter(piece => piece.during.has(minute))
 }
 
+// The first minute at which the most boats are boxed in together, if any ever is.
+pub fn Season.worst_moment(self) -> Int? {
+  var changes = List<(Int, Int)>()
+  for piece in @pieces {
+    if piece.activity == :boxed_in {
+      changes.extend([(piece.during.from, 1), (piece.during.to, -1)])
+    }
+  }
+
+  var worst: Int? = none, most = 0, boats = 0
+  for (minute, change) in changes.sorted() {
+    boats += change
+    if boats > most { (worst, most) = (minute, boats) }
+  }
+
+  worst
+}
+
 fn pieces_of(timeline: Timeline) -> List<Piece> {
   var pieces = List<Piece>()
   for mooring in timeline.stay.moorings {

@@ -5,9 +5,8 @@ import ../rules/units { day, hour }
 import ./simulation { Dhow }
 
 pub const headings = "Boat,Arrived,Position,Row,Length,Loading from,Loading to,Left"
-pub const text = write(with_slips(played))
 
-const played = simulation.play(7)
+const seed = 4
 const opening = clock.parse("2025-11-01 06:00") else panic("that's a time")
 
 const names = """
@@ -19,6 +18,8 @@ const names = """
   .split(',')
   .list()
   .map(name => "{name}")
+
+pub fn records() -> Text { write(with_slips(simulation.play(seed))) }
 
 // Real logbooks have mistakes. Twice in this one, a boat that lay in row 2 for part of a day is put
 // down as lying at the quay.

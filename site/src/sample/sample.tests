@@ -1,9 +1,18 @@
 import ../records/logbook { Logbook }
 import ../rules/season { Season }
 
-test "every line of the sample is read, and only its two slips are flagged" {
-  logbook = Logbook.read(text)
-  expect logbook.problems == [] and logbook.stays.size > 200
-  expect Season(logbook.stays).clashes.size == 2
-  expect Season(Logbook.read(write(played)).stays).clashes == []
+test "every line of the sample is read, and just its two slips are flagged" {
+  book = Logbook.read(records())
+  expect book.problems == [] and book.stays.size > 200
+
+  true_lines = write(simulation.play(seed))
+  var slips = List<Int>()
+  for i, line in records().lines() {
+    if not true_lines.contains(line) { slips.push(i + 1) }
+  }
+
+  flagged = Season(book.stays).clashes.map(clash => [clash.first.line, clash.second.line])
+  expect slips.size == 2
+  expect slips.all(slip => flagged.any(pair => pair.has(slip)))
+  expect flagged.all(pair => slips.any(slip => pair.has(slip)))
 }

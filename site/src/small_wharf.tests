@@ -1,0 +1,29 @@
+// Two days at a small wharf, for page tests. Its figures were worked out by hand, in hours from
+// midnight on 1 March:
+//
+//   Amal   row 1, 10–40 m     idle 0–2, working 2–10, boxed in 10–24 by Bahar, idle 24–25
+//   Bahar  row 2, 30–70 m     waiting 6–24
+//          row 1, 0–40 m      working 26–46, with a stop at 100–140 m, idle, for 24–26
+//   Dana   row 1, 60–90 m     working 4–18, boxed in 18–24 by Bahar, and no departure on record
+import json
+import test_tabs { BrowserTab, open_blank_tab }
+
+pub const records = """
+  Boat,Arrived,Position,Row,Length,Loading from,Loading to,Left
+  Amal,2026-03-01 00:00,10,1,30,2026-03-01 02:00,2026-03-01 10:00,2026-03-02 01:00
+  Bahar,2026-03-01 06:00,30,2,40,2026-03-02 02:00,2026-03-02 22:00,2026-03-02 22:00
+  Bahar,2026-03-02 00:00,100,1
+  Bahar,2026-03-02 02:00,0,1
+  Dana,2026-03-01 04:00,60,1,30,2026-03-01 04:00,2026-03-01 18:00,
+  """
+
+// This line puts a boat on the last 5 m of Dana, from 04:00 to 06:00.
+pub const intruder =
+  "\nFajr,2026-03-01 01:00,85,1,20,2026-03-01 01:00,2026-03-01 06:00,2026-03-01 06:00"
+
+pub fn open_records(text: Str) -> BrowserTab {
+  tab = open_blank_tab()
+  tab.store(:local, "wharf", "\{\"own_records\":{json.encode(text)},\"shows_sample\":false}")
+  tab.visit("/")
+  tab
+}

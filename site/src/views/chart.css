@@ -1,0 +1,51 @@
+.time-axis {
+  grid-area: time;
+  position: relative;
+  color: var(--muted-foreground);
+  font-size: 0.72rem;
+}
+
+.time-axis span {
+  position: absolute;
+  right: 0.5rem;
+  translate: 0 -50%;
+  white-space: nowrap;
+}
+
+.chart {
+  grid-area: chart;
+  position: relative;
+  overflow: hidden;
+  background: var(--paper);
+  user-select: none;
+}
+
+.chart > * { position: absolute; pointer-events: none; }
+.chart svg { inset: 0; width: 100%; height: 100%; }
+
+.gridline { inset-inline: 0; border-top: 1px solid var(--border); }
+
+.band { fill: var(--pale-tone); stroke: var(--paper); vector-effect: non-scaling-stroke; }
+.band.outer { fill: var(--tone); }
+
+.name { container-type: inline-size; }
+
+.name span {
+  display: block;
+  padding: 1px 4px;
+  overflow: hidden;
+  font-size: 0.68rem;
+  font-weight: 600;
+  text-overflow: ellipsis;
+  white-space: nowrap;
+}
+
+@container (width < 40px) {
+  .name span { display: none; }
+}
+
+.clash-mark {
+  min-height: 5px;
+  border: 2px solid var(--clash);
+  background: var(--hatching);
+}

@@ -1,0 +1,24 @@
+import test_tabs { css }
+import ../small_wharf { intruder, open_records, records }
+
+with test_tabs
+
+test "the chart draws each spell at its place and time" {
+  tab = open_records(records)
+  expect tab.attribute(css("#chart svg"), "viewBox") == "0 0 15000 2880"
+  expect tab.attribute(css(".band.boxed_in"), "d")
+    == "M1000 600h3000v840h-3000zM6000 1080h3000v360h-3000z"
+  expect tab.attribute(css(".band.waiting"), "d") == "M4350 360h1300v1080h-1300z"
+
+  // Bahar's two-hour stop is too short to hold her name.
+  expect tab.texts(css("#chart .name")) == ["Amal", "Dana", "Bahar"]
+  expect tab.texts(css(".time-axis span"))[..5] == ["1 Mar", "06:00", "12:00", "18:00", "2 Mar"]
+  expect tab.count(css(".clash-mark")) == 0
+}
+
+test "both boats in a clash are hatched, and drawn where the records put them" {
+  tab = open_records(records + intruder)
+  expect tab.count(css(".clash-mark")) == 2
+  working = tab.attribute(css(".band.working"), "d") else ""
+  expect working.contains("M8500 60h2000v300") and working.contains("M6000 240h3000v840")
+}
