@@ -10,13 +10,42 @@
   --hatching: repeating-linear-gradient(135deg, var(--clash) 0 1.5px, transparent 1.5px 6px);
 }
 
-body { background: var(--sand); }
+html, body { background: var(--sand); }
 
-/* Each category has one colour wherever it's drawn. */
-.working { --tone: light-dark(#2f86a3, #4aa6c4); --pale-tone: light-dark(#b5d8e2, #24505f); }
-.waiting { --tone: light-dark(#e9ab2e, #e8b347); --pale-tone: light-dark(#f6dda6, #6b5320); }
-.boxed_in { --tone: light-dark(#c9342a, #f2665a); --pale-tone: light-dark(#f08f80, #9e352d); }
-.idle { --tone: light-dark(#a39c8e, #8b8a86); --pale-tone: light-dark(#e4dfd3, #3a3d40); }
+/* Each category has one colour wherever it's drawn, and a paler one for the quayside row. */
+.working {
+  --tone: light-dark(#227896, #4aa6c4);
+  --pale-tone: light-dark(#b5d8e2, #24505f);
+  --on-tone: light-dark(white, #111);
+}
+
+.waiting {
+  --tone: light-dark(#f0b93a, #e8b347);
+  --pale-tone: light-dark(#f6dda6, #6b5320);
+  --on-tone: #111;
+}
+
+.boxed_in {
+  --tone: light-dark(#c9342a, #f2665a);
+  --pale-tone: light-dark(#f08f80, #9e352d);
+  --on-tone: light-dark(white, #111);
+}
+
+.idle {
+  --tone: light-dark(#bdb7aa, #9b9a96);
+  --pale-tone: light-dark(#e4dfd3, #3a3d40);
+  --on-tone: #111;
+}
+
+.swatched::before {
+  content: "";
+  display: inline-block;
+  width: 0.75em;
+  height: 0.75em;
+  margin-right: 0.4em;
+  border-radius: 2px;
+  background: var(--tone);
+}
 
 .page { max-width: 110rem; margin-inline: auto; padding: 0 1rem 2rem; }
 

@@ -1,16 +1,21 @@
 import icons { Icon }
+import widgets/tooltips
 import ./records/clock
 import ./state/wharf
 import ./views/chart { Chart }
+import ./views/plan { MomentBar, Plan }
 
 view Page() {
   <div class="page">
     <Masthead/>
     <main>
       <section class="panel wharf" aria-label="The wharf">
+        <MomentBar/>
+        <Plan/>
         <Chart/>
       </section>
     </main>
+    <tooltips.Tooltips/>
   </div>
 }
 

@@ -6,7 +6,7 @@
 //          row 1, 0–40 m      working 26–46, with a stop at 100–140 m, idle, for 24–26
 //   Dana   row 1, 60–90 m     working 4–18, boxed in 18–24 by Bahar, and no departure on record
 import json
-import test_tabs { BrowserTab, open_blank_tab }
+import test_tabs { BrowserTab, css, open_blank_tab }
 
 pub const records = """
   Boat,Arrived,Position,Row,Length,Loading from,Loading to,Left
@@ -27,3 +27,17 @@ pub fn open_records(text: Str) -> BrowserTab {
   tab.visit("/")
   tab
 }
+
+// Points at the chart while it shows the whole of the small wharf: 150 m, and 48 hours.
+pub fn point_at(tab: BrowserTab, metres: F64, hours: F64) {
+  box = tab.bounding_box(css("#chart"))
+  tab.point_at(css("#chart"), box.width * metres / 150.0, box.height * hours / 48.0)
+}
+
+pub fn click_at(tab: BrowserTab, metres: F64, hours: F64) {
+  point_at(tab, metres, hours)
+  tab.pointer_down()
+  tab.pointer_up()
+}
+
+pub fn cursor_time(tab: BrowserTab) -> Text { tab.texts(css(".moment h2")).join("") }

@@ -15,6 +15,7 @@ pub data Piece { mooring: Mooring, activity: Activity, during: Span }
 
 pub data Season {
   timelines: List<Timeline>,
+  moorings: List<Mooring>,
   pieces: List<Piece>,
   clashes: List<Clash>,
   dates: Span,  // Whole days, which include every stay.
@@ -29,6 +30,7 @@ pub fn Season.new(take stays: List<Stay>) -> Season {
   Season {
     pieces: timelines.flat_map(pieces_of),
     timelines,
+    moorings: wharf,
     clashes: find_clashes(wharf).sorted_by(clash => clash.during().from),
     dates: enclose(wharf.map(it => it.during), day, day),
     quay: enclose(wharf.map(it => it.along), stretch_length, shortest_quay),

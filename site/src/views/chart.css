@@ -28,6 +28,14 @@
 .band { fill: var(--pale-tone); stroke: var(--paper); vector-effect: non-scaling-stroke; }
 .band.outer { fill: var(--tone); }
 
+.outline {
+  fill: none;
+  stroke: var(--foreground);
+  stroke-dasharray: 2 3;
+  stroke-opacity: 0.4;
+  vector-effect: non-scaling-stroke;
+}
+
 .name { container-type: inline-size; }
 
 .name span {
@@ -48,4 +56,18 @@
   min-height: 5px;
   border: 2px solid var(--clash);
   background: var(--hatching);
+}
+
+.pin { inset-inline: 0; border-top: 1px dashed var(--foreground); }
+.cursor { inset-inline: 0; margin-top: -1px; border-top: 2px solid var(--foreground); }
+
+.cursor span {
+  position: absolute;
+  right: 0;
+  padding: 0 0.4rem;
+  border-radius: 4px 0 0 4px;
+  background: var(--foreground);
+  color: var(--paper);
+  font-size: 0.7rem;
+  translate: 0 -55%;
 }

@@ -1,11 +1,18 @@
 // The chart, which has the quay running across it and time running down.
 import ../drawing/axis
 import ../rules/span { Span }
+import ../state/cursor
+import ../state/pointer
 import ../state/viewport
 import ../state/wharf
+import ../records/clock
 
-// A boat is named on the chart if she takes up this much of its height, in percent.
-const least_named_height = 4.5
+const least_roomy_percent = 4.5
+
+// The moorings that are tall enough on the chart for a name or an outline.
+live roomy = wharf.current.moorings.filter(it => {
+  axis.extent(viewport.dates, it.during.within(viewport.dates).length()) >= least_roomy_percent
+})
 
 pub view Chart() {
   live ticks = axis.time_ticks(viewport.dates)
@@ -15,18 +22,35 @@ pub view Chart() {
       <span style.top="{axis.offset(viewport.dates, tick.at)}%">{tick.label}</span>
     }
   </div>
-  <div id="chart" class="chart" role="img" aria-label="Chart of quay against time">
+  <div
+    id="chart"
+    class="chart"
+    role="img"
+    aria-label="Chart of quay against time"
+    on.pointermove={pointer.move(event)}
+    on.pointerup={pointer.lift(event)}
+    on.pointerleave={cursor.hover(none)}
+  >
     for tick in @ticks {
       <div class="gridline" style.top="{axis.offset(viewport.dates, tick.at)}%"></div>
     }
     <Bands/>
     <Names/>
     <ClashMarks/>
+    <div class="pin" style.top="{axis.offset(viewport.dates, cursor.pinned_minute)}%"></div>
+    <div class="cursor" style.top="{axis.offset(viewport.dates, cursor.minute)}%">
+      <span>{clock.short(cursor.minute)}</span>
+    </div>
   </div>
 }
 
 view Bands() {
   live layers = viewport.frame.layers(wharf.current.pieces)
+
+  // A narrow band has an outline, to show the length of quay that the boat really covers.
+  live outlines = @roomy
+    .filter(it => not viewport.frame.is_full_length(it))
+    .map(it => viewport.frame.rectangle(it.along, it.during))
 
   <svg
     viewBox="0 0 {viewport.quay.length()} {viewport.dates.length()}"
@@ -36,14 +60,12 @@ view Bands() {
     for layer in @layers key "{layer.row} {layer.activity.name}" {
       <path class="band {layer.activity.name}" class.outer={layer.row > 1} d={layer.path}/>
     }
+    <path class="outline" d={@outlines.join("")}/>
   </svg>
 }
 
 view Names() {
-  live named = wharf.current.timelines.flat_map(timeline => timeline.stay.moorings.filter(it => {
-    height = axis.extent(viewport.dates, it.during.within(viewport.dates).length())
-    height >= least_named_height and it.row == (viewport.frame.only_row else 1)
-  }))
+  live named = @roomy.filter(it => it.row == (viewport.frame.only_row else 1))
 
   for mooring in @named {
     <Area class="name" along={mooring.along} during={mooring.during}>

@@ -22,3 +22,7 @@ test "both boats in a clash are hatched, and drawn where the records put them" {
   working = tab.attribute(css(".band.working"), "d") else ""
   expect working.contains("M8500 60h2000v300") and working.contains("M6000 240h3000v840")
 }
+
+test "an outer boat's whole length is outlined" {
+  expect open_records(records).attribute(css(".outline"), "d") == "M3000 360h4000v1080h-4000z"
+}
