@@ -57,6 +57,7 @@ html, body { background: var(--sand); }
 
 main { display: grid; grid-template-columns: minmax(0, 1fr) 21rem; gap: 0.75rem; }
 
+.panel :is(h2, h3) { margin: 0; }
 .panel { min-width: 0; border: 1px solid var(--border); border-radius: 10px; background: var(--paper); }
 
 /* The view from above and the chart share a column, so each boat lies straight over her own band. */

@@ -3,7 +3,9 @@ import widgets/tooltips
 import ./records/clock
 import ./state/wharf
 import ./views/chart { Chart }
+import ./views/overview { Overview }
 import ./views/plan { MomentBar, Plan }
+import ./views/toolbar { Toolbar }
 
 view Page() {
   <div class="page">
@@ -13,6 +15,8 @@ view Page() {
         <MomentBar/>
         <Plan/>
         <Chart/>
+        <Overview/>
+        <Toolbar/>
       </section>
     </main>
     <tooltips.Tooltips/>

@@ -40,4 +40,10 @@ pub fn click_at(tab: BrowserTab, metres: F64, hours: F64) {
   tab.pointer_up()
 }
 
+// The centimetres across the chart and the minutes down it, and then its first label.
+pub fn chart_view(tab: BrowserTab) -> Text {
+  size = tab.attribute(css("#chart svg"), "viewBox")?.strip_prefix("0 0 ") else panic("no chart")
+  "{size} from {tab.texts(css(".time-axis span"))[0]}"
+}
+
 pub fn cursor_time(tab: BrowserTab) -> Text { tab.texts(css(".moment h2")).join("") }

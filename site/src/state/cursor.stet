@@ -1,4 +1,5 @@
 // The minute that the view from above shows.
+import ../drawing/axis
 import ./viewport
 import ./wharf
 
@@ -10,6 +11,12 @@ var hovered: Int? = none
 pub live pinned_minute = in_season(@pinned else viewport.opening_moment)
 pub live minute = in_season(@hovered else @pinned_minute)
 
+task start_over {
+  restart on wharf.records
+
+  @pinned = none
+}
+
 fn in_season(at: Int) -> Int {
   at.clamp(wharf.current.dates.from, wharf.current.dates.to - 1)
 }
@@ -20,3 +27,14 @@ pub fn pin(at: Int) {
 }
 
 pub fn hover(at: Int?) { @hovered = at }
+
+// Zooms about the cursor if it's in view, and otherwise about the middle of the chart.
+pub fn zoom_around(scale: F64) {
+  anchor = if viewport.dates.has(@minute) {
+    axis.offset(viewport.dates, @minute) / 100.0
+  } else {
+    0.5
+  }
+
+  viewport.zoom(scale, anchor)
+}

@@ -1,6 +1,7 @@
 .time-axis {
   grid-area: time;
   position: relative;
+  clip-path: inset(-0.4rem 0);
   color: var(--muted-foreground);
   font-size: 0.72rem;
 }
@@ -17,6 +18,8 @@
   position: relative;
   overflow: hidden;
   background: var(--paper);
+  cursor: crosshair;
+  touch-action: none;
   user-select: none;
 }
 

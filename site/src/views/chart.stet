@@ -27,8 +27,11 @@ pub view Chart() {
     class="chart"
     role="img"
     aria-label="Chart of quay against time"
+    on.wheel={pointer.wheel(event)}
+    on.pointerdown={pointer.press(event)}
     on.pointermove={pointer.move(event)}
     on.pointerup={pointer.lift(event)}
+    on.pointercancel={pointer.cancel(event)}
     on.pointerleave={cursor.hover(none)}
   >
     for tick in @ticks {
