@@ -47,6 +47,9 @@ html, body { background: var(--sand); }
   background: var(--tone);
 }
 
+.strip { display: flex; height: 0.9rem; overflow: hidden; border-radius: 4px; }
+.strip .part { background: var(--tone); }
+
 .page { max-width: 110rem; margin-inline: auto; padding: 0 1rem 2rem; }
 
 .masthead { display: flex; flex-wrap: wrap; align-items: center; gap: 0.5rem 0.75rem; padding-block: 0.6rem; }

@@ -4,6 +4,7 @@ import ./records/clock
 import ./state/wharf
 import ./views/chart { Chart }
 import ./views/overview { Overview }
+import ./views/period { Period }
 import ./views/plan { MomentBar, Plan }
 import ./views/toolbar { Toolbar }
 
@@ -18,6 +19,9 @@ view Page() {
         <Overview/>
         <Toolbar/>
       </section>
+      <aside class="panel">
+        <Period/>
+      </aside>
     </main>
     <tooltips.Tooltips/>
   </div>

@@ -47,3 +47,12 @@ pub fn chart_view(tab: BrowserTab) -> Text {
 }
 
 pub fn cursor_time(tab: BrowserTab) -> Text { tab.texts(css(".moment h2")).join("") }
+
+pub fn select_hours(tab: BrowserTab, from: F64, to: F64) {
+  point_at(tab, 145.0, from)
+  tab.pointer_down()
+  point_at(tab, 145.0, to)
+  tab.pointer_up()
+}
+
+pub fn measured(tab: BrowserTab) -> Text { "{tab.value("From")} to {tab.value("To")}" }

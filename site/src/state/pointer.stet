@@ -1,28 +1,48 @@
-// What the pointer does on the chart.
+// What the pointer does on the chart. A click pins the cursor, a drag selects a period, and the
+// wheel or two fingers pan and zoom.
 import extra/gestures { Motion }
 import ../drawing/axis
+import ../rules/span { Span }
 import ./cursor
+import ./selection
 import ./viewport
 
 var pointers = gestures.Pointers()
 
+// The minute at which a lone pointer went down. A second finger makes it a pinch, and clears this.
+var anchor: Int? = none
+
 pub fn press(event: PointerEvent) {
-  if event.button == 0 { @pointers.press(event) }
+  if event.button != 0 { return }
+  @pointers.press(event)
+  abandon_drag()
+  if @pointers.count() == 1 { @anchor = minute_under(event) }
 }
 
 pub fn move(event: PointerEvent) {
-  if @pointers.move(event) is some(motion) and motion.pointer_count > 1 {
-    follow(motion, event.height)
-  } else {
-    cursor.hover(minute_under(event))
+  if @pointers.move(event) is some(motion) {
+    if motion.pointer_count > 1 { return follow(motion, event.height) }
+    if @anchor is some(start) { selection.drag(Span.between(start, minute_under(event))) }
   }
+
+  cursor.hover(minute_under(event))
 }
 
 pub fn lift(event: PointerEvent) {
   if @pointers.lift(event) { cursor.pin(minute_under(event)) }
+  selection.finish_drag()
+  @anchor = none
 }
 
-pub fn cancel(event: PointerEvent) { @pointers.cancel(event) }
+pub fn cancel(event: PointerEvent) {
+  @pointers.cancel(event)
+  abandon_drag()
+}
+
+pub fn abandon_drag() {
+  @anchor = none
+  selection.abandon_drag()
+}
 
 pub fn wheel(event: PointerEvent) {
   before = viewport.dates

@@ -61,6 +61,12 @@
   background: var(--hatching);
 }
 
+/* Its shadow fades the rest of the chart. */
+.selection {
+  border-block: 2px solid var(--primary-text);
+  box-shadow: 0 0 0 100vmax color-mix(in srgb, var(--paper) 60%, transparent);
+}
+
 .pin { inset-inline: 0; border-top: 1px dashed var(--foreground); }
 .cursor { inset-inline: 0; margin-top: -1px; border-top: 2px solid var(--foreground); }
 

@@ -3,6 +3,7 @@ import ../drawing/axis
 import ../rules/span { Span }
 import ../state/cursor
 import ../state/pointer
+import ../state/selection
 import ../state/viewport
 import ../state/wharf
 import ../records/clock
@@ -40,6 +41,9 @@ pub view Chart() {
     <Bands/>
     <Names/>
     <ClashMarks/>
+    if selection.selected is some(period) {
+      <Area class="selection" along={viewport.quay} during={period}/>
+    }
     <div class="pin" style.top="{axis.offset(viewport.dates, cursor.pinned_minute)}%"></div>
     <div class="cursor" style.top="{axis.offset(viewport.dates, cursor.minute)}%">
       <span>{clock.short(cursor.minute)}</span>

@@ -18,6 +18,8 @@
 
 .flag { width: 0.6rem; min-height: 3px; background: var(--clash); }
 
+.measured { left: 0; min-height: 2px; background: color-mix(in srgb, var(--primary-text) 30%, transparent); }
+
 .window {
   left: 0;
   min-height: 6px;

@@ -3,6 +3,7 @@ import ../drawing/axis
 import ../drawing/profile
 import ../records/clock
 import ../rules/span { Span }
+import ../state/selection
 import ../state/viewport
 import ../state/wharf
 
@@ -34,6 +35,7 @@ pub view Overview() {
     <small class="first">{clock.short_date(wharf.current.dates.from)}</small>
     <small class="last">{clock.short_date(wharf.current.dates.to - 1)}</small>
     for i, clash in wharf.current.clashes key i { <Marker class="flag" during={clash.during()}/> }
+    if selection.selected is some(period) { <Marker class="measured" during={period}/> }
     <Marker class="window" during={viewport.dates}/>
   </div>
 }
