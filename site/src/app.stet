@@ -6,6 +6,7 @@ import ./views/chart { Chart }
 import ./views/overview { Overview }
 import ./views/period { Period }
 import ./views/plan { MomentBar, Plan }
+import ./views/stay_card { StayCard }
 import ./views/toolbar { Toolbar }
 
 view Page() {
@@ -18,6 +19,7 @@ view Page() {
         <Chart/>
         <Overview/>
         <Toolbar/>
+        <StayCard/>
       </section>
       <aside class="panel">
         <Period/>

@@ -26,6 +26,12 @@ pub fn pin(at: Int) {
   @hovered = none
 }
 
+// Pins the cursor, and brings it into view if it isn't.
+pub fn go_to(at: Int) {
+  pin(at)
+  if not viewport.dates.has(@minute) { viewport.centre_on(@minute) }
+}
+
 pub fn hover(at: Int?) { @hovered = at }
 
 // Zooms about the cursor if it's in view, and otherwise about the middle of the chart.

@@ -5,7 +5,9 @@ import ../drawing/axis
 import ../rules/span { Span }
 import ./cursor
 import ./selection
+import ./spotlight
 import ./viewport
+import ./wharf
 
 var pointers = gestures.Pointers()
 
@@ -29,7 +31,7 @@ pub fn move(event: PointerEvent) {
 }
 
 pub fn lift(event: PointerEvent) {
-  if @pointers.lift(event) { cursor.pin(minute_under(event)) }
+  if @pointers.lift(event) { click(event) }
   selection.finish_drag()
   @anchor = none
 }
@@ -51,6 +53,13 @@ pub fn wheel(event: PointerEvent) {
 
   // At either end of the season, the wheel goes back to scrolling the page.
   if viewport.dates != before or event.ctrl or event.meta { event.prevent_default() }
+}
+
+fn click(event: PointerEvent) {
+  cursor.pin(minute_under(event))
+  point = axis.point_at(viewport.quay, event.x / event.width)
+  minute = axis.point_at(viewport.dates, event.y / event.height)
+  spotlight.choose(viewport.frame.piece_at(wharf.current.pieces, point, minute)?.mooring.stay)
 }
 
 fn follow(motion: Motion, height: F64) {

@@ -67,6 +67,8 @@
   box-shadow: 0 0 0 100vmax color-mix(in srgb, var(--paper) 60%, transparent);
 }
 
+.chosen { border: 2px solid var(--foreground); border-radius: 3px; box-shadow: 0 0 0 1px var(--paper); }
+
 .pin { inset-inline: 0; border-top: 1px dashed var(--foreground); }
 .cursor { inset-inline: 0; margin-top: -1px; border-top: 2px solid var(--foreground); }
 

@@ -4,6 +4,7 @@ import ../rules/span { Span }
 import ../state/cursor
 import ../state/pointer
 import ../state/selection
+import ../state/spotlight
 import ../state/viewport
 import ../state/wharf
 import ../records/clock
@@ -43,6 +44,11 @@ pub view Chart() {
     <ClashMarks/>
     if selection.selected is some(period) {
       <Area class="selection" along={viewport.quay} during={period}/>
+    }
+    if spotlight.chosen is some(chosen) {
+      for mooring in chosen.stay.moorings {
+        <Area class="chosen" along={mooring.along} during={mooring.during}/>
+      }
     }
     <div class="pin" style.top="{axis.offset(viewport.dates, cursor.pinned_minute)}%"></div>
     <div class="cursor" style.top="{axis.offset(viewport.dates, cursor.minute)}%">

@@ -61,6 +61,7 @@
 }
 
 .hull { fill: #c08a4e; stroke: #4f2f14; stroke-width: 1.6; vector-effect: non-scaling-stroke; }
+.boat[aria-pressed="true"] .hull { stroke: white; stroke-width: 3; }
 .planks { fill: none; stroke: #4f2f14; stroke-opacity: 0.35; stroke-width: 0.7; }
 .deckhouse { fill: #f8f4ea; stroke: #4f2f14; stroke-width: 0.6; }
 .awning { fill: var(--tone); }

@@ -6,6 +6,7 @@ import ../rules/season { Piece }
 import ../rules/span { Span }
 import ../rules/timeline { Activity }
 import ../state/cursor
+import ../state/spotlight
 import ../state/viewport
 import ../state/wharf
 
@@ -64,7 +65,9 @@ view Boat(piece: Piece, is_flagged: Bool) {
     style.width="{axis.extent(viewport.quay, @place.along.length())}%"
     style.bottom="{(@place.row - 1) * 2}em"
     aria-label={@description}
+    aria-pressed={spotlight.chosen_id == @place.stay}
     data-tip={@description}
+    on.click={spotlight.toggle(@place.stay)}
   >
     <Hull/>
     <span>{@place.boat}</span>

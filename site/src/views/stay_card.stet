@@ -1,0 +1,83 @@
+// The whole of the chosen boat's stay. Until there is one, it says how to read the chart.
+import icons { Icon }
+import ../drawing/axis
+import ../records/clock
+import ../rules/timeline { Spell, Timeline }
+import ../state/cursor
+import ../state/spotlight
+
+pub view StayCard() {
+  <div class="stay-card" tabindex="-1">
+    if spotlight.chosen is some(chosen) { <Story history={chosen}/> } else { <Guide/> }
+  </div>
+}
+
+view Guide() {
+  <div class="guide">
+    <p>
+      <b>"Time runs down."</b>
+      " Pale blocks are boats at the quay. Narrow bands are boats tied outside them, with their full length dotted."
+    </p>
+    <p>
+      <b>"Point at the chart"</b>
+      " to see that moment from above. Click to pin the cursor, and to follow that boat's stay."
+    </p>
+    <p>
+      <b>"Drag down it"</b>
+      " to measure a period. Scroll to move through the season, and pinch or hold Ctrl to zoom."
+    </p>
+  </div>
+}
+
+view Story(history: Timeline) {
+  live stay = history.stay
+
+  <header>
+    <h3>{@stay.boat}</h3>
+    <p class="muted">
+      "{clock.range(@stay.during)}, {clock.duration(@stay.during.length())} in all"
+    </p>
+    if @stay.is_departure_estimated {
+      <span
+        class="badge"
+        data-tip="The records don't say when she left, so this is the first minute that she could have."
+      >
+        "Departure estimated"
+      </span>
+    }
+    <button
+      class="ghost icon small"
+      aria-label="Stop following {@stay.boat}"
+      on.click={spotlight.choose(none)}
+    >
+      <Icon name={icons.x}/>
+    </button>
+  </header>
+  <div class="strip" aria-hidden="true">
+    for spell in history.spells key spell.during.from {
+      <span
+        class="part {spell.activity.name}"
+        style.width="{axis.extent(@stay.during, spell.during.length())}%"
+      ></span>
+    }
+  </div>
+  <ol class="spells">
+    for spell in history.spells key spell.during.from {
+      <li>
+        <button
+          class="plain swatched {spell.activity.name}"
+          data-tip={clock.range(spell.during)}
+          on.click={cursor.go_to(spell.during.from)}
+        >
+          {describe(history, spell)}
+        </button>
+      </li>
+    }
+  </ol>
+}
+
+fn describe(history: Timeline, spell: Spell) -> Text {
+  blockers = history.blockers(spell.during)
+  cause = if blockers.is_empty() { "" } else { " by {blockers.join(", ")}" }
+  "{spell.activity.label} {clock.duration(spell.during.length())}{cause}"
+}
