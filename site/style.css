@@ -6,6 +6,7 @@
   --font-heading: "Iowan Old Style", "Palatino Linotype", Palatino, Georgia, serif;
   --sand: light-dark(#f3ede1, #14171a);
   --paper: light-dark(#fffdf8, #1c2024);
+  --quay-edge: light-dark(#8a7a5c, #6f6550);
   --clash: light-dark(#7326c9, #c9a0ff);
   --hatching: repeating-linear-gradient(135deg, var(--clash) 0 1.5px, transparent 1.5px 6px);
 }
@@ -72,11 +73,16 @@ main { display: grid; grid-template-columns: minmax(0, 1fr) 21rem; gap: 0.75rem;
   grid-template:
     "moment moment moment" auto
     "plan   plan   plan" auto
-    "time   chart  overview" minmax(max(21rem, 100dvh - 27.5rem), 1fr)
+    "time   chart  overview" max(21rem, 100dvh - 26.5rem)
     "tools  tools  tools" auto
     "detail detail detail" auto
     / var(--time-width) minmax(0, 1fr) var(--overview-width);
   overflow: clip;
+}
+
+/* The figures mustn't set the height of their row, or the chart would stretch during a drag. */
+@media (width >= 62rem) {
+  aside { contain: size; overflow-y: auto; }
 }
 
 @media (width < 62rem) {

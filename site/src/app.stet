@@ -8,12 +8,13 @@ import ./views/period { Period }
 import ./views/plan { MomentBar, Plan }
 import ./views/stay_card { StayCard }
 import ./views/toolbar { Toolbar }
+import ./views/worst { WorstStretches }
 
 view Page() {
   <div class="page">
     <Masthead/>
     <main>
-      <section class="panel wharf" aria-label="The wharf">
+      <section id="wharf" class="panel wharf" aria-label="The wharf">
         <MomentBar/>
         <Plan/>
         <Chart/>
@@ -23,6 +24,7 @@ view Page() {
       </section>
       <aside class="panel">
         <Period/>
+        <WorstStretches/>
       </aside>
     </main>
     <tooltips.Tooltips/>

@@ -67,6 +67,12 @@ pub fn Timeline.blockers(self, period: Span) -> List<Text> {
   boats
 }
 
+// The words that follow "Boxed in", such as " by Dana, Bahar". They're empty if she wasn't.
+pub fn Timeline.cause(self, period: Span) -> Text {
+  boats = @blockers(period)
+  if boats.is_empty() { "" } else { " by {boats.join(", ")}" }
+}
+
 pub spec fn spells_over(spells: [Spell], minute: Int) -> Int {
   spells.count(spell => spell.during.from <= minute < spell.during.to)
 }

@@ -3,6 +3,7 @@ import widgets/range_slider { Range }
 import ../drawing/axis
 import ../drawing/bands { Frame }
 import ../rules/span { Span }
+import ../rules/stay { Mooring }
 import ../rules/units { day, hour, metre }
 import ./wharf
 
@@ -39,16 +40,22 @@ task start_over {
   restart on wharf.records
 
   @wanted_dates = none
-  show_every_berth()
-}
-
-fn whole_quay() -> Range {
-  Range { low: wharf.current.quay.from / metre, high: wharf.current.quay.to / metre }
-}
-
-pub fn show_every_berth() {
   @wanted_metres = whole_quay()
   @only_row = none
+}
+
+fn whole_quay() -> Range { in_metres(wharf.current.quay) }
+
+fn in_metres(along: Span) -> Range { Range { low: along.from / metre, high: along.to / metre } }
+
+// Shows a time at one place, with as long again before and after it.
+pub fn close_in_on(place: Mooring, during: Span) {
+  show(axis.centred(during.middle(), max(3 * during.length(), day)))
+  if @only_row != place.row { @only_row = none }
+  if place.along.within(@quay) != place.along {
+    around = axis.centred(place.along.middle(), @quay.length())
+    @wanted_metres = in_metres(axis.fit(around, wharf.current.quay, shortest_quay))
+  }
 }
 
 pub fn show_row(row: Int?) { @only_row = row }

@@ -6,8 +6,8 @@ header h2 { flex: 1 0 auto; font-size: 1.1rem; }
 header small { flex: 0 1 8rem; font-size: 0.75rem; line-height: 1.2; text-align: right; }
 
 .fields { display: grid; gap: 0.25rem; }
-.fields label { grid-template-columns: 2.5rem minmax(0, 1fr); align-items: center; font-size: inherit; font-weight: 400; }
-.fields input { min-height: 1.8rem; padding-block: 0; font-size: inherit; }
+.fields label { display: grid; grid-template-columns: 2.5rem minmax(0, 1fr); align-items: center; font-size: inherit; font-weight: 400; }
+.fields input { grid-column: 2; min-height: 1.8rem; padding-block: 0; font-size: inherit; }
 
 .totals { display: grid; gap: 0.15rem; margin: 0; font-variant-numeric: tabular-nums; }
 .totals div { display: grid; grid-template-columns: 1fr auto 2.6rem; }

@@ -28,9 +28,9 @@
 
 .calm { position: absolute; inset: 0; display: grid; place-items: center; margin: 0; color: white; }
 
-.quay { border-top: 3px solid light-dark(#8a7a5c, #5d5443); background: light-dark(#e2d5b9, #35312a); }
+.quay { border-top: 3px solid var(--quay-edge); background: light-dark(#e2d5b9, #35312a); }
 .marks { height: 1.35rem; font-size: 0.72rem; line-height: 1.35rem; }
-.marks span { position: absolute; padding-left: 0.25rem; border-left: 1px solid #8a7a5c; white-space: nowrap; }
+.marks span { position: absolute; padding-left: 0.25rem; border-left: 1px solid var(--quay-edge); white-space: nowrap; }
 
 .boat {
   all: unset;

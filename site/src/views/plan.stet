@@ -76,9 +76,8 @@ view Boat(piece: Piece, is_flagged: Bool) {
 
 fn describe(piece: Piece, is_flagged: Bool) -> Text {
   place = piece.mooring
-  blockers =
-    wharf.current.timeline(place.stay)?.blockers(Span(cursor.minute, cursor.minute + 1)) else []
-  cause = if blockers.is_empty() { "" } else { " by {blockers.join(", ")}" }
+  now = Span(cursor.minute, cursor.minute + 1)
+  cause = wharf.current.timeline(place.stay)?.cause(now) else ""
   flag = if is_flagged { " Her record is flagged." } else { "" }
   "{place.boat}, row {place.row}, {metres.range(place.along)}. {piece.activity.label}{cause}.{flag}"
 }

@@ -77,7 +77,5 @@ view Story(history: Timeline) {
 }
 
 fn describe(history: Timeline, spell: Spell) -> Text {
-  blockers = history.blockers(spell.during)
-  cause = if blockers.is_empty() { "" } else { " by {blockers.join(", ")}" }
-  "{spell.activity.label} {clock.duration(spell.during.length())}{cause}"
+  "{spell.activity.label} {clock.duration(spell.during.length())}{history.cause(spell.during)}"
 }

@@ -1,0 +1,36 @@
+import test_tabs { css, role }
+import ../small_wharf { cursor_time, open_records, records }
+
+with test_tabs
+
+test "the longest delays come first, with the worst stretch of quay below them" {
+  tab = open_records(records)
+  expect tab.texts(css(".delays li")) == [
+    "Amal by Bahar 14 h 1 Mar 10:00 to 2 Mar 00:00",
+    "Dana by Bahar 6 h 1 Mar 18:00 to 2 Mar 00:00",
+  ]
+  expect tab.texts(css(".worst-place b")) == ["25–50 m, 14 h"]
+    and tab.is_visible(role(:img, "75–100 m, 6 h"))
+  tab.click("Waiting")
+  expect tab.texts(css(".delays li")) == ["Bahar 18 h 1 Mar 06:00 to 2 Mar 00:00"]
+  expect tab.texts(css(".worst-place b")) == ["50–75 m, 18 h"]
+}
+
+test "they're cut to the selected period" {
+  tab = open_records(records)
+  tab.type("To", "2026-03-01T13:00")
+  expect tab.texts(css(".delays li")) == ["Amal by Bahar 3 h 1 Mar 10:00 to 1 Mar 13:00"]
+  expect tab.texts(css(".worst-place b")) == ["25–50 m, 3 h"]
+  tab.type("To", "2026-03-01T10:00")
+  expect tab.is_visible("No boat was boxed in during this period.")
+}
+
+test "choosing a delay shows it, even if that part of the quay was hidden" {
+  tab = open_records(records)
+  tab.type("Quay from", "70")
+  tab.type("Rows on the chart", "Row 2 only")
+  tab.click(css(".delays button", showing: "Amal"))
+  expect cursor_time(tab) == "Sun 1 Mar 2026, 10:00"
+  expect tab.texts(css(".boat[aria-pressed=true]")) == ["Amal"]
+  expect tab.is_visible("Quay 0–80 m") and tab.count(css(".band.boxed_in")) == 1
+}
