@@ -1,8 +1,9 @@
-import icons { Icon }
+import widgets/toasts
 import widgets/tooltips
-import ./records/clock
-import ./state/wharf
+import ./state/draft
 import ./views/chart { Chart }
+import ./views/editor { Editor }
+import ./views/masthead { Masthead }
 import ./views/overview { Overview }
 import ./views/period { Period }
 import ./views/plan { MomentBar, Plan }
@@ -27,22 +28,8 @@ view Page() {
         <WorstStretches/>
       </aside>
     </main>
+    if draft.is_open { <Editor/> }
+    <toasts.ToastList/>
     <tooltips.Tooltips/>
   </div>
-}
-
-view Masthead() {
-  live dates = wharf.current.dates
-
-  <header class="masthead">
-    <Icon name={icons.anchor}/>
-    <hgroup>
-      <h1>"Wharf Mooring History"</h1>
-      <p>
-        if wharf.shows_sample { "A made-up season on Dubai Creek: " } else { "Your records: " }
-        "{wharf.current.timelines.size.with_noun("stay", "stays")}, "
-        "{clock.long_date(@dates.from)} to {clock.long_date(@dates.to - 1)}"
-      </p>
-    </hgroup>
-  </header>
 }

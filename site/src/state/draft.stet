@@ -1,0 +1,64 @@
+// The records as they're being pasted or corrected. The season doesn't change until they're
+// submitted.
+import extra/code_view
+import widgets/toasts
+import ../sample/sample
+import ./wharf
+
+const example = """
+  {sample.headings}
+  Al Noor,2025-11-03 06:00,10,1,32,2025-11-03 08:00,2025-11-05 14:00,2025-11-06 09:00
+  Bahar,2025-11-04 11:30,18,2,28,2025-11-06 10:00,2025-11-08 17:00,
+  Bahar,2025-11-06 09:00,12,1
+  """
+
+pub var is_open = false
+pub var text = ""
+
+// What the text was before she touched it.
+var original = ""
+
+// If the dialog was closed with edits in it, they're still there.
+pub fn open() {
+  if @text == @original { (@text, @original) = (wharf.own_records, wharf.own_records) }
+  @is_open = true
+}
+
+pub fn close() { @is_open = false }
+
+pub fn fill(records: Str) { @text = records }
+
+pub fn submit() {
+  @original = @text
+  close()
+  wharf.replace_records(@text)
+}
+
+pub fn forget() {
+  fill("")
+  submit()
+}
+
+pub action read_file(file: File) {
+  restart if running
+
+  if await Files.read_text(file) is some(contents) {
+    fill(contents)
+  } else {
+    toasts.show(
+      "That file isn't text. Save it as CSV UTF-8, or copy its cells and paste them.",
+      kind: :error,
+    )
+  }
+}
+
+// The field edits the text directly, and only this file may do that.
+pub view Field(marks: List<code_view.Mark>) {
+  <code_view.CodeField
+    aria-label="Records"
+    placeholder={example}
+    autofocus
+    marks={marks}
+    value={edit @text}
+  />
+}

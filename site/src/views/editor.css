@@ -1,0 +1,32 @@
+.editor {
+  --code-min-height: 13rem;
+  --code-max-height: 13rem;
+
+  width: 60rem;
+  max-width: calc(100vw - 1rem);
+  font-size: 0.875rem;
+}
+
+.editor h2, .editor p { margin: 0; }
+
+.preview { min-height: 2.6rem; }
+
+.column-guide {
+  display: grid;
+  grid-template-columns: auto 1fr;
+  gap: 0.15rem 1rem;
+  margin: 0;
+  padding: 0.7rem 0.9rem;
+  border-radius: 8px;
+  background: var(--sand);
+  font-size: 0.8rem;
+}
+
+.column-guide dt { color: inherit; font-size: inherit; font-weight: 600; }
+.column-guide dd { margin: 0; }
+
+footer { display: flex; flex-wrap: wrap; gap: 0.5rem; }
+
+@media (width < 40rem) {
+  .column-guide { grid-template-columns: 1fr; }
+}

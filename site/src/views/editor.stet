@@ -1,0 +1,95 @@
+// The dialog in which records are pasted and corrected.
+import uploads
+import extra/code_view
+import widgets/dialog
+import ../records/clock
+import ../records/logbook { Logbook }
+import ../sample/sample
+import ../state/draft
+import ../state/wharf
+
+const most_problems_listed = 3
+
+pub view Editor() {
+  live book = Logbook.read(draft.text)
+
+  <dialog.Dialog class="editor" aria-label="Your records" on.close={draft.close()}>
+    <h2>"Your records"</h2>
+    <p class="muted">
+      "Paste them from a spreadsheet, with their headings, or drop in a CSV file. They stay in this browser."
+    </p>
+    <uploads.DropZone on.files={for file in value { draft.read_file(file) }}>
+      <draft.Field marks={marks(@book)}/>
+    </uploads.DropZone>
+    <Preview book={@book}/>
+    <ColumnGuide/>
+    <footer>
+      <uploads.FileButton
+        accept=".csv,.tsv,.txt"
+        multiple={false}
+        on.files={for file in value { draft.read_file(file) }}
+      >
+        "Choose a file"
+      </uploads.FileButton>
+      if draft.text.is_blank() {
+        <button on.click={draft.fill(sample.records())}>"Start from the sample"</button>
+      }
+      if not wharf.own_records.is_empty() {
+        <button class="ghost" on.click={draft.forget()}>"Forget my records"</button>
+      }
+      <button class="ghost end" on.click={draft.close()}>"Close"</button>
+      <button class="primary" disabled={@book.stays.is_empty()} on.click={draft.submit()}>
+        "Draw the season"
+      </button>
+    </footer>
+  </dialog.Dialog>
+}
+
+fn marks(book: Logbook) -> List<code_view.Mark> {
+  lines = draft.text.lines()
+  book.problems.filter_map(problem => code_view.Mark {
+    line: problem.line,
+    start: 0,
+    end: (try lines.get(problem.line - 1)).size,
+  })
+}
+
+// The dates are spelled out here, so that a mix-up of days and months shows before it's drawn.
+view Preview(book: Logbook) {
+  <div class="preview" role="status">
+    if book.stays.first() is some(first) and book.stays.map(it => it.during.to).max() is some(end) {
+      <p class="success">
+        "Read {book.stays.size.with_noun("stay", "stays")}, from {clock.long_date(first.during.from)} to {clock.long_date(end)}."
+      </p>
+    } else if book.problems.is_empty() {
+      <p class="muted">"There are no boats here yet."</p>
+    }
+    for problem in book.problems.first_items(most_problems_listed) {
+      <p class="danger">"Line {problem.line}: {problem.message}"</p>
+    }
+    if not book.problems.is_empty() and not book.stays.is_empty() {
+      <p>
+        "{book.problems.size.with_noun("line", "lines")} will be left out, and listed under Flagged records."
+      </p>
+    }
+  </div>
+}
+
+view ColumnGuide() {
+  <dl class="column-guide">
+    <dt>"Boat, Arrived"</dt>
+    <dd>
+      "Her name, and when she tied up, as 2025-11-03 14:30 or, with the day first, 3/11/2025 14:30."
+    </dd>
+    <dt>"Position, Length"</dt>
+    <dd>"Metres from the start of the quay to her nearer end, and from there to her other end."</dd>
+    <dt>"Row"</dt>
+    <dd>"1 is against the quay, 2 is tied outside that, and so on."</dd>
+    <dt>"Loading from, Loading to"</dt>
+    <dd>"Or give Loading hours, which count from when she reaches row 1."</dd>
+    <dt>"Left"</dt>
+    <dd>"If it's blank, she's taken to leave as soon as she's loaded and has a clear way out."</dd>
+    <dt>"When she moves"</dt>
+    <dd>"Add a line with just her name, the time, and her new position and row."</dd>
+  </dl>
+}

@@ -1,0 +1,102 @@
+import test_tabs { BrowserTab, css, open_tab }
+import ../small_wharf { chart_view, intruder, measured, open_records, records }
+
+with test_tabs
+
+const three_stays = "Your records: 3 stays, 1 Mar 2026 to 2 Mar 2026"
+
+fn summary(tab: BrowserTab) -> Text { tab.texts(css(".masthead p")).join("") }
+
+fn enter(tab: BrowserTab, text: Str) {
+  tab.type("Records", "")
+  tab.paste("Records", text)
+}
+
+fn replace_with(tab: BrowserTab, text: Str) {
+  tab.click(css(".masthead .primary"))
+  enter(tab, text)
+  tab.click("Draw the season")
+}
+
+test "pasted records start a fresh view, and are kept through the sample and a reload" {
+  tab = open_tab("/")
+  tab.type("From", "2026-01-01T00:00")
+  tab.type("Quay from", "100")
+  tab.click(css(".delays li:first-child button"))
+  replace_with(tab, records.replace(",", "\t"))
+  expect summary(tab) == three_stays and chart_view(tab) == "15000 2880 from 1 Mar"
+  expect measured(tab) == "2026-03-01T00:00 to 2026-03-03T00:00"
+
+  tab.click("Sample season")
+  expect summary(tab).starts_with("A made-up season")
+  expect tab.is_visible("Whole season") and tab.is_visible("Time runs down.")
+  tab.reload()
+  tab.click("My records")
+  expect summary(tab) == three_stays
+}
+
+test "the dialog says what it can't read before anything is drawn" {
+  tab = open_records(records)
+  tab.click("Edit records")
+  enter(tab, "a shopping list")
+  expect tab.has_text(css(".preview"), "Line 1: The first line has to name the columns.")
+  expect tab.is_disabled("Draw the season")
+  enter(tab, "{records}\nFajr,2026-03-01 01:00,85,outer,20")
+  expect tab.texts(css(".preview p")) == [
+    "Read 3 stays, from 1 Mar 2026 to 2 Mar 2026.",
+    "Line 7: Row should be a whole number from 1, against the quay, to 20, not “outer”.",
+    "1 line will be left out, and listed under Flagged records.",
+  ]
+}
+
+test "closing the dialog changes nothing, and keeps what was typed" {
+  tab = open_records(records)
+  tab.click("Edit records")
+  expect tab.value("Records") == records
+  enter(tab, records + intruder)
+  tab.click("Close")
+  expect summary(tab) == three_stays
+  tab.click("Edit records")
+  expect tab.value("Records") == records + intruder
+}
+
+test "replacing or forgetting the records can be undone" {
+  tab = open_records(records)
+  replace_with(tab, records + intruder)
+  expect summary(tab).contains("4 stays")
+  tab.click("Undo")
+  tab.click("Edit records")
+  expect tab.value("Records") == records
+  tab.click("Forget my records")
+  expect tab.stored(:local, "wharf")?.contains("Amal") == false and tab.is_visible("Paste records")
+  tab.click("Undo")
+  expect summary(tab) == three_stays
+}
+
+test "two tabs show the same records, and one can't undo the other's change" {
+  first = open_records(records)
+  second = open_tab("/")
+  replace_with(first, records + intruder)
+  expect summary(second).contains("4 stays") and first.is_visible("Undo")
+  replace_with(second, records.replace("Amal", "Zafar"))
+  expect summary(first) == three_stays and not first.is_visible("Undo")
+}
+
+test "a dropped file is read, unless it isn't text" {
+  tab = open_tab("/")
+  tab.click("Paste records")
+  tab.add_file("log.csv", "text/csv", "\u{feff}{records.replace("\n", "\r\n")}".bytes)
+  tab.add_file("log.xlsx", "application/zip", [0x50, 0x4b, 0xff, 0xfe])
+  tab.drop_files("Records", ["log.csv"])
+  tab.drop_files("Records", ["log.xlsx"])
+  expect tab.has_text(css(".toast"), "That file isn't text.")
+  tab.click("Draw the season")
+  expect summary(tab) == three_stays
+}
+
+test "the season is drawn even if the browser has no room to save it" {
+  tab = open_tab("/")
+  tab.set_storage_full(true)
+  replace_with(tab, records)
+  expect summary(tab) == three_stays
+}
