@@ -3,6 +3,7 @@ import widgets/tooltips
 import ./state/draft
 import ./views/chart { Chart }
 import ./views/editor { Editor }
+import ./views/flags { Flags }
 import ./views/masthead { Masthead }
 import ./views/overview { Overview }
 import ./views/period { Period }
@@ -27,6 +28,7 @@ view Page() {
         <Period/>
         <WorstStretches/>
       </aside>
+      <Flags/>
     </main>
     if draft.is_open { <Editor/> }
     <toasts.ToastList/>

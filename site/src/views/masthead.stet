@@ -3,6 +3,7 @@ import icons { Icon }
 import ../records/clock
 import ../state/draft
 import ../state/wharf
+import ./flags { FlagsLink }
 
 pub view Masthead() {
   <header class="masthead">
@@ -11,6 +12,7 @@ pub view Masthead() {
       <h1>"Wharf Mooring History"</h1>
       <p>{summary()}</p>
     </hgroup>
+    <FlagsLink/>
     if wharf.own_records.is_empty() {
       <button class="primary" on.click={draft.open()}>
         <Icon name={icons.clipboard_paste}/>"Paste records"

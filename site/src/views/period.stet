@@ -7,6 +7,7 @@ import ../rules/timeline { Activity }
 import ../state/selection
 import ../state/viewport
 import ../state/wharf
+import ./flags { Caveat }
 
 pub view Period() {
   <section class="period" aria-label="The period">
@@ -22,6 +23,7 @@ pub view Period() {
     </header>
     <PeriodFields/>
     <Totals tally={report.total(wharf.current, selection.period)}/>
+    <Caveat/>
   </section>
 }
 

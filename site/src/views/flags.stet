@@ -1,0 +1,88 @@
+// The records that clash, and the lines that were left out.
+import icons { Icon }
+import ../records/clock
+import ../records/metres
+import ../rules/clashes { Clash }
+import ../rules/stay { Mooring }
+import ../state/selection
+import ../state/spotlight
+import ../state/wharf
+
+live flag_count = wharf.current.clashes.size + wharf.problems.size
+
+pub view FlagsLink() {
+  if @flag_count > 0 {
+    <button class="ghost flag-link" on.click={Window.focus("flags")}>
+      <Icon name={icons.flag}/>
+      {@flag_count.with_noun("flag", "flags")}
+    </button>
+  }
+}
+
+// Says when the period's figures rest on records that are in doubt.
+pub view Caveat() {
+  live clash_count = wharf.current.clashes.count(it => it.during().overlaps(selection.period))
+
+  if @clash_count > 0 {
+    <p class="caveat">
+      "This includes {@clash_count.with_noun("clash", "clashes")}, counted as recorded."
+    </p>
+  }
+  if not wharf.problems.is_empty() {
+    <p class="caveat">
+      "This leaves out {wharf.problems.size.with_noun("line", "lines")} that couldn't be used."
+    </p>
+  }
+}
+
+pub view Flags() {
+  <section id="flags" class="panel flags" tabindex="-1" aria-label="Flagged records">
+    <h2>"Flagged records"</h2>
+    if @flag_count == 0 {
+      <p class="muted">"Every line was read, and no two boats are ever in one place."</p>
+    } else {
+      <p class="muted">
+        "Nothing has been moved. Boats that clash are hatched in purple, just where the records put them."
+      </p>
+    }
+    <ul>
+      for problem in wharf.problems {
+        <li class="left-out">
+          <b>
+            "Line {problem.line} was left out"
+            if not problem.boat.is_empty() { " ({problem.boat})" }
+          </b>
+          <span>{problem.message}</span>
+        </li>
+      }
+      for i, clash in wharf.current.clashes key i { <ClashRow clash={clash}/> }
+    </ul>
+  </section>
+}
+
+view ClashRow(clash: Clash) {
+  <li>
+    <div class="title">
+      <b>
+        if clash.is_one_place() { "Two boats in one place" } else { "One boat in two places" }
+      </b>
+      <button
+        class="link"
+        aria-label="Show lines {clash.first.line} and {clash.second.line}"
+        on.click={spotlight.visit(clash.second.stay, clash.during())}
+      >
+        "Show"
+      </button>
+    </div>
+    <span class="muted">{clock.range(clash.during())}</span>
+    <span>{describe(clash.first)}</span>
+    <span>{describe(clash.second)}</span>
+  </li>
+}
+
+fn describe(place: Mooring) -> Text {
+  stay = wharf.current.timeline(place.stay)?.stay else panic("a mooring belongs to a stay")
+  is_estimate = stay.is_departure_estimated and stay.moorings.last() == place
+  doubt = if is_estimate { " (departure estimated)" } else { "" }
+  "Line {place.line}: {place.boat}, row {place.row}, {metres.range(place.along)}{doubt}"
+}

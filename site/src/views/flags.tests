@@ -1,0 +1,41 @@
+import test_tabs { css }
+import ../small_wharf { cursor_time, intruder, open_records, records }
+
+with test_tabs
+
+test "clean records have no flags" {
+  tab = open_records(records)
+  expect tab.is_visible("Every line was read, and no two boats are ever in one place.")
+  expect tab.count(css(".flag-link, .caveat")) == 0
+}
+
+test "a clash names both lines, and can be shown" {
+  tab = open_records(records + intruder)
+  tab.click("1 flag")
+  expect tab.is_focused(css("#flags"))
+  expect tab.texts(css("#flags li :is(b, span)")) == [
+    "Two boats in one place",
+    "1 Mar 04:00 to 1 Mar 06:00",
+    "Line 7: Fajr, row 1, 85–105 m",
+    "Line 6: Dana, row 1, 60–90 m (departure estimated)",
+  ]
+  tab.click("Show lines 7 and 6")
+  expect cursor_time(tab) == "Sun 1 Mar 2026, 04:00" and tab.count(css(".boat.flagged")) == 2
+}
+
+test "a period's figures count a clash as it's recorded, and say so" {
+  tab = open_records(records + intruder)
+  expect tab.texts(css(".sum dd, .caveat"))
+    == ["90 h", "This includes 1 clash, counted as recorded."]
+  tab.type("From", "2026-03-01T06:00")
+  expect tab.count(css(".caveat")) == 0
+}
+
+test "a line that's left out is flagged, and so is one boat in two places" {
+  tab = open_records(
+    "{records}\nAmal,2026-03-01 01:00,110,1,30,,,2026-03-01 03:00\nMoti,2026-03-01 01:00,0,1"
+  )
+  expect tab.texts(css("#flags li b")) == ["Line 8 was left out (Moti)", "One boat in two places"]
+  expect tab.is_visible("2 flags")
+    and tab.is_visible("This leaves out 1 line that couldn't be used.")
+}
