@@ -9,6 +9,7 @@ import ./views/overview { Overview }
 import ./views/period { Period }
 import ./views/plan { MomentBar, Plan }
 import ./views/stay_card { StayCard }
+import ./views/stays { Stays }
 import ./views/toolbar { Toolbar }
 import ./views/worst { WorstStretches }
 
@@ -28,6 +29,7 @@ view Page() {
         <Period/>
         <WorstStretches/>
       </aside>
+      <Stays/>
       <Flags/>
     </main>
     if draft.is_open { <Editor/> }

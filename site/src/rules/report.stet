@@ -9,6 +9,7 @@ pub data Share {
   stay: StayId,
   boat: Text,
   during: Span,
+  is_departure_estimated: Bool,
   tally: Tally,
   // The minutes that other boats spent boxed in behind her. Where two boats were in the way, both
   // are charged in full.
@@ -36,6 +37,7 @@ pub fn shares(season: Season, period: Span) -> List<Share> {
       stay: stay.id,
       boat: stay.boat,
       during: stay.during,
+      is_departure_estimated: stay.is_departure_estimated,
       tally: Tally.of(timeline.spells, period),
       held_others: held.get(stay.id) else 0,
     }

@@ -11,7 +11,7 @@ test "the longest delays come first, with the worst stretch of quay below them" 
   ]
   expect tab.texts(css(".worst-place b")) == ["25–50 m, 14 h"]
     and tab.is_visible(role(:img, "75–100 m, 6 h"))
-  tab.click("Waiting")
+  tab.click(role(:tab, "Waiting"))
   expect tab.texts(css(".delays li")) == ["Bahar 18 h 1 Mar 06:00 to 2 Mar 00:00"]
   expect tab.texts(css(".worst-place b")) == ["50–75 m, 18 h"]
 }

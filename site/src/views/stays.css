@@ -1,0 +1,10 @@
+.stays { display: grid; grid-template-columns: minmax(0, 1fr); align-content: start; gap: 0.6rem; padding: 0.75rem 0.9rem; font-size: 0.85rem; }
+
+header { display: flex; flex-wrap: wrap; align-items: center; gap: 0.5rem; }
+header hgroup { flex: 1 1 20rem; }
+header h2 { font-size: 1.1rem; }
+header p { margin: 0; font-size: 0.8rem; }
+
+@media screen {
+  .stay-table { max-height: 35rem; }
+}

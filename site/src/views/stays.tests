@@ -1,0 +1,30 @@
+import test_tabs { becomes_true, css }
+import ../small_wharf { cursor_time, open_records, records }
+
+with test_tabs
+
+test "each stay's hours are listed, with the most boxed in first" {
+  tab = open_records(records)
+  expect tab.texts(css(".stays tbody tr:has(button)")) == [
+    "Amal 1 Mar 00:00 8 h 0 h 14 h 3 h 25 h 0 h",
+    "Dana 1 Mar 04:00 14 h 0 h 6 h 0 h 20 h 0 h",
+    "Bahar 1 Mar 06:00 20 h 18 h 0 h 2 h 40 h 20 h",
+  ]
+  tab.click(css(".stays button", text: "Dana"))
+  expect tab.texts(css(".stay-card h3")) == ["Dana"] and cursor_time(tab) == "Sun 1 Mar 2026, 04:00"
+}
+
+test "the table and its download follow the period and the search" {
+  tab = open_records(records)
+  tab.type("From", "2026-03-02T00:00")
+  expect tab.is_visible("2 stays in this period")
+  tab.type("From", "2026-03-01T16:30")
+  tab.type("Find a boat", "dana")
+  expect becomes_true(2s, () => tab.count(css(".stays tbody button")) == 1)
+  tab.click("Download")
+  expect tab.downloads()[0].body.starts_with("\u{feff}")
+  expect tab.downloads()[0].text().lines() == [
+    "Boat,Arrived,Left,Departure,Working (h),Waiting (h),Boxed in (h),Idle (h),Total (h),Held others (h)",
+    "Dana,2026-03-01 04:00,2026-03-02 00:00,estimated,1.50,0.00,6.00,0.00,7.50,0.00",
+  ]
+}
