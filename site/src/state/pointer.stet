@@ -14,8 +14,11 @@ var pointers = gestures.Pointers()
 // The minute at which a lone pointer went down. A second finger makes it a pinch, and clears this.
 var anchor: Int? = none
 
+pub live is_dragging = @anchor is not none
+
 pub fn press(event: PointerEvent) {
   if event.button != 0 { return }
+  cursor.pause()
   @pointers.press(event)
   abandon_drag()
   if @pointers.count() == 1 { @anchor = minute_under(event) }
@@ -47,6 +50,7 @@ pub fn abandon_drag() {
 }
 
 pub fn wheel(event: PointerEvent) {
+  cursor.pause()
   before = viewport.dates
   follow(gestures.wheel(event), event.height)
   cursor.hover(minute_under(event))

@@ -23,6 +23,7 @@
   user-select: none;
 }
 
+.chart:focus-visible { z-index: 1; outline: 2px solid var(--ring); }
 .chart > * { position: absolute; pointer-events: none; }
 .chart svg { inset: 0; width: 100%; height: 100%; }
 

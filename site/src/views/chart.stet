@@ -2,6 +2,7 @@
 import ../drawing/axis
 import ../rules/span { Span }
 import ../state/cursor
+import ../state/keys
 import ../state/pointer
 import ../state/selection
 import ../state/spotlight
@@ -27,8 +28,15 @@ pub view Chart() {
   <div
     id="chart"
     class="chart"
-    role="img"
+    role="slider"
+    tabindex="0"
+    aria-orientation="vertical"
+    aria-valuemin={wharf.current.dates.from}
+    aria-valuemax={wharf.current.dates.to}
+    aria-valuenow={cursor.minute}
+    aria-valuetext={clock.long(cursor.minute)}
     aria-label="Chart of quay against time"
+    on.keydown={keys.press(event)}
     on.wheel={pointer.wheel(event)}
     on.pointerdown={pointer.press(event)}
     on.pointermove={pointer.move(event)}

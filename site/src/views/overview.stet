@@ -3,6 +3,8 @@ import ../drawing/axis
 import ../drawing/profile
 import ../records/clock
 import ../rules/span { Span }
+import ../rules/units { hour }
+import ../state/cursor
 import ../state/selection
 import ../state/viewport
 import ../state/wharf
@@ -41,7 +43,9 @@ pub view Overview() {
 }
 
 fn go_to(event: PointerEvent) {
-  viewport.centre_on(axis.point_at(wharf.current.dates, event.y / event.height))
+  minute = axis.snap(axis.point_at(wharf.current.dates, event.y / event.height), hour)
+  viewport.centre_on(minute)
+  cursor.pin(minute)
 }
 
 view Marker(during: Span, ...div) {

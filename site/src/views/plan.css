@@ -9,6 +9,8 @@
 
 .moment h2 { flex: 1 0 13rem; font-size: 1.1rem; font-variant-numeric: tabular-nums; }
 
+.play { min-width: 5rem; }
+
 .key { display: flex; flex-wrap: wrap; gap: 0 0.7rem; margin: 0; padding: 0; font-size: 0.8rem; list-style: none; }
 .key b { display: inline-block; min-width: 2ch; }
 
@@ -69,8 +71,14 @@
 /* Both boats in a clash have to show, although they're in one place. */
 .flagged { opacity: 0.8; background: var(--hatching); outline: 2px solid var(--clash); }
 
+/* Boats glide only during playback. Under the pointer they have to keep up exactly. */
 @media (prefers-reduced-motion: no-preference) {
-  .awning { transition: fill 0.2s; }
+  .playing .boat { transition: left 0.45s, bottom 0.45s, translate 0.45s, opacity 0.45s; }
+  .playing .awning { transition: fill 0.2s; }
+
+  @starting-style {
+    .playing .boat { opacity: 0; translate: -2em -2em; }
+  }
 }
 
 @media (width < 40rem) {

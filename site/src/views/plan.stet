@@ -1,4 +1,5 @@
 // The wharf from above, at the cursor's minute.
+import icons { Icon }
 import ../drawing/axis
 import ../records/clock
 import ../records/metres
@@ -15,6 +16,13 @@ pub view MomentBar() {
   live boats = wharf.current.at(cursor.minute)
 
   <div class="moment">
+    <button class="small play" on.click={cursor.play_or_pause()}>
+      if cursor.is_playing {
+        <Icon name={icons.pause}/>"Pause"
+      } else {
+        <Icon name={icons.play}/>"Play"
+      }
+    </button>
     <h2>{clock.long(cursor.minute)}</h2>
     <ul class="key" aria-label="Boats at this moment">
       for activity in Activity.all {
@@ -33,7 +41,7 @@ pub view Plan() {
   live clashes = wharf.current.clashes.filter(clash => clash.during().has(cursor.minute))
 
   <div class="plan" role="group" aria-label="The boats from above">
-    <div class="water">
+    <div class="water" class.playing={cursor.is_playing}>
       <div class="berths" style.height="{max(wharf.current.rows, 3) * 2 + 1}em">
         if @boats.is_empty() { <p class="calm">"No boat is moored here at this moment."</p> }
         for boat in @boats key boat.mooring.stay {

@@ -1,7 +1,10 @@
 // The controls under the chart.
 import icons { Icon }
+import widgets/dialog
+import widgets/shortcuts
 import ../records/metres
 import ../state/cursor
+import ../state/keys
 import ../state/viewport
 import ../state/wharf
 
@@ -39,6 +42,7 @@ pub view Toolbar() {
       <span>"Quay {metres.range(viewport.quay)}"</span>
       <viewport.QuaySlider/>
     </div>
+    <KeyHelp/>
   </div>
 }
 
@@ -51,4 +55,25 @@ view RowPicker() {
     <option value="">"All rows"</option>
     for row in 1..=wharf.current.rows { <option value="{row}">"Row {row} only"</option> }
   </select>
+}
+
+view KeyHelp() {
+  var is_open = false
+
+  <button
+    class="ghost icon small wide-only"
+    aria-label="Keys"
+    data-tip="Keys"
+    on.click={@is_open = true}
+  >
+    <Icon name={icons.keyboard}/>
+  </button>
+  if @is_open {
+    <dialog.Dialog aria-label="Keys for the chart" on.close={@is_open = false}>
+      <h2>"Keys for the chart"</h2>
+      <p class="muted">"Click the chart, or tab to it, and then:"</p>
+      <shortcuts.Sheet commands={keys.commands}/>
+      <footer><button on.click={@is_open = false}>"Close"</button></footer>
+    </dialog.Dialog>
+  }
 }

@@ -36,7 +36,7 @@ test "the wheel moves through time" {
   expect chart_view(tab) == "15000 1440 from 2 Mar"
 }
 
-test "dragging in the overview moves the chart, until it's let go" {
+test "dragging in the overview moves the chart and the cursor, until it's let go" {
   tab = open_records(records)
   tab.click("Zoom in")
   strip = tab.bounding_box(css(".overview"))
@@ -46,7 +46,7 @@ test "dragging in the overview moves the chart, until it's let go" {
   tab.point_at(css(".overview"), 10.0, strip.height + 30.0)
   tab.pointer_up()
   tab.point_at(css(".overview"), 10.0, 5.0)
-  expect chart_view(tab) == "15000 1440 from 2 Mar" and cursor_time(tab) == "Sun 1 Mar 2026, 18:00"
+  expect chart_view(tab) == "15000 1440 from 2 Mar" and cursor_time(tab) == "Mon 2 Mar 2026, 23:59"
 }
 
 test "the overview has a bar for each half hour in which a boat was boxed in" {
