@@ -10,6 +10,11 @@ pub fn Clash.during(self) -> Span { @first.during.within(@second.during) }
 // If a clash isn't two boats in one place, it's one boat in two.
 pub fn Clash.is_one_place(self) -> Bool { have_one_place(@first, @second) }
 
+// The length of quay that two boats both claim, or else both of one boat's places.
+pub fn Clash.disputed(self) -> List<Span> {
+  if @is_one_place() { [@first.along.within(@second.along)] } else { [@first.along, @second.along] }
+}
+
 fn have_one_place(a: Mooring, b: Mooring) -> Bool { a.row == b.row and a.along.overlaps(b.along) }
 
 spec fn is_at(mooring: Mooring, row: Int, point: Int, minute: Int) -> Bool {

@@ -48,6 +48,7 @@
   overflow: hidden;
   font-size: 0.68rem;
   font-weight: 600;
+  text-shadow: 0 0 3px var(--paper);
   text-overflow: ellipsis;
   white-space: nowrap;
 }

@@ -48,8 +48,8 @@ pub view Chart() {
       <div class="gridline" style.top="{axis.offset(viewport.dates, tick.at)}%"></div>
     }
     <Bands/>
-    <Names/>
     <ClashMarks/>
+    <Names/>
     if selection.selected is some(period) {
       <Area class="selection" along={viewport.quay} during={period}/>
     }
@@ -97,8 +97,9 @@ view Names() {
 
 view ClashMarks() {
   for i, clash in wharf.current.clashes key i {
-    <Area class="clash-mark" along={clash.first.along} during={clash.during()}/>
-    <Area class="clash-mark" along={clash.second.along} during={clash.during()}/>
+    for j, along in clash.disputed() key j {
+      <Area class="clash-mark" along={along} during={clash.during()}/>
+    }
   }
 }
 

@@ -16,9 +16,11 @@ test "the chart draws each spell at its place and time" {
   expect tab.count(css(".clash-mark")) == 0
 }
 
-test "both boats in a clash are hatched, and drawn where the records put them" {
+test "a clash is hatched, and both boats are drawn where the records put them" {
   tab = open_records(records + intruder)
-  expect tab.count(css(".clash-mark")) == 2
+  (chart, mark) = (tab.bounding_box(css("#chart")), tab.bounding_box(css(".clash-mark")))
+  expect [mark.x - chart.x, mark.width].map(it => (it / chart.width * 150.0).round()) == [85.0, 5.0]
+  expect [mark.y - chart.y, mark.height].map(it => (it / chart.height * 48.0).round()) == [4.0, 2.0]
   working = tab.attribute(css(".band.working"), "d") else ""
   expect working.contains("M8500 60h2000v300") and working.contains("M6000 240h3000v840")
 }

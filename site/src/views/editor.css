@@ -7,7 +7,7 @@
   font-size: 0.875rem;
 }
 
-.editor h2, .editor p { margin: 0; }
+.preview p { margin: 0; }
 
 .preview { min-height: 2.6rem; }
 

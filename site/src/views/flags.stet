@@ -42,7 +42,7 @@ pub view Flags() {
       <p class="muted">"Every line was read, and no two boats are ever in one place."</p>
     } else {
       <p class="muted">
-        "Nothing has been moved. Boats that clash are hatched in purple, just where the records put them."
+        "Nothing has been moved. Each boat is drawn where her record puts her, and clashes are hatched in purple."
       </p>
     }
     <ul>

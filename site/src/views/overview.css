@@ -10,7 +10,7 @@
 
 .overview > * { position: absolute; right: 0; pointer-events: none; }
 .overview svg { width: 100%; height: 100%; }
-.overview small { padding: 0 0.25rem; color: var(--muted-foreground); font-size: 0.65rem; }
+.overview small { padding: 0 0.25rem; color: var(--muted-foreground); font-size: 0.65rem; white-space: nowrap; }
 .last { bottom: 0; }
 
 .bars { fill: var(--pale-tone); }

@@ -7,7 +7,7 @@
   padding: 0.45rem 0.75rem;
 }
 
-.moment h2 { flex: 1 0 13rem; font-size: 1.1rem; font-variant-numeric: tabular-nums; }
+.moment h2 { flex: 1 0 14rem; min-width: 0; white-space: nowrap; font-size: 1.1rem; font-variant-numeric: tabular-nums; }
 
 .play { min-width: 5rem; }
 
@@ -69,7 +69,7 @@
 .awning { fill: var(--tone); }
 
 /* Both boats in a clash have to show, although they're in one place. */
-.flagged { opacity: 0.8; background: var(--hatching); outline: 2px solid var(--clash); }
+.flagged { opacity: 0.75; border-radius: 6px; background: var(--hatching), var(--paper); outline: 2px solid var(--clash); }
 
 /* Boats glide only during playback. Under the pointer they have to keep up exactly. */
 @media (prefers-reduced-motion: no-preference) {

@@ -5,6 +5,12 @@ header hgroup { flex: 1 1 20rem; }
 header h2 { font-size: 1.1rem; }
 header p { margin: 0; font-size: 0.8rem; }
 
+.stay-table { --background: var(--paper); }
+
+@media (width >= 40rem) {
+  .stay-table :global(:is(td, th):not(:first-child)) { padding-left: 0; }
+}
+
 @media screen {
   .stay-table { max-height: 35rem; }
 }

@@ -35,9 +35,12 @@ const durations = [
 ]
 
 const columns = [
-  data_table.column("boat", "Boat"),
-  data_table.column("arrived", "Arrived", searchable: false),
-].list() + durations.map(((field, label)) => data_table.column(field, label, searchable: false))
+  data_table.column("boat", "Boat", width: 120),
+  data_table.column("arrived", "Arrived", width: 104, searchable: false),
+].list()
+  + durations.map(
+    ((field, label)) => data_table.column(field, label, width: 104, searchable: false)
+  )
 
 fn Row.of(share: Share) -> Row {
   Row {
@@ -96,7 +99,6 @@ pub view Stays() {
       label="Hours of each stay"
       empty="There are no stays to list."
       class="stay-table"
-      cards={false}
     >
       view cell(row, field) { <Cell row={row} field={field}/> }
     </data_table.Table>
