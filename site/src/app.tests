@@ -1,4 +1,8 @@
 import test_tabs { css, open_tab }
+import ./records/clock
+import ./rules/units { day, hour }
+import ./sample/sample
+import ./small_wharf { intruder, open_records, records }
 
 with test_tabs
 
@@ -15,4 +19,43 @@ test "nothing spills off a phone, and a laptop shows every column of the table" 
   expect not tab.overflows_horizontally(css("html"))
   tab.click("Paste records")
   expect not tab.overflows_horizontally(css("dialog"))
+}
+
+// On each of 50 days, 30 pairs of boats tie up. The inner one loads for 10 hours, and is then boxed
+// in for the other 10 that the outer one takes.
+fn long_wharf() -> Text {
+  var lines: List<Text> = [sample.headings]
+  for days in 0..50 {
+    for berth in 0..30 {
+      for row in 1..=2 {
+        (from, to) = (clock.iso(days * day), clock.iso(days * day + row * 10 * hour))
+        lines.push("Dhow {berth}-{row},{from},{berth * 40},{row},35,{from},{to}")
+      }
+    }
+  }
+
+  lines.join("\n")
+}
+
+test "three thousand stays on a long quay add up" {
+  set_time_limit(120s)
+  tab = open_records(long_wharf())
+  expect tab.texts(css(".totals dd:not(.share)"))
+    == ["45,000 h", "0 h", "15,000 h", "0 h", "60,000 h"]
+}
+
+test "a mistyped year stretches the season, and the page still works" {
+  year = each("0026", "2062", "9999")
+  tab = open_records(records + intruder.replace("2026", year))
+  tab.click("Fit season")
+  expect tab.texts(css(".sum dd")) == ["90 h"]
+  tab.click(css(".stays button", text: "Fajr"))
+  expect tab.texts(css(".boat")) == ["Fajr"]
+}
+
+test "clicking and typing at random doesn't break the page" {
+  set_time_limit(120s)
+  tab = open_records(records + intruder)
+  tab.set_frame_rate(4)
+  tab.run_random_steps(80)
 }
