@@ -1,5 +1,6 @@
 // The records as they're being pasted or corrected. The season doesn't change until they're
 // submitted.
+import browser
 import extra/code_view
 import widgets/toasts
 import ../sample/sample
@@ -24,6 +25,20 @@ pub fn open() {
   @is_open = true
 }
 
+pub action open_at(line: Int) {
+  restart if running
+
+  open()
+  await next_draw()
+  field = document.element("textarea#records")
+  caret = @text.lines().first_items(line - 1).sum(it => it.utf16_size() + 1)
+  field.set_selection_range(caret, caret)
+
+  // A browser scrolls to the caret only as the field takes the focus.
+  field.blur()
+  field.focus()
+}
+
 pub fn close() { @is_open = false }
 
 pub fn fill(records: Str) { @text = records }
@@ -43,7 +58,7 @@ pub action read_file(file: File) {
   restart if running
 
   if await Files.read_text(file) is some(contents) {
-    fill(contents)
+    fill(contents.strip_prefix("\u{feff}") else contents)
   } else {
     toasts.show(
       "That file isn't text. Save it as CSV UTF-8, or copy its cells and paste them.",
@@ -55,6 +70,7 @@ pub action read_file(file: File) {
 // The field edits the text directly, and only this file may do that.
 pub view Field(marks: List<code_view.Mark>) {
   <code_view.CodeField
+    id="records"
     aria-label="Records"
     placeholder={example}
     autofocus

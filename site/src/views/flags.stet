@@ -4,6 +4,7 @@ import ../records/clock
 import ../records/metres
 import ../rules/clashes { Clash }
 import ../rules/stay { Mooring }
+import ../state/draft
 import ../state/selection
 import ../state/spotlight
 import ../state/wharf
@@ -49,7 +50,7 @@ pub view Flags() {
       for problem in wharf.problems {
         <li class="left-out">
           <b>
-            "Line {problem.line} was left out"
+            <LineLink line={problem.line}/> " was left out"
             if not problem.boat.is_empty() { " ({problem.boat})" }
           </b>
           <span>{problem.message}</span>
@@ -75,14 +76,22 @@ view ClashRow(clash: Clash) {
       </button>
     </div>
     <span class="muted">{clock.range(clash.during())}</span>
-    <span>{describe(clash.first)}</span>
-    <span>{describe(clash.second)}</span>
+    <span><LineLink line={clash.first.line}/>": {describe(clash.first)}"</span>
+    <span><LineLink line={clash.second.line}/>": {describe(clash.second)}"</span>
   </li>
+}
+
+view LineLink(line: Int) {
+  if wharf.shows_sample {
+    "Line {line}"
+  } else {
+    <button class="link" on.click={draft.open_at(line)}>"Line {line}"</button>
+  }
 }
 
 fn describe(place: Mooring) -> Text {
   stay = wharf.current.timeline(place.stay)?.stay else panic("a mooring belongs to a stay")
   is_estimate = stay.is_departure_estimated and stay.moorings.last() == place
   doubt = if is_estimate { " (departure estimated)" } else { "" }
-  "Line {place.line}: {place.boat}, row {place.row}, {metres.range(place.along)}{doubt}"
+  "{place.boat}, row {place.row}, {metres.range(place.along)}{doubt}"
 }

@@ -39,3 +39,11 @@ test "a line that's left out is flagged, and so is one boat in two places" {
   expect tab.is_visible("2 flags")
     and tab.is_visible("This leaves out 1 line that couldn't be used.")
 }
+
+test "a flag opens the records at its line, and goes once that's corrected" {
+  tab = open_records(records.replace("\nDana,", "\n,"))
+  tab.click("Line 6")
+  tab.press("Z")
+  tab.click("Draw the season")
+  expect tab.count(css("#flags li")) == 0 and tab.texts(css(".sum dd")) == ["85 h"]
+}
