@@ -56,3 +56,15 @@ pub fn select_hours(tab: BrowserTab, from: F64, to: F64) {
 }
 
 pub fn measured(tab: BrowserTab) -> Text { "{tab.value("From")} to {tab.value("To")}" }
+
+// The hours at which an element starts and ends, inside a frame that's `hours` tall.
+pub fn hours_down(tab: BrowserTab, frame: Str, part: Str, hours: F64) -> List<F64> {
+  (outer, inner) = (tab.bounding_box(css(frame)), tab.bounding_box(css(part)))
+  [inner.y, inner.y + inner.height].map(y => ((y - outer.y) / outer.height * hours).round())
+}
+
+// The hours that each part of a strip stands for, if the whole strip is `hours` long.
+pub fn hours_across(tab: BrowserTab, strip: Str, hours: F64) -> List<F64> {
+  whole = tab.bounding_box(css(strip)).width
+  tab.bounding_boxes(css("{strip} .part")).map(part => (part.width / whole * hours).round())
+}

@@ -1,5 +1,5 @@
 import test_tabs { css }
-import ../small_wharf { intruder, open_records, records }
+import ../small_wharf { hours_down, intruder, open_records, records, select_hours }
 
 with test_tabs
 
@@ -27,4 +27,14 @@ test "a clash is hatched, and both boats are drawn where the records put them" {
 
 test "an outer boat's whole length is outlined" {
   expect open_records(records).attribute(css(".outline"), "d") == "M3000 360h4000v1080h-4000z"
+}
+
+test "the cursor and the period are marked at their times, on the chart and in the overview" {
+  tab = open_records(records)
+  select_hours(tab, 12.0, 20.0)
+  tab.click("Zoom in")  // The chart now shows 24 hours from 09:00.
+  expect hours_down(tab, "#chart", ".cursor", 24.0) == [9.0, 9.0]
+  expect hours_down(tab, "#chart", ".selection", 24.0) == [3.0, 11.0]
+  expect hours_down(tab, ".overview", ".window", 48.0) == [9.0, 33.0]
+  expect hours_down(tab, ".overview", ".measured", 48.0) == [12.0, 20.0]
 }

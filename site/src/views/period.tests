@@ -1,5 +1,7 @@
 import test_tabs { css, role }
-import ../small_wharf { chart_view, click_at, measured, open_records, records, select_hours }
+import ../small_wharf {
+  chart_view, click_at, hours_across, measured, open_records, records, select_hours,
+}
 
 with test_tabs
 
@@ -61,4 +63,8 @@ test "a period can be typed, and a mistake in it leaves the figures alone" {
   tab.type("To", "2026-03-02T23:30")
   tab.type("From", "2026-03-02T22:00")
   expect tab.is_visible("No boat was at the wharf in this period.")
+}
+
+test "the strip is divided as the totals are" {
+  expect hours_across(open_records(records), ".period .strip", 85.0) == [42.0, 18.0, 20.0, 5.0]
 }

@@ -1,5 +1,5 @@
 import test_tabs { css }
-import ../small_wharf { click_at, cursor_time, open_records, records }
+import ../small_wharf { click_at, cursor_time, hours_across, open_records, records }
 
 with test_tabs
 
@@ -9,6 +9,7 @@ test "a click on the chart tells the story of the boat that's drawn there" {
   expect tab.texts(css(".stay-card header")) == ["Amal 1 Mar 00:00 to 2 Mar 01:00, 25 h in all"]
   expect tab.texts(css(".spells li"))
     == ["Idle 2 h", "Working 8 h", "Boxed in 14 h by Bahar", "Idle 1 h"]
+  expect hours_across(tab, ".stay-card .strip", 25.0) == [2.0, 8.0, 14.0, 1.0]
   tab.click("Boxed in 14 h by Bahar")
   expect cursor_time(tab) == "Sun 1 Mar 2026, 10:00"
 

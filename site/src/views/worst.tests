@@ -34,3 +34,10 @@ test "choosing a delay shows it, even if that part of the quay was hidden" {
   expect tab.texts(css(".boat[aria-pressed=true]")) == ["Amal"]
   expect tab.is_visible("Quay 0–80 m") and tab.count(css(".band.boxed_in")) == 1
 }
+
+test "each stretch of quay has a column as tall as its hours" {
+  tab = open_records(records)
+  worst = tab.bounding_box(css(".columns-of-quay div:nth-child(2) span"))
+  other = tab.bounding_box(css(".columns-of-quay div:nth-child(4) span"))
+  expect (other.height / worst.height * 14.0).round() == 6.0
+}
