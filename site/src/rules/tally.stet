@@ -65,6 +65,7 @@ spec fn spent(spells: [Spell], activity: Activity, from: Int, to: Int) -> Int {
   })
 }
 
+// The proof lengthens the period a minute at a time, and each minute adds one to just one category.
 proof fn spent_is_counted(
   stay: Stay,
   wharf: [Mooring],
@@ -90,7 +91,6 @@ proof fn spent_is_counted(
   if from < to {
     spent_is_counted(stay, wharf, spells, activity, from, to - 1)
     one_more_minute(spells, activity, true_activity(stay, wharf, to - 1), from, to - 1)
-    range_list_join(from, to - 1, to)
   }
 }
 

@@ -133,6 +133,8 @@ fn next_change(stay: Stay, blocks: [Block], now: Int) -> Int {
   var next = next_edge(stay.loading, now, stay.during.to)
   for i, own in stay.moorings {
     invariant is_steady(stay.loading, now, next)
+
+    // None of the moorings so far starts or ends between now and `next`.
     invariant every seen in stay.moorings[..i] { is_steady(seen.during, now, next) }
 
     next = next_edge(own.during, now, next)
@@ -141,6 +143,8 @@ fn next_change(stay: Stay, blocks: [Block], now: Int) -> Int {
   spec next_of_her_own = next
   for i, block in blocks {
     invariant next <= next_of_her_own
+
+    // Nor does any of the blocks so far.
     invariant every seen in blocks[..i] { is_steady(seen.during, now, next) }
 
     next = next_edge(block.during, now, next)
