@@ -23,7 +23,7 @@ spec fn is_at(mooring: Mooring, row: Int, point: Int, minute: Int) -> Bool {
     and mooring.during.from <= minute < mooring.during.to
 }
 
-spec fn contradict(a: Mooring, b: Mooring) -> Bool {
+pub spec fn contradict(a: Mooring, b: Mooring) -> Bool {
   at_one_time = max(a.during.from, b.during.from) < min(a.during.to, b.during.to)
   in_one_place = a.row == b.row and max(a.along.from, b.along.from) < min(a.along.to, b.along.to)
   at_one_time and (in_one_place or a.boat == b.boat)

@@ -1,4 +1,5 @@
 // Works out when a boat left, where the records don't say.
+import ./clashes { contradict }
 import ./span { Span }
 import ./stay { Mooring, Stay, all_moorings }
 
@@ -7,6 +8,12 @@ import ./stay { Mooring, Stay, all_moorings }
 pub fn estimate_departures(edit stays: List<Stay>) {
   claim stays.size == old stays.size
   claim every i, before in old stays { is_as_recorded(stays[i], before) }
+  claim every i, before in old stays { leaves_by_the_rule(stays[i], before, wharf_of(stays)) }
+
+  // Estimating never makes a clash, and never hides one.
+  claim every i, one in old stays {
+    every j, another in old stays { has_same_clashes(stays[i], stays[j], one, another) }
+  }
 
   // Only an outer boat can hold up an inner one, so the outermost row is settled first.
   var rows = stays.filter_map(row_to_leave_from).sorted()
@@ -28,9 +35,51 @@ spec fn is_as_recorded(stay: Stay, recorded: Stay) -> Bool {
     and stay.moorings.size == recorded.moorings.size
     and every i, was in recorded.moorings {
       now = stay.moorings[i]
-      now.row == was.row and now.along == was.along and now.during.from == was.during.from
+      is_last = i == recorded.moorings.size - 1
+      now.boat == was.boat
+        and now.row == was.row
+        and now.along == was.along
+        and now.during.from == was.during.from
+        and if is_last { now.during.to >= was.during.to } else { now.during.to == was.during.to }
     }
 }
+
+// Her stay and her last mooring both end in the first minute, from her earliest, that she has gone.
+spec fn leaves_by_the_rule(stay: Stay, recorded: Stay, wharf: [Mooring]) -> Bool {
+  if not recorded.is_departure_estimated { return true }
+  last = recorded.moorings.last() else return true
+  stay.moorings.last()?.during.to == stay.during.to
+    and has_gone(last, wharf, stay.during.to)
+    and every minute in last.during.to..stay.during.to { not has_gone(last, wharf, minute) }
+}
+
+spec fn has_gone(last: Mooring, wharf: [Mooring], minute: Int) -> Bool {
+  is_covered = any other in wharf {
+    other.during.from <= minute < other.during.to
+      and other.row > last.row
+      and other.along.overlaps(last.along)
+  }
+
+  is_replaced = any other in wharf {
+    other.during.from == minute and other.row == last.row and other.along.overlaps(last.along)
+  }
+
+  is_back = any other in wharf { other.during.from == minute and other.boat == last.boat }
+  not is_covered or is_replaced or is_back
+}
+
+// The records never give a mooring that lasts no time, so this says nothing of one.
+spec fn has_same_clashes(one: Stay, another: Stay, one_before: Stay, another_before: Stay) -> Bool {
+  every i, a in one_before.moorings {
+    every j, b in another_before.moorings {
+      if not a.during.is_empty() and not b.during.is_empty() {
+        contradict(one.moorings[i], another.moorings[j]) == contradict(a, b)
+      }
+    }
+  }
+}
+
+spec fn wharf_of(stays: [Stay]) -> [Mooring] { stays.flat_map(stay => stay.moorings) }
 
 fn row_to_leave_from(stay: Stay) -> Int? {
   if stay.is_departure_estimated { stay.moorings.last()?.row } else { none }

@@ -1,5 +1,6 @@
+import ./clashes { Clash, find_clashes }
 import ./fixtures { moored }
-import ./stay { Mooring, Stay }
+import ./stay { Mooring, Stay, all_moorings }
 
 test "a period is shared out by boat, by spell and by stretch of quay" {
   season = Season([
@@ -25,6 +26,7 @@ type Row = Int where 1 <= it <= 3
 type Place { row: Row, position: Small, minutes: Small }
 
 type Plan {
+  regular: Small?,  // Plans with the same number are stays of one boat.
   arrives: Small,
   first: Place,
   second: Place?,
@@ -35,10 +37,11 @@ type Plan {
 const last_minute = 20
 
 fn planned(id: Int, plan: Plan) -> Stay {
+  boat = plan.regular.map(it => "Regular {it}") else "{id}"
   var moorings = List<Mooring>(), now: Int = plan.arrives
   for place in [some(plan.first), plan.second].filter_map(it => it) {
     (along, during) = (Span(place.position, place.position + 3), Span(now, now + place.minutes + 1))
-    moorings.push(Mooring { line: id, stay: id, boat: "{id}", row: place.row, along, during })
+    moorings.push(Mooring { line: id, stay: id, boat, row: place.row, along, during })
     now = during.to
   }
 
@@ -46,7 +49,7 @@ fn planned(id: Int, plan: Plan) -> Stay {
     Span.between(min(plan.arrives + plan.loading.0, now), min(plan.arrives + plan.loading.1, now))
   Stay {
     id,
-    boat: "{id}",
+    boat,
     during: Span(plan.arrives, now),
     loading,
     moorings,
@@ -65,9 +68,13 @@ fn model(stays: [Stay], period: Span) -> List<Tally> {
           and other.row > place.row
           and (other.along.from - place.along.from).abs() < 3
       )
-      if minute >= stay.during.to and not (stay.is_departure_estimated and is_covered) {
-        gone.add(stay.id)
-      }
+      tying_up = places.filter(other => other.stay != stay.id and other.during.from == minute)
+      is_replaced = tying_up.any(
+        other => other.row == place.row and (other.along.from - place.along.from).abs() < 3
+      )
+      is_back = tying_up.any(other => other.boat == stay.boat)
+      is_held = stay.is_departure_estimated and is_covered and not is_replaced and not is_back
+      if minute >= stay.during.to and not is_held { gone.add(stay.id) }
 
       if gone.has(stay.id) or minute < period.from or minute >= period.to { continue }
 
@@ -98,4 +105,18 @@ test "every figure agrees with the model" (plans: List<Plan>, from: Small, lengt
     expect delays(season, activity, period).sum(it => it.during.length()) == minutes
     expect stretches(season, activity, period).sum(it => it.minutes) == minutes
   }
+}
+
+test "a season flags just the records that clash if each boat leaves at her earliest" (
+  plans: List<Plan>,
+) {
+  stays = List.filled_by(plans.size, id => planned(id, plans[id]))
+  expect pairs(Season(stays).clashes) == pairs(find_clashes(all_moorings(stays)))
+}
+
+// A mooring is known here by its stay and its start, since an estimate changes its end.
+fn pairs(clashes: [Clash]) -> List<(Int, Int, Int, Int)> {
+  clashes
+    .map(it => (it.first.stay, it.first.during.from, it.second.stay, it.second.during.from))
+    .sorted()
 }
