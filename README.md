@@ -50,12 +50,24 @@ Records that put two boats in one place are flagged, and are drawn and counted j
 written. So are those that put one boat in two places. A line that can't be used is left out and
 flagged, so it blocks nobody. A period's totals say when either has happened.
 
+**A blank departure** is estimated. Her earliest minute is at or after the end of her loading, and
+later than her last arrival or move. She leaves in the first minute, from then on, in which:
+
+- nothing lies outside her, or
+- another boat ties up, by arriving or by moving, in her row and overlapping her length, or
+- she herself ties up anywhere, on another stay.
+
+Once she has gone she blocks nobody. A boat that ties up in her place before her earliest minute
+doesn't end her stay, and is flagged as a clash. A line that was left out ends nobody's stay. Her
+card, her flags and the download mark the departure as an estimate. A recorded departure stands, even
+if she was boxed in then, and whatever it clashes with.
+
+The estimate has a limit. She may really have left earlier or later, and a mistyped position can end
+an estimated stay without a flag.
+
 The brief leaves these open, and this is what the page does:
 
 - **Idle** is a fourth category, since the brief's three don't cover every hour.
-- **A blank departure** is estimated as the first minute, after her loading and her last move, at
-  which nothing lies outside her. Her card, her flags and the download mark it as an estimate. A
-  recorded departure stands even if she was boxed in then.
 - **Overlap** means at least a centimetre. Boats that touch end to end neither block nor clash.
 - **Worst stretches** are both of time and of quay. A boat counts in the 25 m where her middle lies.
 - **Held others** charges each boat that was in the way in full, so it can add up to more than the
@@ -74,12 +86,15 @@ These are proved for any stays, for calls that return:
 - A boat's figures for any period equal a count of its minutes, one by one (`rules/tally`).
 - Every pair of moorings that puts two boats in one place is found as a clash (`rules/clashes`).
 - When a visit's lines are accepted, each puts the boat in the row, at the position and from the time
-  that was read from it (`records/visit`). Estimating departures moves no boat, and leaves alone
-  every stay whose departure is recorded (`rules/departures`).
+  that was read from it (`records/visit`).
+- Given her earliest minute, an estimated departure is the first one that the rule above allows.
+  Estimating changes no recorded time, row or position. Two moorings clash afterwards exactly if they
+  would with each such boat leaving at her earliest minute, so long as both last a minute or more
+  (`rules/departures`).
 - A view that's fitted to the season or the quay stays inside it (`drawing/axis`).
 
 The rest is only tested. That includes reading the text, deciding which lines make a visit and which
-are refused, the time of an estimated departure, passing the whole wharf to those rules, the
+are refused, finding a boat's earliest minute, passing the whole wharf to those rules, the
 wharf's totals and worst stretches, and all that's drawn. Generated seasons are compared with a model
 that steps through them a minute at a time. Page tests compare the figures and drawings with a small
 wharf that was worked out by hand. Ctrl with the wheel isn't tested, because the test browser can't

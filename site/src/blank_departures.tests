@@ -80,6 +80,18 @@ test "a move into her place a minute before that is a clash" {
   expect clash_times(season) == ["4 Nov 07:59 to 6 Nov 08:00"]
 }
 
+test "if she moves once she's loaded, her earliest minute is the one after the move" {
+  (time, expected, clashes) = each(
+    ("06:00", "8 Nov 14:00 estimated, boxed in 102 h by Bahar", 1),
+    ("06:01", "5 Nov 06:01 estimated, boxed in 22 h 1 min by Bahar", 0),
+  )
+
+  season = adding(
+    "Amal,2025-11-05 06:00,50,1\nDana,2025-11-05 {time},60,1,30,2025-11-05 08:00,2025-11-06 08:00,"
+  )
+  expect outcome(season, amal) == expected and season.clashes.size == clashes
+}
+
 test "she has gone once she ties up on another stay" {
   name = each("Amal", "AMAL")
   season = adding("{name},2025-11-06 06:00,10,3,30,2025-11-06 08:00,2025-11-09 08:00,")

@@ -15,7 +15,9 @@ pub fn Clash.disputed(self) -> List<Span> {
   if @is_one_place() { [@first.along.within(@second.along)] } else { [@first.along, @second.along] }
 }
 
-fn have_one_place(a: Mooring, b: Mooring) -> Bool { a.row == b.row and a.along.overlaps(b.along) }
+pub fn have_one_place(a: Mooring, b: Mooring) -> Bool {
+  a.row == b.row and a.along.overlaps(b.along)
+}
 
 spec fn is_at(mooring: Mooring, row: Int, point: Int, minute: Int) -> Bool {
   mooring.row == row

@@ -1,10 +1,12 @@
 // Works out when a boat left, where the records don't say.
-import ./clashes { contradict }
+import ./clashes { contradict, have_one_place }
 import ./span { Span }
 import ./stay { Mooring, Stay, all_moorings }
 
-// A stay with no recorded departure comes here ending as soon as she's ready. This lengthens it to
-// the first minute in which nothing lies outside her.
+part proofs/departures
+
+// A stay with no recorded departure comes here ending at her earliest minute, when she's loaded and
+// has made her last move. This lengthens it to the first minute in which she's taken to have gone.
 pub fn estimate_departures(edit stays: List<Stay>) {
   claim stays.size == old stays.size
   claim every i, before in old stays { is_as_recorded(stays[i], before) }
@@ -18,12 +20,32 @@ pub fn estimate_departures(edit stays: List<Stay>) {
   // Only an outer boat can hold up an inner one, so the outermost row is settled first.
   var rows = stays.filter_map(row_to_leave_from).sorted()
   rows.dedup()
-  for row in reverse rows {
-    wharf = all_moorings(stays)
-    for edit stay in stays {
-      if row_to_leave_from(stay) == row { wait_until_clear(edit stay, wharf) }
+  prove every before in old stays {
+    if row_to_leave_from(before) is some(hers) { rows.has(hers) }
+  }
+
+  for at, row in reverse rows {
+    invariant are_as_recorded(stays, old stays)
+    invariant every i, before in old stays {
+      if row_to_leave_from(before) is some(hers) and rows[at..].has(hers) {
+        leaves_by_the_rule(stays[i], before, wharf_of(stays))
+      } else {
+        identical(stays[i], before)
+      }
+    }
+
+    spec earlier = stays
+    settle_row(edit stays, row)
+    prove every i, before in old stays {
+      if row_to_leave_from(before) is some(hers) and rows[at + 1..].has(hers) {
+        leaves_by_the_rule(stays[i], before, wharf_of(stays))
+      }
+    } by {
+      still_leaves_by_the_rule(earlier, stays, row, stays[i], before)
     }
   }
+
+  proof the_rule_keeps_clashes(stays, old stays)
 }
 
 // No boat is moved, and no recorded time is changed.
@@ -85,17 +107,75 @@ fn row_to_leave_from(stay: Stay) -> Int? {
   if stay.is_departure_estimated { stay.moorings.last()?.row } else { none }
 }
 
-fn wait_until_clear(edit stay: Stay, wharf: [Mooring]) {
+fn settle_row(edit stays: List<Stay>, row: Int) {
+  claim changes_only(row, stays, old stays)
+  claim every i, before in old stays {
+    if row_to_leave_from(before) == row { leaves_by_the_rule(stays[i], before, wharf_of(stays)) }
+  }
+
+  wharf = all_moorings(stays)
+  for edit stay in stays {
+    if row_to_leave_from(stay) == row { wait_until_gone(edit stay, wharf) }
+  }
+
+  prove changes_only(row, stays, old stays)
+  prove every i, before in old stays {
+    if row_to_leave_from(before) == row { leaves_by_the_rule(stays[i], before, wharf) }
+  }
+
+  prove every i, before in old stays {
+    if row_to_leave_from(before) == row { leaves_by_the_rule(stays[i], before, wharf_of(stays)) }
+  } by {
+    still_leaves_by_the_rule(old stays, stays, row, stays[i], before)
+  }
+}
+
+fn wait_until_gone(edit stay: Stay, wharf: [Mooring]) {
   require stay.is_departure_estimated
   claim is_as_recorded(stay, old stay)
+  claim leaves_by_the_rule(stay, old stay, wharf)
 
   edit last = stay.moorings.last() else return
+  gone_at = first_displaced(last, wharf, first_clear(last, wharf))
+  last.during = Span(last.during.from, gone_at)
+  stay.during = Span(stay.during.from, gone_at)
+}
+
+// The first minute, from her earliest, in which nothing lies outside her.
+fn first_clear(last: Mooring, wharf: [Mooring]) -> Int {
+  claim result >= last.during.to
+  claim not any other in wharf { other.during.has(result) and other.is_outside(last) }
+  claim every minute in last.during.to..result {
+    any other in wharf { other.during.has(minute) and other.is_outside(last) }
+  }
+
   outside = wharf.filter(other => other.during.to > last.during.to and other.is_outside(last))
   var clear_at = last.during.to
   while outside.first_where(other => other.during.has(clear_at)) is some(blocker) {
     clear_at = blocker.during.to
   }
 
-  last.during = Span(last.during.from, clear_at)
-  stay.during = Span(stay.during.from, clear_at)
+  clear_at
+}
+
+// The first minute, from her earliest, in which a boat ties up in her place or she ties up again.
+// If there's none before `limit`, it's `limit`.
+fn first_displaced(last: Mooring, wharf: [Mooring], limit: Int) -> Int {
+  var first = limit
+  for at, other in wharf {
+    invariant first <= limit
+    invariant every seen in wharf[..at] {
+      if last.during.to <= seen.during.from < first { not displaces(seen, last) }
+    }
+
+    if last.during.to <= other.during.from < first and displaces(other, last) {
+      first = other.during.from
+    }
+  }
+
+  first
+}
+
+fn displaces(other: Mooring, last: Mooring) -> Bool {
+  have_one_place(other, last) or other.boat == last.boat
 }

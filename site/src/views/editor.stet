@@ -88,7 +88,9 @@ view ColumnGuide() {
     <dt>"Loading from, Loading to"</dt>
     <dd>"Or give Loading hours, which count from when she reaches row 1."</dd>
     <dt>"Left"</dt>
-    <dd>"If it's blank, she's taken to leave as soon as she's loaded and has a clear way out."</dd>
+    <dd>
+      "If it's blank, it's estimated. Once she's loaded and past her last arrival or move, she leaves in the first minute that nothing lies outside her, or another boat ties up in her row and overlaps her, or she ties up on another stay."
+    </dd>
     <dt>"When she moves"</dt>
     <dd>"Add a line with just her name, the time, and her new position and row."</dd>
   </dl>

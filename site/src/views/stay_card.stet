@@ -40,7 +40,7 @@ view Story(history: Timeline) {
     if @stay.is_departure_estimated {
       <span
         class="badge"
-        data-tip="The records don't say when she left, so this is the first minute that she could have."
+        data-tip="The records don't say when she left, so this is the first minute after she was ready that her way was clear, her place was taken or she tied up again."
       >
         "Departure estimated"
       </span>
