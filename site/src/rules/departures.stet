@@ -26,6 +26,8 @@ pub fn estimate_departures(edit stays: List<Stay>) {
 
   for at, row in reverse rows {
     invariant are_as_recorded(stays, old stays)
+
+    // The rows further out are settled, and the others haven't been touched.
     invariant every i, before in old stays {
       if row_to_leave_from(before) is some(hers) and rows[at..].has(hers) {
         leaves_by_the_rule(stays[i], before, wharf_of(stays))
@@ -36,6 +38,8 @@ pub fn estimate_departures(edit stays: List<Stay>) {
 
     spec earlier = stays
     settle_row(edit stays, row)
+
+    // That doesn't upset the rows further out.
     prove every i, before in old stays {
       if row_to_leave_from(before) is some(hers) and rows[at + 1..].has(hers) {
         leaves_by_the_rule(stays[i], before, wharf_of(stays))
@@ -118,7 +122,7 @@ fn settle_row(edit stays: List<Stay>, row: Int) {
     if row_to_leave_from(stay) == row { wait_until_gone(edit stay, wharf) }
   }
 
-  prove changes_only(row, stays, old stays)
+  // The rule held of the wharf as it was, and so it holds of the wharf as it is now.
   prove every i, before in old stays {
     if row_to_leave_from(before) == row { leaves_by_the_rule(stays[i], before, wharf) }
   }

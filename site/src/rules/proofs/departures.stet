@@ -25,17 +25,8 @@ proof fn still_leaves_by_the_rule(
   require leaves_by_the_rule(stay, recorded, wharf_of(earlier))
   claim leaves_by_the_rule(stay, recorded, wharf_of(stays))
 
-  prove every i, before in earlier {
-    every j, was in before.moorings { are_twins(was, stays[i].moorings[j], row) }
-  }
-
   each_has_a_twin(earlier, stays, row)
   each_has_a_twin(stays, earlier, row)
-  if recorded.moorings.last() is some(last) {
-    prove every minute: Int {
-      has_gone(last, wharf_of(earlier), minute) == has_gone(last, wharf_of(stays), minute)
-    }
-  }
 }
 
 // They're alike, except that in `row` they may end at different times.
