@@ -1,0 +1,46 @@
+// Sheets with headings that the page doesn't understand.
+import test_tabs { BrowserTab, css, open_tab }
+
+const misnamed = """
+  Boat,Arrived,Position,Row,Length,Start loading,Finish loading,Left
+  Amal,2025-11-03 06:00,10,1,30,2025-11-03 08:00,2025-11-04 08:00,2025-11-06 06:00
+  Bahar,2025-11-03 12:00,15,2,30,2025-11-03 14:00,2025-11-05 14:00,2025-11-05 15:00
+  """
+
+const with_cargo = """
+  Boat,Arrived,Position,Row,Length,Loading from,Loading to,Left,Cargo
+  Amal,2025-11-03 06:00,10,1,30,2025-11-03 08:00,2025-11-04 08:00,2025-11-06 06:00,Rice
+  Bahar,2025-11-03 12:00,15,2,30,2025-11-03 14:00,2025-11-05 14:00,2025-11-05 15:00,Tea
+  """
+
+const refusal = "The first line has to name the columns. It's missing one of Loading from, Loading to or Loading hours."
+
+fn pasted(text: Str) -> BrowserTab {
+  tab = open_tab("/")
+  tab.click("Paste records")
+  tab.paste("Records", text)
+  tab
+}
+
+test "a sheet with no known heading for loading is refused" with test_tabs {
+  (text, ignored) = each(
+    (misnamed, "Ignored columns: “Start loading”, “Finish loading”."),
+    (
+      "Boat,Arrived,Position,Row,Length,Loading time,Left\nAmal,2025-11-03 06:00,10,1,30,24,2025-11-06 06:00",
+      "Ignored column: “Loading time”.",
+    ),
+  )
+
+  tab = pasted(text)
+  expect tab.texts(css(".preview p")) == ["Line 1: {refusal}", ignored]
+  expect tab.is_disabled("Draw the season")
+}
+
+test "an ignored column is named, but it's no flag, and the season is drawn" with test_tabs {
+  tab = pasted(with_cargo)
+  expect tab.texts(css(".preview p"))
+    == ["Read 2 stays, from 3 Nov 2025 to 6 Nov 2025.", "Ignored column: “Cargo”."]
+  tab.click("Draw the season")
+  expect tab.texts(css(".totals dd:not(.share)")) == ["72 h", "2 h", "31 h", "18 h", "123 h"]
+  expect tab.count(css(".flag-link, .caveat, #flags li")) == 0
+}
