@@ -62,6 +62,11 @@ fn read_rows(text: Str) -> List<(Int, List<Text>)> {
 }
 
 fn read_headings(line: Int, headings: [Text]) -> List<Column?> {
+  // Otherwise every boat would seem to have left without loading.
+  claim if succeeds {
+    result.has(Column.loading_from) or result.has(Column.loading_to) or result.has(Column.loading_hours)
+  }
+
   columns = headings.map(heading => Column.with_heading(heading))
   missing = Column.all.filter(column => column.is_required and not columns.has(column))
   if not missing.is_empty() {

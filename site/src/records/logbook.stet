@@ -5,7 +5,8 @@ import ./entries { Entry, Problem, read_entries }
 import ./visit
 
 // Each line after the headings is either a mooring in one of the stays, or one of the problems.
-pub data Logbook { stays: List<Stay>, problems: List<Problem> }
+// Each column with a heading is either read, or named in `ignored_headings`.
+pub data Logbook { stays: List<Stay>, problems: List<Problem>, ignored_headings: List<Text> = [] }
 
 pub fn Logbook.read(text: Str) -> Logbook {
   var stays = List<Stay>(), unread = List<Problem>(), unused = List<Problem>()

@@ -85,3 +85,57 @@ test "no line is lost or used twice" (
     all_moorings(logbook.stays).map(it => it.line) + logbook.problems.map(it => it.line)
   expect accounted_for.sorted() == List.filled_by(rows.size, i => i + 2)
 }
+
+type Meaning = loading | other | unknown | blank
+
+table Heading | typed: Str       | meaning: Meaning {
+  row         | "Row"            | :other
+  left        | "Sailed"         | :other
+  from        | "loading FROM"   | :loading
+  to          | "Ready"          | :loading
+  hours       | "Loading hours"  | :loading
+  start       | "Start loading"  | :unknown
+  time        | "Loading  TIME"  | :unknown
+  cargo       | "Cargo, in tons" | :unknown
+  arabic      | "الحمولة"        | :unknown
+  number      | "#"              | :unknown
+  empty       | ""               | :blank
+  space       | " "              | :blank
+}
+
+type Headings = List<(Heading, Small)> where it.size <= 6
+
+test "every ignored column is named, and a sheet is only read if a loading column is known" (
+  drawn: Headings,
+  has_row: Bool,
+  has_open_quote: Bool,
+) {
+  added = drawn + if has_row { [(Heading.row, 3)] } else { [] }
+  var columns: List<(Text, Text, Meaning)> = [
+    ("Boat", "Noor", :other),
+    ("Arrived", clock.iso(0), :other),
+    ("Position", "0", :other),
+    ("Length", "30", :other),
+  ]
+  for (heading, place) in added {
+    cell: Text = match heading {
+      :row => "1"
+      :left => clock.iso(60)
+      else => ""
+    }
+
+    columns.insert(min(place, columns.size), (heading.typed, cell, heading.meaning))
+  }
+
+  lines = [columns.map(it => "\"{it.0}\"").join(","), columns.map(it => it.1).join(",")]
+  logbook = Logbook.read(lines.join("\n") + if has_open_quote { "\n\"Dana" } else { "" })
+  expect logbook.ignored_headings == columns.filter(it => it.2 == :unknown).map(it => it.0)
+
+  known = added.map(it => it.0).filter(it => it.meaning is :loading | :other)
+  is_readable = known.has(:row)
+    and known.any(it => it.meaning == :loading)
+    and Set.of(known).size == known.size
+    and not has_open_quote
+  expect logbook.problems.all(it => it.line == 2) == is_readable
+  expect logbook.stays.size == Int(is_readable and known.has(:left))
+}
