@@ -31,9 +31,15 @@ Bahar,2025-11-06 09:00,12,1
 
 Position is the metres from the start of the quay to the boat's nearer end, and row 1 is against the
 quay. A line with no length is a move, and so is one that starts in the minute that her last line
-ends. Columns can be in any order, and others are ignored. A Loading hours column can stand in for a
-blank end of the loading, and with no start given, she starts when she reaches row 1. Dates with
-slashes have the day first. Seconds are dropped, and there are no time zones.
+ends. Columns can be in any order. A Loading hours column can stand in for a blank end of the
+loading, and with no start given, she starts when she reaches row 1. Dates with slashes have the day
+first. Seconds are dropped, and there are no time zones.
+
+A sheet is refused unless it has headings that are understood as Boat, Arrived, Position, Row, Length,
+and at least one of Loading from, Loading to and Loading hours. A heading that isn't understood is
+never guessed at. Its column is ignored, and the dialog names it as you typed it, in the sheet's
+order, even if the sheet is refused. Blank headings aren't named. An ignored column is no flag, and
+doesn't stop you from drawing.
 
 ## The rules
 
@@ -91,9 +97,11 @@ These are proved for any stays, for calls that return:
   Estimating changes no recorded time, row or position. Two moorings clash afterwards exactly if they
   would with each such boat leaving at her earliest minute, so long as both last a minute or more
   (`rules/departures`).
+- Headings are accepted only if one was understood as a loading column (`records/entries`).
 - A view that's fitted to the season or the quay stays inside it (`drawing/axis`).
 
-The rest is only tested. That includes reading the text, deciding which lines make a visit and which
+The rest is only tested. That includes reading the text, understanding headings, accepting a sheet
+that has the right ones and naming those that are ignored, deciding which lines make a visit and which
 are refused, finding a boat's earliest minute, passing the whole wharf to those rules, the
 wharf's totals and worst stretches, and all that's drawn. Generated seasons are compared with a model
 that steps through them a minute at a time. Page tests compare the figures and drawings with a small

@@ -48,13 +48,22 @@ pub fn read_entries(text: Str, edit problems: List<Problem>) -> List<Entry> {
   entries
 }
 
+// The headings that aren't understood, as they were typed. Nothing below them is read, so they're
+// found even in a sheet that's refused.
+pub fn ignored_headings(text: Str) -> List<Text> {
+  // If the first line can't be split, there are no headings, and read_entries says why.
+  rows = read_rows(text, most: 1) catch _ { return [] }
+  (_, headings) = rows.first() else return []
+  headings.filter(heading => not heading.is_blank() and Column.with_heading(heading) is none)
+}
+
 // The cells of each line that isn't blank, with the line's number.
-fn read_rows(text: Str) -> List<(Int, List<Text>)> {
+fn read_rows(text: Str, most: Int? = none) -> List<(Int, List<Text>)> {
   separator = csv.guess_separator(text)
   repaired =
     csv.repair(text, separator, csv.Leniency { quotes: :allow_bare, trim_around_quotes: true })
   var reader = csv.reader(repaired, separator), rows = List<(Int, List<Text>)>()
-  while reader.next() {
+  while rows.size != most and reader.next() {
     if not reader.row.all(cell => cell.is_blank()) { rows.push((reader.line, reader.row)) }
   }
 
@@ -64,13 +73,21 @@ fn read_rows(text: Str) -> List<(Int, List<Text>)> {
 fn read_headings(line: Int, headings: [Text]) -> List<Column?> {
   // Otherwise every boat would seem to have left without loading.
   claim if succeeds {
-    result.has(Column.loading_from) or result.has(Column.loading_to) or result.has(Column.loading_hours)
+    result.has(Column.loading_from)
+      or result.has(Column.loading_to)
+      or result.has(Column.loading_hours)
   }
 
   columns = headings.map(heading => Column.with_heading(heading))
-  missing = Column.all.filter(column => column.is_required and not columns.has(column))
+  var missing = Column.all
+    .filter(column => column.is_required and not columns.has(column))
+    .map(column => "{column.heading}")
+  if not columns.any(it => it is some(:loading_from | :loading_to | :loading_hours)) {
+    missing.push("one of Loading from, Loading to or Loading hours")
+  }
+
   if not missing.is_empty() {
-    names = missing.map(column => "{column.heading}").join(", ")
+    names = missing.join(", ")
     fail Problem { line, message: "The first line has to name the columns. It's missing {names}." }
   }
 

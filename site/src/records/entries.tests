@@ -1,8 +1,8 @@
-const headings = "Boat,Arrived,Position,Row,Length\n"
+const headings = "Boat,Arrived,Position,Row,Length,Loading hours\n"
 
 test "a paste from a spreadsheet may have its columns in any order, and others besides" {
   var problems = List<Problem>()
-  text = "Row\tCargo\tDhow\tLength (m)\tPosition\tArrival\r\n\r\n2\tRice, tea\t Al Noor \t28.5\t100\t1/1/1970 2:00\r\n\t\t\t\r\n"
+  text = "Row\tCargo\tDhow\tLength (m)\tPosition\tArrival\tReady\r\n\r\n2\tRice, tea\t Al Noor \t28.5\t100\t1/1/1970 2:00\r\n\t\t\t\r\n"
   [entry] = read_entries(text, edit problems) else panic("there should be one")
   expect (entry.line, entry.at, entry.position, entry.row) == (3, 120, 10_000, 2)
   expect entry.boat == "Al Noor" and entry.length == 2850 and problems.is_empty()
@@ -16,7 +16,7 @@ test "a bad line is reported by its number, and the others are still read" {
     ("B,1970-01-01 00:00,-5,1,30", "Position should be"),
     ("B,1970-01-01 00:00,0,0,30", "Row should be"),
     ("B,1970-01-01 00:00,0,1,0", "Length should be"),
-    ("B,1970-01-01 00:00,0,1,30,5", "There are more cells"),
+    ("B,1970-01-01 00:00,0,1,30,5,8", "There are more cells"),
   )
 
   var problems = List<Problem>()
@@ -27,8 +27,13 @@ test "a bad line is reported by its number, and the others are still read" {
 
 test "text with missing or doubled headings, or an open quote, is refused whole" {
   var problems = List<Problem>()
-  expect read_entries("Boat,Arrived,Length", edit problems) fails Problem {
+  expect read_entries("Boat,Arrived,Length,Loading to", edit problems) fails Problem {
     message: "The first line has to name the columns. It's missing Position, Row.",
+    ..,
+  }
+
+  expect read_entries("Boat,Arrived,Length", edit problems) fails Problem {
+    message: "The first line has to name the columns. It's missing Position, Row, one of Loading from, Loading to or Loading hours.",
     ..,
   }
 

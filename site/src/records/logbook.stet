@@ -6,12 +6,13 @@ import ./visit
 
 // Each line after the headings is either a mooring in one of the stays, or one of the problems.
 // Each column with a heading is either read, or named in `ignored_headings`.
-pub data Logbook { stays: List<Stay>, problems: List<Problem>, ignored_headings: List<Text> = [] }
+pub data Logbook { stays: List<Stay>, problems: List<Problem>, ignored_headings: List<Text> }
 
 pub fn Logbook.read(text: Str) -> Logbook {
   var stays = List<Stay>(), unread = List<Problem>(), unused = List<Problem>()
+  ignored_headings = entries.ignored_headings(text)
   all_entries = read_entries(text, edit unread) catch problem {
-    return Logbook { stays, problems: [problem] }
+    return Logbook { stays, problems: [problem], ignored_headings }
   }
 
   for name, hers in all_entries.group_by(entry => unicode.name_key(entry.boat)) {
@@ -30,6 +31,7 @@ pub fn Logbook.read(text: Str) -> Logbook {
   Logbook {
     stays: stays.sorted_by(it => (it.during.from, it.id)),
     problems: (unread + unused).sorted_by(it => it.line),
+    ignored_headings,
   }
 }
 

@@ -72,7 +72,15 @@ view Preview(book: Logbook) {
         "{book.problems.size.with_noun("line", "lines")} will be left out, and listed under Flagged records."
       </p>
     }
+    <IgnoredColumns headings={book.ignored_headings}/>
   </div>
+}
+
+view IgnoredColumns(headings: List<Text>) {
+  if not headings.is_empty() {
+    noun = if headings.size == 1 { "column" } else { "columns" }
+    <p class="ignored">"Ignored {noun}: {headings.map(it => "“{it.trim()}”").join(", ")}."</p>
+  }
 }
 
 view ColumnGuide() {
@@ -86,7 +94,9 @@ view ColumnGuide() {
     <dt>"Row"</dt>
     <dd>"1 is against the quay, 2 is tied outside that, and so on."</dd>
     <dt>"Loading from, Loading to"</dt>
-    <dd>"Or give Loading hours, which count from when she reaches row 1."</dd>
+    <dd>
+      "Or give Loading hours, which count from when she reaches row 1. A sheet needs one of the three."
+    </dd>
     <dt>"Left"</dt>
     <dd>
       "If it's blank, it's estimated. Once she's loaded and past her last arrival or move, she leaves in the first minute that nothing lies outside her, or another boat ties up in her row and overlaps her, or she ties up on another stay."
