@@ -44,3 +44,11 @@ test "an ignored column is named, but it's no flag, and the season is drawn" wit
   expect tab.texts(css(".totals dd:not(.share)")) == ["72 h", "2 h", "31 h", "18 h", "123 h"]
   expect tab.count(css(".flag-link, .caveat, #flags li")) == 0
 }
+
+test "ignored headings are drawn in the sheet's order, whatever their script" with test_tabs {
+  tab = pasted(with_cargo.replace("Cargo", "الحمولة,الوكيل,2025,, Notes, Notes"))
+  expect tab.texts(css(".preview .ignored"))
+    == ["Ignored columns: “الحمولة”, “الوكيل”, “2025”, “Notes”, “Notes”."]
+  starts = tab.bounding_boxes(css(".preview bdi")).map(it => it.x)
+  expect starts.size == 5 and starts == starts.sorted()
+}

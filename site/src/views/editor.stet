@@ -79,7 +79,15 @@ view Preview(book: Logbook) {
 view IgnoredColumns(headings: List<Text>) {
   if not headings.is_empty() {
     noun = if headings.size == 1 { "column" } else { "columns" }
-    <p class="ignored">"Ignored {noun}: {headings.map(it => "“{it.trim()}”").join(", ")}."</p>
+    <p class="ignored">
+      "Ignored {noun}: "
+      for i, heading in headings key i {
+        if i > 0 { ", " }
+        // Without bdi, a run of Arabic headings would be drawn in reverse order.
+        "“"<bdi>{heading.trim()}</bdi>"”"
+      }
+      "."
+    </p>
   }
 }
 
