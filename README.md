@@ -39,7 +39,8 @@ A sheet is refused unless it has headings that are understood as Boat, Arrived, 
 and at least one of Loading from, Loading to and Loading hours. A heading that isn't understood is
 never guessed at. Its column is ignored, and the dialog names it as you typed it, in the sheet's
 order, even if the sheet is refused. Blank headings aren't named. An ignored column is no flag, and
-doesn't stop you from drawing.
+doesn't stop you from drawing. Saved records open without the dialog, so ignored columns are also
+named under the totals, and a saved sheet that's refused shows the reason in place of the season.
 
 ## The rules
 

@@ -1,6 +1,7 @@
 import widgets/toasts
 import widgets/tooltips
 import ./state/draft
+import ./state/wharf
 import ./views/chart { Chart }
 import ./views/editor { Editor }
 import ./views/flags { Flags }
@@ -11,29 +12,34 @@ import ./views/plan { MomentBar, Plan }
 import ./views/stay_card { StayCard }
 import ./views/stays { Stays }
 import ./views/toolbar { Toolbar }
+import ./views/unread { Refusal }
 import ./views/worst { WorstStretches }
 
 view Page() {
   <div class="page">
     <Masthead/>
     <main>
-      <section id="wharf" class="panel wharf" aria-label="The wharf">
-        <MomentBar/>
-        <Plan/>
-        <Chart/>
-        <Overview/>
-        <Toolbar/>
-        <StayCard/>
-      </section>
-      <aside class="panel">
-        <Period/>
-        <WorstStretches/>
-      </aside>
-      <Stays/>
-      <Flags/>
+      if wharf.is_refused { <Refusal/> } else { <Panels/> }
     </main>
     if draft.is_open { <Editor/> }
     <toasts.ToastList/>
     <tooltips.Tooltips/>
   </div>
+}
+
+view Panels() {
+  <section id="wharf" class="panel wharf" aria-label="The wharf">
+    <MomentBar/>
+    <Plan/>
+    <Chart/>
+    <Overview/>
+    <Toolbar/>
+    <StayCard/>
+  </section>
+  <aside class="panel">
+    <Period/>
+    <WorstStretches/>
+  </aside>
+  <Stays/>
+  <Flags/>
 }

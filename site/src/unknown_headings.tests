@@ -1,5 +1,6 @@
 // Sheets with headings that the page doesn't understand.
 import test_tabs { BrowserTab, css, open_tab }
+import ./small_wharf { open_records }
 
 const misnamed = """
   Boat,Arrived,Position,Row,Length,Start loading,Finish loading,Left
@@ -51,4 +52,30 @@ test "ignored headings are drawn in the sheet's order, whatever their script" wi
     == ["Ignored columns: “الحمولة”, “الوكيل”, “2025”, “Notes”, “Notes”."]
   starts = tab.bounding_boxes(css(".preview bdi")).map(it => it.x)
   expect starts.size == 5 and starts == starts.sorted()
+}
+
+test "a saved sheet that's refused says why, shows no figures, and can be corrected"
+    with test_tabs {
+  tab = open_records(misnamed)
+  expect tab.texts(css("main :is(h2, p)")) == [
+    "Your records can't be drawn",
+    "Line 1: {refusal}",
+    "Ignored columns: “Start loading”, “Finish loading”.",
+    "Your records are still saved. Choose Edit records to correct them.",
+  ]
+  expect tab.texts(css(".masthead p, .flag-link")) == ["Your records"]
+
+  tab.click("Edit records")
+  expect tab.value("Records") == misnamed
+  tab.type("Records", "")
+  tab.paste("Records", misnamed.replace("Start loading,Finish loading", "Loading from,Loading to"))
+  tab.click("Draw the season")
+  expect tab.texts(css(".sum dd")) == ["123 h"] and tab.count(css(".ignored")) == 0
+}
+
+test "a saved sheet's ignored columns are named without opening the dialog" with test_tabs {
+  tab = open_records(with_cargo.replace("Left", "Gone"))
+  expect tab.texts(css(".period .ignored")) == ["Ignored columns: “Gone”, “Cargo”."]
+  tab.click("Sample season")
+  expect tab.count(css(".ignored")) == 0
 }

@@ -20,6 +20,8 @@ pub live records: Text = if @shows_sample { sample.records() } else { @own_recor
 live book = Logbook.read(@records)
 
 pub live problems = @book.problems
+pub live ignored_headings = @book.ignored_headings
+pub live is_refused = @book.stays.is_empty()
 pub live current = Season(@book.stays)
 
 pub fn show_sample(is_shown: Bool) { @saved.change(it => it.shows_sample = is_shown) }

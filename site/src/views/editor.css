@@ -11,8 +11,6 @@
 
 .preview { min-height: 2.6rem; }
 
-.ignored { white-space: pre-wrap; overflow-wrap: anywhere; }
-
 .column-guide {
   display: grid;
   grid-template-columns: auto 1fr;

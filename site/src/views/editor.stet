@@ -7,6 +7,7 @@ import ../records/logbook { Logbook }
 import ../sample/sample
 import ../state/draft
 import ../state/wharf
+import ./unread { IgnoredColumns }
 
 const most_problems_listed = 3
 
@@ -74,21 +75,6 @@ view Preview(book: Logbook) {
     }
     <IgnoredColumns headings={book.ignored_headings}/>
   </div>
-}
-
-view IgnoredColumns(headings: List<Text>) {
-  if not headings.is_empty() {
-    noun = if headings.size == 1 { "column" } else { "columns" }
-    <p class="ignored">
-      "Ignored {noun}: "
-      for i, heading in headings key i {
-        if i > 0 { ", " }
-        // Without bdi, a run of Arabic headings would be drawn in reverse order.
-        "“"<bdi>{heading.trim()}</bdi>"”"
-      }
-      "."
-    </p>
-  }
 }
 
 view ColumnGuide() {

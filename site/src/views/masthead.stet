@@ -12,7 +12,7 @@ pub view Masthead() {
       <h1>"Wharf Mooring History"</h1>
       <p>{summary()}</p>
     </hgroup>
-    <FlagsLink/>
+    if not wharf.is_refused { <FlagsLink/> }
     if wharf.own_records.is_empty() {
       <button class="primary" on.click={draft.open()}>
         <Icon name={icons.clipboard_paste}/>"Paste records"
@@ -35,6 +35,7 @@ pub view Masthead() {
 
 fn summary() -> Text {
   source = if wharf.shows_sample { "A made-up season on Dubai Creek" } else { "Your records" }
+  if wharf.is_refused { return source }
   stays = wharf.current.timelines.size.with_noun("stay", "stays")
   dates = wharf.current.dates
   "{source}: {stays}, {clock.long_date(dates.from)} to {clock.long_date(dates.to - 1)}"

@@ -8,6 +8,7 @@ import ../state/selection
 import ../state/viewport
 import ../state/wharf
 import ./flags { Caveat }
+import ./unread { IgnoredColumns }
 
 pub view Period() {
   <section class="period" aria-label="The period">
@@ -24,6 +25,7 @@ pub view Period() {
     <PeriodFields/>
     <Totals tally={report.total(wharf.current, selection.period)}/>
     <Caveat/>
+    <IgnoredColumns headings={wharf.ignored_headings}/>
   </section>
 }
 

@@ -1,0 +1,29 @@
+// Says which columns of a sheet weren't read, or why none of it was.
+import ../state/wharf
+
+pub view IgnoredColumns(headings: List<Text>) {
+  if not headings.is_empty() {
+    noun = if headings.size == 1 { "column" } else { "columns" }
+    <p class="ignored">
+      "Ignored {noun}: "
+      for i, heading in headings key i {
+        if i > 0 { ", " }
+        // Without bdi, a run of Arabic headings would be drawn in reverse order.
+        "“"<bdi>{heading.trim()}</bdi>"”"
+      }
+      "."
+    </p>
+  }
+}
+
+// The dialog won't draw a sheet that's refused, but the browser may have one from an earlier visit.
+pub view Refusal() {
+  <section class="panel refusal">
+    <h2>"Your records can't be drawn"</h2>
+    for problem in wharf.problems {
+      <p class="danger">"Line {problem.line}: {problem.message}"</p>
+    }
+    <IgnoredColumns headings={wharf.ignored_headings}/>
+    <p>"Your records are still saved. Choose Edit records to correct them."</p>
+  </section>
+}
