@@ -100,3 +100,15 @@ test "the season is drawn even if the browser has no room to save it" {
   replace_with(tab, records)
   expect summary(tab) == three_stays
 }
+
+test "the note on Left gives each way that an estimated stay ends" {
+  tab = open_records(records)
+  tab.click("Edit records")
+  for way in [
+    "nothing lies outside her",
+    "another boat ties up in her row and overlaps her",
+    "she ties up on another stay",
+  ] {
+    expect tab.has_text(css(".column-guide"), way)
+  }
+}
