@@ -165,6 +165,7 @@ fn first_clear(last: Mooring, wharf: [Mooring]) -> Int {
 // The first minute, from her earliest, in which a boat ties up in her place or she ties up again.
 // If there's none before `limit`, it's `limit`.
 fn first_displaced(last: Mooring, wharf: [Mooring], limit: Int) -> Int {
+  if limit <= last.during.to { return limit }
   var first = limit
   for at, other in wharf {
     invariant first <= limit
