@@ -21,6 +21,47 @@ pub fn to_stay(boat: Str, entries: [Entry]) -> Stay {
     }
   }
 
+  // She keeps each place until she ties up at the next, and the last one until she leaves.
+  claim if succeeds {
+    result.during.from == entries[0].at and every i, mooring in result.moorings {
+      mooring.during.to == if i + 1 < entries.size { entries[i + 1].at } else { result.during.to }
+    }
+  }
+
+  // She's the same boat, of the same length, wherever she moves.
+  claim if succeeds {
+    result.id == entries[0].line and result.boat == boat and every mooring in result.moorings {
+      every entry in entries {
+        if entry.length is some(length) { mooring.along.to == mooring.along.from + length }
+      }
+    }
+  }
+
+  // A recorded departure stands, and only a blank one is marked as an estimate.
+  claim if succeeds {
+    every i, entry in entries {
+      if gives_departure(entries, i) { entry.left == result.during.to }
+    }
+  }
+
+  claim if succeeds {
+    result.is_departure_estimated == not any i in 0..entries.size { gives_departure(entries, i) }
+  }
+
+  // An estimate starts from her earliest minute.
+  claim if succeeds and result.is_departure_estimated {
+    could_leave(entries, result.loading, result.during.to)
+      and not could_leave(entries, result.loading, result.during.to - 1)
+  }
+
+  claim if succeeds {
+    loads_as_recorded(
+      result.loading,
+      entries,
+      if result.is_departure_estimated { none } else { result.during.to },
+    )
+  }
+
   length = agreed("lengths", entries.filter_map(entry => entry.length)) else fail Unusable {
     reason: "Length is blank, which marks a move, but she isn't at the wharf then.",
   }
@@ -65,8 +106,46 @@ pub fn to_stay(boat: Str, entries: [Entry]) -> Stay {
   }
 }
 
+// Whether a line's Left is for leaving the wharf, and not just for moving to her next place.
+spec fn gives_departure(entries: [Entry], i: Int) -> Bool {
+  left = entries.get(i)?.left else return false
+  i + 1 == entries.size or entries[i + 1].at != left
+}
+
+spec fn could_leave(entries: [Entry], loading: Span, minute: Int) -> Bool {
+  minute >= loading.to and every entry in entries { minute > entry.at }
+}
+
+// Each end of her loading that's given stands, and only a blank one is worked out.
+spec fn loads_as_recorded(loading: Span, entries: [Entry], left: Int?) -> Bool {
+  has_start = any entry in entries { entry.loading_from is not none }
+  has_end = any entry in entries { entry.loading_to is not none }
+  has_hours = any entry in entries { entry.loading_minutes is not none }
+  (from, to) = (loading.from, loading.to)
+  if not (has_start or has_end or has_hours) { return left == from and left == to }
+
+  keeps_what_is_given = every entry in entries {
+    (entry.loading_from is none or entry.loading_from == from)
+      and (entry.loading_to is none or entry.loading_to == to)
+      and if entry.loading_minutes is some(taken) { (has_start and has_end) or to - from == taken }
+  }
+
+  starts_at_the_quay = entries.first_where(entry => entry.row == 1)?.at == from
+  keeps_what_is_given
+    and (has_end or has_hours)
+    and (has_start or (has_end and has_hours) or starts_at_the_quay)
+}
+
 // The times given for leaving the wharf. Leaving one place as she ties up at the next isn't one.
 pub fn departures(entries: [Entry]) -> List<Int> {
+  claim every i, entry in entries {
+    if gives_departure(entries, i) { entry.left is some(left) and result.has(left) }
+  }
+
+  claim every time in result {
+    any i, entry in entries { gives_departure(entries, i) and entry.left == time }
+  }
+
   var times = List<Int>()
   for i, entry in entries {
     if entry.left is some(left) and left != entries.get(i + 1)?.at { times.push(left) }
@@ -76,6 +155,8 @@ pub fn departures(entries: [Entry]) -> List<Int> {
 }
 
 fn find_loading(entries: [Entry], left: Int?) -> Span {
+  claim if succeeds { loads_as_recorded(result, entries, left) }
+
   from = agreed("starts for her loading", entries.filter_map(entry => entry.loading_from))
   to = agreed("ends for her loading", entries.filter_map(entry => entry.loading_to))
   minutes = agreed("loading hours", entries.filter_map(entry => entry.loading_minutes))
@@ -107,6 +188,8 @@ fn agreed(what: Str, values: [Int]) -> Int? {
   claim if succeeds {
     every value in values { result == value }
   }
+
+  claim if values.is_empty() { succeeds and result is none }
 
   first = try values.first()
   if values.any(value => value != first) {
