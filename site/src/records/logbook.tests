@@ -59,6 +59,20 @@ test "times that are out of order are reported, and not adjusted" {
   expect logbook.stays.is_empty() and logbook.problems.map(it => it.message) == [reason]
 }
 
+test "lines of one stay that disagree are all reported, and neither is preferred" {
+  (second, reason) = each(
+    ("Noor,@0,50,1", "She ties up twice in the same minute."),
+    ("Noor,@20,50,1,31", "The lines of this stay give different lengths."),
+    ("Noor,@20,50,1,,@6", "The lines of this stay give different starts for her loading."),
+    ("Noor,@20,50,1,,,@16", "The lines of this stay give different ends for her loading."),
+    ("Noor,@10,50,1,,,,@30", "The lines of this stay give different times for leaving."),
+  )
+
+  logbook = read_lines(["Noor,@0,10,2,30,@5,@15,@20", second])
+  expect logbook.stays.is_empty()
+  expect logbook.problems.map(it => (it.line, it.message)) == [(2, reason), (3, reason)]
+}
+
 test "a move after she has left is reported, and her stay is kept" {
   logbook = read_lines(["Noor,@0,10,1,30,@0,@50,@60", "Noor,@70,50,1"])
   expect logbook.stays.size == 1 and logbook.problems.map(it => it.line) == [3]

@@ -66,8 +66,10 @@ pub fn to_stay(boat: Str, entries: [Entry]) -> Stay {
     reason: "Length is blank, which marks a move, but she isn't at the wharf then.",
   }
 
-  if entries.chunks_by(entry => entry.at).size < entries.size {
-    fail Unusable { reason: "She ties up twice in the same minute." }
+  for i in 1..entries.size {
+    if entries[i - 1].at == entries[i].at {
+      fail Unusable { reason: "She ties up twice in the same minute." }
+    }
   }
 
   left = agreed("times for leaving", departures(entries))
@@ -86,24 +88,16 @@ pub fn to_stay(boat: Str, entries: [Entry]) -> Stay {
     fail Unusable { reason: "She leaves before her loading ends." }
   }
 
-  id = entries[0].line
   moorings = List.filled_by(entries.size, i => Mooring {
     line: entries[i].line,
-    stay: id,
+    stay: entries[0].line,
     boat,
     row: entries[i].row,
     along: Span(entries[i].position, entries[i].position + length),
     during: Span(entries[i].at, entries.get(i + 1)?.at else end),
   })
 
-  Stay {
-    id,
-    boat,
-    during: Span(arrived, end),
-    loading,
-    moorings,
-    is_departure_estimated: left is none,
-  }
+  Stay(moorings, loading, is_departure_estimated: left is none)
 }
 
 // Whether a line's Left is for leaving the wharf, and not just for moving to her next place.

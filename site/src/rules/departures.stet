@@ -56,13 +56,16 @@ pub fn estimate_departures(edit stays: List<Stay>) {
 spec fn is_as_recorded(stay: Stay, recorded: Stay) -> Bool {
   if not recorded.is_departure_estimated { return identical(stay, recorded) }
   stay.is_departure_estimated
+    and stay.id == recorded.id
+    and stay.boat == recorded.boat
     and stay.loading == recorded.loading
     and stay.during.from == recorded.during.from
     and stay.moorings.size == recorded.moorings.size
     and every i, was in recorded.moorings {
       now = stay.moorings[i]
       is_last = i == recorded.moorings.size - 1
-      now.boat == was.boat
+      now.line == was.line
+        and now.boat == was.boat
         and now.row == was.row
         and now.along == was.along
         and now.during.from == was.during.from
@@ -94,13 +97,10 @@ spec fn has_gone(last: Mooring, wharf: [Mooring], minute: Int) -> Bool {
   not is_covered or is_replaced or is_back
 }
 
-// The records never give a mooring that lasts no time, so this says nothing of one.
 spec fn has_same_clashes(one: Stay, another: Stay, one_before: Stay, another_before: Stay) -> Bool {
   every i, a in one_before.moorings {
     every j, b in another_before.moorings {
-      if not a.during.is_empty() and not b.during.is_empty() {
-        contradict(one.moorings[i], another.moorings[j]) == contradict(a, b)
-      }
+      contradict(one.moorings[i], another.moorings[j]) == contradict(a, b)
     }
   }
 }
@@ -139,10 +139,9 @@ fn wait_until_gone(edit stay: Stay, wharf: [Mooring]) {
   claim is_as_recorded(stay, old stay)
   claim leaves_by_the_rule(stay, old stay, wharf)
 
-  edit last = stay.moorings.last() else return
+  last = stay.moorings[stay.moorings.size - 1]
   gone_at = first_displaced(last, wharf, first_clear(last, wharf))
-  last.during = Span(last.during.from, gone_at)
-  stay.during = Span(stay.during.from, gone_at)
+  stay.lengthen_to(gone_at)
 }
 
 // The first minute, from her earliest, in which nothing lies outside her.

@@ -4,12 +4,5 @@ import ./stay { Mooring, Stay }
 
 // A boat that keeps to one place.
 pub fn moored(id: Int, row: Int, along: Span, during: Span, loading: Span) -> Stay {
-  boat = "Boat {id}"
-  Stay {
-    id,
-    boat,
-    during,
-    loading,
-    moorings: [Mooring { line: id, stay: id, boat, row, along, during }],
-  }
+  Stay([Mooring { line: id, stay: id, boat: "Boat {id}", row, along, during }], loading)
 }

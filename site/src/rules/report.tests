@@ -47,14 +47,7 @@ fn planned(id: Int, plan: Plan) -> Stay {
 
   loading =
     Span.between(min(plan.arrives + plan.loading.0, now), min(plan.arrives + plan.loading.1, now))
-  Stay {
-    id,
-    boat,
-    during: Span(plan.arrives, now),
-    loading,
-    moorings,
-    is_departure_estimated: not plan.is_recorded,
-  }
+  Stay(moorings, loading, is_departure_estimated: not plan.is_recorded)
 }
 
 fn model(stays: [Stay], period: Span) -> List<Tally> {

@@ -16,13 +16,74 @@ pub data Mooring {
 }
 
 // One visit to the wharf. She's ready to leave when her loading ends.
-pub data Stay {
-  key id: StayId,
-  boat: Text,
-  during: Span,
+pub type Stay {
+  pub readonly key id: StayId,
+  pub readonly boat: Text,
+  pub readonly during: Span,
+  pub readonly loading: Span,
+  pub readonly moorings: List<Mooring>,
+  pub readonly is_departure_estimated: Bool,
+}
+  claim @during.from <= @loading.from and @loading.to <= @during.to
+  claim every own in @moorings { own.stay == @id and own.boat == @boat }
+  claim are_unbroken(@moorings)
+  claim @moorings.first()?.during.from == @during.from and @moorings.last()?.during.to == @during.to
+
+// Each lasts a minute or more, and starts as the one before it ends.
+pub spec fn are_unbroken(moorings: [Mooring]) -> Bool {
+  (every own in moorings { own.during.from < own.during.to })
+    and every i in 1..moorings.size { moorings[i - 1].during.to == moorings[i].during.from }
+}
+
+pub fn Stay.new(
+  take moorings: List<Mooring>,
   loading: Span,
-  moorings: List<Mooring>,
   is_departure_estimated: Bool = false,
+) -> Stay {
+  require not moorings.is_empty()
+  proved require are_unbroken(moorings)
+  proved require every own in moorings {
+    own.stay == moorings[0].stay and own.boat == moorings[0].boat
+  }
+
+  proved require moorings[0].during.from <= loading.from
+  proved require loading.to <= moorings[moorings.size - 1].during.to
+
+  Stay {
+    id: moorings[0].stay,
+    boat: moorings[0].boat,
+    during: Span(moorings[0].during.from, moorings[moorings.size - 1].during.to),
+    loading,
+    moorings,
+    is_departure_estimated,
+  }
+}
+
+// Keeps her in her last place until `minute`. It's the only way to change a stay, so nothing can
+// move a boat, or alter a departure that's on record.
+pub fn Stay.lengthen_to(edit self, minute: Int) {
+  proved require @is_departure_estimated and minute >= @during.to
+
+  edit last = @moorings[@moorings.size - 1]
+  last.during = Span(last.during.from, minute)
+  @during = Span(@during.from, minute)
+}
+
+// She's in exactly one place in each minute of her stay, and in none at any other time.
+pub proof fn is_in_one_place(stay: Stay, minute: Int) {
+  claim stay.moorings.count(own => own.during.from <= minute < own.during.to)
+    == Int(stay.during.from <= minute < stay.during.to)
+
+  unbroken_cover_once(stay.moorings, minute)
+}
+
+proof fn unbroken_cover_once(moorings: [Mooring], minute: Int) {
+  require not moorings.is_empty() and are_unbroken(moorings)
+  claim moorings[0].during.from < moorings[moorings.size - 1].during.to
+  claim moorings.count(own => own.during.from <= minute < own.during.to)
+    == Int(moorings[0].during.from <= minute < moorings[moorings.size - 1].during.to)
+
+  if moorings.size > 1 { unbroken_cover_once(moorings[..moorings.size - 1], minute) }
 }
 
 pub fn all_moorings(stays: [Stay]) -> List<Mooring> { stays.flat_map(stay => stay.moorings) }

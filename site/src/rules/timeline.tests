@@ -7,15 +7,17 @@ fn spells_of(stay: Stay, others: List<Stay>) -> List<Text> {
 }
 
 test "a boat waits outside, moves in, loads, is boxed in and then lingers" {
-  var stay = moored(1, 2, Span(0, 30), Span(0, 100), Span(25, 50))
-  stay.moorings[0].during = Span(0, 20)
-  stay.moorings.push(Mooring {
-    ..stay.moorings[0],
-    line: 2,
-    row: 1,
-    along: Span(50, 80),
-    during: Span(20, 100),
-  })
+  first = Mooring {
+    line: 1,
+    stay: 1,
+    boat: "Boat 1",
+    row: 2,
+    along: Span(0, 30),
+    during: Span(0, 20),
+  }
+
+  second = Mooring { ..first, line: 2, row: 1, along: Span(50, 80), during: Span(20, 100) }
+  stay = Stay([first, second], Span(25, 50))
 
   outside_new_place = moored(3, 2, Span(70, 95), Span(40, 80), Span(40, 80))
   outside_old_place = moored(4, 3, Span(0, 30), Span(0, 100), Span(0, 100))
