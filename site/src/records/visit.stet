@@ -62,6 +62,13 @@ pub fn to_stay(boat: Str, entries: [Entry]) -> Stay {
     )
   }
 
+  // Lines that agree with one another, and whose times are in order, are never refused.
+  claim every loading: Span {
+    every gone: Int? {
+      if are_consistent(entries, loading, gone) { succeeds }
+    }
+  }
+
   length = agreed("lengths", entries.filter_map(entry => entry.length)) else fail Unusable {
     reason: "Length is blank, which marks a move, but she isn't at the wharf then.",
   }
@@ -130,6 +137,35 @@ spec fn loads_as_recorded(loading: Span, entries: [Entry], left: Int?) -> Bool {
     and (has_start or (has_end and has_hours) or starts_at_the_quay)
 }
 
+// Whether the lines all describe one stay, which has this loading and this departure.
+spec fn are_consistent(entries: [Entry], loading: Span, left: Int?) -> Bool {
+  has_length = any entry in entries { entry.length is not none }
+  agree = every a in entries {
+    every b in entries {
+      (a.length is none or b.length is none or a.length == b.length)
+        and (a.loading_minutes is none
+          or b.loading_minutes is none
+          or a.loading_minutes == b.loading_minutes)
+    }
+  }
+
+  leaves_as_recorded = (left is not none)
+      == (any i in 0..entries.size { gives_departure(entries, i) })
+    and every i, entry in entries {
+      if gives_departure(entries, i) { entry.left == left }
+    }
+
+  is_in_order = (every i in 1..entries.size { entries[i - 1].at < entries[i].at })
+    and (if entries.first() is some(arrival) { arrival.at <= loading.from })
+    and if left is some(minute) { could_leave(entries, loading, minute) }
+
+  has_length
+    and agree
+    and leaves_as_recorded
+    and loads_as_recorded(loading, entries, left)
+    and is_in_order
+}
+
 // The times given for leaving the wharf. Leaving one place as she ties up at the next isn't one.
 pub fn departures(entries: [Entry]) -> List<Int> {
   claim every i, entry in entries {
@@ -150,6 +186,9 @@ pub fn departures(entries: [Entry]) -> List<Int> {
 
 fn find_loading(entries: [Entry], left: Int?) -> Span {
   claim if succeeds { loads_as_recorded(result, entries, left) }
+  claim every loading: Span {
+    if are_consistent(entries, loading, left) { succeeds and result == loading }
+  }
 
   from = agreed("starts for her loading", entries.filter_map(entry => entry.loading_from))
   to = agreed("ends for her loading", entries.filter_map(entry => entry.loading_to))
@@ -183,6 +222,7 @@ fn agreed(what: Str, values: [Int]) -> Int? {
     every value in values { result == value }
   }
 
+  claim succeeds == every value in values { value == values[0] }
   claim if values.is_empty() { succeeds and result is none }
 
   first = try values.first()
