@@ -19,6 +19,15 @@ pub spec fn covers(outer: Mooring, inner: Mooring, minute: Int) -> Bool {
     and max(outer.along.from, inner.along.from) < min(outer.along.to, inner.along.to)
 }
 
+pub spec fn is_in_the_way(outer: Mooring, stay: Stay, minute: Int) -> Bool {
+  minute >= stay.loading.to and any own in stay.moorings { covers(outer, own, minute) }
+}
+
+// The moorings that are blamed for a minute, each as often as it's blamed.
+pub spec fn blamed(blocks: [Block], minute: Int) -> [Mooring] {
+  blocks.filter(block => block.during.from <= minute < block.during.to).map(block => block.outer)
+}
+
 pub fn find_blocks(stay: Stay, wharf: [Mooring]) -> List<Block> {
   claim every minute: Int {
     (any block in result { block.during.has(minute) }) == is_boxed_in(stay, wharf, minute)
@@ -31,8 +40,24 @@ pub fn find_blocks(stay: Stay, wharf: [Mooring]) -> List<Block> {
     }
   }
 
+  // Every boat that's in the way is blamed, and just once for each minute.
+  claim every minute: Int {
+    blamed(result, minute) == wharf.filter(outer => is_in_the_way(outer, stay, minute))
+  }
+
   var blocks = List<Block>()
-  for own in stay.moorings { blocks.append(blocks_at(own, stay.loading.to, wharf)) }
+  for at, own in stay.moorings {
+    invariant every minute: Int {
+      blamed(blocks, minute) == wharf.filter(
+        outer => minute >= stay.loading.to
+          and any seen in stay.moorings[..at] { covers(outer, seen, minute) }
+      )
+    }
+
+    // She has left her earlier places by now, so no minute is blamed twice.
+    prove every seen in stay.moorings[..at] { seen.during.to <= own.during.from }
+    blocks.append(blocks_at(own, stay.loading.to, wharf))
+  }
 
   blocks
 }
@@ -46,6 +71,11 @@ fn blocks_at(own: Mooring, ready_at: Int, wharf: [Mooring]) -> List<Block> {
   claim every block in result {
     wharf.has(block.outer)
       and every minute in block.during.from..block.during.to { covers(block.outer, own, minute) }
+  }
+
+  claim every minute: Int {
+    blamed(result, minute)
+      == wharf.filter(outer => minute >= ready_at and covers(outer, own, minute))
   }
 
   if own.during.to <= ready_at { return [] }

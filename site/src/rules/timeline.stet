@@ -1,5 +1,5 @@
 // Divides a stay into spells, so that each of its minutes falls in exactly one category.
-import ./blocking { Block, find_blocks, is_boxed_in }
+import ./blocking { Block, blamed, find_blocks, is_boxed_in, is_in_the_way }
 import ./span { Span }
 import ./stay { Mooring, Stay }
 
@@ -49,22 +49,66 @@ pub fn Timeline.new(stay: Stay, wharf: [Mooring]) -> Timeline {
     }
   }
 
+  claim blames_truly(result, wharf)
+
   blocks = find_blocks(stay, wharf)
   Timeline { stay, spells: divide(stay, blocks), blocks }
 }
 
-pub fn Timeline.spell_at(self, minute: Int) -> Spell? {
-  @spells.first_where(spell => spell.during.has(minute))
+// In each minute it blames every mooring that's in her way, once, and no other.
+pub spec fn blames_truly(timeline: Timeline, wharf: [Mooring]) -> Bool {
+  every minute: Int {
+    blamed(timeline.blocks, minute)
+      == wharf.filter(outer => is_in_the_way(outer, timeline.stay, minute))
+  }
 }
 
 // The boats that were in her way at any time in a period, in the order that they got there.
 pub fn Timeline.blockers(self, period: Span) -> List<Text> {
+  claim result.all_distinct(boat => boat)
+  claim every block in @blocks {
+    if block.during.overlaps(period) { result.has(block.outer.boat) }
+  }
+
+  claim every boat in result {
+    any block in @blocks { block.during.overlaps(period) and block.outer.boat == boat }
+  }
+
   var boats = List<Text>()
   for block in @blocks.sorted_by(it => it.during.from) {
     if block.during.overlaps(period) { boats.push_unique(block.outer.boat) }
   }
 
   boats
+}
+
+// A boat is named for a period when, and only when, she was in the way in one of its minutes.
+pub proof fn names_who_was_in_the_way(timeline: Timeline, wharf: [Mooring], period: Span) {
+  require blames_truly(timeline, wharf)
+  claim every minute in period.from..period.to {
+    every outer in wharf {
+      if is_in_the_way(outer, timeline.stay, minute) { timeline.blockers(period).has(outer.boat) }
+    }
+  } by {
+    prove blamed(timeline.blocks, minute).has(outer)
+  }
+
+  claim every boat in timeline.blockers(period) {
+    any minute in period.from..period.to {
+      any outer in wharf {
+        outer.boat == boat and is_in_the_way(outer, timeline.stay, minute)
+      }
+    }
+  }
+
+  prove every block in timeline.blocks {
+    if block.during.overlaps(period) {
+      wharf.has(block.outer)
+        and is_in_the_way(block.outer, timeline.stay, max(block.during.from, period.from))
+    }
+  } by {
+    prove blamed(timeline.blocks, max(block.during.from, period.from)).has(block.outer)
+  }
 }
 
 // The words that follow "Boxed in", such as " by Dana, Bahar". They're empty if she wasn't.

@@ -37,6 +37,25 @@ test "two boats in her way at once make one spell, and a gap makes two" {
   expect Timeline(stay, all_moorings(others)).blockers(Span(10, 60)) == ["Boat 3", "Boat 2"]
 }
 
+test "a boat that shifts while she's in the way is named once, and only for her own minutes" {
+  stay = moored(1, 1, Span(0, 30), Span(0, 100), Span(0, 10))
+  first = Mooring {
+    line: 2,
+    stay: 2,
+    boat: "Dana",
+    row: 3,
+    along: Span(0, 30),
+    during: Span(30, 50),
+  }
+
+  shifting = Stay([first, Mooring { ..first, line: 3, row: 2, during: Span(50, 70) }], Span(30, 70))
+  earlier = moored(4, 2, Span(0, 30), Span(0, 40), Span(0, 40))
+  timeline = Timeline(stay, all_moorings([stay, shifting, earlier]))
+  expect timeline.cause(Span(10, 70)) == " by Boat 4, Dana"
+  expect timeline.cause(Span(10, 30)) == " by Boat 4" and timeline.cause(Span(40, 70)) == " by Dana"
+  expect timeline.cause(Span(0, 10)) == "" and timeline.cause(Span(70, 100)) == ""
+}
+
 test "loading across another boat's deck is work" {
   stay = moored(1, 2, Span(0, 30), Span(0, 50), Span(10, 50))
   expect spells_of(stay, []) == ["waiting 0-10", "working 10-50"]
