@@ -31,6 +31,20 @@ pub spec fn contradict(a: Mooring, b: Mooring) -> Bool {
   at_one_time and (in_one_place or a.boat == b.boat)
 }
 
+pub spec fn clashing_pairs(wharf: [Mooring]) -> Int {
+  second = wharf.last() else return 0
+  earlier = wharf[..wharf.size - 1]
+  clashing_pairs(earlier) + earlier.count(first => contradict(first, second))
+}
+
+// No line clashes with itself, and no two lines are listed twice, in either order.
+pub spec fn are_listed_once(clashes: [Clash]) -> Bool {
+  (every clash in clashes { clash.first.line != clash.second.line })
+    and clashes.all_distinct(
+      it => (min(it.first.line, it.second.line), max(it.first.line, it.second.line))
+    )
+}
+
 pub fn find_clashes(wharf: [Mooring]) -> List<Clash> {
   claim every j, second in wharf {
     every first in wharf[..j] {
@@ -42,9 +56,32 @@ pub fn find_clashes(wharf: [Mooring]) -> List<Clash> {
     contradict(clash.first, clash.second) and wharf.has(clash.first) and wharf.has(clash.second)
   }
 
+  claim result.size == clashing_pairs(wharf)
+  claim if wharf.all_distinct(mooring => mooring.line) { are_listed_once(result) }
+
+  spec has_distinct_lines = wharf.all_distinct(mooring => mooring.line)
   var clashes = List<Clash>()
   for j, second in wharf {
-    for first in wharf[..j] {
+    invariant if has_distinct_lines { are_listed_once(clashes) }
+    invariant every clash in clashes {
+      wharf[..j].has(clash.first) and wharf[..j].has(clash.second)
+    }
+
+    prove if has_distinct_lines {
+      every seen in wharf[..j] { seen.line != second.line }
+    }
+
+    for i, first in wharf[..j] {
+      invariant if has_distinct_lines { are_listed_once(clashes) }
+      invariant every clash in clashes {
+        (wharf[..j].has(clash.first) and wharf[..j].has(clash.second))
+          or (wharf[..i].has(clash.first) and clash.second == second)
+      }
+
+      prove if has_distinct_lines {
+        every seen in wharf[..i] { seen.line != first.line }
+      }
+
       if not first.during.overlaps(second.during) { continue }
       if have_one_place(first, second) or first.boat == second.boat {
         clashes.push(Clash { first, second })

@@ -22,3 +22,11 @@ test "one boat in two places is a clash too" {
   [clash] = clashes_with(1, 1, Span(0, 30), Span(10, 20)) else panic("there should be one")
   expect not clash.is_one_place() and clash.during() == Span(10, 20)
 }
+
+test "each pair is listed once, even one boat that's written twice in one place" {
+  expect clashes_with(1, 1, Span(100, 130), Span(0, 50)).size == 1
+
+  piled = [7, 5, 6].map(id => moored(id, 1, Span(0, 30), Span(0, 50), Span(0, 50)))
+  expect find_clashes(all_moorings(piled)).map(it => (it.first.line, it.second.line))
+    == [(7, 5), (7, 6), (5, 6)]
+}
