@@ -45,19 +45,26 @@ pub spec fn are_listed_once(clashes: [Clash]) -> Bool {
     )
 }
 
-pub fn find_clashes(wharf: [Mooring]) -> List<Clash> {
-  claim every j, second in wharf {
+// Every pair that can't both be true is listed, just once, and nothing else is.
+pub spec fn are_the_clashes(clashes: [Clash], wharf: [Mooring]) -> Bool {
+  none_is_missed = every j, second in wharf {
     every first in wharf[..j] {
-      if contradict(first, second) { result.has(Clash { first, second }) }
+      if contradict(first, second) { clashes.has(Clash { first, second }) }
     }
   }
 
-  claim every clash in result {
+  each_is_real = every clash in clashes {
     contradict(clash.first, clash.second) and wharf.has(clash.first) and wharf.has(clash.second)
   }
 
-  claim result.size == clashing_pairs(wharf)
-  claim if wharf.all_distinct(mooring => mooring.line) { are_listed_once(result) }
+  none_is_missed
+    and each_is_real
+    and clashes.size == clashing_pairs(wharf)
+    and if wharf.all_distinct(mooring => mooring.line) { are_listed_once(clashes) }
+}
+
+pub fn find_clashes(wharf: [Mooring]) -> List<Clash> {
+  claim are_the_clashes(result, wharf)
 
   spec has_distinct_lines = wharf.all_distinct(mooring => mooring.line)
   var clashes = List<Clash>()

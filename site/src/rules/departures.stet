@@ -53,7 +53,7 @@ pub fn estimate_departures(edit stays: List<Stay>) {
 }
 
 // No boat is moved, and no recorded time is changed.
-spec fn is_as_recorded(stay: Stay, recorded: Stay) -> Bool {
+pub spec fn is_as_recorded(stay: Stay, recorded: Stay) -> Bool {
   if not recorded.is_departure_estimated { return identical(stay, recorded) }
   stay.is_departure_estimated
     and stay.id == recorded.id
@@ -74,7 +74,7 @@ spec fn is_as_recorded(stay: Stay, recorded: Stay) -> Bool {
 }
 
 // Her stay and her last mooring both end in the first minute, from her earliest, that she has gone.
-spec fn leaves_by_the_rule(stay: Stay, recorded: Stay, wharf: [Mooring]) -> Bool {
+pub spec fn leaves_by_the_rule(stay: Stay, recorded: Stay, wharf: [Mooring]) -> Bool {
   if not recorded.is_departure_estimated { return true }
   last = recorded.moorings.last() else return true
   stay.moorings.last()?.during.to == stay.during.to
@@ -97,7 +97,12 @@ spec fn has_gone(last: Mooring, wharf: [Mooring], minute: Int) -> Bool {
   not is_covered or is_replaced or is_back
 }
 
-spec fn has_same_clashes(one: Stay, another: Stay, one_before: Stay, another_before: Stay) -> Bool {
+pub spec fn has_same_clashes(
+  one: Stay,
+  another: Stay,
+  one_before: Stay,
+  another_before: Stay,
+) -> Bool {
   every i, a in one_before.moorings {
     every j, b in another_before.moorings {
       contradict(one.moorings[i], another.moorings[j]) == contradict(a, b)

@@ -1,9 +1,9 @@
 // Everything that's worked out once from a set of stays.
-import ./clashes { Clash, find_clashes }
-import ./departures { estimate_departures }
+import ./clashes { Clash, are_the_clashes, find_clashes }
+import ./departures { estimate_departures, has_same_clashes, is_as_recorded, leaves_by_the_rule }
 import ./span { Span }
 import ./stay { Mooring, Stay, StayId, all_moorings }
-import ./timeline { Activity, Timeline }
+import ./timeline { Activity, Timeline, blames_truly, divides_truly }
 import ./units { day, metre }
 
 pub const stretch_length = 25 * metre
@@ -13,20 +13,40 @@ const shortest_quay = 150 * metre
 // One boat, in one place, doing one thing. On the chart it's a rectangle.
 pub data Piece { mooring: Mooring, activity: Activity, during: Span }
 
-pub data Season {
-  timelines: List<Timeline>,
-  moorings: List<Mooring>,
-  pieces: List<Piece>,
-  clashes: List<Clash>,
-  dates: Span,  // Whole days, which include every stay.
-  quay: Span,   // Whole stretches, which include every boat.
-  rows: Int,
+pub type Season {
+  pub readonly timelines: List<Timeline>,
+  pub readonly moorings: List<Mooring>,
+  pub readonly pieces: List<Piece>,
+  pub readonly clashes: List<Clash>,
+  pub readonly dates: Span,  // Whole days, which include every stay.
+  pub readonly quay: Span,   // Whole stretches, which include every boat.
+  pub readonly rows: Int,
 }
+  // Each stay is judged against the whole wharf, just as the season shows it.
+  claim @moorings == @timelines.flat_map(timeline => timeline.stay.moorings)
+  claim every timeline in @timelines { divides_truly(timeline, @moorings) }
+  claim every timeline in @timelines { blames_truly(timeline, @moorings) }
+  claim are_the_clashes(@clashes, @moorings)
 
 pub fn Season.new(take stays: List<Stay>) -> Season {
+  // It has each stay as it was recorded, except that a blank departure is estimated.
+  claim result.timelines.size == old stays.size
+  claim every i, recorded in old stays { is_as_recorded(result.timelines[i].stay, recorded) }
+  claim every i, recorded in old stays {
+    leaves_by_the_rule(result.timelines[i].stay, recorded, result.moorings)
+  }
+
+  // No flag is made or hidden by an estimate.
+  claim every i, one in old stays {
+    every j, another in old stays {
+      has_same_clashes(result.timelines[i].stay, result.timelines[j].stay, one, another)
+    }
+  }
+
   estimate_departures(edit stays)
   wharf = all_moorings(stays)
   timelines = stays.map(stay => Timeline(stay, wharf))
+  proof flat_map_same(stays, stay => stay.moorings, timelines, timeline => timeline.stay.moorings)
   Season {
     pieces: timelines.flat_map(pieces_of),
     timelines,

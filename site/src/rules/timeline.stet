@@ -28,17 +28,8 @@ pub data Timeline { stay: Stay, blocks: List<Block>, spells: List<Spell> }
 
 pub fn Timeline.new(stay: Stay, wharf: [Mooring]) -> Timeline {
   claim result.stay == stay
-
-  // Each minute of the stay is in exactly one spell, and no other minute is in any.
-  claim every minute: Int {
-    spells_over(result.spells, minute) == Int(stay.during.has(minute))
-  }
-
-  claim every spell in result.spells {
-    every minute in spell.during.from..spell.during.to {
-      spell.activity == true_activity(stay, wharf, minute)
-    }
-  }
+  claim divides_truly(result, wharf)
+  claim blames_truly(result, wharf)
 
   // A boat that's still loading, or that nobody ever lay outside, is never called boxed in.
   claim every spell in result.spells {
@@ -47,12 +38,26 @@ pub fn Timeline.new(stay: Stay, wharf: [Mooring]) -> Timeline {
         any other in wharf { other.row > own.row }
       }
     }
+  } by {
+    prove true_activity(stay, wharf, spell.during.from) == :boxed_in
   }
-
-  claim blames_truly(result, wharf)
 
   blocks = find_blocks(stay, wharf)
   Timeline { stay, spells: divide(stay, blocks), blocks }
+}
+
+// Each minute of the stay is in exactly one spell, of the right category, and no other minute is in
+// any.
+pub spec fn divides_truly(timeline: Timeline, wharf: [Mooring]) -> Bool {
+  has_each_minute_once = every minute: Int {
+    spells_over(timeline.spells, minute) == Int(timeline.stay.during.has(minute))
+  }
+
+  has_each_minute_once and every spell in timeline.spells {
+    spell.during.from < spell.during.to and every minute in spell.during.from..spell.during.to {
+      spell.activity == true_activity(timeline.stay, wharf, minute)
+    }
+  }
 }
 
 // In each minute it blames every mooring that's in her way, once, and no other.
