@@ -1,9 +1,11 @@
 // Measures a period: the totals, each boat's share, and the worst stretches of time and of quay.
 import ./season { Season, stretch_length }
 import ./span { Span }
-import ./stay { StayId }
-import ./tally { Tally }
-import ./timeline { Activity }
+import ./stay { Mooring, Stay, StayId }
+import ./tally { Tally, counted, counts_minute_by_minute, spent }
+import ./timeline { Activity, Timeline, divides_truly }
+
+part proofs/report
 
 pub data Share {
   stay: StayId,
@@ -21,8 +23,34 @@ pub data Delay { stay: StayId, boat: Text, during: Span }
 
 pub data Stretch { along: Span, minutes: Int }
 
+// The minutes that all the boats spent on an activity, counted one by one.
+spec fn true_total(season: Season, activity: Activity, period: Span) -> Int {
+  season.timelines.sum(it => counted(it.stay, season.moorings, activity, period.from, period.to))
+}
+
+spec fn is_share_of(share: Share, stay: Stay, season: Season, period: Span) -> Bool {
+  share.stay == stay.id
+    and share.boat == stay.boat
+    and share.during == stay.during
+    and share.is_departure_estimated == stay.is_departure_estimated
+    and every activity: Activity {
+      share.tally.minutes(activity)
+        == counted(stay, season.moorings, activity, period.from, period.to)
+    }
+}
+
 // One share for each stay that has any time in the period.
 pub fn shares(season: Season, period: Span) -> List<Share> {
+  spec present = season.timelines.filter(it => it.stay.during.overlaps(period))
+  claim result.size == present.size
+  claim every i, timeline in present { is_share_of(result[i], timeline.stay, season, period) }
+  claim every activity: Activity {
+    result.sum(share => share.tally.minutes(activity)) == true_total(season, activity, period)
+  } by {
+    shares_add_up(result, season, activity, period)
+  }
+
+  proof each_stay_is_counted(season, period)
   var held = Map<StayId, Int>()
   for timeline in season.timelines {
     for block in timeline.blocks {
@@ -45,6 +73,12 @@ pub fn shares(season: Season, period: Span) -> List<Share> {
 }
 
 pub fn total(season: Season, period: Span) -> Tally {
+  claim every activity: Activity {
+    result.minutes(activity) == true_total(season, activity, period)
+  } by {
+    spells_add_up(season.timelines, season.moorings, activity, period)
+  }
+
   Tally.of(season.timelines.flat_map(timeline => timeline.spells), period)
 }
 

@@ -1,7 +1,7 @@
 // Adds up the time in a period by category.
 import ./span { Span }
 import ./stay { Mooring, Stay }
-import ./timeline { Activity, Spell, Timeline, spells_over, true_activity }
+import ./timeline { Activity, Spell, Timeline, divides_truly, spells_over, true_activity }
 
 // Each of these is in minutes.
 pub data Tally { working: Int = 0, waiting: Int = 0, boxed_in: Int = 0, idle: Int = 0 }
@@ -39,25 +39,26 @@ pub fn Tally.total(self) -> Int { @working + @waiting + @boxed_in + @idle }
 // For any boat and any period, each figure is what you'd get by asking of every single minute
 // whether she was at the wharf, and what she was doing.
 pub proof fn counts_minute_by_minute(
-  stay: Stay,
+  timeline: Timeline,
   wharf: [Mooring],
   period: Span,
   activity: Activity,
 ) {
-  claim Tally.of(Timeline(stay, wharf).spells, period).minutes(activity)
-    == counted(stay, wharf, activity, period.from, period.to)
+  require divides_truly(timeline, wharf)
+  claim spent(timeline.spells, activity, period.from, period.to)
+    == counted(timeline.stay, wharf, activity, period.from, period.to)
 
-  spent_is_counted(stay, wharf, Timeline(stay, wharf).spells, activity, period.from, period.to)
+  spent_is_counted(timeline.stay, wharf, timeline.spells, activity, period.from, period.to)
 }
 
-spec fn counted(stay: Stay, wharf: [Mooring], activity: Activity, from: Int, to: Int) -> Int {
+pub spec fn counted(stay: Stay, wharf: [Mooring], activity: Activity, from: Int, to: Int) -> Int {
   range_list(from, to).count(
     minute => stay.during.from <= minute < stay.during.to
       and true_activity(stay, wharf, minute) == activity
   )
 }
 
-spec fn spent(spells: [Spell], activity: Activity, from: Int, to: Int) -> Int {
+pub spec fn spent(spells: [Spell], activity: Activity, from: Int, to: Int) -> Int {
   spells.sum(spell => if spell.activity == activity {
     max(0, min(to, spell.during.to) - max(from, spell.during.from))
   } else {
