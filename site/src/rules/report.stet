@@ -1,9 +1,10 @@
 // Measures a period: the totals, each boat's share, and the worst stretches of time and of quay.
+import ./blocking { Block, blamed, is_in_the_way }
 import ./season { Season, stretch_length }
 import ./span { Span }
-import ./stay { Mooring, Stay, StayId }
+import ./stay { Mooring, Stay, StayId, is_in_one_place }
 import ./tally { Tally, counted, counts_minute_by_minute, spent }
-import ./timeline { Activity, Timeline, divides_truly }
+import ./timeline { Activity, Timeline, blames_truly, divides_truly }
 
 part proofs/report
 
@@ -28,6 +29,16 @@ spec fn true_total(season: Season, activity: Activity, period: Span) -> Int {
   season.timelines.sum(it => counted(it.stay, season.moorings, activity, period.from, period.to))
 }
 
+// One minute for each minute and each stay that she was in the way of.
+spec fn true_held(stay: Stay, season: Season, period: Span) -> Int {
+  season.timelines.sum(it => minutes_behind(stay, it.stay, period.from, period.to))
+}
+
+spec fn minutes_behind(outer: Stay, inner: Stay, from: Int, to: Int) -> Int {
+  range_list(from, to)
+    .count(minute => any place in outer.moorings { is_in_the_way(place, inner, minute) })
+}
+
 spec fn is_share_of(share: Share, stay: Stay, season: Season, period: Span) -> Bool {
   share.stay == stay.id
     and share.boat == stay.boat
@@ -50,14 +61,16 @@ pub fn shares(season: Season, period: Span) -> List<Share> {
     shares_add_up(result, season, activity, period)
   }
 
-  proof each_stay_is_counted(season, period)
-  var held = Map<StayId, Int>()
-  for timeline in season.timelines {
-    for block in timeline.blocks {
-      held.get_or_insert(block.outer.stay, 0) += block.during.within(period).length()
+  claim if season.timelines.all_distinct(it => it.stay.id) {
+    every i, timeline in present {
+      result[i].held_others == true_held(timeline.stay, season, period)
     }
+  } by {
+    each_stay_is_charged(season, period)
   }
 
+  proof each_stay_is_counted(season, period)
+  held = minutes_held(season.timelines, period)
   season.timelines.filter_map(timeline => {
     stay = timeline.stay
     if not stay.during.overlaps(period) { return none }
@@ -70,6 +83,32 @@ pub fn shares(season: Season, period: Span) -> List<Share> {
       held_others: held.get(stay.id) else 0,
     }
   })
+}
+
+fn minutes_held(timelines: [Timeline], period: Span) -> Map<StayId, Int> {
+  claim every id: StayId {
+    (result.get(id) else 0) == timelines.sum(it => charged(it.blocks, id, period.from, period.to))
+  }
+
+  var held = Map<StayId, Int>()
+  for i, timeline in timelines {
+    invariant every id: StayId {
+      (held.get(id) else 0)
+        == timelines[..i].sum(it => charged(it.blocks, id, period.from, period.to))
+    }
+
+    spec before = held
+    for j, block in timeline.blocks {
+      invariant every id: StayId {
+        (held.get(id) else 0)
+          == (before.get(id) else 0) + charged(timeline.blocks[..j], id, period.from, period.to)
+      }
+
+      held.get_or_insert(block.outer.stay, 0) += block.during.within(period).length()
+    }
+  }
+
+  held
 }
 
 pub fn total(season: Season, period: Span) -> Tally {

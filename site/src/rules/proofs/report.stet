@@ -45,3 +45,69 @@ proof fn shares_add_up(found: [Share], season: Season, activity: Activity, perio
     it => counted(it.stay, season.moorings, activity, period.from, period.to),
   )
 }
+
+// The minutes for which these blocks blame one stay.
+spec fn charged(blocks: [Block], id: StayId, from: Int, to: Int) -> Int {
+  blocks.sum(block => if block.outer.stay == id {
+    max(0, min(to, block.during.to) - max(from, block.during.from))
+  } else {
+    0
+  })
+}
+
+proof fn each_stay_is_charged(season: Season, period: Span) {
+  require season.timelines.all_distinct(it => it.stay.id)
+  claim every outer in season.timelines {
+    season.timelines.sum(it => charged(it.blocks, outer.stay.id, period.from, period.to))
+      == true_held(outer.stay, season, period)
+  } by {
+    her_id_finds_her_moorings(season.timelines, outer)
+    prove every inner in season.timelines {
+      charged(inner.blocks, outer.stay.id, period.from, period.to)
+        == minutes_behind(outer.stay, inner.stay, period.from, period.to)
+    } by {
+      charged_is_counted(outer.stay, inner, season.moorings, period.from, period.to)
+    }
+  }
+}
+
+proof fn her_id_finds_her_moorings(timelines: [Timeline], hers: Timeline) {
+  require timelines.all_distinct(it => it.stay.id) and any it in timelines { identical(it, hers) }
+  claim timelines.flat_map(it => it.stay.moorings).filter(it => it.stay == hers.stay.id)
+    == hers.stay.moorings
+
+  earlier = timelines[..timelines.size - 1]
+  if timelines[timelines.size - 1].stay.id == hers.stay.id {
+    prove every place in earlier.flat_map(it => it.stay.moorings) { place.stay != hers.stay.id }
+  } else {
+    her_id_finds_her_moorings(earlier, hers)
+  }
+}
+
+// The proof lengthens the period a minute at a time. She's in one place at most, so each minute
+// adds one at most.
+proof fn charged_is_counted(outer: Stay, inner: Timeline, wharf: [Mooring], from: Int, to: Int) {
+  require Int.min_value() <= from <= to <= Int.max_value()
+  require blames_truly(inner, wharf) and wharf.filter(it => it.stay == outer.id) == outer.moorings
+  claim charged(inner.blocks, outer.id, from, to) == minutes_behind(outer, inner.stay, from, to)
+  decreases to - from
+
+  if from < to {
+    minute = to - 1
+    charged_is_counted(outer, inner, wharf, from, minute)
+    one_more_charge(inner.blocks, outer.id, from, minute)
+    is_in_one_place(outer, minute)
+    prove blamed(inner.blocks, minute).count(it => it.stay == outer.id)
+      == outer.moorings.count(it => is_in_the_way(it, inner.stay, minute))
+    prove outer.moorings.count(it => is_in_the_way(it, inner.stay, minute))
+      <= outer.moorings.count(own => own.during.from <= minute < own.during.to)
+  }
+}
+
+proof fn one_more_charge(blocks: [Block], id: StayId, from: Int, minute: Int) {
+  require from <= minute
+  claim charged(blocks, id, from, minute + 1) - charged(blocks, id, from, minute)
+    == blamed(blocks, minute).count(it => it.stay == id)
+
+  if not blocks.is_empty() { one_more_charge(blocks[..blocks.size - 1], id, from, minute) }
+}
