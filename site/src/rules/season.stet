@@ -2,9 +2,13 @@
 import ./clashes { Clash, are_the_clashes, find_clashes }
 import ./departures { estimate_departures, has_same_clashes, is_as_recorded, leaves_by_the_rule }
 import ./span { Span }
-import ./stay { Mooring, Stay, StayId, all_moorings }
-import ./timeline { Activity, Timeline, blames_truly, divides_truly }
+import ./stay { Mooring, Stay, StayId, all_moorings, is_in_one_place }
+import ./timeline {
+  Activity, Timeline, Spell, blames_truly, divides_truly, spells_over, true_activity,
+}
 import ./units { day, metre }
+
+part proofs/season
 
 pub const stretch_length = 25 * metre
 
@@ -28,6 +32,34 @@ pub type Season {
   claim every timeline in @timelines { blames_truly(timeline, @moorings) }
   claim are_the_clashes(@clashes, @moorings)
 
+  // In any minute, each boat that's there has one piece, which has her place and what she's doing.
+  claim every minute: Int {
+    shown(@pieces, minute) == scene(@timelines, @moorings, minute)
+  }
+
+  // No boat falls off the chart, or out of the whole season's figures.
+  claim every mooring in @moorings {
+    @dates.from <= mooring.during.from
+      and mooring.during.to <= @dates.to
+      and @quay.from <= mooring.along.from
+      and mooring.along.to <= @quay.to
+      and mooring.row <= @rows
+  }
+  claim (@quay.to - @quay.from) % stretch_length == 0
+
+// Where each boat is in one minute, and what she's doing.
+pub spec fn scene(timelines: [Timeline], wharf: [Mooring], minute: Int) -> [(Mooring, Activity)] {
+  timelines.flat_map(it => doing(it.stay.moorings, true_activity(it.stay, wharf, minute), minute))
+}
+
+pub spec fn doing(moorings: [Mooring], activity: Activity, minute: Int) -> [(Mooring, Activity)] {
+  moorings.filter(own => own.during.from <= minute < own.during.to).map(own => (own, activity))
+}
+
+pub spec fn shown(pieces: [Piece], minute: Int) -> [(Mooring, Activity)] {
+  pieces.filter(it => it.during.from <= minute < it.during.to).map(it => (it.mooring, it.activity))
+}
+
 pub fn Season.new(take stays: List<Stay>) -> Season {
   // It has each stay as it was recorded, except that a blank departure is estimated.
   claim result.timelines.size == old stays.size
@@ -46,9 +78,14 @@ pub fn Season.new(take stays: List<Stay>) -> Season {
   estimate_departures(edit stays)
   wharf = all_moorings(stays)
   timelines = stays.map(stay => Timeline(stay, wharf))
+  pieces = timelines.flat_map(pieces_of)
+  prove every minute: Int { shown(pieces, minute) == scene(timelines, wharf, minute) } by {
+    pieces_make_the_scene(timelines, wharf, minute)
+  }
+
   proof flat_map_same(stays, stay => stay.moorings, timelines, timeline => timeline.stay.moorings)
   Season {
-    pieces: timelines.flat_map(pieces_of),
+    pieces,
     timelines,
     moorings: wharf,
     clashes: find_clashes(wharf).sorted_by(clash => clash.during().from),
@@ -64,6 +101,8 @@ pub fn Season.timeline(self, id: StayId) -> read Timeline? {
 
 // The boats that are at the wharf in one minute.
 pub fn Season.at(self, minute: Int) -> List<Piece> {
+  claim result.map(it => (it.mooring, it.activity)) == scene(@timelines, @moorings, minute)
+
   @pieces.filter(piece => piece.during.has(minute))
 }
 
@@ -86,9 +125,23 @@ pub fn Season.worst_moment(self) -> Int? {
 }
 
 fn pieces_of(timeline: Timeline) -> List<Piece> {
+  claim every minute: Int {
+    shown(result, minute) == crossed(timeline.stay.moorings, timeline.spells, minute)
+  }
+
   var pieces = List<Piece>()
-  for mooring in timeline.stay.moorings {
-    for spell in timeline.spells {
+  for i, mooring in timeline.stay.moorings {
+    invariant every minute: Int {
+      shown(pieces, minute) == crossed(timeline.stay.moorings[..i], timeline.spells, minute)
+    }
+
+    spec before = pieces
+    for j, spell in timeline.spells {
+      invariant every minute: Int {
+        shown(pieces, minute)
+          == shown(before, minute) + spells_at(mooring, timeline.spells[..j], minute)
+      }
+
       during = spell.during.within(mooring.during)
       if not during.is_empty() {
         pieces.push(Piece { mooring, activity: spell.activity, during })
