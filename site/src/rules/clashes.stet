@@ -99,6 +99,11 @@ pub fn find_clashes(wharf: [Mooring]) -> List<Clash> {
   clashes
 }
 
+pub proof fn clashes_may_be_reordered(clashes: [Clash], reordered: [Clash], wharf: [Mooring]) {
+  require are_the_clashes(clashes, wharf) and is_permutation(reordered, clashes)
+  claim are_the_clashes(reordered, wharf)
+}
+
 // If nothing is flagged, then no spot on the water ever has two boats on it.
 pub proof fn no_clash_is_hidden(
   wharf: [Mooring],

@@ -1,10 +1,10 @@
 // Measures a period: the totals, each boat's share, and the worst stretches of time and of quay.
 import ./blocking { Block, blamed, is_in_the_way }
-import ./season { Season, stretch_length }
+import ./season { Piece, Season, scene, shown, stretch_length }
 import ./span { Span }
 import ./stay { Mooring, Stay, StayId, is_in_one_place }
 import ./tally { Tally, counted, counts_minute_by_minute, spent }
-import ./timeline { Activity, Timeline, blames_truly, divides_truly }
+import ./timeline { Activity, Timeline, blames_truly, divides_truly, true_activity }
 
 part proofs/report
 
@@ -141,16 +141,63 @@ pub fn delays(season: Season, activity: Activity, period: Span) -> List<Delay> {
 // The time spent on one activity in each stretch of the quay, in order along it. A boat counts
 // where her middle lies, so the stretches add up to the total.
 pub fn stretches(season: Season, activity: Activity, period: Span) -> List<Stretch> {
-  var found = List<Stretch>()
-  for from in season.quay.from..season.quay.to by stretch_length {
-    found.push(Stretch { along: Span(from, from + stretch_length), minutes: 0 })
+  claim divide_the_quay(result, season.quay)
+  claim every stretch in result {
+    stretch.minutes == minutes_along(season, activity, stretch.along, period.from, period.to)
+  } by {
+    pieces_are_counted(season, activity, stretch.along, period.from, period.to)
   }
 
-  for piece in season.pieces {
+  claim result.sum(stretch => stretch.minutes) == true_total(season, activity, period) by {
+    pieces_are_counted(season, activity, none, period.from, period.to)
+    scenes_add_up(season, activity, period.from, period.to)
+  }
+
+  var found = List.filled_by(season.quay.length() / stretch_length, i => {
+    from = season.quay.from + i * stretch_length
+    Stretch { along: Span(from, from + stretch_length), minutes: 0 }
+  })
+
+  for at, piece in season.pieces {
+    invariant divide_the_quay(found, season.quay)
+    invariant every stretch in found {
+      stretch.minutes
+        == placed(season.pieces[..at], activity, stretch.along, period.from, period.to)
+    }
+
+    invariant found.sum(stretch => stretch.minutes)
+      == placed(season.pieces[..at], activity, none, period.from, period.to)
+
     if piece.activity != activity { continue }
     index = (piece.mooring.along.middle() - season.quay.from) / stretch_length
+    prove season.quay.from <= piece.mooring.along.from
+    prove every i, stretch in found { has_middle_in(piece.mooring, stretch.along) == (i == index) }
     found[index].minutes += piece.during.within(period).length()
   }
 
   found
+}
+
+spec fn divide_the_quay(found: [Stretch], quay: Span) -> Bool {
+  found.size * stretch_length == quay.to - quay.from and every i, stretch in found {
+    stretch.along.from == quay.from + i * stretch_length
+      and stretch.along.to == stretch.along.from + stretch_length
+  }
+}
+
+// One for each minute and each boat that spent it on the activity, with her middle in `along`. If
+// that's none, she may be anywhere.
+spec fn minutes_along(season: Season, activity: Activity, along: Span?, from: Int, to: Int) -> Int {
+  range_list(from, to)
+    .sum(minute => boats_along(scene(season.timelines, season.moorings, minute), activity, along))
+}
+
+spec fn boats_along(boats: [(Mooring, Activity)], activity: Activity, along: Span?) -> Int {
+  boats.count(it => it.1 == activity and has_middle_in(it.0, along))
+}
+
+spec fn has_middle_in(mooring: Mooring, along: Span?) -> Bool {
+  if along is some(part) {
+    2 * part.from <= mooring.along.from + mooring.along.to < 2 * part.to
+  }
 }

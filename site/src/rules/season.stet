@@ -1,5 +1,5 @@
 // Everything that's worked out once from a set of stays.
-import ./clashes { Clash, are_the_clashes, find_clashes }
+import ./clashes { Clash, are_the_clashes, clashes_may_be_reordered, find_clashes }
 import ./departures { estimate_departures, has_same_clashes, is_as_recorded, leaves_by_the_rule }
 import ./span { Span }
 import ./stay { Mooring, Stay, StayId, all_moorings, is_in_one_place }
@@ -36,6 +36,8 @@ pub type Season {
   claim every minute: Int {
     shown(@pieces, minute) == scene(@timelines, @moorings, minute)
   }
+
+  claim every piece in @pieces { @moorings.has(piece.mooring) and not piece.during.is_empty() }
 
   // No boat falls off the chart, or out of the whole season's figures.
   claim every mooring in @moorings {
@@ -83,12 +85,16 @@ pub fn Season.new(take stays: List<Stay>) -> Season {
     pieces_make_the_scene(timelines, wharf, minute)
   }
 
+  var clashes = find_clashes(wharf)
+  spec found = clashes
+  clashes.sort_by(clash => clash.during().from)
+  proof clashes_may_be_reordered(found, clashes, wharf)
   proof flat_map_same(stays, stay => stay.moorings, timelines, timeline => timeline.stay.moorings)
   Season {
     pieces,
     timelines,
     moorings: wharf,
-    clashes: find_clashes(wharf).sorted_by(clash => clash.during().from),
+    clashes,
     dates: enclose(wharf.map(it => it.during), day, day),
     quay: enclose(wharf.map(it => it.along), stretch_length, shortest_quay),
     rows: wharf.map(it => it.row).max() else 1,
@@ -125,6 +131,10 @@ pub fn Season.worst_moment(self) -> Int? {
 }
 
 fn pieces_of(timeline: Timeline) -> List<Piece> {
+  claim every piece in result {
+    timeline.stay.moorings.has(piece.mooring) and not piece.during.is_empty()
+  }
+
   claim every minute: Int {
     shown(result, minute) == crossed(timeline.stay.moorings, timeline.spells, minute)
   }

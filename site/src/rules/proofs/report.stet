@@ -111,3 +111,66 @@ proof fn one_more_charge(blocks: [Block], id: StayId, from: Int, minute: Int) {
 
   if not blocks.is_empty() { one_more_charge(blocks[..blocks.size - 1], id, from, minute) }
 }
+
+// The minutes that these pieces give to an activity, in one part of the quay or in all of it.
+spec fn placed(pieces: [Piece], activity: Activity, along: Span?, from: Int, to: Int) -> Int {
+  pieces.sum(piece => if piece.activity == activity and has_middle_in(piece.mooring, along) {
+    max(0, min(to, piece.during.to) - max(from, piece.during.from))
+  } else {
+    0
+  })
+}
+
+proof fn pieces_are_counted(season: Season, activity: Activity, along: Span?, from: Int, to: Int) {
+  require Int.min_value() <= from <= to <= Int.max_value()
+  claim placed(season.pieces, activity, along, from, to)
+    == minutes_along(season, activity, along, from, to)
+  decreases to - from
+
+  if from < to {
+    pieces_are_counted(season, activity, along, from, to - 1)
+    one_more_scene(season.pieces, activity, along, from, to - 1)
+  }
+}
+
+proof fn one_more_scene(pieces: [Piece], activity: Activity, along: Span?, from: Int, minute: Int) {
+  require from <= minute
+  claim placed(pieces, activity, along, from, minute + 1)
+      - placed(pieces, activity, along, from, minute)
+    == boats_along(shown(pieces, minute), activity, along)
+
+  if not pieces.is_empty() {
+    one_more_scene(pieces[..pieces.size - 1], activity, along, from, minute)
+  }
+}
+
+// Counting the boats in each minute comes to the same as counting the minutes of each boat.
+proof fn scenes_add_up(season: Season, activity: Activity, from: Int, to: Int) {
+  require Int.min_value() <= from <= to <= Int.max_value()
+  claim minutes_along(season, activity, none, from, to)
+    == season.timelines.sum(it => counted(it.stay, season.moorings, activity, from, to))
+  decreases to - from
+
+  if from < to {
+    scenes_add_up(season, activity, from, to - 1)
+    scene_has_each_stay_once(season.timelines, season.moorings, activity, from, to - 1)
+  }
+}
+
+proof fn scene_has_each_stay_once(
+  timelines: [Timeline],
+  wharf: [Mooring],
+  activity: Activity,
+  from: Int,
+  minute: Int,
+) {
+  require from <= minute
+  claim boats_along(scene(timelines, wharf, minute), activity, none)
+    == timelines.sum(it => counted(it.stay, wharf, activity, from, minute + 1))
+      - timelines.sum(it => counted(it.stay, wharf, activity, from, minute))
+
+  if timelines.last() is some(last) {
+    scene_has_each_stay_once(timelines[..timelines.size - 1], wharf, activity, from, minute)
+    is_in_one_place(last.stay, minute)
+  }
+}
