@@ -4,7 +4,9 @@ import ./season { Piece, Season, scene, shown, stretch_length }
 import ./span { Span }
 import ./stay { Mooring, Stay, StayId, is_in_one_place }
 import ./tally { Tally, counted, counts_minute_by_minute, spent }
-import ./timeline { Activity, Timeline, blames_truly, divides_truly, true_activity }
+import ./timeline {
+  Activity, Timeline, blames_truly, divides_truly, is_doing, spells_over, true_activity,
+}
 
 part proofs/report
 
@@ -123,19 +125,64 @@ pub fn total(season: Season, period: Span) -> Tally {
 
 // The spells of one activity, longest first.
 pub fn delays(season: Season, activity: Activity, period: Span) -> List<Delay> {
+  claim every delay in result {
+    any it in season.timelines {
+      is_delay_of(delay, it.stay, season.moorings, activity, period)
+    }
+  }
+
+  claim result.sum(it => it.during.to - it.during.from) == true_total(season, activity, period)
+  claim every i in 1..result.size {
+    result[i - 1].during.to - result[i - 1].during.from
+      >= result[i].during.to - result[i].during.from
+  }
+
+  proof each_stay_is_counted(season, period)
   var found = List<Delay>()
-  for timeline in season.timelines {
-    for spell in timeline.spells {
+  for i, timeline in season.timelines {
+    invariant found.sum(it => it.during.to - it.during.from) == season.timelines[..i].sum(
+      it => counted(it.stay, season.moorings, activity, period.from, period.to)
+    )
+
+    spec before = found.sum(it => it.during.to - it.during.from)
+    for j, spell in timeline.spells {
+      invariant found.sum(it => it.during.to - it.during.from)
+        == before + spent(timeline.spells[..j], activity, period.from, period.to)
+
       if spell.activity != activity or not spell.during.overlaps(period) { continue }
-      found.push(Delay {
+      delay = Delay {
         stay: timeline.stay.id,
         boat: timeline.stay.boat,
         during: spell.during.within(period),
-      })
+      }
+
+      prove is_delay_of(delay, timeline.stay, season.moorings, activity, period) by {
+        prove spells_over(timeline.spells, delay.during.from) > 0
+        prove spells_over(timeline.spells, delay.during.to - 1) > 0
+      }
+
+      found.push(delay)
     }
   }
 
   found.sorted_by(delay => (-delay.during.length(), delay.during.from))
+}
+
+// She spent all of it on the activity, and it runs for as long as she did within the period.
+spec fn is_delay_of(
+  delay: Delay,
+  stay: Stay,
+  wharf: [Mooring],
+  activity: Activity,
+  period: Span,
+) -> Bool {
+  (from, to) = (delay.during.from, delay.during.to)
+  delay.stay == stay.id
+    and delay.boat == stay.boat
+    and period.from <= from < to <= period.to
+    and (from == period.from or not is_doing(stay, wharf, activity, from - 1))
+    and (to == period.to or not is_doing(stay, wharf, activity, to))
+    and every minute in from..to { is_doing(stay, wharf, activity, minute) }
 }
 
 // The time spent on one activity in each stretch of the quay, in order along it. A boat counts

@@ -4,7 +4,8 @@ import ./departures { estimate_departures, has_same_clashes, is_as_recorded, lea
 import ./span { Span }
 import ./stay { Mooring, Stay, StayId, all_moorings, is_in_one_place }
 import ./timeline {
-  Activity, Timeline, Spell, blames_truly, divides_truly, spells_over, true_activity,
+  Activity, Timeline, Spell, blames_truly, divides_truly, has_whole_spells, spells_over,
+  true_activity,
 }
 import ./units { day, metre }
 
@@ -30,6 +31,7 @@ pub type Season {
   claim @moorings == @timelines.flat_map(timeline => timeline.stay.moorings)
   claim every timeline in @timelines { divides_truly(timeline, @moorings) }
   claim every timeline in @timelines { blames_truly(timeline, @moorings) }
+  claim every timeline in @timelines { has_whole_spells(timeline, @moorings) }
   claim are_the_clashes(@clashes, @moorings)
 
   // In any minute, each boat that's there has one piece, which has her place and what she's doing.

@@ -30,6 +30,7 @@ pub fn Timeline.new(stay: Stay, wharf: [Mooring]) -> Timeline {
   claim result.stay == stay
   claim divides_truly(result, wharf)
   claim blames_truly(result, wharf)
+  claim has_whole_spells(result, wharf)
 
   // A boat that's still loading, or that nobody ever lay outside, is never called boxed in.
   claim every spell in result.spells {
@@ -58,6 +59,19 @@ pub spec fn divides_truly(timeline: Timeline, wharf: [Mooring]) -> Bool {
       spell.activity == true_activity(timeline.stay, wharf, minute)
     }
   }
+}
+
+// No spell could be a minute longer at either end, so a long delay is never shown as two short
+// ones.
+pub spec fn has_whole_spells(timeline: Timeline, wharf: [Mooring]) -> Bool {
+  every spell in timeline.spells {
+    not is_doing(timeline.stay, wharf, spell.activity, spell.during.from - 1)
+      and not is_doing(timeline.stay, wharf, spell.activity, spell.during.to)
+  }
+}
+
+pub spec fn is_doing(stay: Stay, wharf: [Mooring], activity: Activity, minute: Int) -> Bool {
+  stay.during.from <= minute < stay.during.to and true_activity(stay, wharf, minute) == activity
 }
 
 // In each minute it blames every mooring that's in her way, once, and no other.
@@ -134,8 +148,21 @@ fn divide(stay: Stay, blocks: [Block]) -> List<Spell> {
     }
   }
 
+  claim every spell in result {
+    (spell.during.from == stay.during.from
+        or (spell.during.from > stay.during.from
+          and activity_at(stay, blocks, spell.during.from - 1) != spell.activity))
+      and (spell.during.to == stay.during.to
+        or activity_at(stay, blocks, spell.during.to) != spell.activity)
+  }
+
   var spells = List<Spell>(), from = stay.during.from
   while from < stay.during.to {
+    invariant from >= stay.during.from
+    invariant if stay.during.from < from < stay.during.to {
+      activity_at(stay, blocks, from - 1) != activity_at(stay, blocks, from)
+    }
+
     spell = spell_from(stay, blocks, from)
     spells.push(spell)
     from = spell.during.to
@@ -152,6 +179,9 @@ fn spell_from(stay: Stay, blocks: [Block], from: Int) -> Spell {
   claim every minute in from..result.during.to {
     activity_at(stay, blocks, minute) == result.activity
   }
+
+  claim result.during.to == stay.during.to
+    or activity_at(stay, blocks, result.during.to) != result.activity
 
   activity = activity_at(stay, blocks, from)
   var to = from
