@@ -9,36 +9,114 @@ import ./visit
 pub data Logbook { stays: List<Stay>, problems: List<Problem>, ignored_headings: List<Text> }
 
 pub fn Logbook.read(text: Str) -> Logbook {
-  var stays = List<Stay>(), unread = List<Problem>(), unused = List<Problem>()
+  var unread = List<Problem>()
   ignored_headings = entries.ignored_headings(text)
   all_entries = read_entries(text, edit unread) catch problem {
-    return Logbook { stays, problems: [problem], ignored_headings }
+    return Logbook { stays: [], problems: [problem], ignored_headings }
   }
 
-  for name, hers in all_entries.group_by(entry => unicode.name_key(entry.boat)) {
+  (stays, unused) = gather(all_entries, unread)
+  Logbook { stays, problems: (unread + unused).sorted_by(it => it.line), ignored_headings }
+}
+
+// Returns the stays in order of arrival, and the lines that couldn't be used in one.
+fn gather(all_entries: [Entry], unread: [Problem]) -> (List<Stay>, List<Problem>) {
+  // No line is lost, and none is used twice.
+  claim every line: Int {
+    uses(result.0, result.1, line) == numbered(all_entries, line)
+  }
+
+  // No boat is moved.
+  claim every stay in result.0 { is_from(stay, all_entries) }
+
+  var stays = List<Stay>(), unused = List<Problem>()
+  boats = all_entries.group_by(entry => unicode.name_key(entry.boat))
+  spec var done = 0
+  for name, hers in boats {
+    invariant 0 <= done <= boats.size and identical(boats.entry_list()[done..], _rest.entry_list())
+    invariant every line: Int {
+      uses(stays, unused, line) == boats.entry_list()[..done].sum(it => numbered(it.value, line))
+    }
+
+    invariant every stay in stays { is_from(stay, all_entries) }
+
     gaps = unread.filter(it => unicode.name_key(it.boat) == name).map(it => it.line)
-    for lines in split_into_visits(hers, gaps) {
-      stays.push(visit.to_stay(hers[0].boat, lines)) catch unusable {
-        unused.append(lines.map(it => Problem {
-          line: it.line,
-          boat: it.boat,
-          message: unusable.reason,
-        }))
-      }
+    add_visits(hers, gaps, edit stays, edit unused)
+    spec done += 1
+  }
+
+  prove every line: Int {
+    boats.entry_list().sum(it => numbered(it.value, line)) == numbered(all_entries, line)
+  } by {
+    sum_by_groups(
+      all_entries,
+      entry => unicode.name_key(entry.boat),
+      boats,
+      entry => Int(entry.line == line),
+    )
+  }
+
+  (stays.sorted_by(it => (it.during.from, it.id)), unused)
+}
+
+// How often a line appears as a mooring or as a problem.
+spec fn uses(stays: [Stay], problems: [Problem], line: Int) -> Int {
+  stays.sum(stay => stay.moorings.count(it => it.line == line))
+    + problems.count(it => it.line == line)
+}
+
+spec fn numbered(lines: [Entry], line: Int) -> Int { lines.sum(entry => Int(entry.line == line)) }
+
+// She's known by her first line, and each of her moorings is just where and when a line puts her.
+spec fn is_from(stay: Stay, lines: [Entry]) -> Bool {
+  stay.moorings.first()?.line == stay.id and every own in stay.moorings {
+    any entry in lines {
+      own.line == entry.line
+        and own.row == entry.row
+        and own.along.from == entry.position
+        and own.during.from == entry.at
     }
   }
+}
 
-  Logbook {
-    stays: stays.sorted_by(it => (it.during.from, it.id)),
-    problems: (unread + unused).sorted_by(it => it.line),
-    ignored_headings,
+fn add_visits(hers: [Entry], gaps: [Int], edit stays: List<Stay>, edit unused: List<Problem>) {
+  claim every line: Int {
+    uses(stays, unused, line) == uses(old stays, old unused, line) + numbered(hers, line)
+  }
+
+  claim every stay in stays { (old stays).has(stay) or is_from(stay, hers) }
+
+  visits = split_into_visits(hers, gaps)
+  for at, lines in visits {
+    invariant every line: Int {
+      uses(stays, unused, line)
+        == uses(old stays, old unused, line) + visits[..at].sum(it => numbered(it, line))
+    }
+
+    stays.push(visit.to_stay(hers[0].boat, lines)) catch unusable {
+      unused.append(lines.map(it => Problem {
+        line: it.line,
+        boat: it.boat,
+        message: unusable.reason,
+      }))
+    }
   }
 }
 
 // `gaps` are the numbers of her lines that couldn't be read.
 fn split_into_visits(hers: [Entry], gaps: [Int]) -> List<List<Entry>> {
+  claim every line: Int { result.sum(it => numbered(it, line)) == numbered(hers, line) }
+  claim every lines in result {
+    not lines.is_empty() and every entry in lines { hers.has(entry) }
+  }
+
   var visits = List<List<Entry>>()
-  for entry in hers.sorted_by(it => (it.at, it.length is none)) {
+  in_order = hers.sorted_by(it => (it.at, it.length is none))
+  for at, entry in in_order {
+    invariant every line: Int {
+      visits.sum(it => numbered(it, line)) == numbered(in_order[..at], line)
+    }
+
     if edit visits.last() is some(current) and is_move(entry, current, gaps) {
       current.push(entry)
     } else {
