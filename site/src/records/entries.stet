@@ -31,6 +31,8 @@ pub data Problem { key line: Int, boat: Text = "", message: Text }
 
 // Fails if nothing at all can be read.
 pub fn read_entries(text: Str, edit problems: List<Problem>) -> List<Entry> {
+  claim if succeeds { result.all_distinct(entry => entry.line) }
+
   rows = read_rows(text) catch error {
     fail Problem {
       line: error.line,
@@ -41,7 +43,11 @@ pub fn read_entries(text: Str, edit problems: List<Problem>) -> List<Entry> {
   (heading_line, headings) = rows.first() else return []
   columns = read_headings(heading_line, headings)
   var entries = List<Entry>()
-  for (number, cells) in rows[1..] {
+  for at, (number, cells) in rows[1..] {
+    invariant every entry in entries {
+      any row in rows[..at + 1] { row.0 == entry.line }
+    }
+
     entries.push(Line { number, columns, cells }.entry()) catch problem { problems.push(problem) }
   }
 
@@ -59,11 +65,22 @@ pub fn ignored_headings(text: Str) -> List<Text> {
 
 // The cells of each line that isn't blank, with the line's number.
 fn read_rows(text: Str, most: Int? = none) -> List<(Int, List<Text>)> {
+  claim if succeeds { result.all_distinct(row => row.0) }
+
   separator = csv.guess_separator(text)
   repaired =
     csv.repair(text, separator, csv.Leniency { quotes: :allow_bare, trim_around_quotes: true })
   var reader = csv.reader(repaired, separator), rows = List<(Int, List<Text>)>()
   while rows.size != most and reader.next() {
+    invariant if rows.last() is some(last) {
+      every row in rows { row.0 <= last.0 }
+    }
+
+    // Stays and flags are known by these numbers, and csv doesn't claim that they rise.
+    if rows.last() is some(last) and reader.line <= last.0 {
+      panic("each row starts on a later line")
+    }
+
     if not reader.row.all(cell => cell.is_blank()) { rows.push((reader.line, reader.row)) }
   }
 

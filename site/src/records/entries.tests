@@ -44,3 +44,27 @@ test "text with missing or doubled headings, or an open quote, is refused whole"
 
   expect read_entries("{headings}\"A,1", edit problems) fails Problem { line: 2, .. }
 }
+
+table Written | text: Str                                | lines: Int | is_entry: Bool {
+  plain       | "Noor,1970-01-01 00:00,0,1,30"           | 1          | true
+  bare_quote  | "Al \"Noor\",1970-01-01 00:00,0,1,30"    | 1          | true
+  wrapped     | " \"Al\nNoor\" ,1970-01-01 00:00,0,1,30" | 2          | true
+  empty       | ""                                       | 1          | false
+  blank_cells | " ,,"                                    | 1          | false
+}
+
+test "each entry has the number of the line that it starts on" (
+  rows: List<Written>,
+  has_crlf: Bool,
+) {
+  var text: Text = headings, expected = List<Int>(), line = 2
+  for row in rows {
+    text.add(row.text + if has_crlf { "\r\n" } else { "\n" })
+    if row.is_entry { expected.push(line) }
+    line += row.lines
+  }
+
+  var problems = List<Problem>()
+  expect read_entries(text, edit problems).map(entry => entry.line) == expected
+  expect problems == []
+}

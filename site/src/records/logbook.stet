@@ -1,12 +1,19 @@
 // Gathers the lines of the records into stays.
 import unicode
-import ../rules/stay { Stay }
+import ../rules/stay { Stay, are_told_apart }
 import ./entries { Entry, Problem, read_entries }
 import ./visit
 
+part proofs/logbook
+
 // Each line after the headings is either a mooring in one of the stays, or one of the problems.
 // Each column with a heading is either read, or named in `ignored_headings`.
-pub data Logbook { stays: List<Stay>, problems: List<Problem>, ignored_headings: List<Text> }
+pub type Logbook {
+  pub readonly stays: List<Stay>,
+  pub readonly problems: List<Problem>,
+  pub readonly ignored_headings: List<Text>,
+}
+  claim are_told_apart(@stays)
 
 pub fn Logbook.read(text: Str) -> Logbook {
   var unread = List<Problem>()
@@ -16,6 +23,7 @@ pub fn Logbook.read(text: Str) -> Logbook {
   }
 
   (stays, unused) = gather(all_entries, unread)
+  proof lines_tell_stays_apart(stays, unused, all_entries)
   Logbook { stays, problems: (unread + unused).sorted_by(it => it.line), ignored_headings }
 }
 

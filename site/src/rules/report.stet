@@ -63,10 +63,8 @@ pub fn shares(season: Season, period: Span) -> List<Share> {
     shares_add_up(result, season, activity, period)
   }
 
-  claim if season.timelines.all_distinct(it => it.stay.id) {
-    every i, timeline in present {
-      result[i].held_others == true_held(timeline.stay, season, period)
-    }
+  claim every i, timeline in present {
+    result[i].held_others == true_held(timeline.stay, season, period)
   } by {
     each_stay_is_charged(season, period)
   }

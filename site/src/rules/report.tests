@@ -41,7 +41,8 @@ fn planned(id: Int, plan: Plan) -> Stay {
   var moorings = List<Mooring>(), now: Int = plan.arrives
   for place in [some(plan.first), plan.second].filter_map(it => it) {
     (along, during) = (Span(place.position, place.position + 3), Span(now, now + place.minutes + 1))
-    moorings.push(Mooring { line: id, stay: id, boat, row: place.row, along, during })
+    line = 2 * id + moorings.size
+    moorings.push(Mooring { line, stay: id, boat, row: place.row, along, during })
     now = during.to
   }
 

@@ -1,8 +1,8 @@
 // Everything that's worked out once from a set of stays.
-import ./clashes { Clash, are_the_clashes, clashes_may_be_reordered, find_clashes }
+import ./clashes { Clash, are_listed_once, are_the_clashes, clashes_may_be_reordered, find_clashes }
 import ./departures { estimate_departures, has_same_clashes, is_as_recorded, leaves_by_the_rule }
 import ./span { Span }
-import ./stay { Mooring, Stay, StayId, all_moorings, is_in_one_place }
+import ./stay { Mooring, Stay, StayId, all_moorings, are_told_apart, is_in_one_place }
 import ./timeline {
   Activity, Timeline, Spell, blames_truly, divides_truly, has_whole_spells, spells_over,
   true_activity,
@@ -32,7 +32,8 @@ pub type Season {
   claim every timeline in @timelines { divides_truly(timeline, @moorings) }
   claim every timeline in @timelines { blames_truly(timeline, @moorings) }
   claim every timeline in @timelines { has_whole_spells(timeline, @moorings) }
-  claim are_the_clashes(@clashes, @moorings)
+  claim are_the_clashes(@clashes, @moorings) and are_listed_once(@clashes)
+  claim @timelines.all_distinct(timeline => timeline.stay.id)
 
   // In any minute, each boat that's there has one piece, which has her place and what she's doing.
   claim every minute: Int {
@@ -65,6 +66,8 @@ pub spec fn shown(pieces: [Piece], minute: Int) -> [(Mooring, Activity)] {
 }
 
 pub fn Season.new(take stays: List<Stay>) -> Season {
+  proved require are_told_apart(stays)
+
   // It has each stay as it was recorded, except that a blank departure is estimated.
   claim result.timelines.size == old stays.size
   claim every i, recorded in old stays { is_as_recorded(result.timelines[i].stay, recorded) }
@@ -80,6 +83,7 @@ pub fn Season.new(take stays: List<Stay>) -> Season {
   }
 
   estimate_departures(edit stays)
+  proof are_still_told_apart(stays, old stays)
   wharf = all_moorings(stays)
   timelines = stays.map(stay => Timeline(stay, wharf))
   pieces = timelines.flat_map(pieces_of)
@@ -104,6 +108,8 @@ pub fn Season.new(take stays: List<Stay>) -> Season {
 }
 
 pub fn Season.timeline(self, id: StayId) -> read Timeline? {
+  claim every timeline in @timelines { (result == timeline) == (timeline.stay.id == id) }
+
   @timelines.first_where(timeline => timeline.stay.id == id)
 }
 

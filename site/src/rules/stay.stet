@@ -86,6 +86,12 @@ proof fn unbroken_cover_once(moorings: [Mooring], minute: Int) {
   if moorings.size > 1 { unbroken_cover_once(moorings[..moorings.size - 1], minute) }
 }
 
+// No two stays have one number, and no two moorings have one line.
+pub spec fn are_told_apart(stays: [Stay]) -> Bool {
+  stays.all_distinct(stay => stay.id)
+    and stays.flat_map(stay => stay.moorings).all_distinct(own => own.line)
+}
+
 pub fn all_moorings(stays: [Stay]) -> List<Mooring> { stays.flat_map(stay => stay.moorings) }
 
 // Whether this place is between `inner` and the open water, anywhere along her length.

@@ -56,7 +56,6 @@ spec fn charged(blocks: [Block], id: StayId, from: Int, to: Int) -> Int {
 }
 
 proof fn each_stay_is_charged(season: Season, period: Span) {
-  require season.timelines.all_distinct(it => it.stay.id)
   claim every outer in season.timelines {
     season.timelines.sum(it => charged(it.blocks, outer.stay.id, period.from, period.to))
       == true_held(outer.stay, season, period)

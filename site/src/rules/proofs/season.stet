@@ -1,4 +1,4 @@
-// The lemmas behind the claim about a season's pieces.
+// The lemmas behind the claims on a Season.
 part of season
 
 // Each of her moorings in one minute, paired with each of her spells in it.
@@ -41,5 +41,26 @@ proof fn has_one_spell(moorings: [Mooring], spells: [Spell], activity: Activity,
     prove if last.during.from <= minute < last.during.to {
       spells_at(last, spells, minute) == [(last, activity)]
     }
+  }
+}
+
+proof fn are_still_told_apart(stays: [Stay], recorded: [Stay]) {
+  require are_told_apart(recorded) and stays.size == recorded.size
+  require every i, before in recorded { is_as_recorded(stays[i], before) }
+  claim are_told_apart(stays)
+
+  have_the_same_lines(stays, recorded)
+}
+
+proof fn have_the_same_lines(stays: [Stay], recorded: [Stay]) {
+  require stays.size == recorded.size
+  require every i, before in recorded { is_as_recorded(stays[i], before) }
+  claim stays.flat_map(stay => stay.moorings).map(own => own.line)
+    == recorded.flat_map(stay => stay.moorings).map(own => own.line)
+
+  if not stays.is_empty() {
+    last = stays.size - 1
+    have_the_same_lines(stays[..last], recorded[..last])
+    prove stays[last].moorings.map(own => own.line) == recorded[last].moorings.map(own => own.line)
   }
 }
