@@ -25,6 +25,27 @@ test "a bad line is reported by its number, and the others are still read" {
   expect problems[0].message.starts_with(reason)
 }
 
+// The position, row, length and loading minutes that are read from those four cells.
+fn numbers(cells: Str) -> (Int, Int, Int, Int)? {
+  var problems = List<Problem>()
+  entries = read_entries("{headings}A,1970-01-01 00:00,{cells}", edit problems)
+  expect entries.size + problems.size == 1
+  entry = try entries.first()
+  (entry.position, entry.row, try entry.length, try entry.loading_minutes)
+}
+
+test "a number at its limit is read, and one just past it is refused" {
+  expect numbers("0,1,1,0") == (0, 1, 100, 0)
+  expect numbers("20000,20,500,10000") == (2_000_000, 20, 50_000, 600_000)
+  expect numbers(each("-0.01,1,1,0", "0,0,1,0", "0,1,0.99,0", "0,1,1,-0.02")) is none
+  expect numbers(each("20000.01,1,1,0", "0,21,1,0", "0,1,500.01,0", "0,1,1,10000.02")) is none
+}
+
+test "loading hours are taken to the nearest minute, and have to be a number" {
+  expect numbers(each("0,1,1,1.33", "0,1,1,1.34")) == (0, 1, 100, 80)
+  expect numbers(each("0,1,1,NaN", "0,1,1,inf", "0,1,1,1e300", "0,1,1,2 days")) is none
+}
+
 test "text with missing or doubled headings, or an open quote, is refused whole" {
   var problems = List<Problem>()
   expect read_entries("Boat,Arrived,Length,Loading to", edit problems) fails Problem {

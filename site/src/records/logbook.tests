@@ -84,6 +84,29 @@ test "a move whose arrival can't be read doesn't stretch an earlier stay" {
   expect logbook.problems.map(it => it.line) == [3, 4]
 }
 
+test "a move in the minute that she leaves is reported, and her stay is kept" {
+  logbook = read_lines(["Noor,@0,10,2,30,@0,@50,@60", "Noor,@20,10,1", "Noor,@60,50,1"])
+  expect logbook.stays.map(it => it.during) == [Span(0, 60)]
+  expect logbook.problems.map(it => it.line) == [4]
+}
+
+test "an unread arrival cuts off its move in a sheet that has the latest line first" {
+  logbook = read_lines(["Noor,@900,50,1", "NOOR,soon,10,2,30,@910,@950", "Noor,@0,10,1,30,@0,@50"])
+  expect logbook.stays.map(it => it.during) == [Span(0, 50)]
+  expect logbook.problems.map(it => it.line) == [2, 3]
+}
+
+test "another boat's unread line doesn't cut off her move" {
+  logbook = read_lines(["Noor,@0,10,2,30,@0,@50", "Dana,soon,10,2,30", "Noor,@20,50,1"])
+  expect all_moorings(logbook.stays).map(it => it.line) == [2, 4]
+  expect logbook.problems.map(it => it.line) == [3]
+}
+
+test "a move in the minute that she arrives is refused with her arrival, whichever is written first" {
+  logbook = read_lines(["Noor,@0,50,1", "Noor,@0,10,2,30,@0,@50"])
+  expect logbook.stays.is_empty() and logbook.problems.map(it => it.line) == [2, 3]
+}
+
 type Small = Int where 0 <= it <= 6
 
 test "no line is lost or used twice" (
@@ -98,6 +121,66 @@ test "no line is lost or used twice" (
   accounted_for =
     all_moorings(logbook.stays).map(it => it.line) + logbook.problems.map(it => it.line)
   expect accounted_for.sorted() == List.filled_by(rows.size, i => i + 2)
+}
+
+// One line of a visit. Lines are put in the sheet in order of `rank`.
+type Stop { position: Small, minutes: Small, repeats_length: Bool, in_capitals: Bool, rank: Small }
+
+type Visit {
+  is_noor: Bool,
+  away: Small,
+  arrival: Stop,
+  moves: List<Stop>,
+  loading_line: Small,
+  is_recorded: Bool,
+}
+
+test "visits read back as they were written, in any order and with either kind of move" (
+  visits: List<Visit>,
+) {
+  var lines = List<(Small, Text)>(), clocks = [0, 0]
+  var expected = List<(Text, Int, List<(Int, Int)>, Int, Bool)>()
+  for made in visits {
+    name: Text = if made.is_noor { "noor" } else { "dana" }
+    stops = [made.arrival].list() + made.moves
+    arrives = clocks[Int(made.is_noor)] + made.away + 1
+    var now = arrives, places = List<(Int, Int)>()
+    for i, stop in stops {
+      until = now + stop.minutes + 1
+      boat = if stop.in_capitals { name.upper_ascii() } else { name }
+      length = if i == 0 or stop.repeats_length { "30" } else { "" }
+      loading: Text = if i == made.loading_line % stops.size {
+        "@{arrives},@{arrives + 1}"
+      } else {
+        ","
+      }
+
+      has_left = stops.get(i + 1)?.repeats_length else made.is_recorded
+      left: Text = if has_left { "@{until}" } else { "" }
+      lines.push((stop.rank, "{boat},@{now},{stop.position},1,{length},{loading},{left}"))
+      is_estimate = i == stops.size - 1 and not made.is_recorded
+      places.push((stop.position * 100, if is_estimate { now + 1 } else { until }))
+      now = until
+    }
+
+    clocks[Int(made.is_noor)] = now
+    expected.push((name, arrives, places, arrives + 1, not made.is_recorded))
+  }
+
+  logbook = read_lines(lines.sorted_by(it => it.0).map(it => it.1))
+  expect logbook.problems == []
+  found = logbook.stays.map(stay => {
+    places = stay.moorings.map(it => (it.along.from, it.during.to))
+    (
+      stay.boat.lower_ascii(),
+      stay.during.from,
+      places,
+      stay.loading.to,
+      stay.is_departure_estimated,
+    )
+  })
+
+  expect found.sorted() == expected.sorted()
 }
 
 type Meaning = loading | other | unknown | blank
