@@ -25,6 +25,13 @@ test "a clash is hatched, and both boats are drawn where the records put them" {
   expect working.contains("M8500 60h2000v300") and working.contains("M6000 240h3000v840")
 }
 
+test "one boat in two places is hatched in both" {
+  tab = open_records("{records}\nAmal,2026-03-01 01:00,110,1,30,,,2026-03-01 03:00")
+  chart = tab.bounding_box(css("#chart"))
+  marks = tab.bounding_boxes(css(".clash-mark"))
+  expect marks.map(mark => ((mark.x - chart.x) / chart.width * 150.0).round()) == [10.0, 110.0]
+}
+
 test "an outer boat's whole length is outlined" {
   expect open_records(records).attribute(css(".outline"), "d") == "M3000 360h4000v1080h-4000z"
 }

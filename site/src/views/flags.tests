@@ -47,3 +47,14 @@ test "a flag opens the records at its line, and goes once that's corrected" {
   tab.click("Draw the season")
   expect tab.count(css("#flags li")) == 0 and tab.texts(css(".sum dd")) == ["85 h"]
 }
+
+test "three boats in one place are three flags" {
+  tab = open_records(records + intruder + intruder.replace("Fajr", "Moti"))
+  expect tab.is_visible("3 flags") and tab.count(css("#flags li")) == 3
+  expect tab.texts(css(".caveat")) == ["This includes 3 clashes, counted as recorded."]
+}
+
+test "a place that she moved on from isn't called an estimate" {
+  tab = open_records("{records}{intruder}\nDana,2026-03-01 12:00,110,1")
+  expect tab.texts(css("#flags li span")).last() == "Line 6: Dana, row 1, 60–90 m"
+}

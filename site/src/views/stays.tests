@@ -28,3 +28,15 @@ test "the table and its download follow the period and the search" {
     "Dana,2026-03-01 04:00,2026-03-02 00:00,estimated,1.50,0.00,6.00,0.00,7.50,0.00",
   ]
 }
+
+test "two boats in her way are each charged in full, and recorded departures say so" {
+  // Moti lies outside Amal from 12:00 to 15:00, while Bahar does too.
+  tab = open_records("{records}\nMoti,2026-03-01 12:00,0,3,20,,,2026-03-01 15:00")
+  tab.click("Download")
+  expect tab.downloads()[0].text().lines()[1..].sorted() == [
+    "Amal,2026-03-01 00:00,2026-03-02 01:00,recorded,8.00,0.00,14.00,3.00,25.00,0.00",
+    "Bahar,2026-03-01 06:00,2026-03-02 22:00,recorded,20.00,18.00,0.00,2.00,40.00,20.00",
+    "Dana,2026-03-01 04:00,2026-03-02 00:00,estimated,14.00,0.00,6.00,0.00,20.00,0.00",
+    "Moti,2026-03-01 12:00,2026-03-01 15:00,recorded,0.00,3.00,0.00,0.00,3.00,3.00",
+  ]
+}

@@ -41,3 +41,15 @@ test "each stretch of quay has a column as tall as its hours" {
   other = tab.bounding_box(css(".columns-of-quay div:nth-child(4) span"))
   expect (other.height / worst.height * 14.0).round() == 6.0
 }
+
+test "the five longest delays are listed, each with just the boat that caused it" {
+  // Amal is ready all week. On day n, one boat lies outside her for n hours.
+  var sheet =
+    "{records.lines()[0]}\nAmal,2026-03-01 00:00,10,1,30,,2026-03-01 00:00,2026-03-08 00:00"
+  for n in 1..=6 {
+    sheet.add("\nDhow {n},2026-03-0{n} 00:00,10,2,30,,,2026-03-0{n} 0{n}:00")
+  }
+
+  expect open_records(sheet).texts(css(".delays li"))
+    == [6, 5, 4, 3, 2].map(n => "Amal by Dhow {n} {n} h {n} Mar 00:00 to {n} Mar 0{n}:00")
+}
