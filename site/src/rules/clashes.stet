@@ -69,7 +69,7 @@ pub fn find_clashes(wharf: [Mooring]) -> List<Clash> {
   spec has_distinct_lines = wharf.all_distinct(mooring => mooring.line)
   var clashes = List<Clash>()
   for j, second in wharf {
-    invariant if has_distinct_lines { are_listed_once(clashes) }
+    // The clashes so far are all between earlier moorings, so any with this one are new.
     invariant every clash in clashes {
       wharf[..j].has(clash.first) and wharf[..j].has(clash.second)
     }

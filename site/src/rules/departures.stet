@@ -25,8 +25,6 @@ pub fn estimate_departures(edit stays: List<Stay>) {
   }
 
   for at, row in reverse rows {
-    invariant are_as_recorded(stays, old stays)
-
     // The rows further out are settled, and the others haven't been touched.
     invariant every i, before in old stays {
       if row_to_leave_from(before) is some(hers) and rows[at..].has(hers) {

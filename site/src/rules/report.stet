@@ -91,12 +91,7 @@ fn minutes_held(timelines: [Timeline], period: Span) -> Map<StayId, Int> {
   }
 
   var held = Map<StayId, Int>()
-  for i, timeline in timelines {
-    invariant every id: StayId {
-      (held.get(id) else 0)
-        == timelines[..i].sum(it => charged(it.blocks, id, period.from, period.to))
-    }
-
+  for timeline in timelines {
     spec before = held
     for j, block in timeline.blocks {
       invariant every id: StayId {
@@ -137,11 +132,7 @@ pub fn delays(season: Season, activity: Activity, period: Span) -> List<Delay> {
 
   proof each_stay_is_counted(season, period)
   var found = List<Delay>()
-  for i, timeline in season.timelines {
-    invariant found.sum(it => it.during.to - it.during.from) == season.timelines[..i].sum(
-      it => counted(it.stay, season.moorings, activity, period.from, period.to)
-    )
-
+  for timeline in season.timelines {
     spec before = found.sum(it => it.during.to - it.during.from)
     for j, spell in timeline.spells {
       invariant found.sum(it => it.during.to - it.during.from)
@@ -154,6 +145,7 @@ pub fn delays(season: Season, activity: Activity, period: Span) -> List<Delay> {
         during: spell.during.within(period),
       }
 
+      // Its first and last minutes are in a spell, so they're in her stay.
       prove is_delay_of(delay, timeline.stay, season.moorings, activity, period) by {
         prove spells_over(timeline.spells, delay.during.from) > 0
         prove spells_over(timeline.spells, delay.during.to - 1) > 0
@@ -190,6 +182,7 @@ pub fn stretches(season: Season, activity: Activity, period: Span) -> List<Stret
   claim every stretch in result {
     stretch.minutes == minutes_along(season, activity, stretch.along, period.from, period.to)
   } by {
+    // Adding up whole pieces comes to the same as counting the boats in each minute.
     pieces_are_counted(season, activity, stretch.along, period.from, period.to)
   }
 
@@ -204,6 +197,7 @@ pub fn stretches(season: Season, activity: Activity, period: Span) -> List<Stret
   })
 
   for at, piece in season.pieces {
+    // The stretches stay where they are, and hold the minutes of the pieces so far.
     invariant divide_the_quay(found, season.quay)
     invariant every stretch in found {
       stretch.minutes
@@ -215,7 +209,8 @@ pub fn stretches(season: Season, activity: Activity, period: Span) -> List<Stret
 
     if piece.activity != activity { continue }
     index = (piece.mooring.along.middle() - season.quay.from) / stretch_length
-    prove season.quay.from <= piece.mooring.along.from
+
+    // Her middle lies in that stretch, and in no other.
     prove every i, stretch in found { has_middle_in(piece.mooring, stretch.along) == (i == index) }
     found[index].minutes += piece.during.within(period).length()
   }

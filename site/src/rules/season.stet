@@ -4,7 +4,7 @@ import ./departures { estimate_departures, has_same_clashes, is_as_recorded, lea
 import ./span { Span }
 import ./stay { Mooring, Stay, StayId, all_moorings, are_told_apart, is_in_one_place }
 import ./timeline {
-  Activity, Timeline, Spell, blames_truly, divides_truly, has_whole_spells, spells_over,
+  Activity, Spell, Timeline, blames_truly, divides_truly, has_whole_spells, spells_over,
   true_activity,
 }
 import ./units { day, metre }
@@ -57,7 +57,7 @@ pub spec fn scene(timelines: [Timeline], wharf: [Mooring], minute: Int) -> [(Moo
   timelines.flat_map(it => doing(it.stay.moorings, true_activity(it.stay, wharf, minute), minute))
 }
 
-pub spec fn doing(moorings: [Mooring], activity: Activity, minute: Int) -> [(Mooring, Activity)] {
+spec fn doing(moorings: [Mooring], activity: Activity, minute: Int) -> [(Mooring, Activity)] {
   moorings.filter(own => own.during.from <= minute < own.during.to).map(own => (own, activity))
 }
 
@@ -89,6 +89,11 @@ pub fn Season.new(take stays: List<Stay>) -> Season {
   pieces = timelines.flat_map(pieces_of)
   prove every minute: Int { shown(pieces, minute) == scene(timelines, wharf, minute) } by {
     pieces_make_the_scene(timelines, wharf, minute)
+  }
+
+  // Each piece is cut from one of her own moorings, and those are all in the wharf.
+  prove every piece in pieces { wharf.has(piece.mooring) } by {
+    prove any timeline in timelines { timeline.stay.moorings.has(piece.mooring) }
   }
 
   var clashes = find_clashes(wharf)
@@ -148,11 +153,7 @@ fn pieces_of(timeline: Timeline) -> List<Piece> {
   }
 
   var pieces = List<Piece>()
-  for i, mooring in timeline.stay.moorings {
-    invariant every minute: Int {
-      shown(pieces, minute) == crossed(timeline.stay.moorings[..i], timeline.spells, minute)
-    }
-
+  for mooring in timeline.stay.moorings {
     spec before = pieces
     for j, spell in timeline.spells {
       invariant every minute: Int {

@@ -158,7 +158,6 @@ fn divide(stay: Stay, blocks: [Block]) -> List<Spell> {
 
   var spells = List<Spell>(), from = stay.during.from
   while from < stay.during.to {
-    invariant from >= stay.during.from
     invariant if stay.during.from < from < stay.during.to {
       activity_at(stay, blocks, from - 1) != activity_at(stay, blocks, from)
     }

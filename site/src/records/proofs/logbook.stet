@@ -12,17 +12,12 @@ proof fn lines_tell_stays_apart(stays: [Stay], unused: [Problem], lines: [Entry]
   prove every stay in stays { stays.count(other => other.id == stay.id) <= 1 } by {
     is_numbered_once(lines, stay.id)
     uses_are_moorings(stays, stay.id)
-    prove uses(stays, unused, stay.id) <= 1
   }
 
   prove every own in wharf { wharf.count(other => other.line == own.line) <= 1 } by {
     is_numbered_once(lines, own.line)
     uses_are_moorings(stays, own.line)
-    prove uses(stays, unused, own.line) <= 1
   }
-
-  once_each_is_distinct(stays, stay => stay.id)
-  once_each_is_distinct(wharf, own => own.line)
 }
 
 proof fn is_numbered_once(lines: [Entry], line: Int) {
@@ -39,11 +34,4 @@ proof fn uses_are_moorings(stays: [Stay], line: Int) {
   claim stays.count(stay => stay.id == line) <= uses(stays, [], line)
 
   if not stays.is_empty() { uses_are_moorings(stays[..stays.size - 1], line) }
-}
-
-proof fn once_each_is_distinct<T: Exact>(items: [T], key: fn(T) -> Int) {
-  require every item in items { items.count(other => key(other) == key(item)) <= 1 }
-  claim items.all_distinct(key)
-
-  if not items.is_empty() { once_each_is_distinct(items[..items.size - 1], key) }
 }
