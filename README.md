@@ -79,41 +79,79 @@ The brief leaves these open, and this is what the page does:
 - **Worst stretches** are both of time and of quay. A boat counts in the 25 m where her middle lies.
 - **Held others** charges each boat that was in the way in full, so it can add up to more than the
   time spent boxed in.
+- **A boat with no loading times** left without loading, so she's never ready, and never boxed in. She
+  needs a recorded departure.
+- **Loading hours** aren't used when both ends of the loading are given, even if they disagree.
 - **One name is one boat,** whatever its capitals.
 - **Limits** catch numbers in the wrong column: 20 rows, 20 km of quay, boats from 1 to 500 m, and
   10,000 loading hours.
 
 ## What's proved, and what's only tested
 
-These are proved for any stays, for calls that return:
+These are proved, for calls that return. Nothing proves that a call never panics.
 
-- Each minute of a stay is in exactly one spell, whose category is the one in the table above. So a
-  boat is boxed in when, and only when, she's ready and an outer boat overlaps her
-  (`rules/timeline`, `rules/blocking`).
-- A boat's figures for any period equal a count of its minutes, one by one (`rules/tally`).
-- Every pair of moorings that puts two boats in one place is found as a clash (`rules/clashes`).
-- When a visit's lines are accepted, each puts the boat in the row, at the position and from the time
-  that was read from it (`records/visit`).
-- Given her earliest minute, an estimated departure is the first one that the rule above allows.
-  Estimating changes no recorded time, row or position. Two moorings clash afterwards exactly if they
-  would with each such boat leaving at her earliest minute, so long as both last a minute or more
-  (`rules/departures`).
+**From lines to stays**
+
+- Each line that was read becomes exactly one mooring, or is left out with a reason. A mooring has the
+  row, position and start that were read from its line (`records/logbook`).
+- Given the lines of one visit, a recorded departure stands, and only a blank one is marked as an
+  estimate. That starts from her earliest minute. Her length and her loading are as recorded, and she
+  keeps each place until she ties up at the next. The visit is never refused if its lines agree, give
+  her length and either her loading or just a departure, and have their times in order
+  (`records/visit`).
+- In every stay, her moorings cover the stay exactly, each for a minute or more, and her loading lies
+  within it (`rules/stay`).
 - Headings are accepted only if one was understood as a loading column (`records/entries`).
-- A view that's fitted to the season or the quay stays inside it (`drawing/axis`).
 
-The rest is only tested. That includes reading the text, understanding headings, accepting a sheet
-that has the right ones and naming those that are ignored, deciding which lines make a visit and which
-are refused, finding a boat's earliest minute, passing the whole wharf to those rules, the
-wharf's totals and worst stretches, and all that's drawn. Generated seasons are compared with a model
-that steps through them a minute at a time. Page tests compare the figures and drawings with a small
-wharf that was worked out by hand. Ctrl with the wheel isn't tested, because the test browser can't
-send it, but a pinch is, and they share their zooming code.
+**The season that the page builds** (`rules/season`)
+
+- An estimated departure is the first one that the rule above allows. Estimating changes no recorded
+  time, row or position. Two moorings clash afterwards exactly if they would with each such boat
+  leaving at her earliest minute.
+- Each stay is judged against the whole wharf, after those estimates. Each of its minutes is in exactly
+  one spell, whose category is the one in the table above. So a boat is boxed in when, and only when,
+  she's ready and an outer boat overlaps her.
+- In each minute, every boat that's in her way is blamed once, and no other is. The names for "Boxed in
+  by" are just those boats, each once (`rules/timeline`).
+- Every pair of moorings that puts two boats in one place, or one boat in two, is listed as a clash,
+  once. Nothing else is, and no line clashes with itself.
+- In any minute, the chart and the view from above are given each boat that's there, once for each
+  stay, with her place and category. The season's dates and quay include every mooring.
+
+**The figures for any period** (`rules/report`)
+
+- Each stay's figures equal a count of its minutes, one by one, and the totals are their sum.
+- Held others has one minute for each minute and each stay that she was in the way of.
+- Each stretch of quay has the minutes of the boats whose middles lay in it, and the stretches add up
+  to the total.
+- Each delay is a whole spell, cut only by the period. They're longest first, and add up to the total.
+
+A view that's fitted to the season or the quay is also proved to stay inside it (`drawing/axis`).
+
+**One thing is checked on every call,** and not proved: that the CSV reader gives each row a later line
+number than the one before. The proofs rely on that to tell stays and lines apart.
+
+**The rest is only tested:**
+
+- Reading the text: its cells, times, numbers and limits, understanding headings, accepting a sheet
+  that has the right ones, and naming those that are ignored.
+- Deciding which names are one boat and which lines make one visit, and putting the lines that were
+  left out into the list of flags.
+- The order of the clashes and of the names after "Boxed in by", and the moment that the page opens at.
+- All that the views do with those answers. That includes which period they ask about, picking the
+  worst stretch, "All boats' time", each stay's Total, the count of flags, the download and all that's
+  drawn.
+
+Generated visits are written as a sheet, in any order, and read back. Generated seasons are compared
+with a model that steps through them a minute at a time. Page tests compare the figures and drawings
+with a small wharf that was worked out by hand. Ctrl with the wheel isn't tested, because the test
+browser can't send it, but a pinch is, and they share their zooming code.
 
 ## The code
 
 In site/src, `rules` has the rules, `records` reads pasted text, `drawing` has the chart's geometry
 and `sample` simulates the sample season. None of those has vars or views, which are in `state` and
-`views`.
+`views`. The longer proofs are in `rules/proofs` and `records/proofs`.
 
 The page uses Stet's look, data table, code field, gestures, range slider, uploads, icons, dialog,
 toasts, tabs, tooltips and shortcuts. It leaves these parts:
