@@ -135,8 +135,8 @@ number than the one before. The proofs rely on that to tell stays and lines apar
 
 - Reading the text: its cells, times, numbers and limits, understanding headings, accepting a sheet
   that has the right ones, and naming those that are ignored.
-- Deciding which names are one boat and which lines make one visit, and putting the lines that were
-  left out into the list of flags.
+- Deciding which names are one boat and which lines make one visit, and then handing the stays on to
+  the season, and the lines that were left out to the flags.
 - The order of the clashes and of the names after "Boxed in by", and the moment that the page opens at.
 - All that the views do with those answers. That includes which period they ask about, picking the
   worst stretch, "All boats' time", each stay's Total, the count of flags, the download and all that's
