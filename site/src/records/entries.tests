@@ -89,3 +89,18 @@ test "each entry has the number of the line that it starts on" (
   expect read_entries(text, edit problems).map(entry => entry.line) == expected
   expect problems == []
 }
+
+test "two ditto marks don't swallow the boat between them" {
+  var problems = List<Problem>()
+  text = """
+    Boat,Arrived,Position,Row,Length,Loading hours,Cargo
+    Amal,2025-11-03 06:00,10,1,30,24,Rice
+    Dana,2025-11-03 12:00,100,1,30,24,"
+    Bahar,2025-11-03 12:00,200,1,30,24,"
+    """.replace(",", each(",", "\t"))
+  expect read_entries(text, edit problems) fails Problem {
+    line: 3,
+    message: "A quote mark here runs on into the next record. Remove it, or if it's a ditto mark, write the cell out.",
+    ..,
+  }
+}
