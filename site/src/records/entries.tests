@@ -104,3 +104,52 @@ test "two ditto marks don't swallow the boat between them" {
     ..,
   }
 }
+
+table Slip | before: Str | keeps_cell: Bool | after: Str {
+  ditto    | "\""        | false            | ""
+  opening  | "\""        | true             | ""
+  inches   | ""          | true             | "\""
+}
+
+type CellNumber = Int where 0 <= it <= 7
+type Record { is_move: Bool, slip: (CellNumber, Slip)? }
+type Records = List<Record> where it.size <= 4
+
+const noted_headings = "Agent,Boat,Arrived,Position,Row,Cargo,Length,Loading hours"
+
+fn Record.written(self) -> Text {
+  var cells: List<Text> = ["Ali", "Noor", "1970-01-01 00:00", "0", "1", "Rice", "30", "5"]
+  if @is_move { cells.truncate(6) }
+  if @slip is some((at, slip)) and at < cells.size {
+    cells[at] = "{slip.before}{if slip.keeps_cell { cells[at] } else { "" }}{slip.after}"
+  }
+
+  cells.join(",")
+}
+
+test "wherever quotes stray, a line is read or else a message leads to it" (records: Records) {
+  var problems = List<Problem>()
+  text = "{noted_headings}\n{records.map(it => it.written()).join("\n")}"
+  entries = read_entries(text.replace(",", each(",", "\t", ";")), edit problems) catch refusal {
+    expect records[refusal.line - 2].slip is not none
+    return
+  }
+
+  // A line that isn't mentioned has been taken as part of the last one that is.
+  var is_flagged = false
+  for line in 2..records.size + 2 {
+    if entries.any(it => it.line == line) {
+      is_flagged = false
+    } else {
+      is_flagged = is_flagged or problems.any(it => it.line == line)
+      expect is_flagged
+    }
+  }
+}
+
+test "a note of several lines is still one cell" {
+  var problems = List<Problem>()
+  note = each("Rice, tea, dates, sugar\nTyres", "Checked, 1970-01-01 00:00\nby Ali")
+  text = "{noted_headings}\nAli,Noor,1970-01-01 00:00,0,1,\"{note}\",30,5"
+  expect read_entries(text, edit problems).size == 1 and problems == []
+}
