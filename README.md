@@ -42,6 +42,9 @@ order, even if the sheet is refused. Blank headings aren't named. An ignored col
 doesn't stop you from drawing. Saved records open without the dialog, so ignored columns are also
 named under the totals, and a saved sheet that's refused shows the reason in place of the season.
 
+A sheet is also refused if a stray quote mark, such as a ditto mark, runs one record into another. It's
+told from a note of several lines by having four or more cells' worth of text, one of them a time.
+
 ## The rules
 
 Every minute of a stay falls in exactly one category:

@@ -12,6 +12,9 @@ const longest_quay = 20_000 * metre
 const longest_boat = 500 * metre
 const longest_loading = 10_000 * hour
 
+// A move has just a boat, a time, a position and a row.
+const fewest_cells = 4
+
 // One line, on which a boat ties up somewhere.
 pub data Entry {
   line: Int,
@@ -33,7 +36,7 @@ pub data Problem { key line: Int, boat: Text = "", message: Text }
 pub fn read_entries(text: Str, edit problems: List<Problem>) -> List<Entry> {
   claim if succeeds { result.all_distinct(entry => entry.line) }
 
-  rows = read_rows(text) catch error {
+  rows = read_rows(text) catch csv.ParseError(error) {
     fail Problem {
       line: error.line,
       message: "The text can't be split into cells: {error.kind.message()}.",
@@ -81,10 +84,26 @@ fn read_rows(text: Str, most: Int? = none) -> List<(Int, List<Text>)> {
       panic("each row starts on a later line")
     }
 
+    if reader.row.any(cell => swallows_a_record(cell, separator)) {
+      fail Problem {
+        line: reader.line,
+        message: "A quote mark here runs on into the next record. Remove it, or if it's a ditto mark, write the cell out.",
+      }
+    }
+
     if not reader.row.all(cell => cell.is_blank()) { rows.push((reader.line, reader.row)) }
   }
 
   rows
+}
+
+// All that lies between two stray quotes is read as one cell. Unlike a note of several lines, it
+// has a record's worth of separators, and a time among them.
+fn swallows_a_record(cell: Str, separator: csv.Separator) -> Bool {
+  if not cell.has('\n') and not cell.has('\r') { return false }
+  pieces = unicode.split_where(cell, it => it is '\n' | '\r' or it == Char(separator))
+  cell.split(separator).list().size >= fewest_cells
+    and pieces.any(piece => clock.parse(piece.trim()) is not none)
 }
 
 fn read_headings(line: Int, headings: [Text]) -> List<Column?> {
