@@ -96,6 +96,19 @@ test "an unread arrival cuts off its move in a sheet that has the latest line fi
   expect logbook.problems.map(it => it.line) == [2, 3]
 }
 
+test "an unread arrival cuts off its move, even from further down the sheet" {
+  logbook =
+    read_lines(["Noor,@0,10,1,30,@0,@50", "Noor,@900,50,1", "Noor,@800,10,outer,30,@910,@950"])
+  expect logbook.stays.map(it => it.during) == [Span(0, 50)]
+  expect logbook.problems.map(it => it.line) == [3, 4]
+}
+
+test "an unread move doesn't cut off her next one" {
+  logbook = read_lines(["Noor,@0,10,3,30,@20,@50", "Noor,@10,10,second", "Noor,@20,10,1"])
+  expect all_moorings(logbook.stays).map(it => it.line) == [2, 4]
+  expect logbook.problems.map(it => it.line) == [3]
+}
+
 test "another boat's unread line doesn't cut off her move" {
   logbook = read_lines(["Noor,@0,10,2,30,@0,@50", "Dana,soon,10,2,30", "Noor,@20,50,1"])
   expect all_moorings(logbook.stays).map(it => it.line) == [2, 4]
