@@ -196,6 +196,27 @@ test "visits read back as they were written, in any order and with either kind o
   expect found.sorted() == expected.sorted()
 }
 
+// One of her lines, which are an hour apart. They're put in the sheet in order of `rank`.
+type Step { is_arrival: Bool, has_typo: Bool, rank: Small }
+
+test "a typo costs its own line, or for an arrival its own visit, wherever it is in the sheet" (
+  steps: List<Step>,
+) {
+  var lines = List<(Small, Text)>(), expected = List<List<Int>>(), is_visit_lost = true
+  for i, step in steps {
+    (at, row) = (i * 60, if step.has_typo { "outer" } else { "1" })
+    rest: Text = if step.is_arrival { "30,@{at},@{at + 5}" } else { "" }
+    lines.push((step.rank, "Noor,@{at},10,{row},{rest}"))
+    if step.is_arrival { is_visit_lost = step.has_typo }
+    if is_visit_lost or step.has_typo { continue }
+    if step.is_arrival { expected.push([]) }
+    expected[expected.size - 1].push(at)
+  }
+
+  logbook = read_lines(lines.sorted_by(it => it.0).map(it => it.1))
+  expect logbook.stays.map(stay => stay.moorings.map(it => it.during.from)) == expected
+}
+
 type Meaning = loading | other | unknown | blank
 
 table Heading | typed: Str       | meaning: Meaning {
