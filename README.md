@@ -58,7 +58,9 @@ Every minute of a stay falls in exactly one category:
 
 Records that put two boats in one place are flagged, and are drawn and counted just as they were
 written. So are those that put one boat in two places. A line that can't be used is left out and
-flagged, so it blocks nobody. A period's totals say when either has happened.
+flagged, so it blocks nobody. A period's totals say when either has happened. An arrival that
+can't be read takes its moves with it. They're found by its time, or if that can't be read either, by
+its place in the sheet.
 
 **A blank departure** is estimated. Her earliest minute is at or after the end of her loading, and
 later than her last arrival or move. She leaves in the first minute, from then on, in which:

@@ -30,7 +30,14 @@ pub data Entry {
 }
 
 // Why a line was left out.
-pub data Problem { key line: Int, boat: Text = "", message: Text }
+pub data Problem {
+  key line: Int,
+  boat: Text = "",
+  message: Text,
+  // These are what can still be made out of a line that couldn't be read.
+  may_be_arrival: Bool = false,
+  at: Int? = none,
+}
 
 // Fails if nothing at all can be read.
 pub fn read_entries(text: Str, edit problems: List<Problem>) -> List<Entry> {
@@ -175,7 +182,15 @@ fn Line.optional(self, column: Column) -> Int? {
 }
 
 fn Line.problem(self, message: Str) -> Problem {
-  Problem { line: @number, boat: @cell(:boat), message }
+  is_bare_move =
+    Column.all.all(it => it is :boat | :arrived | :position | :row or @cell(it).is_empty())
+  Problem {
+    line: @number,
+    boat: @cell(:boat),
+    message,
+    may_be_arrival: not is_bare_move,
+    at: parse(:arrived, @cell(:arrived)),
+  }
 }
 
 fn parse(column: Column, text: Str) -> Int? {

@@ -48,7 +48,7 @@ fn gather(all_entries: [Entry], unread: [Problem]) -> (List<Stay>, List<Problem>
 
     invariant every stay in stays { is_from(stay, all_entries) }
 
-    gaps = unread.filter(it => unicode.name_key(it.boat) == name).map(it => it.line)
+    gaps = unread.filter(it => it.may_be_arrival and unicode.name_key(it.boat) == name)
     add_visits(hers, gaps, edit stays, edit unused)
     spec done += 1
   }
@@ -87,7 +87,7 @@ spec fn is_from(stay: Stay, lines: [Entry]) -> Bool {
   }
 }
 
-fn add_visits(hers: [Entry], gaps: [Int], edit stays: List<Stay>, edit unused: List<Problem>) {
+fn add_visits(hers: [Entry], gaps: [Problem], edit stays: List<Stay>, edit unused: List<Problem>) {
   claim every line: Int {
     uses(stays, unused, line) == uses(old stays, old unused, line) + numbered(hers, line)
   }
@@ -111,8 +111,8 @@ fn add_visits(hers: [Entry], gaps: [Int], edit stays: List<Stay>, edit unused: L
   }
 }
 
-// `gaps` are the numbers of her lines that couldn't be read.
-fn split_into_visits(hers: [Entry], gaps: [Int]) -> List<List<Entry>> {
+// `gaps` are her lines that couldn't be read, and may have been arrivals.
+fn split_into_visits(hers: [Entry], gaps: [Problem]) -> List<List<Entry>> {
   claim every line: Int { result.sum(it => numbered(it, line)) == numbered(hers, line) }
   claim every lines in result {
     not lines.is_empty() and every entry in lines { hers.has(entry) }
@@ -135,12 +135,18 @@ fn split_into_visits(hers: [Entry], gaps: [Int]) -> List<List<Entry>> {
   visits
 }
 
-fn is_move(entry: Entry, current: [Entry], gaps: [Int]) -> Bool {
+fn is_move(entry: Entry, current: [Entry], gaps: [Problem]) -> Bool {
   previous = current.last() else return false
   if previous.left == entry.at { return true }
   if entry.length is not none { return false }
   if visit.departures(current).max() is some(left) { return entry.at < left }
 
-  // An unread line between the two may be a later arrival, and then this move belongs to that.
-  not gaps.any(line => min(previous.line, entry.line) < line < max(previous.line, entry.line))
+  // A move that follows an unread arrival belongs to that visit, and mustn't stretch this one.
+  not gaps.any(gap => comes_between(gap, previous, entry))
+}
+
+// If its time can't be read, its place in the sheet is all that there is to go by.
+fn comes_between(gap: Problem, earlier: Entry, later: Entry) -> Bool {
+  if gap.at is some(at) { return earlier.at < at <= later.at }
+  min(earlier.line, later.line) < gap.line < max(earlier.line, later.line)
 }
