@@ -120,6 +120,11 @@ test "a move in the minute that she arrives is refused with her arrival, whichev
   expect logbook.stays.is_empty() and logbook.problems.map(it => it.line) == [2, 3]
 }
 
+test "a second space in her name doesn't make her another boat" {
+  logbook = read_lines(["Al Noor,@0,10,1,30,@0,@50", "Al  Noor,@20,10,2,30,@20,@90"])
+  expect logbook.stays.map(it => it.boat) == ["Al Noor", "Al Noor"]
+}
+
 type Small = Int where 0 <= it <= 6
 
 test "no line is lost or used twice" (
