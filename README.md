@@ -87,7 +87,8 @@ The brief leaves these open, and this is what the page does:
 - **A boat with no loading times** left without loading, so she's never ready, and never boxed in. She
   needs a recorded departure.
 - **Loading hours** aren't used when both ends of the loading are given, even if they disagree.
-- **One name is one boat,** whatever its capitals.
+- **One name is one boat,** whatever its capitals. In any cell, a run of spaces counts as one, and
+  invisible marks don't count.
 - **Limits** catch numbers in the wrong column: 20 rows, 20 km of quay, boats from 1 to 500 m, and
   10,000 loading hours.
 

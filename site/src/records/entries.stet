@@ -110,7 +110,7 @@ fn swallows_a_record(cell: Str, separator: csv.Separator) -> Bool {
   if not cell.has('\n') and not cell.has('\r') { return false }
   pieces = unicode.split_where(cell, it => it is '\n' | '\r' or it == Char(separator))
   cell.split(separator).list().size >= fewest_cells
-    and pieces.any(piece => clock.parse(piece.trim()) is not none)
+    and pieces.any(piece => clock.parse(as_shown(piece)) is not none)
 }
 
 fn read_headings(line: Int, headings: [Text]) -> List<Column?> {
@@ -152,7 +152,7 @@ fn Line.entry(self) -> Entry {
 
   Entry {
     line: @number,
-    boat: @cell(:boat),
+    boat: @as_typed(:boat),
     at: @required(:arrived),
     position: @required(:position),
     row: @required(:row),
@@ -164,7 +164,19 @@ fn Line.entry(self) -> Entry {
   }
 }
 
-fn Line.cell(self, column: Column) -> Str {
+// Names that look the same are one boat, whatever their capitals.
+pub fn boat_key(name: Str) -> Text { unicode.name_key(as_shown(name)) }
+
+// A page draws any run of spaces as one, and marks of direction not at all.
+fn as_shown(text: Str) -> Text {
+  visible = unicode.split_where(text, unicode.is_default_ignorable).join("")
+  unicode.words(visible).join(" ")
+}
+
+fn Line.cell(self, column: Column) -> Text { as_shown(@as_typed(column)) }
+
+// A name is kept like this, since an invisible mark may decide how its letters join.
+fn Line.as_typed(self, column: Column) -> Str {
   at = @columns.find(column) else return ""
   unicode.trim(@cells.get(at) else return "")
 }
@@ -186,7 +198,7 @@ fn Line.problem(self, message: Str) -> Problem {
     Column.all.all(it => it is :boat | :arrived | :position | :row or @cell(it).is_empty())
   Problem {
     line: @number,
-    boat: @cell(:boat),
+    boat: @as_typed(:boat),
     message,
     may_be_arrival: not is_bare_move,
     at: parse(:arrived, @cell(:arrived)),

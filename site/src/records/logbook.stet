@@ -1,7 +1,6 @@
 // Gathers the lines of the records into stays.
-import unicode
 import ../rules/stay { Stay, are_told_apart }
-import ./entries { Entry, Problem, read_entries }
+import ./entries { Entry, Problem, boat_key, read_entries }
 import ./visit
 
 part proofs/logbook
@@ -38,7 +37,7 @@ fn gather(all_entries: [Entry], unread: [Problem]) -> (List<Stay>, List<Problem>
   claim every stay in result.0 { is_from(stay, all_entries) }
 
   var stays = List<Stay>(), unused = List<Problem>()
-  boats = all_entries.group_by(entry => unicode.name_key(entry.boat))
+  boats = all_entries.group_by(entry => boat_key(entry.boat))
   spec var done = 0
   for name, hers in boats {
     invariant 0 <= done <= boats.size and identical(boats.entry_list()[done..], _rest.entry_list())
@@ -48,7 +47,7 @@ fn gather(all_entries: [Entry], unread: [Problem]) -> (List<Stay>, List<Problem>
 
     invariant every stay in stays { is_from(stay, all_entries) }
 
-    gaps = unread.filter(it => it.may_be_arrival and unicode.name_key(it.boat) == name)
+    gaps = unread.filter(it => it.may_be_arrival and boat_key(it.boat) == name)
     add_visits(hers, gaps, edit stays, edit unused)
     spec done += 1
   }
@@ -58,7 +57,7 @@ fn gather(all_entries: [Entry], unread: [Problem]) -> (List<Stay>, List<Problem>
   } by {
     sum_by_groups(
       all_entries,
-      entry => unicode.name_key(entry.boat),
+      entry => boat_key(entry.boat),
       boats,
       entry => Int(entry.line == line),
     )
