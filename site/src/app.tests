@@ -23,13 +23,13 @@ test "nothing spills off a phone, and a laptop shows every column of the table" 
 
 // On each of 50 days, 30 pairs of boats tie up. The inner one loads for 10 hours, and is then boxed
 // in for the other 10 that the outer one takes.
-fn long_wharf() -> Text {
+fn long_wharf(metres_apart: Int = 40) -> Text {
   var lines: List<Text> = [sample.headings]
   for days in 0..50 {
     for berth in 0..30 {
       for row in 1..=2 {
         (from, to) = (clock.iso(days * day), clock.iso(days * day + row * 10 * hour))
-        lines.push("Dhow {berth}-{row},{from},{berth * 40},{row},35,{from},{to}")
+        lines.push("Dhow {berth}-{row},{from},{berth * metres_apart},{row},35,{from},{to}")
       }
     }
   }
@@ -42,6 +42,16 @@ test "three thousand stays on a long quay add up" {
   tab = open_records(long_wharf())
   expect tab.texts(css(".totals dd:not(.share)"))
     == ["45,000 h", "0 h", "15,000 h", "0 h", "60,000 h"]
+}
+
+test "berth numbers given as positions make a flood of flags, and the page still opens" {
+  set_time_limit(120s)
+  tab = open_records(long_wharf(metres_apart: 1))
+  expect tab.texts(css(".flag-link")) == ["43,500 flags"]
+
+  // The time goes on elements, and a count of those is the same on every machine.
+  tab.click("Fit season")
+  expect tab.count(css("main *")) < 5_000
 }
 
 test "a mistyped year stretches the season, and the page still works" {
