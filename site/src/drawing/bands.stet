@@ -1,5 +1,6 @@
 // The shapes on the chart. Boats that lie abreast share a stretch of quay, so each row is drawn
 // as a narrower band on top of the rows inside it.
+import ../rules/clashes { Clash }
 import ../rules/season { Piece }
 import ../rules/span { Span }
 import ../rules/stay { Mooring }
@@ -42,6 +43,17 @@ pub fn Frame.layers(self, pieces: [Piece]) -> List<Layer> {
   paths
     .map(((row, activity), path) => Layer { row, activity, path })
     .sorted_by(it => (it.row, Int(it.activity)))
+}
+
+// These are one path too, since a sheet can have far more clashes than lines.
+pub fn Frame.clash_marks(self, clashes: [Clash]) -> Text {
+  var path = ""
+  for clash in clashes {
+    if not clash.during().overlaps(@dates) { continue }
+    for along in clash.disputed() { path.add(@rectangle(along, clash.during())) }
+  }
+
+  path
 }
 
 // Across is in centimetres and down is in minutes, both from the frame's top left corner.

@@ -17,6 +17,20 @@ pub fn slices(season: Season, count: Int) -> List<Tally> {
   )
 }
 
+// The times at which there's any clash, in order, with those that overlap joined up.
+pub fn flagged_times(season: Season) -> List<Span> {
+  var times = List<Span>()
+  for during in season.clashes.map(clash => clash.during()).sorted_by(it => it.from) {
+    if edit times.last() is some(last) and during.from <= last.to {
+      last = Span(last.from, max(last.to, during.to))
+    } else {
+      times.push(during)
+    }
+  }
+
+  times
+}
+
 // Each bar is one unit tall, and as wide as its minutes.
 pub fn path(bars: [Tally], activity: Activity) -> Text {
   earlier = stacking_order[..stacking_order.find(activity) else panic("each activity is stacked")]

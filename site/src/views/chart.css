@@ -57,11 +57,8 @@
   .name span { display: none; }
 }
 
-.clash-mark {
-  min-height: 5px;
-  border: 2px solid var(--clash);
-  background: var(--hatching);
-}
+.hatching { stroke: var(--clash); stroke-width: 1.3; }
+.clash-mark { fill: url(#hatching); stroke: var(--clash); stroke-width: 2px; vector-effect: non-scaling-stroke; }
 
 /* Its shadow fades the rest of the chart. */
 .selection {

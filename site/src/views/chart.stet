@@ -48,7 +48,6 @@ pub view Chart() {
       <div class="gridline" style.top="{axis.offset(viewport.dates, tick.at)}%"></div>
     }
     <Bands/>
-    <ClashMarks/>
     <Names/>
     if selection.selected is some(period) {
       <Area class="selection" along={viewport.quay} during={period}/>
@@ -82,6 +81,7 @@ view Bands() {
       <path class="band {layer.activity.name}" class.outer={layer.row > 1} d={layer.path}/>
     }
     <path class="outline" d={@outlines.join("")}/>
+    <ClashMarks/>
   </svg>
 }
 
@@ -96,11 +96,17 @@ view Names() {
 }
 
 view ClashMarks() {
-  for i, clash in wharf.current.clashes key i {
-    for j, along in clash.disputed() key j {
-      <Area class="clash-mark" along={along} during={clash.during()}/>
-    }
-  }
+  <pattern
+    id="hatching"
+    patternUnits="userSpaceOnUse"
+    width="1.2%"
+    height="2.4%"
+    viewBox="0 0 8 8"
+    preserveAspectRatio="none"
+  >
+    <path class="hatching" d="M0 8L8 0"/>
+  </pattern>
+  <path class="clash-mark" d={viewport.frame.clash_marks(wharf.current.clashes)}/>
 }
 
 // A box over as much of a rectangle as is in view.

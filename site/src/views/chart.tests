@@ -13,23 +13,34 @@ test "the chart draws each spell at its place and time" {
   // Bahar's two-hour stop is too short to hold her name.
   expect tab.texts(css("#chart .name")) == ["Amal", "Dana", "Bahar"]
   expect tab.texts(css(".time-axis span"))[..5] == ["1 Mar", "06:00", "12:00", "18:00", "2 Mar"]
-  expect tab.count(css(".clash-mark")) == 0
+  expect tab.attribute(css(".clash-mark"), "d") == ""
 }
 
 test "a clash is hatched, and both boats are drawn where the records put them" {
   tab = open_records(records + intruder)
-  (chart, mark) = (tab.bounding_box(css("#chart")), tab.bounding_box(css(".clash-mark")))
-  expect [mark.x - chart.x, mark.width].map(it => (it / chart.width * 150.0).round()) == [85.0, 5.0]
-  expect [mark.y - chart.y, mark.height].map(it => (it / chart.height * 48.0).round()) == [4.0, 2.0]
+  expect tab.attribute(css(".clash-mark"), "d") == "M8500 240h500v120h-500z"
   working = tab.attribute(css(".band.working"), "d") else ""
   expect working.contains("M8500 60h2000v300") and working.contains("M6000 240h3000v840")
 }
 
 test "one boat in two places is hatched in both" {
   tab = open_records("{records}\nAmal,2026-03-01 01:00,110,1,30,,,2026-03-01 03:00")
-  chart = tab.bounding_box(css("#chart"))
-  marks = tab.bounding_boxes(css(".clash-mark"))
-  expect marks.map(mark => ((mark.x - chart.x) / chart.width * 150.0).round()) == [10.0, 110.0]
+  expect tab.attribute(css(".clash-mark"), "d")
+    == "M1000 60h3000v120h-3000zM11000 60h3000v120h-3000z"
+}
+
+test "the overview marks each time that has a clash, and joins those that overlap" {
+  // Each of these lies on Amal, and on nobody else.
+  tab = open_records(
+    records
+      + "\nFajr,2026-03-01 02:00,10,1,10,,,2026-03-01 08:00"
+      + "\nMoti,2026-03-01 04:00,20,1,10,,,2026-03-01 06:00"
+      + "\nNajm,2026-03-01 12:00,10,1,10,,,2026-03-01 15:00"
+  )
+
+  whole = tab.bounding_box(css(".overview"))
+  edges = tab.bounding_boxes(css(".overview .flag")).flat_map(it => [it.y, it.y + it.height])
+  expect edges.map(y => ((y - whole.y) / whole.height * 48.0).round()) == [2.0, 8.0, 12.0, 15.0]
 }
 
 test "an outer boat's whole length is outlined" {

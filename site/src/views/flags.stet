@@ -47,7 +47,7 @@ pub view Flags() {
       </p>
     }
     <ul>
-      for problem in wharf.problems {
+      for problem in wharf.problems row_height 70 {
         <li class="left-out">
           <b>
             <LineLink line={problem.line}/> " was left out"
@@ -56,7 +56,7 @@ pub view Flags() {
           <span>{problem.message}</span>
         </li>
       }
-      for i, clash in wharf.current.clashes key i { <ClashRow clash={clash}/> }
+      for i, clash in wharf.current.clashes key i row_height 95 { <ClashRow clash={clash}/> }
     </ul>
   </section>
 }

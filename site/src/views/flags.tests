@@ -1,4 +1,4 @@
-import test_tabs { css }
+import test_tabs { becomes_true, css }
 import ../small_wharf { cursor_time, intruder, open_records, records }
 
 with test_tabs
@@ -52,6 +52,18 @@ test "three boats in one place are three flags" {
   tab = open_records(records + intruder + intruder.replace("Fajr", "Moti"))
   expect tab.is_visible("3 flags") and tab.count(css("#flags li")) == 3
   expect tab.texts(css(".caveat")) == ["This includes 3 clashes, counted as recorded."]
+}
+
+test "a long list of flags can be scrolled to its last" {
+  boats =
+    List.filled_by(30, n => "\nDhow {n},2026-03-01 00:00,200,1,20,,,2026-03-01 06:00\nNote {n}")
+  tab = open_records(records + boats.join(""))
+  tab.click("465 flags")
+  expect tab.is_visible("Line 8") and not tab.is_visible("Show lines 63 and 65")
+  expect becomes_true(2s, () => {
+    tab.scroll_by(css("#flags"), 0.0, 100_000.0)
+    tab.is_visible("Show lines 63 and 65")
+  })
 }
 
 test "a place that she moved on from isn't called an estimate" {

@@ -14,6 +14,7 @@ const bar_count = 96
 pub view Overview() {
   var is_held = false
   live bars = profile.slices(wharf.current, bar_count)
+  live flagged = profile.flagged_times(wharf.current)
   live busiest = @bars.map(bar => bar.total()).max() else 0
 
   <div
@@ -36,7 +37,7 @@ pub view Overview() {
     </svg>
     <small class="first">{clock.short_date(wharf.current.dates.from)}</small>
     <small class="last">{clock.short_date(wharf.current.dates.to - 1)}</small>
-    for i, clash in wharf.current.clashes key i { <Marker class="flag" during={clash.during()}/> }
+    for during in @flagged key during.from { <Marker class="flag" during={during}/> }
     if selection.selected is some(period) { <Marker class="measured" during={period}/> }
     <Marker class="window" during={viewport.dates}/>
   </div>
