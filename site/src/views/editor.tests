@@ -112,3 +112,11 @@ test "the note on Left gives each way that an estimated stay ends" {
     expect tab.has_text(css(".column-guide"), way)
   }
 }
+
+test "a dialog that was left open doesn't erase a boat that another tab has added" {
+  first = open_records(records)
+  first.click("Edit records")
+  replace_with(open_tab("/"), records + intruder)
+  first.click("Draw the season")
+  expect summary(first).contains("4 stays")
+}
