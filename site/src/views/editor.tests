@@ -120,3 +120,19 @@ test "a dialog that was left open doesn't erase a boat that another tab has adde
   first.click("Draw the season")
   expect summary(first).contains("4 stays")
 }
+
+test "when the saved records change, the dialog follows them, or else keeps her edits and warns" {
+  (has_edits, is_left_open, is_undo) = (each(false, true), each(false, true), each(false, true))
+  tab = open_records(records)
+  replace_with(tab, records + intruder)
+  tab.click("Edit records")
+  edited = records + intruder.replace("Fajr", "Moti")
+  if has_edits { enter(tab, edited) }
+  expect tab.count(css(".outdated")) == 0
+
+  if not is_left_open { tab.click("Close") }
+  if is_undo { tab.click("Undo") } else { replace_with(open_tab("/"), records) }
+  if not is_left_open { tab.click("Edit records") }
+  expect tab.value("Records") == if has_edits { edited } else { records }
+  expect tab.count(css(".outdated")) == Int(has_edits)
+}
