@@ -19,11 +19,22 @@ pub var text = ""
 // What the text was before she touched it.
 var original = ""
 
-// If the dialog was closed with edits in it, they're still there.
-pub fn open() {
-  if @text == @original { (@text, @original) = (wharf.own_records, wharf.own_records) }
-  @is_open = true
+live has_edits = @text != @original
+
+// Her edits were made to records that Undo or another tab has since replaced.
+pub live is_outdated = @has_edits and @original != wharf.own_records
+
+task follow_saved_records {
+  run while not @has_edits
+  restart on wharf.own_records
+
+  discard_edits()
 }
+
+pub fn discard_edits() { (@text, @original) = (wharf.own_records, wharf.own_records) }
+
+// If the dialog was closed with edits in it, they're still there.
+pub fn open() { @is_open = true }
 
 pub action open_at(line: Int) {
   restart if running

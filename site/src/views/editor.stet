@@ -22,6 +22,12 @@ pub view Editor() {
     <uploads.DropZone on.files={for file in value { draft.read_file(file) }}>
       <draft.Field marks={marks(@book)}/>
     </uploads.DropZone>
+    if draft.is_outdated {
+      <p class="outdated danger" role="alert">
+        "Your saved records have changed since you began these edits. Drawing these will replace them. "
+        <button class="link" on.click={draft.discard_edits()}>"Discard my edits"</button>
+      </p>
+    }
     <Preview book={@book}/>
     <ColumnGuide/>
     <footer>

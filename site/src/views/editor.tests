@@ -135,4 +135,7 @@ test "when the saved records change, the dialog follows them, or else keeps her 
   if not is_left_open { tab.click("Edit records") }
   expect tab.value("Records") == if has_edits { edited } else { records }
   expect tab.count(css(".outdated")) == Int(has_edits)
+
+  if has_edits { tab.click("Discard my edits") }
+  expect tab.value("Records") == records and tab.count(css(".outdated")) == 0
 }
