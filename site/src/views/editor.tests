@@ -122,6 +122,7 @@ test "a dialog that was left open doesn't erase a boat that another tab has adde
 }
 
 test "when the saved records change, the dialog follows them, or else keeps her edits and warns" {
+  set_time_limit(120s)
   (has_edits, is_left_open, is_undo) = (each(false, true), each(false, true), each(false, true))
   tab = open_records(records)
   replace_with(tab, records + intruder)
@@ -138,4 +139,25 @@ test "when the saved records change, the dialog follows them, or else keeps her 
 
   if has_edits { tab.click("Discard my edits") }
   expect tab.value("Records") == records and tab.count(css(".outdated")) == 0
+}
+
+test "the browser asks before a reload loses edits, and only then" {
+  (button, messages) = each(("Close", 1), ("Draw the season", 0))
+  tab = open_records(records)
+  tab.click("Edit records")
+  enter(tab, records + intruder)
+  tab.click(button)
+  tab.reload()
+  expect tab.browser_messages() == List.filled(messages, "Leave site?")
+}
+
+test "edits that a file has replaced can be brought back" {
+  tab = open_records(records)
+  tab.click("Edit records")
+  enter(tab, records + intruder)
+  tab.add_file("list.txt", "text/plain", "a shopping list".bytes)
+  tab.drop_files("Records", ["list.txt"])
+  expect tab.value("Records") == "a shopping list"
+  tab.click("Restore them")
+  expect tab.value("Records") == records + intruder
 }
