@@ -161,3 +161,22 @@ test "edits that a file has replaced can be brought back" {
   tab.click("Restore them")
   expect tab.value("Records") == records + intruder
 }
+
+test "whichever button takes her edits away, she can have them back" {
+  set_time_limit(120s)
+  tab = open_records(records)
+  tab.click("Edit records")
+  enter(tab, records + intruder)
+  replace_with(open_tab("/"), records.replace("Amal", "Zafar"))
+
+  tab.add_file("log.csv", "text/csv", records.bytes)
+  button = each("Choose a file", "Discard my edits", "Forget my records")
+  if button == "Choose a file" {
+    tab.type(css("input[type=file]"), "log.csv")
+  } else {
+    tab.click(button)
+  }
+
+  tab.click("Restore them")
+  expect tab.value("Records") == records + intruder and tab.count(css(".outdated")) == 1
+}
