@@ -21,6 +21,8 @@ It opens on the worst jam of a made-up season. The quay runs across the chart, a
 - **Zoom** with the buttons, a pinch, or Ctrl and the wheel. The strip on the right is the whole
   season, and the slider narrows the quay. The keyboard button lists the keys.
 - **Paste records** from a spreadsheet, or open a CSV file. A flag takes you to its line.
+- **Edits are saved when you draw them.** Until then the dialog keeps them, and the browser asks before
+  you leave. You're warned if the saved records change meanwhile, as they can in another tab.
 
 ```csv
 Boat,Arrived,Position,Row,Length,Loading from,Loading to,Left

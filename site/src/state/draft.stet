@@ -1,6 +1,7 @@
 // The records as they're being pasted or corrected. The season doesn't change until they're
 // submitted.
 import browser
+import router
 import extra/code_view
 import widgets/toasts
 import ../sample/sample
@@ -31,7 +32,16 @@ task follow_saved_records {
   discard_edits()
 }
 
-pub fn discard_edits() { (@text, @original) = (wharf.own_records, wharf.own_records) }
+task guard_edits {
+  run while @has_edits
+
+  await router.ask_before_leaving("Leave without drawing your edits?")
+}
+
+pub fn discard_edits() {
+  fill(wharf.own_records)
+  @original = wharf.own_records
+}
 
 // If the dialog was closed with edits in it, they're still there.
 pub fn open() { @is_open = true }
@@ -52,7 +62,19 @@ pub action open_at(line: Int) {
 
 pub fn close() { @is_open = false }
 
-pub fn fill(records: Str) { @text = records }
+// Apart from her own typing, this is the only way that the text is replaced.
+pub action fill(records: Text) {
+  overlap if running
+
+  (edited, begun_from) = (copy @text, copy @original)
+  @text = records
+  if edited == begun_from or edited == records or edited.is_blank() { return }
+
+  if await toasts.show_with_button("Your edits were replaced.", "Restore them") {
+    (@text, @original) = (edited, begun_from)
+    open()
+  }
+}
 
 pub fn submit() {
   @original = @text
