@@ -48,6 +48,18 @@ test "a flag opens the records at its line, and goes once that's corrected" {
   expect tab.count(css("#flags li")) == 0 and tab.texts(css(".sum dd")) == ["85 h"]
 }
 
+test "a flag finds its line, after edits that haven't been drawn have moved it" {
+  flagged = records.replace("\nDana,", "\n,")
+  tab = open_records(flagged)
+  tab.click("Edit records")
+  tab.type("Records", "")
+  tab.paste("Records", "\n\n{flagged}")
+  tab.click("Close")
+  tab.click("Line 6")
+  tab.press("Z")
+  expect tab.value("Records") == "\n\n{records.replace("\nDana,", "\nZ,")}"
+}
+
 test "three boats in one place are three flags" {
   tab = open_records(records + intruder + intruder.replace("Fajr", "Moti"))
   expect tab.is_visible("3 flags") and tab.count(css("#flags li")) == 3
