@@ -49,15 +49,20 @@ test "a flag opens the records at its line, and goes once that's corrected" {
 }
 
 test "a flag finds its line, after edits that haven't been drawn have moved it" {
-  flagged = records.replace("\nDana,", "\n,")
+  set_time_limit(120s)
+  flagged = records.replace("\nDana,", "\n,") + intruder
+  (removed, added) = (each(0, 1, 2), each(0, 1))
+  edited = flagged.lines()[..5 - removed].list()
+    + List.filled(added, intruder.trim())
+    + flagged.lines()[5..].list()
   tab = open_records(flagged)
   tab.click("Edit records")
   tab.type("Records", "")
-  tab.paste("Records", "\n\n{flagged}")
+  tab.paste("Records", edited.join("\n"))
   tab.click("Close")
   tab.click("Line 6")
   tab.press("Z")
-  expect tab.value("Records") == "\n\n{records.replace("\nDana,", "\nZ,")}"
+  expect tab.value("Records") == edited.join("\n").replace("\n,", "\nZ,")
 }
 
 test "three boats in one place are three flags" {
