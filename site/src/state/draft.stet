@@ -52,12 +52,21 @@ pub action open_at(line: Int) {
   open()
   await next_draw()
   field = document.element("textarea#records")
-  caret = @text.lines().first_items(line - 1).sum(it => it.utf16_size() + 1)
+  caret = @text.lines().first_items(lines_before(line)).sum(it => it.utf16_size() + 1)
   field.set_selection_range(caret, caret)
 
   // A browser scrolls to the caret only as the field takes the focus.
   field.blur()
   field.focus()
+}
+
+// A flag has a line's number in the saved records, and her edits may have moved that line. If they've
+// changed the line itself, its number is all that there is to go by.
+fn lines_before(saved_line: Int) -> Int {
+  was_at = saved_line - 1
+  (saved, edited) = (wharf.own_records.lines(), @text.lines())
+  matches = List.filled_by(edited.size, i => i).filter(i => edited[i] == saved.get(was_at))
+  matches.min_by(i => (i - was_at).abs()) else was_at
 }
 
 pub fn close() { @is_open = false }
