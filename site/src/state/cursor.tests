@@ -39,6 +39,13 @@ test "the keys move the cursor, mark a period and zoom" {
   expect chart_view(tab) == "15000 1440 from 1 Mar"
 }
 
+test "the keys reach the minutes between the hours" {
+  tab = open_records(records)
+  tab.focus(css("#chart"))
+  for key in ["shift+down", "shift+down", "shift+down", "shift+up"] { tab.press(key) }
+  expect cursor_time(tab) == "Sun 1 Mar 2026, 18:02"
+}
+
 test "Escape during a drag brings back the old period" {
   tab = open_records(records)
   select_hours(tab, 9.0, 20.0)

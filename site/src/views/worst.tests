@@ -1,4 +1,4 @@
-import test_tabs { css, role }
+import test_tabs { becomes_true, css, role }
 import ../small_wharf { cursor_time, open_records, records }
 
 with test_tabs
@@ -40,6 +40,15 @@ test "each stretch of quay has a column as tall as its hours" {
   worst = tab.bounding_box(css(".columns-of-quay div:nth-child(2) span"))
   other = tab.bounding_box(css(".columns-of-quay div:nth-child(4) span"))
   expect (other.height / worst.height * 14.0).round() == 6.0
+}
+
+test "the keyboard can read the hours of a stretch that isn't the worst" {
+  tab = open_records(records)
+  tab.focus(css(".delays li:last-child button"))
+  tab.press("tab")
+  tab.press("tab")
+  expect tab.is_focused(role(:img, "75–100 m, 6 h"))
+  expect becomes_true(1s, () => tab.texts(css("[role=tooltip]")) == ["75–100 m, 6 h"])
 }
 
 test "the five longest delays are listed, each with just the boat that caused it" {
