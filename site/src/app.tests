@@ -21,6 +21,15 @@ test "nothing spills off a phone, and a laptop shows every column of the table" 
   expect not tab.overflows_horizontally(css("dialog"))
 }
 
+test "the keyboard can reach everything that has a tip" {
+  tab = open_records(records + intruder)
+  tab.click(css(".boat", text: "Dana"))
+
+  // The overview's tip is only about dragging, and an empty stretch can be seen to have no hours.
+  tips = "[data-tip]:not(.overview, [data-tip$=', 0 h'])"
+  expect tab.count(css(tips)) > 0 and tab.count(css("{tips}:not(button, [tabindex='0'])")) == 0
+}
+
 // On each of 50 days, 30 pairs of boats tie up. The inner one loads for 10 hours, and is then boxed
 // in for the other 10 that the outer one takes.
 fn long_wharf(metres_apart: Int = 40) -> Text {
