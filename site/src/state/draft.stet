@@ -1,7 +1,6 @@
 // The records as they're being pasted or corrected. The season doesn't change until they're
 // submitted.
 import browser
-import router
 import extra/code_view
 import widgets/toasts
 import ../sample/sample
@@ -32,10 +31,9 @@ task follow_saved_records {
   discard_edits()
 }
 
+// This has the browser ask before she leaves. The router could too, but it takes over scrolling.
 task guard_edits {
-  run while @has_edits
-
-  await router.ask_before_leaving("Leave without drawing your edits?")
+  window.on_beforeunload(event => if @has_edits { event.prevent_default() })
 }
 
 pub fn discard_edits() {
