@@ -11,6 +11,8 @@ import ./wharf
 pub type Action = step(Int) | play | zoom_in | zoom_out | fit | start_period | end_period | cancel
 
 pub const commands: List<Command<Action>> = [
+  Command { id: Action.step(1), label: "A minute later", keys: "shift+down" },
+  Command { id: Action.step(-1), label: "A minute earlier", keys: "shift+up" },
   Command { id: Action.step(hour), label: "An hour later", keys: "down" },
   Command { id: Action.step(-hour), label: "An hour earlier", keys: "up" },
   Command { id: Action.step(day), label: "A day later", keys: "pagedown" },

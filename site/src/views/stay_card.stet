@@ -40,6 +40,7 @@ view Story(history: Timeline) {
     if @stay.is_departure_estimated {
       <span
         class="badge"
+        tabindex="0"
         data-tip="The records don't say when she left, so this is the first minute after she was ready that her way was clear, her place was taken or she tied up again."
       >
         "Departure estimated"

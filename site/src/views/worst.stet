@@ -62,7 +62,12 @@ view AlongTheQuay(stretches: List<Stretch>) {
   <p class="worst-place">"Worst along the quay: " <b>{describe(worst)}</b></p>
   <div class="columns-of-quay">
     for stretch in stretches key stretch.along.from {
-      <div role="img" aria-label={describe(stretch)} data-tip={describe(stretch)}>
+      <div
+        role="img"
+        tabindex={if stretch.minutes > 0 { 0 } else { -1 }}
+        aria-label={describe(stretch)}
+        data-tip={describe(stretch)}
+      >
         <span
           class.highest={stretch.minutes == worst.minutes}
           style.height="{100 * stretch.minutes / max(worst.minutes, 1)}%"
