@@ -38,6 +38,7 @@ fn gather(all_entries: [Entry], unread: [Problem]) -> (List<Stay>, List<Problem>
 
   var stays = List<Stay>(), unused = List<Problem>()
   boats = all_entries.group_by(entry => boat_key(entry.boat))
+  gaps = unread.filter(it => it.may_be_arrival).group_by(it => boat_key(it.boat))
   spec var done = 0
   for name, hers in boats {
     invariant 0 <= done <= boats.size and identical(boats.entry_list()[done..], _rest.entry_list())
@@ -47,8 +48,7 @@ fn gather(all_entries: [Entry], unread: [Problem]) -> (List<Stay>, List<Problem>
 
     invariant every stay in stays { is_from(stay, all_entries) }
 
-    gaps = unread.filter(it => it.may_be_arrival and boat_key(it.boat) == name)
-    add_visits(hers, gaps, edit stays, edit unused)
+    add_visits(hers, gaps.get(name) else [], edit stays, edit unused)
     spec done += 1
   }
 
