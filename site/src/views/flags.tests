@@ -41,7 +41,7 @@ test "a line that's left out is flagged, and so is one boat in two places" {
 }
 
 test "a flag opens the records at its line, and goes once that's corrected" {
-  tab = open_records(records.replace("\nDana,", "\n,"))
+  tab = open_records(records.replace("\nDana,", "\n,").replace("\n", each("\n", "\r\n", "\r")))
   tab.click("Line 6")
   tab.press("Z")
   tab.click("Draw the season")
