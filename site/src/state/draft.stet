@@ -19,6 +19,8 @@ pub var text = ""
 // What the text was before she touched it.
 var original = ""
 
+pub live lines = lines_of(@text)
+
 live has_edits = @text != @original
 
 // Her edits were made to records that Undo or another tab has since replaced.
@@ -50,7 +52,7 @@ pub action open_at(line: Int) {
   open()
   await next_draw()
   field = document.element("textarea#records")
-  caret = @text.lines().first_items(lines_before(line)).sum(it => it.utf16_size() + 1)
+  caret = @lines.first_items(lines_before(line)).sum(it => it.utf16_size() + 1)
   field.set_selection_range(caret, caret)
 
   // A browser scrolls to the caret only as the field takes the focus.
@@ -62,9 +64,14 @@ pub action open_at(line: Int) {
 // changed the line itself, its number is all that there is to go by.
 fn lines_before(saved_line: Int) -> Int {
   was_at = saved_line - 1
-  (saved, edited) = (wharf.own_records.lines(), @text.lines())
+  (saved, edited) = (lines_of(wharf.own_records), @lines)
   matches = List.filled_by(edited.size, i => i).filter(i => edited[i] == saved.get(was_at))
   matches.min_by(i => (i - was_at).abs()) else was_at
+}
+
+// As in the field and the CSV reader, a lone CR ends a line too.
+fn lines_of(records: Str) -> List<Text> {
+  records.replace("\r\n", "\n").replace("\r", "\n").lines().map(line => "{line}")
 }
 
 pub fn close() { @is_open = false }

@@ -53,11 +53,10 @@ pub view Editor() {
 }
 
 fn marks(book: Logbook) -> List<code_view.Mark> {
-  lines = draft.text.lines()
   book.problems.filter_map(problem => code_view.Mark {
     line: problem.line,
     start: 0,
-    end: (try lines.get(problem.line - 1)).size,
+    end: (try draft.lines.get(problem.line - 1)).size,
   })
 }
 
