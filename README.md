@@ -44,8 +44,8 @@ order, even if the sheet is refused. Blank headings aren't named. An ignored col
 doesn't stop you from drawing. Saved records open without the dialog, so ignored columns are also
 named under the totals, and a saved sheet that's refused shows the reason in place of the season.
 
-A sheet is also refused if a stray quote mark, such as a ditto mark, runs one record into another. It's
-told from a note of several lines by having four or more cells' worth of text, one of them a time.
+A sheet is also refused if a stray quote mark, such as a ditto mark, runs one record into another. A
+quoted note may have several lines, unless it looks like a record: four or more cells, one a time.
 
 ## The rules
 
@@ -94,6 +94,26 @@ The brief leaves these open, and this is what the page does:
 - **Limits** catch numbers in the wrong column: 20 rows, 20 km of quay, boats from 1 to 500 m, and
   10,000 loading hours.
 
+## Questions for the owner
+
+Each of these can give a wrong figure with no flag:
+
+- **Should a move long after her loading be flagged?** If she comes back in January with Length blank,
+  and November's Left is blank too, she's taken to have been here all along. So she is if January's
+  arrival can't be tied to its moves, as when it has no name, though that line is flagged.
+- **Should a line with its own loading begin a new visit,** even in the minute that her last one ends?
+  It's a move, so two loadings of 24 h count as one. If they differ, both lines are left out.
+- **Should Loading hours that disagree with both ends be flagged?** The ends are used.
+- **Should a recorded departure be flagged if she was boxed in then?** It stands, though it may mean
+  that the outer boat's move wasn't written down.
+- **Should digits and other scripts count in a heading?** Only a to z do. So headings in two languages
+  work, but "Length (قدم)", which is in feet, is read as metres.
+
+And one that's flagged, but makes the time boxed in too low:
+
+- **Should a boat whose loading can't be worked out still block others?** One that's still loading is
+  left out, and so is one that has only Loading hours and never reaches row 1.
+
 ## What's proved, and what's only tested
 
 These are proved, for calls that return. Nothing proves that a call never panics.
@@ -141,10 +161,11 @@ number than the one before. The proofs rely on that to tell stays and lines apar
 
 **The rest is only tested:**
 
-- Reading the text: its cells, times, numbers and limits, understanding headings, accepting a sheet
-  that has the right ones, and naming those that are ignored.
+- Reading the text: splitting it into lines and cells with none lost, its times, numbers and limits,
+  understanding headings, accepting a sheet that has the right ones, and naming those that are ignored.
 - Deciding which names are one boat and which lines make one visit, and then handing the stays on to
   the season, and the lines that were left out to the flags.
+- Saving the records, undoing a change, and keeping edits that haven't been drawn.
 - The order of the clashes and of the names after "Boxed in by", and the moment that the page opens at.
 - All that the views do with those answers. That includes which period they ask about, picking the
   worst stretch, "All boats' time", each stay's Total, the count of flags, the download and all that's
