@@ -60,8 +60,8 @@ pub action open_at(line: Int) {
   field.focus()
 }
 
-// A flag has a line's number in the saved records, and her edits may have moved that line. If they've
-// changed the line itself, its number is all that there is to go by.
+// A flag has a line's number in the saved records, and her edits may have moved that line. If
+// they've changed the line itself, its number is all that there is to go by.
 fn lines_before(saved_line: Int) -> Int {
   was_at = saved_line - 1
   (saved, edited) = (lines_of(wharf.own_records), @lines)
