@@ -6,7 +6,7 @@
 //          row 1, 0–40 m      working 26–46, with a stop at 100–140 m, idle, for 24–26
 //   Dana   row 1, 60–90 m     working 4–18, boxed in 18–24 by Bahar, and no departure on record
 import json
-import test_tabs { BrowserTab, css, open_blank_tab }
+import test_tabs { BrowserTab, css, open_blank_tab, open_tab }
 
 pub const records = """
   Boat,Arrived,Position,Row,Length,Loading from,Loading to,Left
@@ -25,6 +25,14 @@ pub fn open_records(text: Str) -> BrowserTab {
   tab = open_blank_tab()
   tab.store(:local, "wharf", "\{\"own_records\":{json.encode(text)},\"shows_sample\":false}")
   tab.visit("/")
+  tab
+}
+
+// Leaves the dialog open, with nothing drawn yet.
+pub fn paste_records(text: Str) -> BrowserTab {
+  tab = open_tab("/")
+  tab.click("Paste records")
+  tab.paste("Records", text)
   tab
 }
 

@@ -1,6 +1,6 @@
 // Sheets with headings that the page doesn't understand.
-import test_tabs { BrowserTab, css, open_tab }
-import ./small_wharf { open_records }
+import test_tabs { css }
+import ./small_wharf { open_records, paste_records }
 
 const misnamed = """
   Boat,Arrived,Position,Row,Length,Start loading,Finish loading,Left
@@ -16,13 +16,6 @@ const with_cargo = """
 
 const refusal = "The first line has to name the columns. It's missing one of Loading from, Loading to or Loading hours."
 
-fn pasted(text: Str) -> BrowserTab {
-  tab = open_tab("/")
-  tab.click("Paste records")
-  tab.paste("Records", text)
-  tab
-}
-
 test "a sheet with no known heading for loading is refused" with test_tabs {
   (text, ignored) = each(
     (misnamed, "Ignored columns: “Start loading”, “Finish loading”."),
@@ -32,13 +25,13 @@ test "a sheet with no known heading for loading is refused" with test_tabs {
     ),
   )
 
-  tab = pasted(text)
+  tab = paste_records(text)
   expect tab.texts(css(".preview p")) == ["Line 1: {refusal}", ignored]
   expect tab.is_disabled("Draw the season")
 }
 
 test "an ignored column is named, but it's no flag, and the season is drawn" with test_tabs {
-  tab = pasted(with_cargo)
+  tab = paste_records(with_cargo)
   expect tab.texts(css(".preview p"))
     == ["Read 2 stays, from 3 Nov 2025 to 6 Nov 2025.", "Ignored column: “Cargo”."]
   tab.click("Draw the season")
@@ -47,7 +40,7 @@ test "an ignored column is named, but it's no flag, and the season is drawn" wit
 }
 
 test "ignored headings are drawn in the sheet's order, whatever their script" with test_tabs {
-  tab = pasted(with_cargo.replace("Cargo", "الحمولة,الوكيل,2025,, Notes, Notes"))
+  tab = paste_records(with_cargo.replace("Cargo", "الحمولة,الوكيل,2025,, Notes, Notes"))
   expect tab.texts(css(".preview .ignored"))
     == ["Ignored columns: “الحمولة”, “الوكيل”, “2025”, “Notes”, “Notes”."]
   starts = tab.bounding_boxes(css(".preview bdi")).map(it => it.x)
