@@ -153,3 +153,52 @@ test "a note of several lines is still one cell" {
   text = "{noted_headings}\nAli,Noor,1970-01-01 00:00,0,1,\"{note}\",30,5"
   expect read_entries(text, edit problems).size == 1 and problems == []
 }
+
+// What can be typed in a cell. A comma stands for the sheet's separator.
+table Typed     | text: Str                 | is_ditto: Bool {
+  plain         | "Rice"                    | false
+  blank         | ""                        | false
+  inches        | "pipe 5\""                | false
+  quoted        | " \"Rice, tea\" "         | false
+  quoted_blank  | "\"\""                    | false
+  quoted_space  | "\" \""                   | false
+  quoted_quote  | "\"\"\"\""                | false
+  inner_quotes  | "\"a,\"\",b\""            | false
+  two_lines     | "\"Rice\ntea\""           | false
+  ends_in_comma | "\"Rice, \""              | false
+  ends_in_break | "\"Rice\n\""              | false
+  ditto         | "\""                      | true
+  spaced_ditto  | "  \"  "                  | true
+  unseen_ditto  | "\u{200f}\"\u{a0}\u{61c}" | true
+  comma_first   | "\",Rice\""               | true
+  break_first   | "\" \nRice\""             | true
+}
+
+type TypedRow { cells: [Typed; 3], has_typo: Bool }
+type TypedRows = List<TypedRow> where it.size <= 4
+
+test "a sheet is refused at its first ditto mark, and without one no line is lost" (
+  rows: TypedRows,
+) {
+  var text: Text = "Agent,Boat,Arrived,Position,Row,Cargo,Length,Loading hours,Notes"
+  var starts = List<Int>(), dittos = List<Int>()
+  for row in rows {
+    text.add("\n")
+    starts.push(text.bytes.count(it => it == '\n') + 1)
+    arrived = if row.has_typo { "3 Nov" } else { "1970-01-01 00:00" }
+    for i, cell in row.cells {
+      if cell.is_ditto { dittos.push(text.bytes.count(it => it == '\n') + 1) }
+      text.add(cell.text + [",Noor,{arrived},0,1,", ",30,5,", ""][i])
+    }
+  }
+
+  var problems = List<Problem>()
+  sheet = text.replace(",", each(",", "\t", ";")).replace("\n", each("\n", "\r\n"))
+  entries = read_entries(sheet, edit problems) catch refusal {
+    expect refusal.line == dittos.first() and refusal.message.ends_with("write the cell out.")
+    return
+  }
+
+  expect dittos == []
+  expect (entries.map(it => it.line) + problems.map(it => it.line)).sorted() == starts
+}
