@@ -44,8 +44,16 @@ order, even if the sheet is refused. Blank headings aren't named. An ignored col
 doesn't stop you from drawing. Saved records open without the dialog, so ignored columns are also
 named under the totals, and a saved sheet that's refused shows the reason in place of the season.
 
-A sheet is also refused if a stray quote mark, such as a ditto mark, runs one record into another. A
-quoted note may have several lines, unless it looks like a record: four or more cells, one a time.
+**A ditto mark** is a quote mark that opens a cell, with nothing but spaces before the next separator
+or the end of the line. The sheet is refused at the first one, or at a broken quote above it, so write
+the cell out. A note that begins with a line break or a separator looks the same, and is refused too.
+Any other quoted note may have several lines, unless it looks like a record: four or more cells, one a
+time.
+
+A line can still slip by unsaid, as part of a note. That takes a cell that opens with a quote mark and
+some text, such as `"rice`, and is closed only by a quote mark that ends a cell on a later line, such
+as `5"` or a lone `"`. It's caught unless what lies between them has fewer than four cells, or no time
+that can be read. Other ways to write ditto, such as `”` or `""""`, lose no line, and are read as text.
 
 ## The rules
 
@@ -161,8 +169,9 @@ number than the one before. The proofs rely on that to tell stays and lines apar
 
 **The rest is only tested:**
 
-- Reading the text: splitting it into lines and cells with none lost, its times, numbers and limits,
-  understanding headings, accepting a sheet that has the right ones, and naming those that are ignored.
+- Reading the text: splitting it into lines and cells, finding ditto marks, its times, numbers and
+  limits, understanding headings, accepting a sheet that has the right ones, and naming those that
+  are ignored.
 - Deciding which names are one boat and which lines make one visit, and then handing the stays on to
   the season, and the lines that were left out to the flags.
 - Saving the records, undoing a change, and keeping edits that haven't been drawn.

@@ -15,6 +15,9 @@ const longest_loading = 10_000 * hour
 // A move has just a boat, a time, a position and a row.
 const fewest_cells = 4
 
+const leniency = csv.Leniency { quotes: :allow_bare, trim_around_quotes: true }
+const stray_quote = "A quote mark here runs on into the next record. Remove it, or if it's a ditto mark, write the cell out."
+
 // One line, on which a boat ties up somewhere.
 pub data Entry {
   line: Int,
@@ -43,11 +46,19 @@ pub data Problem {
 pub fn read_entries(text: Str, edit problems: List<Problem>) -> List<Entry> {
   claim if succeeds { result.all_distinct(entry => entry.line) }
 
-  rows = read_rows(text) catch csv.ParseError(error) {
+  // What's above a ditto mark is still split, so that the sheet is refused at its first fault.
+  separator = csv.guess_separator(text)
+  ditto = find_ditto(text, separator)
+  above = text[..ditto else text.size]
+  rows = read_rows(above, separator) catch csv.ParseError(error) {
     fail Problem {
       line: error.line,
       message: "The text can't be split into cells: {error.kind.message()}.",
     }
+  }
+
+  if ditto is not none {
+    fail Problem { line: line_breaks(above) + 1, message: stray_quote }
   }
 
   (heading_line, headings) = rows.first() else return []
@@ -68,18 +79,16 @@ pub fn read_entries(text: Str, edit problems: List<Problem>) -> List<Entry> {
 // found even in a sheet that's refused.
 pub fn ignored_headings(text: Str) -> List<Text> {
   // If the first line can't be split, there are no headings, and read_entries says why.
-  rows = read_rows(text, most: 1) catch _ { return [] }
+  rows = read_rows(text, csv.guess_separator(text), most: 1) catch _ { return [] }
   (_, headings) = rows.first() else return []
   headings.filter(heading => not heading.is_blank() and Column.with_heading(heading) is none)
 }
 
 // The cells of each line that isn't blank, with the line's number.
-fn read_rows(text: Str, most: Int? = none) -> List<(Int, List<Text>)> {
+fn read_rows(text: Str, separator: csv.Separator, most: Int? = none) -> List<(Int, List<Text>)> {
   claim if succeeds { result.all_distinct(row => row.0) }
 
-  separator = csv.guess_separator(text)
-  repaired =
-    csv.repair(text, separator, csv.Leniency { quotes: :allow_bare, trim_around_quotes: true })
+  repaired = csv.repair(text, separator, leniency)
   var reader = csv.reader(repaired, separator), rows = List<(Int, List<Text>)>()
   while rows.size != most and reader.next() {
     invariant if rows.last() is some(last) {
@@ -92,10 +101,7 @@ fn read_rows(text: Str, most: Int? = none) -> List<(Int, List<Text>)> {
     }
 
     if reader.row.any(cell => swallows_a_record(cell, separator)) {
-      fail Problem {
-        line: reader.line,
-        message: "A quote mark here runs on into the next record. Remove it, or if it's a ditto mark, write the cell out.",
-      }
+      fail Problem { line: reader.line, message: stray_quote }
     }
 
     if not reader.row.all(cell => cell.is_blank()) { rows.push((reader.line, reader.row)) }
@@ -104,11 +110,37 @@ fn read_rows(text: Str, most: Int? = none) -> List<(Int, List<Text>)> {
   rows
 }
 
+// Where the first cell starts that shows nothing but a quote mark, up to its separator or its
+// line's end. The rows can't tell, since to the reader that mark opens a quoted cell.
+fn find_ditto(text: Str, separator: csv.Separator) -> Int? {
+  if not text.has('"') { return none }
+
+  // Inside a quoted cell, such a mark only closes it. The repairer is run just to tell which it is.
+  var repairer = csv.Repairer(separator, leniency, text.size), repaired = List<u8>()
+  var start = 0
+  for piece in split_at_every_break(text, separator) {
+    if piece.has('"') and not repairer.is_in_quotes() and as_shown(piece) == "\"" { return start }
+    next = min(start + piece.size + 1, text.size)
+    repairer.add(text.bytes[start..next], edit repaired)
+    start = next
+  }
+
+  none
+}
+
+fn split_at_every_break(text: Str, separator: csv.Separator) -> List<Str> {
+  unicode.split_where(text, it => it is '\n' | '\r' or it == Char(separator))
+}
+
+fn line_breaks(text: Str) -> Int {
+  text.replace("\r\n", "\n").bytes.count(it => it is '\n' | '\r')
+}
+
 // All that lies between two stray quotes is read as one cell. Unlike a note of several lines, it
 // has a record's worth of separators, and a time among them.
 fn swallows_a_record(cell: Str, separator: csv.Separator) -> Bool {
   if not cell.has('\n') and not cell.has('\r') { return false }
-  pieces = unicode.split_where(cell, it => it is '\n' | '\r' or it == Char(separator))
+  pieces = split_at_every_break(cell, separator)
   cell.split(separator).list().size >= fewest_cells
     and pieces.any(piece => clock.parse(as_shown(piece)) is not none)
 }

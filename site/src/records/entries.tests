@@ -202,3 +202,21 @@ test "a sheet is refused at its first ditto mark, and without one no line is los
   expect dittos == []
   expect (entries.map(it => it.line) + problems.map(it => it.line)).sorted() == starts
 }
+
+test "a ditto mark is found on any line, however lines end, unless a fault comes before it" {
+  (text, line, message) = each(
+    ("Boat,\"\nNoor", 1, stray_quote),
+    ("\u{feff}\"Boat,\",Arrived\nNoor,\"", 2, stray_quote),
+    ("{headings}\n\"Al\nNoor\",\",0,1,30", 4, stray_quote),
+    ("{headings}\"Al\" Noor\nDana,\"", 2, "The text can't be split into cells"),
+  )
+
+  var problems = List<Problem>()
+  sheet = text.replace("\n", each("\n", "\r\n", "\r"))
+  _ = read_entries(sheet, edit problems) catch refusal {
+    expect refusal.line == line and refusal.message.starts_with(message)
+    return
+  }
+
+  panic("it should be refused")
+}
