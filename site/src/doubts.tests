@@ -1,0 +1,71 @@
+// Lines that are kept, though the records can't settle what they mean.
+import test_tabs { BrowserTab, css }
+import ./small_wharf { open_records, paste_records }
+
+with test_tabs
+
+// The hours spent working, waiting, boxed in and idle.
+fn totals(tab: BrowserTab) -> List<Text> { tab.texts(css(".totals dd:not(.share)")) }
+
+fn flags(tab: BrowserTab) -> List<Text> { tab.texts(css("#flags li b")) }
+
+fn measure(tab: BrowserTab, from: Str, to: Str) {
+  tab.type("From", from)
+  tab.type("To", to)
+}
+
+// Amal comes back in January, with Length blank.
+const returning = """
+  Boat,Arrived,Position,Row,Length,Loading from,Loading to,Left
+  Amal,2025-11-03 06:00,10,1,30,2025-11-03 08:00,2025-11-04 08:00,
+  Bahar,2025-12-01 06:00,15,2,30,2025-12-01 08:00,2025-12-06 08:00,
+  Amal,2026-01-05 06:00,100,1,,,,
+  """
+
+const stayed = "This move is more than 168 hours after her loading and her previous arrival or move. She was taken to have stayed. A return needs a Length."
+
+test "a move that may be a return is counted as a move, and flagged as a doubt" {
+  tab = paste_records(returning + each("", "\nAmal,2026-01-06 06:00,150,1"))
+  expect tab.texts(css(".preview p"))[1..] == [
+    "1 doubt will be listed under Flagged records. A line in doubt is kept and drawn.",
+    "Line 4 (Amal): {stayed}",
+  ]
+
+  tab.click("Draw the season")
+  expect tab.has_text(css(".masthead p"), "2 stays")
+  expect totals(tab)[0] == "144 h" and totals(tab)[2] == "122 h"
+  expect tab.texts(css(".flag-link, #flags li :is(b, span)"))
+    == ["1 flag", "Line 4 is kept, but in doubt (Amal)", stayed]
+
+  measure(tab, "2025-12-01T00:00", "2025-12-02T00:00")
+  expect tab.texts(css(".caveat")) == ["This includes 1 doubt, counted as recorded."]
+}
+
+test "a doubt opens the records at its line" {
+  tab = open_records(returning)
+  tab.click("Line 4")
+  tab.press("Z")
+  expect tab.value("Records") == returning.replace("\nAmal,2026", "\nZAmal,2026")
+}
+
+test "a move is in doubt from a minute past 168 hours, but not in a period after she has gone" {
+  (time, expected) = each(("08:00", 0), ("08:01", 1))
+  tab = open_records(returning.replace("2026-01-05 06:00", "2025-11-11 {time}"))
+  expect flags(tab) == List.filled(expected, "Line 4 is kept, but in doubt (Amal)")
+  expect totals(tab)[2] == "0 h" and tab.count(css(".caveat")) == expected
+  measure(tab, "2025-12-01T00:00", "2025-12-02T00:00")
+  expect tab.count(css(".caveat")) == 0
+}
+
+test "a Left settles the doubt only if it's on an earlier line" {
+  (line, left, boxed_in, expected) = each(
+    (2, "2026-01-06 06:00", "122 h", ""),
+    (4, "2026-01-06 06:00", "122 h", "Line 4 is kept, but in doubt (Amal)"),
+    (2, "2025-11-04 09:00", "0 h", "Line 4 was left out (Amal)"),
+  )
+
+  var lines = returning.lines().map(it => "{it}")
+  lines[line - 1].add(left)
+  tab = open_records(lines.join("\n"))
+  expect totals(tab)[2] == boxed_in and flags(tab).join("\n") == expected
+}
