@@ -1,5 +1,6 @@
 // Gathers the lines of the records into stays.
 import ../rules/stay { Stay, are_told_apart }
+import ./doubts { Doubt, find_doubts }
 import ./entries { Entry, Problem, boat_key, read_entries }
 import ./visit
 
@@ -10,6 +11,7 @@ part proofs/logbook
 pub type Logbook {
   pub readonly stays: List<Stay>,
   pub readonly problems: List<Problem>,
+  pub readonly doubts: List<Doubt>,
   pub readonly ignored_headings: List<Text>,
 }
   claim are_told_apart(@stays)
@@ -18,12 +20,13 @@ pub fn Logbook.read(text: Str) -> Logbook {
   var unread = List<Problem>()
   ignored_headings = entries.ignored_headings(text)
   all_entries = read_entries(text, edit unread) catch problem {
-    return Logbook { stays: [], problems: [problem], ignored_headings }
+    return Logbook { stays: [], problems: [problem], doubts: [], ignored_headings }
   }
 
   (stays, unused) = gather(all_entries, unread)
   proof lines_tell_stays_apart(stays, unused, all_entries)
-  Logbook { stays, problems: (unread + unused).sorted_by(it => it.line), ignored_headings }
+  problems = (unread + unused).sorted_by(it => it.line)
+  Logbook { doubts: find_doubts(stays, all_entries), stays, problems, ignored_headings }
 }
 
 // Returns the stays in order of arrival, and the lines that couldn't be used in one.
