@@ -72,6 +72,15 @@ flagged, so it blocks nobody. A period's totals say when either has happened. An
 can't be read takes its moves with it. They're found by its time, or if that can't be read either, by
 its place in the sheet.
 
+**A doubt** is a flag on a line that the records can't settle. The line is kept, and is drawn and
+counted as any other. The dialog shows each doubt before you draw, and a period's totals say how many
+are on stays that have a minute in it. A line that's left out has none.
+
+- **A move may be a return** if its Length is blank, and it comes more than 168 hours after both the
+  end of her loading and her previous arrival or move. She's taken to have stayed, since a return needs
+  a Length. There's no doubt if a line that's earlier in time, in that stay, has a Left at or after the
+  move. Nor is there if she has no loading times, since her loading then never ends.
+
 **A blank departure** is estimated. Her earliest minute is at or after the end of her loading, and
 later than her last arrival or move. She leaves in the first minute, from then on, in which:
 
@@ -106,9 +115,6 @@ The brief leaves these open, and this is what the page does:
 
 Each of these can give a wrong figure with no flag:
 
-- **Should a move long after her loading be flagged?** If she comes back in January with Length blank,
-  and November's Left is blank too, she's taken to have been here all along. So she is if January's
-  arrival can't be tied to its moves, as when it has no name, though that line is flagged.
 - **Should a line with its own loading begin a new visit,** even in the minute that her last one ends?
   It's a move, so two loadings of 24 h count as one. If they differ, both lines are left out.
 - **Should Loading hours that disagree with both ends be flagged?** The ends are used.

@@ -69,3 +69,36 @@ test "a Left settles the doubt only if it's on an earlier line" {
   tab = open_records(lines.join("\n"))
   expect totals(tab)[2] == boxed_in and flags(tab).join("\n") == expected
 }
+
+test "a period counts each doubt for as long as her stay lasts, even by estimate" {
+  // Dana keeps Amal in until 10 February, some three weeks after her last move.
+  tab = open_records("""
+    {returning}
+    Amal,2026-01-20 06:00,150,1
+    Dana,2026-01-19 06:00,150,2,30,2026-01-19 08:00,2026-02-10 08:00,
+    """)
+  (from, caveats) = each(("07:59", 1), ("08:00", 0))
+  measure(tab, "2026-02-10T{from}", "2026-02-11T00:00")
+  expect tab.texts(css(".caveat"))
+    == List.filled(caveats, "This includes 2 doubts, counted as recorded.")
+}
+
+test "doubts add to the other flags, and lines that are left out don't hide them" {
+  tab = paste_records("""
+    {returning}
+    Fajr,2025-11-03 06:00,20,1,30,,,2025-11-03 07:00
+    A
+    B
+    C
+    D
+    """)
+  expect tab.texts(css(".doubts p")) == ["Line 4 (Amal): {stayed}"]
+  expect tab.has_text(css(".preview"), "4 lines will be left out")
+  tab.click("Draw the season")
+  expect tab.is_visible("6 flags")
+    and tab.texts(css(".caveat")) == [
+      "This includes 1 clash, counted as recorded.",
+      "This includes 1 doubt, counted as recorded.",
+      "This leaves out 4 lines that couldn't be used.",
+    ]
+}

@@ -20,6 +20,7 @@ pub live records: Text = if @shows_sample { sample.records() } else { @own_recor
 live book = Logbook.read(@records)
 
 pub live problems = @book.problems
+pub live doubts = @book.doubts
 pub live ignored_headings = @book.ignored_headings
 pub live is_refused = @book.stays.is_empty()
 pub live current = Season(@book.stays)

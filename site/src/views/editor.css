@@ -11,6 +11,8 @@
 
 .preview { min-height: 2.6rem; }
 
+.doubts { max-height: 6.5rem; overflow-y: auto; overflow-wrap: anywhere; color: var(--clash); }
+
 .column-guide {
   display: grid;
   grid-template-columns: auto 1fr;

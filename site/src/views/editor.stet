@@ -3,6 +3,7 @@ import uploads
 import extra/code_view
 import widgets/dialog
 import ../records/clock
+import ../records/doubts { Doubt }
 import ../records/logbook { Logbook }
 import ../sample/sample
 import ../state/draft
@@ -78,7 +79,19 @@ view Preview(book: Logbook) {
         "{book.problems.size.with_noun("line", "lines")} will be left out, and listed under Flagged records."
       </p>
     }
+    if not book.doubts.is_empty() { <Doubts doubts={book.doubts}/> }
     <IgnoredColumns headings={book.ignored_headings}/>
+  </div>
+}
+
+view Doubts(doubts: List<Doubt>) {
+  <p>
+    "{doubts.size.with_noun("doubt", "doubts")} will be listed under Flagged records. A line in doubt is kept and drawn."
+  </p>
+  <div class="doubts" role="group" aria-label="Doubts" tabindex="0">
+    for i, doubt in doubts key i row_height 42 {
+      <p>"Line {doubt.line} ({doubt.boat}): {doubt.guess.message}"</p>
+    }
   </div>
 }
 

@@ -1,6 +1,7 @@
-// The records that clash, and the lines that were left out.
+// The records that clash, and the lines that were left out or are in doubt.
 import icons { Icon }
 import ../records/clock
+import ../records/doubts { count_doubts }
 import ../records/metres
 import ../rules/clashes { Clash }
 import ../rules/stay { Mooring }
@@ -9,7 +10,7 @@ import ../state/selection
 import ../state/spotlight
 import ../state/wharf
 
-live flag_count = wharf.current.clashes.size + wharf.problems.size
+live flag_count = wharf.current.clashes.size + wharf.problems.size + wharf.doubts.size
 
 pub view FlagsLink() {
   if @flag_count > 0 {
@@ -20,13 +21,19 @@ pub view FlagsLink() {
   }
 }
 
-// Says when the period's figures rest on records that are in doubt.
+// Says when the period's figures rest on records that are flagged.
 pub view Caveat() {
   live clash_count = wharf.current.clashes.count(it => it.during().overlaps(selection.period))
+  live doubt_count = count_doubts(wharf.doubts, wharf.current, selection.period)
 
   if @clash_count > 0 {
     <p class="caveat">
       "This includes {@clash_count.with_noun("clash", "clashes")}, counted as recorded."
+    </p>
+  }
+  if @doubt_count > 0 {
+    <p class="caveat">
+      "This includes {@doubt_count.with_noun("doubt", "doubts")}, counted as recorded."
     </p>
   }
   if not wharf.problems.is_empty() {
@@ -54,6 +61,12 @@ pub view Flags() {
             if not problem.boat.is_empty() { " ({problem.boat})" }
           </b>
           <span>{problem.message}</span>
+        </li>
+      }
+      for i, doubt in wharf.doubts key i row_height 110 {
+        <li>
+          <b><LineLink line={doubt.line}/> " is kept, but in doubt ({doubt.boat})"</b>
+          <span>{doubt.guess.message}</span>
         </li>
       }
       for i, clash in wharf.current.clashes key i row_height 95 { <ClashRow clash={clash}/> }
