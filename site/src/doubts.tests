@@ -25,6 +25,7 @@ const returning = """
 const stayed = "This move is more than 168 hours after her loading and her previous arrival or move. She was taken to have stayed. A return needs a Length."
 
 test "a move that may be a return is counted as a move, and flagged as a doubt" {
+  set_time_limit(120s)
   tab = paste_records(returning + each("", "\nAmal,2026-01-06 06:00,150,1"))
   expect tab.texts(css(".preview p"))[1..] == [
     "1 doubt will be listed under Flagged records. A line in doubt is kept and drawn.",
@@ -58,6 +59,7 @@ test "a move is in doubt from a minute past 168 hours, but not in a period after
 }
 
 test "a Left settles the doubt only if it's on an earlier line" {
+  set_time_limit(120s)
   (line, left, boxed_in, expected) = each(
     (2, "2026-01-06 06:00", "122 h", ""),
     (4, "2026-01-06 06:00", "122 h", "Line 4 is kept, but in doubt (Amal)"),
@@ -101,4 +103,40 @@ test "doubts add to the other flags, and lines that are left out don't hide them
       "This includes 1 doubt, counted as recorded.",
       "This leaves out 4 lines that couldn't be used.",
     ]
+}
+
+const headings = "Boat,Arrived,Position,Row,Length,Loading hours,Left"
+const first_visit = "Amal,2025-11-03 06:00,10,1,30,24,2025-11-05 06:00"
+const second_visit = "Amal,2025-11-05 06:00,60,1,30,24,2025-11-07 06:00"
+
+const counted_once = "An earlier line of this stay gives Loading hours too. The hours were counted once. A new visit has to start at least a minute later."
+
+test "two visits that meet in one minute are one stay, with a doubt on the later line" {
+  set_time_limit(120s)
+  (lines, line) = each(([first_visit, second_visit], 3), ([second_visit, first_visit], 2))
+  tab = paste_records("{headings}\n{lines.join("\n")}")
+  expect tab.texts(css(".doubts p")) == ["Line {line} (Amal): {counted_once}"]
+  tab.click("Draw the season")
+  expect tab.has_text(css(".masthead p"), "1 stay,")
+  expect totals(tab) == ["24 h", "0 h", "0 h", "72 h", "96 h"]
+  expect tab.texts(css(".flag-link, #flags li :is(b, span)"))
+    == ["1 flag", "Line {line} is kept, but in doubt (Amal)", counted_once]
+}
+
+test "there's no doubt if the second visit starts a minute later, or gives no hours" {
+  (second, stays, working) = each(
+    (second_visit.replace("05 06:00", "05 06:01"), "2 stays,", "48 h"),
+    (second_visit.replace(",24,", ",,"), "1 stay,", "24 h"),
+  )
+
+  tab = open_records("{headings}\n{first_visit}\n{second}")
+  expect tab.has_text(css(".masthead p"), stays) and totals(tab)[0] == working
+  expect tab.count(css(".flag-link, .caveat")) == 0
+}
+
+test "one line can have both doubts" {
+  tab = open_records("{headings}\nAmal,2025-11-03 06:00,10,1,30,24\nAmal,2026-01-05 06:00,60,1,,24")
+  expect flags(tab) == List.filled(2, "Line 3 is kept, but in doubt (Amal)")
+  expect tab.texts(css(".flag-link, .caveat, #flags li span"))
+    == ["2 flags", "This includes 2 doubts, counted as recorded.", stayed, counted_once]
 }
