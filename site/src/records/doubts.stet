@@ -9,13 +9,18 @@ const longest_silence = 168 * hour
 
 pub table Guess | message: Str {
   stayed        | "This move is more than {longest_silence / hour} hours after her loading and her previous arrival or move. She was taken to have stayed. A return needs a Length."
+  loaded_once   | "An earlier line of this stay gives Loading hours too. The hours were counted once. A new visit has to start at least a minute later."
 }
 
 pub data Doubt { line: Int, stay: StayId, boat: Text, guess: Guess }
 
 // Returns them in the sheet's order.
 pub fn find_doubts(stays: [Stay], entries: [Entry]) -> List<Doubt> {
-  // Each doubt that the rules call for is listed, and no other is.
+  proved require stays.all_distinct(stay => stay.id) and entries.all_distinct(entry => entry.line)
+  proved require every stay in stays { has_her_lines(stay, entries) }
+
+  // Each doubt that the rules call for is listed once, and no other is.
+  claim result.all_distinct(doubt => doubt)
   claim every doubt: Doubt {
     result.has(doubt) == any stay in stays { is_called_for(doubt, stay, entries) }
   }
@@ -43,6 +48,7 @@ fn is_guessed(guess: Guess, entry: Entry, earlier: [Entry], loading: Span) -> Bo
     :stayed => entry.length is none
       and entry.at > max(loading.to, previous.at) + longest_silence
       and not earlier.any(it => it.left is some(left) and left >= entry.at)
+    :loaded_once => false
   }
 }
 
@@ -58,10 +64,17 @@ pub fn count_doubts(doubts: [Doubt], season: Season, period: Span) -> Int {
   doubts.count(doubt => ids.has(doubt.stay))
 }
 
+spec fn has_her_lines(stay: Stay, entries: [Entry]) -> Bool {
+  every own in stay.moorings {
+    any entry in entries { entry.line == own.line and entry.at == own.during.from }
+  }
+}
+
 spec fn is_called_for(doubt: Doubt, stay: Stay, entries: [Entry]) -> Bool {
   doubt.stay == stay.id and doubt.boat == stay.boat and any entry in entries {
     entry.line == doubt.line and is_part_of(entry, stay) and match doubt.guess {
       :stayed => may_be_a_return(entry, stay, entries)
+      :loaded_once => may_load_again(entry, stay, entries)
     }
   }
 }
@@ -72,6 +85,15 @@ spec fn may_be_a_return(entry: Entry, stay: Stay, entries: [Entry]) -> Bool {
       entry.at - other.at > 168 * 60 and (other.left is not some(left) or left < entry.at)
     }
   }
+}
+
+spec fn may_load_again(entry: Entry, stay: Stay, entries: [Entry]) -> Bool {
+  entry.loading_minutes is not none
+    and entry.loading_from is none
+    and entry.loading_to is none
+    and any other in entries {
+      is_part_of(other, stay) and other.at < entry.at and other.loading_minutes is not none
+    }
 }
 
 spec fn is_part_of(entry: Entry, stay: Stay) -> Bool {

@@ -55,6 +55,9 @@ test "a sheet has just the doubts that the rules call for, in any order of lines
         if not lefts.any(it => it == at or it == gone) { guesses.push(:stayed) }
       }
 
+      gives_just_hours = stop.gives_hours and not stop.gives_from and not stop.gives_to
+      if gives_just_hours and stops[..i].any(it => it.gives_hours) { guesses.push(:loaded_once) }
+
       left: Int? = if i == made.departure_line {
         gone
       } else if stop.leaves_to_move {
