@@ -74,12 +74,15 @@ its place in the sheet.
 
 **A doubt** is a flag on a line that the records can't settle. The line is kept, and is drawn and
 counted as any other. The dialog shows each doubt before you draw, and a period's totals say how many
-are on stays that have a minute in it. A line that's left out has none.
+are on stays that have a minute in it. A line can have both kinds, and one that's left out has neither.
 
 - **A move may be a return** if its Length is blank, and it comes more than 168 hours after both the
   end of her loading and her previous arrival or move. She's taken to have stayed, since a return needs
   a Length. There's no doubt if a line that's earlier in time, in that stay, has a Left at or after the
   move. Nor is there if she has no loading times, since her loading then never ends.
+- **A loading may be a second one** if its line gives Loading hours and neither end, and a line that's
+  earlier in time, in that stay, gives Loading hours too. The hours are counted once, since a new visit
+  has to start at least a minute after her last one ends.
 
 **A blank departure** is estimated. Her earliest minute is at or after the end of her loading, and
 later than her last arrival or move. She leaves in the first minute, from then on, in which:
@@ -115,8 +118,6 @@ The brief leaves these open, and this is what the page does:
 
 Each of these can give a wrong figure with no flag:
 
-- **Should a line with its own loading begin a new visit,** even in the minute that her last one ends?
-  It's a move, so two loadings of 24 h count as one. If they differ, both lines are left out.
 - **Should Loading hours that disagree with both ends be flagged?** The ends are used.
 - **Should a recorded departure be flagged if she was boxed in then?** It stands, though it may mean
   that the outer boat's move wasn't written down.

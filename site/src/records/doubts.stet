@@ -48,7 +48,10 @@ fn is_guessed(guess: Guess, entry: Entry, earlier: [Entry], loading: Span) -> Bo
     :stayed => entry.length is none
       and entry.at > max(loading.to, previous.at) + longest_silence
       and not earlier.any(it => it.left is some(left) and left >= entry.at)
-    :loaded_once => false
+    :loaded_once => entry.loading_minutes is not none
+      and entry.loading_from is none
+      and entry.loading_to is none
+      and earlier.any(it => it.loading_minutes is not none)
   }
 }
 
