@@ -72,3 +72,39 @@ test "a saved sheet's ignored columns are named without opening the dialog" with
   tab.click("Sample season")
   expect tab.count(css(".ignored")) == 0
 }
+
+const in_feet = """
+  Boat,Arrived,Position,Row,Length (قدم),Loading hours
+  Amal,2025-11-03 06:00,10,1,100,24
+  Bahar,2025-11-03 06:00,60,2,100,24
+  Bahar,2025-11-05 06:00,200,1
+  """
+
+const said_of_feet = "“Length (قدم)” is read as metres."
+
+test "a length in feet is said to be read as metres, and is no flag" with test_tabs {
+  set_time_limit(120s)
+  tab = paste_records(in_feet)
+  expect tab.texts(css(".preview p"))
+    == ["Read 2 stays, from 3 Nov 2025 to 6 Nov 2025.", said_of_feet]
+  tab.click("Draw the season")
+  expect tab.texts(css(".period p")) == [said_of_feet]
+  tab.reload()
+  expect tab.texts(css(".period p")) == [said_of_feet]
+  expect tab.texts(css(".totals dd:not(.share)"))[2] == "24 h"
+  expect tab.count(css(".flag-link, #flags li")) == 0
+}
+
+test "nothing is said of another bilingual heading, or of a length in metres" with test_tabs {
+  tab = paste_records(in_feet.replace("Boat", "Boat القارب").replace("قدم", "m"))
+  expect tab.texts(css(".preview p")) == ["Read 2 stays, from 3 Nov 2025 to 6 Nov 2025."]
+  tab.click("Draw the season")
+  expect tab.texts(css(".totals dd:not(.share)"))[2] == "24 h"
+  expect tab.count(css(".period p, .flag-link")) == 0
+}
+
+test "a saved sheet that's refused still says which headings are read as metres" with test_tabs {
+  tab = open_records(in_feet.replace("Position,Row", "الموقع Position,Line"))
+  expect tab.texts(css(".refusal p"))[1..4]
+    == ["Ignored column: “Line”.", "“الموقع Position” is read as metres.", said_of_feet]
+}
