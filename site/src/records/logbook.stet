@@ -13,20 +13,28 @@ pub type Logbook {
   pub readonly problems: List<Problem>,
   pub readonly doubts: List<Doubt>,
   pub readonly ignored_headings: List<Text>,
+  pub readonly metre_headings: List<Text>,
 }
   claim are_told_apart(@stays)
 
 pub fn Logbook.read(text: Str) -> Logbook {
   var unread = List<Problem>()
   ignored_headings = entries.ignored_headings(text)
+  metre_headings = List<Text>()
   all_entries = read_entries(text, edit unread) catch problem {
-    return Logbook { stays: [], problems: [problem], doubts: [], ignored_headings }
+    return Logbook { stays: [], problems: [problem], doubts: [], ignored_headings, metre_headings }
   }
 
   (stays, unused) = gather(all_entries, unread)
   proof lines_tell_stays_apart(stays, unused, all_entries)
   problems = (unread + unused).sorted_by(it => it.line)
-  Logbook { doubts: find_doubts(stays, all_entries), stays, problems, ignored_headings }
+  Logbook {
+    doubts: find_doubts(stays, all_entries),
+    stays,
+    problems,
+    ignored_headings,
+    metre_headings,
+  }
 }
 
 // Returns the stays in order of arrival, and the lines that couldn't be used in one.

@@ -286,3 +286,45 @@ test "every ignored column is named, and a sheet is only read if a loading colum
   expect logbook.problems.all(it => it.line == 2) == is_readable
   expect logbook.stays.size == Int(is_readable and known.has(:left))
 }
+
+// What may be typed beside a heading without changing which column it is.
+table Beside | typed: Str | has_letter: Bool {
+  nothing    | ""         | false
+  arabic     | " (قدم) "  | true
+  persian    | "فوت"      | true
+  hindi      | " फ़ुट"      | true
+  russian    | " футы"    | true
+  accented   | " É"       | true
+  numbers    | " 2 ٣"     | false
+  symbols    | " (#) – ′" | false
+  invisible  | "\u{200f}" | false
+}
+
+type Retitled { before: Beside, after: Beside, has_other_name: Bool, rank: Small }
+
+test "a distance whose heading has letters that weren't matched is said to be in metres" (
+  retitled: [Retitled; 7],
+) {
+  // Each has two names, a cell, and whether it's a distance.
+  columns = [
+    ("Boat", "Dhow", "Noor", false),
+    ("Arrived", "Time", "1970-01-01 00:00", false),
+    ("Position", "Quay position", "10", true),
+    ("Row", "Tier", "1", false),
+    ("Length (M)", "LOA", "30", true),
+    ("Loading hours", "Load hours", "1", false),
+    ("Width", "", "8", false),
+  ]
+
+  var made = List<(Small, Text, Text, Bool)>()
+  for i, (name, other_name, cell, is_distance) in columns {
+    Retitled { before, after, has_other_name, rank } = retitled[i]
+    heading = "{before.typed}{if has_other_name { other_name } else { name }}{after.typed}"
+    made.push((rank, heading, cell, is_distance and (before.has_letter or after.has_letter)))
+  }
+
+  made.sort_by(it => it.0)
+  logbook = Logbook.read("{made.map(it => it.1).join("\t")}\n{made.map(it => it.2).join("\t")}")
+  expect logbook.metre_headings == made.filter(it => it.3).map(it => it.1)
+  expect logbook.problems == [] and all_moorings(logbook.stays)[0].along == Span(1000, 4000)
+}
