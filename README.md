@@ -44,6 +44,23 @@ order, even if the sheet is refused. Blank headings aren't named. An ignored col
 doesn't stop you from drawing. Saved records open without the dialog, so ignored columns are also
 named under the totals, and a saved sheet that's refused shows the reason in place of the season.
 
+| Heading | Also known as |
+|-|-|
+| Boat | Name, Dhow, Vessel, Boat name |
+| Arrived | Arrival, Tied up, Time |
+| Position | Position (m), Quay position |
+| Row | Abreast, Tier |
+| Length | Length (m), LOA |
+| Loading from | Loading start, Load start, Loading started |
+| Loading to | Loading end, Load end, Loading finished, Ready |
+| Loading hours | Load hours |
+| Left | Departed, Departure, Sailed |
+
+Headings are matched by the letters a to z alone, whatever their capitals, so "Boat القارب" works.
+If the heading for Position or Length has any other letter, it may name another unit, as "Length (قدم)"
+does. It's then quoted wherever an ignored column would be, and said to be read as metres. That's no
+flag, and doesn't stop you from drawing. A unit that's only a symbol, such as ′, goes unremarked.
+
 **A ditto mark** is a quote mark that opens a cell, with nothing but spaces before the next separator
 or the end of the line. The sheet is refused at the first one, or at a broken quote above it, so write
 the cell out. A note that begins with a line break or a separator looks the same, and is refused too.
@@ -121,8 +138,6 @@ Each of these can give a wrong figure with no flag:
 - **Should Loading hours that disagree with both ends be flagged?** The ends are used.
 - **Should a recorded departure be flagged if she was boxed in then?** It stands, though it may mean
   that the outer boat's move wasn't written down.
-- **Should digits and other scripts count in a heading?** Only a to z do. So headings in two languages
-  work, but "Length (قدم)", which is in feet, is read as metres.
 
 And one that's flagged, but makes the time boxed in too low:
 

@@ -1,4 +1,6 @@
 // The columns of the records, and the headings that they're known by.
+import unicode
+
 pub table Column | heading: Str    | is_required: Bool | other_headings: Str {
   boat           | "Boat"          | true              | "name dhow vessel boatname"
   arrived        | "Arrived"       | true              | "arrival tiedup time"
@@ -18,6 +20,16 @@ pub fn Column.with_heading(heading: Str) -> Column? {
     column => letters(column.heading) == wanted
       or column.other_headings.split(' ').any(other => other == wanted)
   )
+}
+
+pub fn is_ignored(heading: Str) -> Bool {
+  not heading.is_blank() and Column.with_heading(heading) is none
+}
+
+// Letters that the matching passed over may name another unit, as "قدم" does feet.
+pub fn is_assumed_metres(heading: Str) -> Bool {
+  if Column.with_heading(heading) is not some(:position | :length) { return false }
+  heading.chars.any(it => unicode.is_letter(it) and it is not 'a'..='z' | 'A'..='Z')
 }
 
 fn letters(text: Str) -> Text {

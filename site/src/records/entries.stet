@@ -75,13 +75,12 @@ pub fn read_entries(text: Str, edit problems: List<Problem>) -> List<Entry> {
   entries
 }
 
-// The headings that aren't understood, as they were typed. Nothing below them is read, so they're
-// found even in a sheet that's refused.
-pub fn ignored_headings(text: Str) -> List<Text> {
+// The headings, as they were typed. Nothing below them is read, so they're found even in a sheet
+// that's refused.
+pub fn typed_headings(text: Str) -> List<Text> {
   // If the first line can't be split, there are no headings, and read_entries says why.
   rows = read_rows(text, csv.guess_separator(text), most: 1) catch _ { return [] }
-  (_, headings) = rows.first() else return []
-  headings.filter(heading => not heading.is_blank() and Column.with_heading(heading) is none)
+  rows.first()?.1 else []
 }
 
 // The cells of each line that isn't blank, with the line's number.

@@ -1,5 +1,6 @@
 // Gathers the lines of the records into stays.
 import ../rules/stay { Stay, are_told_apart }
+import ./columns
 import ./doubts { Doubt, find_doubts }
 import ./entries { Entry, Problem, boat_key, read_entries }
 import ./visit
@@ -7,7 +8,8 @@ import ./visit
 part proofs/logbook
 
 // Each line after the headings is either a mooring in one of the stays, or one of the problems.
-// Each column with a heading is either read, or named in `ignored_headings`.
+// Each column with a heading is either read, or named in `ignored_headings`. One that's read as
+// metres, though its heading may say otherwise, is named in `metre_headings`.
 pub type Logbook {
   pub readonly stays: List<Stay>,
   pub readonly problems: List<Problem>,
@@ -19,8 +21,9 @@ pub type Logbook {
 
 pub fn Logbook.read(text: Str) -> Logbook {
   var unread = List<Problem>()
-  ignored_headings = entries.ignored_headings(text)
-  metre_headings = List<Text>()
+  headings = entries.typed_headings(text)
+  ignored_headings = headings.filter(it => columns.is_ignored(it))
+  metre_headings = headings.filter(it => columns.is_assumed_metres(it))
   all_entries = read_entries(text, edit unread) catch problem {
     return Logbook { stays: [], problems: [problem], doubts: [], ignored_headings, metre_headings }
   }

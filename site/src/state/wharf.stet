@@ -22,6 +22,7 @@ live book = Logbook.read(@records)
 pub live problems = @book.problems
 pub live doubts = @book.doubts
 pub live ignored_headings = @book.ignored_headings
+pub live metre_headings = @book.metre_headings
 pub live is_refused = @book.stays.is_empty()
 pub live current = Season(@book.stays)
 

@@ -8,7 +8,7 @@ import ../records/logbook { Logbook }
 import ../sample/sample
 import ../state/draft
 import ../state/wharf
-import ./unread { IgnoredColumns }
+import ./unread { IgnoredColumns, MetreColumns }
 
 const most_problems_listed = 3
 
@@ -81,6 +81,7 @@ view Preview(book: Logbook) {
     }
     if not book.doubts.is_empty() { <Doubts doubts={book.doubts}/> }
     <IgnoredColumns headings={book.ignored_headings}/>
+    <MetreColumns headings={book.metre_headings}/>
   </div>
 }
 

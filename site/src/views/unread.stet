@@ -1,4 +1,4 @@
-// Says which columns of a sheet weren't read, or why none of it was.
+// Says which columns of a sheet weren't read or were taken to be metres, or why none of it was read.
 import ../state/wharf
 
 pub view IgnoredColumns(headings: List<Text>) {
@@ -16,6 +16,12 @@ pub view IgnoredColumns(headings: List<Text>) {
   }
 }
 
+pub view MetreColumns(headings: List<Text>) {
+  for i, heading in headings key i {
+    <p class="in-metres">"“"<bdi>{heading.trim()}</bdi>"” is read as metres."</p>
+  }
+}
+
 // The dialog won't draw a sheet that's refused, but the browser may have one from an earlier visit.
 pub view Refusal() {
   <section class="panel refusal">
@@ -24,6 +30,7 @@ pub view Refusal() {
       <p class="danger">"Line {problem.line}: {problem.message}"</p>
     }
     <IgnoredColumns headings={wharf.ignored_headings}/>
+    <MetreColumns headings={wharf.metre_headings}/>
     <p>"Your records are still saved. Choose Edit records to correct them."</p>
   </section>
 }
