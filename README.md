@@ -125,24 +125,16 @@ The brief leaves these open, and this is what the page does:
   time spent boxed in.
 - **A boat with no loading times** left without loading, so she's never ready, and never boxed in. She
   needs a recorded departure.
-- **Loading hours** aren't used when both ends of the loading are given, even if they disagree.
+- **Two given ends of a loading** win over Loading hours, with no flag, since hours of work may leave
+  out breaks.
+- **A recorded departure while she's boxed in** has no flag, since an outer boat may slack off briefly
+  to let her out.
+- **A stay is left out and flagged** if its lines give different loadings, or if its loading can't be
+  worked out, as when it has no end, or she has only Loading hours and never reaches row 1.
 - **One name is one boat,** whatever its capitals. In any cell, a run of spaces counts as one, and
   invisible marks don't count.
 - **Limits** catch numbers in the wrong column: 20 rows, 20 km of quay, boats from 1 to 500 m, and
   10,000 loading hours.
-
-## Questions for the owner
-
-Each of these can give a wrong figure with no flag:
-
-- **Should Loading hours that disagree with both ends be flagged?** The ends are used.
-- **Should a recorded departure be flagged if she was boxed in then?** It stands, though it may mean
-  that the outer boat's move wasn't written down.
-
-And one that's flagged, but makes the time boxed in too low:
-
-- **Should a boat whose loading can't be worked out still block others?** One that's still loading is
-  left out, and so is one that has only Loading hours and never reaches row 1.
 
 ## What's proved, and what's only tested
 

@@ -132,9 +132,13 @@ test "the sample has much the same figures without its departures" {
   expect totals(recorded)[2] == "4,623 h 30 min" and recorded.clashes.size == 5
 
   lines = sample.records().lines()[1..].map(it => it.split(',').list().first_items(7).join(","))
-  blanked = season_of("{sample.headings}\n{lines.join("\n")}")
+  without_left = "{sample.headings}\n{lines.join("\n")}"
+  blanked = season_of(without_left)
   expect totals(blanked) == ["15,006 h", "10,912 h 15 min", "4,382 h 30 min", "580 h 15 min"]
   expect blanked.clashes.size == 5
+
+  book = Logbook.read(each(sample.records(), without_left))
+  expect book.problems == [] and book.doubts == []
 }
 
 test "the page shows that she left as her place was taken, and flags nothing" with test_tabs {

@@ -140,3 +140,13 @@ test "one line can have both doubts" {
   expect tab.texts(css(".flag-link, .caveat, #flags li span"))
     == ["2 flags", "This includes 2 doubts, counted as recorded.", stayed, counted_once]
 }
+
+test "there's no flag on hours that disagree with both ends, or on leaving while boxed in" {
+  tab = open_records("""
+    Boat,Arrived,Position,Row,Length,Loading from,Loading to,Loading hours,Left
+    Amal,2025-11-03 06:00,10,1,30,2025-11-03 08:00,2025-11-04 08:00,10,2025-11-05 06:00
+    Bahar,2025-11-03 12:00,15,2,30,2025-11-03 14:00,2025-11-05 14:00,,
+    """)
+  expect totals(tab)[0] == "72 h" and totals(tab)[2] == "22 h"
+  expect tab.count(css(".flag-link, .caveat")) == 0
+}

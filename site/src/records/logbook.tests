@@ -73,6 +73,17 @@ test "lines of one stay that disagree are all reported, and neither is preferred
   expect logbook.problems.map(it => (it.line, it.message)) == [(2, reason), (3, reason)]
 }
 
+test "a stay whose loading is in dispute or has no end is left out, and has no doubts" {
+  (first, second, reason) = each(
+    (",,,1", ",,,2", "The lines of this stay give different loading hours."),
+    ("@5,,,", ",,,", "Her loading has no end. Fill in Loading to or Loading hours."),
+  )
+
+  logbook = read_lines(["Noor,@0,10,1,30,{first}", "Noor,@90000,50,1,,{second}"])
+  expect logbook.stays.is_empty() and logbook.doubts == []
+  expect logbook.problems.map(it => (it.line, it.message)) == [(2, reason), (3, reason)]
+}
+
 test "a move after she has left is reported, and her stay is kept" {
   logbook = read_lines(["Noor,@0,10,1,30,@0,@50,@60", "Noor,@70,50,1"])
   expect logbook.stays.size == 1 and logbook.problems.map(it => it.line) == [3]
