@@ -1,9 +1,11 @@
 // Finds the lines that were kept on a guess. It only looks at finished stays, and changes none.
 import ../rules/season { Season }
 import ../rules/span { Span }
-import ../rules/stay { Stay, StayId }
+import ../rules/stay { Mooring, Stay, StayId, are_unbroken }
 import ../rules/units { hour }
 import ./entries { Entry }
+
+part proofs/doubts
 
 const longest_silence = 168 * hour
 
@@ -27,18 +29,43 @@ pub fn find_doubts(stays: [Stay], entries: [Entry]) -> List<Doubt> {
 
   by_line = Map.of(entries, entry => (entry.line, entry))
   var doubts = List<Doubt>()
-  for stay in stays {
+  for at, stay in stays {
+    invariant doubts.all_distinct(doubt => doubt)
+    invariant every doubt: Doubt {
+      doubts.has(doubt) == any done in stays[..at] { is_called_for(doubt, done, entries) }
+    }
+
     hers = stay.moorings.map(own => by_line.get(own.line) else panic("a mooring has a line"))
-    for i, entry in hers {
-      for guess in Guess.all {
-        if is_guessed(guess, entry, hers[..i], stay.loading) {
-          doubts.push(Doubt { line: entry.line, stay: stay.id, boat: stay.boat, guess })
-        }
+    proof lines_are_in_order(hers, stay)
+    proof other_lines_dont_matter(hers, stay, entries)
+    doubts.append(doubts_about(stay, hers))
+  }
+
+  doubts.sorted_by(doubt => doubt.line)
+}
+
+fn doubts_about(stay: Stay, hers: [Entry]) -> List<Doubt> {
+  proved require are_her_lines(hers, stay) and hers.all_distinct(entry => entry.line)
+  claim result.all_distinct(doubt => doubt)
+  claim every doubt: Doubt { result.has(doubt) == is_called_for(doubt, stay, hers) }
+
+  proof lines_are_in_order(hers, stay)
+  var doubts = List<Doubt>()
+  for i, entry in hers {
+    invariant doubts.all_distinct(doubt => doubt)
+    invariant every doubt: Doubt {
+      doubts.has(doubt) == any done in hers[..i] { is_about(doubt, done, stay, hers) }
+    }
+
+    proof guesses_are_called_for(hers, stay, i)
+    for guess in Guess.all {
+      if is_guessed(guess, entry, hers[..i], stay.loading) {
+        doubts.push(Doubt { line: entry.line, stay: stay.id, boat: stay.boat, guess })
       }
     }
   }
 
-  doubts.sorted_by(doubt => doubt.line)
+  doubts
 }
 
 // `earlier` are the lines before this one in her stay, in order of time.
@@ -64,6 +91,11 @@ pub fn count_doubts(doubts: [Doubt], season: Season, period: Span) -> Int {
 
   present = season.timelines.filter(it => it.stay.during.overlaps(period))
   ids = Set.of(present.map(it => it.stay.id))
+  prove every doubt in doubts {
+    ids.has(doubt.stay)
+      == any it in season.timelines { it.stay.id == doubt.stay and it.stay.during.overlaps(period) }
+  }
+
   doubts.count(doubt => ids.has(doubt.stay))
 }
 
@@ -74,12 +106,19 @@ spec fn has_her_lines(stay: Stay, entries: [Entry]) -> Bool {
 }
 
 spec fn is_called_for(doubt: Doubt, stay: Stay, entries: [Entry]) -> Bool {
-  doubt.stay == stay.id and doubt.boat == stay.boat and any entry in entries {
-    entry.line == doubt.line and is_part_of(entry, stay) and match doubt.guess {
+  any entry in entries {
+    is_part_of(entry, stay) and is_about(doubt, entry, stay, entries)
+  }
+}
+
+spec fn is_about(doubt: Doubt, entry: Entry, stay: Stay, entries: [Entry]) -> Bool {
+  doubt.line == entry.line
+    and doubt.stay == stay.id
+    and doubt.boat == stay.boat
+    and match doubt.guess {
       :stayed => may_be_a_return(entry, stay, entries)
       :loaded_once => may_load_again(entry, stay, entries)
     }
-  }
 }
 
 spec fn may_be_a_return(entry: Entry, stay: Stay, entries: [Entry]) -> Bool {

@@ -1,4 +1,5 @@
-// Says which columns of a sheet weren't read or were taken to be metres, or why none of it was read.
+// Says which columns of a sheet weren't read or were taken to be metres, or why none of it was
+// read.
 import ../state/wharf
 
 pub view IgnoredColumns(headings: List<Text>) {

@@ -1,0 +1,58 @@
+// The lemmas behind the claims on find_doubts.
+part of doubts
+
+// There's one for each of her moorings, in the same order.
+spec fn are_her_lines(hers: [Entry], stay: Stay) -> Bool {
+  hers.size == stay.moorings.size
+    and every i, own in stay.moorings { hers[i].line == own.line and hers[i].at == own.during.from }
+}
+
+proof fn other_lines_dont_matter(hers: [Entry], stay: Stay, entries: [Entry]) {
+  require are_her_lines(hers, stay) and entries.all_distinct(entry => entry.line)
+  require every entry in hers { entries.has(entry) }
+  claim every doubt: Doubt {
+    is_called_for(doubt, stay, hers) == is_called_for(doubt, stay, entries)
+  }
+
+  prove every entry in entries {
+    if is_part_of(entry, stay) { hers.has(entry) }
+  }
+
+  prove every entry in hers {
+    may_be_a_return(entry, stay, hers) == may_be_a_return(entry, stay, entries)
+  }
+
+  prove every entry in hers {
+    may_load_again(entry, stay, hers) == may_load_again(entry, stay, entries)
+  }
+}
+
+// The code goes by a line's place in her stay, and the rules go by its time.
+proof fn guesses_are_called_for(hers: [Entry], stay: Stay, i: Int) {
+  require are_her_lines(hers, stay) and 0 <= i < hers.size
+  claim is_guessed(:stayed, hers[i], hers[..i], stay.loading)
+    == may_be_a_return(hers[i], stay, hers)
+  claim is_guessed(:loaded_once, hers[i], hers[..i], stay.loading)
+    == may_load_again(hers[i], stay, hers)
+
+  lines_are_in_order(hers, stay)
+}
+
+proof fn lines_are_in_order(hers: [Entry], stay: Stay) {
+  require are_her_lines(hers, stay)
+  claim every entry in hers { is_part_of(entry, stay) }
+  claim every j in 0..hers.size {
+    every i in 0..j { hers[i].at < hers[j].at }
+  }
+
+  moorings_are_in_order(stay.moorings)
+}
+
+proof fn moorings_are_in_order(moorings: [Mooring]) {
+  require are_unbroken(moorings)
+  claim every j in 0..moorings.size {
+    every i in 0..j { moorings[i].during.from < moorings[j].during.from }
+  }
+
+  if not moorings.is_empty() { moorings_are_in_order(moorings[..moorings.size - 1]) }
+}
