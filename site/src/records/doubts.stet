@@ -1,7 +1,7 @@
 // Finds the lines that were kept on a guess. It only looks at finished stays, and changes none.
 import ../rules/season { Season }
 import ../rules/span { Span }
-import ../rules/stay { Mooring, Stay, StayId, are_unbroken }
+import ../rules/stay { Stay, StayId }
 import ../rules/units { hour }
 import ./entries { Entry }
 
@@ -49,7 +49,6 @@ fn doubts_about(stay: Stay, hers: [Entry]) -> List<Doubt> {
   claim result.all_distinct(doubt => doubt)
   claim every doubt: Doubt { result.has(doubt) == is_called_for(doubt, stay, hers) }
 
-  proof lines_are_in_order(hers, stay)
   var doubts = List<Doubt>()
   for i, entry in hers {
     invariant doubts.all_distinct(doubt => doubt)

@@ -21,10 +21,6 @@ proof fn other_lines_dont_matter(hers: [Entry], stay: Stay, entries: [Entry]) {
   prove every entry in hers {
     may_be_a_return(entry, stay, hers) == may_be_a_return(entry, stay, entries)
   }
-
-  prove every entry in hers {
-    may_load_again(entry, stay, hers) == may_load_again(entry, stay, entries)
-  }
 }
 
 // The code goes by a line's place in her stay, and the rules go by its time.
@@ -44,15 +40,4 @@ proof fn lines_are_in_order(hers: [Entry], stay: Stay) {
   claim every j in 0..hers.size {
     every i in 0..j { hers[i].at < hers[j].at }
   }
-
-  moorings_are_in_order(stay.moorings)
-}
-
-proof fn moorings_are_in_order(moorings: [Mooring]) {
-  require are_unbroken(moorings)
-  claim every j in 0..moorings.size {
-    every i in 0..j { moorings[i].during.from < moorings[j].during.from }
-  }
-
-  if not moorings.is_empty() { moorings_are_in_order(moorings[..moorings.size - 1]) }
 }
