@@ -1,4 +1,4 @@
-import test_tabs { css, open_tab }
+import test_tabs { becomes_true, css, open_tab }
 import ./records/clock
 import ./rules/units { day, hour }
 import ./sample/sample
@@ -61,6 +61,26 @@ test "berth numbers given as positions make a flood of flags, and the page still
   // The time goes on elements, and a count of those is the same on every machine.
   tab.click("Fit season")
   expect tab.count(css("main *")) < 5_000
+}
+
+test "a flood of doubts is counted in full, and the dialog can be scrolled to its last" {
+  set_time_limit(120s)
+  var lines: List<Text> = ["Boat,Arrived,Position,Row,Length,Loading hours,Cargo"]
+  for boat in 0..3_000 {
+    (arrives, position) = (boat / 300 * 20 * day, boat % 300 * 40)
+    lines.push("Dhow {boat},{clock.iso(arrives)},{position},1,35,5,\"Rice, tea\"")
+    lines.push("Dhow {boat},{clock.iso(arrives + 10 * day)},{position},2,,5")
+  }
+
+  tab = open_records(lines.join("\n"))
+  expect tab.texts(css(".flag-link, .caveat"))
+    == ["6,000 flags", "This includes 6,000 doubts, counted as recorded."]
+  tab.click("Edit records")
+  expect tab.count(css("#flags li, .doubts p")) < 200
+  expect becomes_true(2s, () => {
+    tab.scroll_by(css(".doubts"), 0.0, 1_000_000.0)
+    tab.count(css(".doubts p", showing: "Line 6001 (Dhow 2999)")) == 2
+  })
 }
 
 test "a mistyped year stretches the season, and the page still works" {
