@@ -11,7 +11,16 @@
 
 .preview { min-height: 2.6rem; }
 
-.doubts { max-height: 6.5rem; overflow-y: auto; overflow-wrap: anywhere; color: var(--clash); }
+.doubts {
+  max-height: 6.2rem;
+  margin-block: 0.2rem;
+  padding: 0.2rem 0.5rem;
+  overflow-y: auto;
+  overflow-wrap: anywhere;
+  border: 1px solid var(--border);
+  border-radius: 8px;
+  color: var(--clash);
+}
 
 .column-guide {
   display: grid;

@@ -1,5 +1,4 @@
-// Says which columns of a sheet weren't read or were taken to be metres, or why none of it was
-// read.
+// Says which columns were ignored or taken to be metres, or why a sheet wasn't read at all.
 import ../state/wharf
 
 pub view IgnoredColumns(headings: List<Text>) {
