@@ -152,6 +152,8 @@ These are proved, for calls that return. Nothing proves that a call never panics
 - In every stay, her moorings cover the stay exactly, each for a minute or more, and her loading lies
   within it (`rules/stay`).
 - Headings are accepted only if one was understood as a loading column (`records/entries`).
+- Given the stays and their lines, each doubt that the two rules above call for is listed once, and no
+  other is. A period counts just those whose stays have a minute in it (`records/doubts`).
 
 **The season that the page builds** (`rules/season`)
 
@@ -185,19 +187,21 @@ number than the one before. The proofs rely on that to tell stays and lines apar
 
 - Reading the text: splitting it into lines and cells, finding ditto marks, its times, numbers and
   limits, understanding headings, accepting a sheet that has the right ones, and naming those that
-  are ignored.
+  are ignored or read as metres.
 - Deciding which names are one boat and which lines make one visit, and then handing the stays on to
-  the season, and the lines that were left out to the flags.
+  the season, and the doubts and the lines that were left out to the flags. No claim says that a doubt
+  changes no figure. Doubts are found from the finished stays, and the season isn't given them.
 - Saving the records, undoing a change, and keeping edits that haven't been drawn.
 - The order of the clashes and of the names after "Boxed in by", and the moment that the page opens at.
 - All that the views do with those answers. That includes which period they ask about, picking the
   worst stretch, "All boats' time", each stay's Total, the count of flags, the download and all that's
   drawn.
 
-Generated visits are written as a sheet, in any order, and read back. Generated seasons are compared
-with a model that steps through them a minute at a time. Page tests compare the figures and drawings
-with a small wharf that was worked out by hand. Ctrl with the wheel isn't tested, because the test
-browser can't send it, but a pinch is, and they share their zooming code.
+Generated visits are written as a sheet, in any order, and read back with their doubts. Generated
+sheets of quoted cells have to be refused at their first ditto mark, or lose no line. Generated
+seasons are compared with a model that steps through them a minute at a time. Page tests compare the
+figures and drawings with a small wharf that was worked out by hand. Ctrl with the wheel isn't tested,
+because the test browser can't send it, but a pinch is, and they share their zooming code.
 
 ## The code
 
