@@ -21,6 +21,8 @@ It opens on the worst jam of a made-up season. The quay runs across the chart, a
 - **Zoom** with the buttons, a pinch, or Ctrl and the wheel. The strip on the right is the whole
   season, and the slider narrows the quay. The keyboard button lists the keys.
 - **Paste records** from a spreadsheet, or open a CSV file. A flag takes you to its line.
+- **In mid-season, fill in "Records up to"** in the dialog, to keep the boats that are still at the
+  wharf. See [Boats still at the wharf](#boats-still-at-the-wharf).
 - **Edits are saved when you draw them.** Until then the dialog keeps them, and the browser asks before
   you leave. You're warned if the saved records change meanwhile, as they can in another tab.
 
@@ -91,7 +93,7 @@ its place in the sheet.
 
 **A doubt** is a flag on a line that the records can't settle. The line is kept, and is drawn and
 counted as any other. The dialog shows each doubt before you draw, and a period's totals say how many
-are on stays that have a minute in it. A line can have both kinds, and one that's left out has neither.
+are on stays that have a minute in it. A line can have several kinds, and one that's left out has none.
 
 - **A move may be a return** if its Length is blank, and it comes more than 168 hours after both the
   end of her loading and her previous arrival or move. She's taken to have stayed, since a return needs
@@ -100,6 +102,8 @@ are on stays that have a minute in it. A line can have both kinds, and one that'
 - **A loading may be a second one** if its line gives Loading hours and neither end, and a line that's
   earlier in time, in that stay, gives Loading hours too. The hours are counted once, since a new visit
   has to start at least a minute after her last one ends.
+- **A departure may have been forgotten** if an open stay, as below, began more than 504 hours before
+  the cut-off. The doubt is on her arrival's line, and she's taken to be still here.
 
 **A blank departure** is estimated. Her earliest minute is at or after the end of her loading, and
 later than her last arrival or move. She leaves in the first minute, from then on, in which:
@@ -124,17 +128,65 @@ The brief leaves these open, and this is what the page does:
 - **Held others** charges each boat that was in the way in full, so it can add up to more than the
   time spent boxed in.
 - **A boat with no loading times** left without loading, so she's never ready, and never boxed in. She
-  needs a recorded departure.
+  needs a recorded departure, unless her stay is open.
 - **Two given ends of a loading** win over Loading hours, with no flag, since hours of work may leave
   out breaks.
 - **A recorded departure while she's boxed in** has no flag, since an outer boat may slack off briefly
   to let her out.
 - **A stay is left out and flagged** if its lines give different loadings, or if its loading can't be
-  worked out, as when it has no end, or she has only Loading hours and never reaches row 1.
+  worked out, as when it has no end, or she has only Loading hours and never reaches row 1. An
+  open stay's loading needs no end.
 - **One name is one boat,** whatever its capitals. In any cell, a run of spaces counts as one, and
   invisible marks don't count.
 - **Limits** catch numbers in the wrong column: 20 rows, 20 km of quay, boats from 1 to 500 m, and
   10,000 loading hours.
+
+## Boats still at the wharf
+
+The dialog has two settings. **Records up to** is the cut-off, a date and time that's written as in
+the sheet. **Blank Left means still here** is a tick box, which counts only with a cut-off. They're
+edits like the text: previewed, saved on drawing, and undone and forgotten with it. A file, or "Start
+from the sample", replaces just the text. The sample season has neither, and nor do records that were
+saved before there were settings. You can't draw if the cut-off is half typed, or if no stay begins
+before it, and the dialog says why.
+
+**An open stay** never ends. She keeps her last place, blocks as any boat does, and clashes with a boat
+that ties up in it. With a cut-off, a boat's last stay in the sheet is open if it has no recorded
+departure, and:
+
+- it has no loading times, so her loading hasn't started, or
+- it has only Loading hours and she never reaches row 1, likewise, or
+- it has only Loading from, so she works from then on, or
+- the box is ticked, and her departure would otherwise be estimated.
+
+Any other stay is estimated or left out as above, and so is one whose lines disagree or are out of
+order. **Without the tick, an estimate may send off a boat that's really still here.** Without a
+cut-off, the flag on a stay that one would open mentions "Records up to".
+
+Her last stay is the latest in time, even if that's after the cut-off, or is left out. A line that
+can't be read at all is no stay, so it doesn't stop an earlier one from being open.
+
+**The cut.** The whole sheet is worked out, later times included, and then only the minutes before the
+cut-off are drawn or counted. So moving the cut-off later changes no boat's place, category or blockers
+before it.
+
+- A boat is **still here** if she arrived before the cut-off, and her stay goes on past it. One who
+  leaves exactly then has left.
+- A usable line that ties up at or after the cut-off is **a later line**. That's no flag, but if there
+  are any, the dialog and the totals say how many.
+- A clash is listed only for its minutes before the cut-off. Left-out lines and doubts are listed
+  whatever their time.
+
+**What you see.** The heading gives the cut-off, the chart ends at it with a mark, and the cursor opens
+on the last minute before it.
+
+- **Still at the wharf** lists each boat that's still here, once for each such stay, as she is in that
+  last minute: her place, her category, how long she has been in it unbroken and, if she's boxed in,
+  the boats then outside her. Boxed in comes first, then waiting, working and idle, each longest first,
+  and then by her arrival's line. Choose one to follow her stay. The list ignores the period.
+- Her card, her flags and her row in the table say "still here", and give no departure. In the
+  download, her Left is blank and her Departure is "still here".
+- In the worst stretches, a delay of hers that's shown running to the cut-off says "so far".
 
 ## What's proved, and what's only tested
 
