@@ -32,9 +32,8 @@ fn adding(lines: Str) -> Season { season_of("{amal_and_bahar}\n{lines}") }
 fn outcome(season: Season, id: Int) -> Text {
   history = season.timeline(id) else panic("there's no such stay")
   stay = history.stay
-  source = if stay.is_departure_estimated { "estimated" } else { "recorded" }
   minutes = history.spells.filter(it => it.activity == :boxed_in).sum(it => it.during.length())
-  "{clock.short(stay.during.to)} {source}, boxed in {clock.duration(minutes)}{history.cause(stay.during)}"
+  "{clock.short(stay.during.to)} {stay.departure.label}, boxed in {clock.duration(minutes)}{history.cause(stay.during)}"
 }
 
 fn clash_times(season: Season) -> List<Text> { season.clashes.map(it => clock.range(it.during())) }

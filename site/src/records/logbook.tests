@@ -43,7 +43,7 @@ test "a boat that leaves without loading is never ready while she's there" {
 
 test "a boat that comes back has two stays" {
   logbook = read_lines(["Noor,@100,10,1,30,@100,@150", "Noor,@0,10,1,30,@0,@50,@60"])
-  expect logbook.stays.map(it => (it.id, it.is_departure_estimated)) == [(3, false), (2, true)]
+  expect logbook.stays.map(it => (it.id, it.departure)) == [(3, :recorded), (2, :estimated)]
 }
 
 test "times that are out of order are reported, and not adjusted" {
@@ -205,7 +205,7 @@ test "visits read back as they were written, in any order and with either kind o
       stay.during.from,
       places,
       stay.loading.to,
-      stay.is_departure_estimated,
+      stay.departure == :estimated,
     )
   })
 

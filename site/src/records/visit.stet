@@ -45,11 +45,11 @@ pub fn to_stay(boat: Str, entries: [Entry]) -> Stay {
   }
 
   claim if succeeds {
-    result.is_departure_estimated == not any i in 0..entries.size { gives_departure(entries, i) }
+    (result.departure == :estimated) == not any i in 0..entries.size { gives_departure(entries, i) }
   }
 
   // An estimate starts from her earliest minute.
-  claim if succeeds and result.is_departure_estimated {
+  claim if succeeds and result.departure == :estimated {
     could_leave(entries, result.loading, result.during.to)
       and not could_leave(entries, result.loading, result.during.to - 1)
   }
@@ -58,7 +58,7 @@ pub fn to_stay(boat: Str, entries: [Entry]) -> Stay {
     loads_as_recorded(
       result.loading,
       entries,
-      if result.is_departure_estimated { none } else { result.during.to },
+      if result.departure == :estimated { none } else { result.during.to },
     )
   }
 
@@ -104,7 +104,7 @@ pub fn to_stay(boat: Str, entries: [Entry]) -> Stay {
     during: Span(entries[i].at, entries.get(i + 1)?.at else end),
   })
 
-  Stay(moorings, loading, is_departure_estimated: left is none)
+  Stay(moorings, loading, departure: if left is none { :estimated } else { :recorded })
 }
 
 // Whether a line's Left is for leaving the wharf, and not just for moving to her next place.

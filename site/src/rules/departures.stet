@@ -52,8 +52,8 @@ pub fn estimate_departures(edit stays: List<Stay>) {
 
 // No boat is moved, and no recorded time is changed.
 pub spec fn is_as_recorded(stay: Stay, recorded: Stay) -> Bool {
-  if not recorded.is_departure_estimated { return identical(stay, recorded) }
-  stay.is_departure_estimated
+  if recorded.departure != :estimated { return identical(stay, recorded) }
+  stay.departure == :estimated
     and stay.id == recorded.id
     and stay.boat == recorded.boat
     and stay.loading == recorded.loading
@@ -73,7 +73,7 @@ pub spec fn is_as_recorded(stay: Stay, recorded: Stay) -> Bool {
 
 // Her stay and her last mooring both end in the first minute, from her earliest, that she has gone.
 pub spec fn leaves_by_the_rule(stay: Stay, recorded: Stay, wharf: [Mooring]) -> Bool {
-  if not recorded.is_departure_estimated { return true }
+  if recorded.departure != :estimated { return true }
   last = recorded.moorings.last() else return true
   stay.moorings.last()?.during.to == stay.during.to
     and has_gone(last, wharf, stay.during.to)
@@ -111,7 +111,7 @@ pub spec fn has_same_clashes(
 spec fn wharf_of(stays: [Stay]) -> [Mooring] { stays.flat_map(stay => stay.moorings) }
 
 fn row_to_leave_from(stay: Stay) -> Int? {
-  if stay.is_departure_estimated { stay.moorings.last()?.row } else { none }
+  if stay.departure == :estimated { stay.moorings.last()?.row } else { none }
 }
 
 fn settle_row(edit stays: List<Stay>, row: Int) {
@@ -138,7 +138,7 @@ fn settle_row(edit stays: List<Stay>, row: Int) {
 }
 
 fn wait_until_gone(edit stay: Stay, wharf: [Mooring]) {
-  require stay.is_departure_estimated
+  require stay.departure == :estimated
   claim is_as_recorded(stay, old stay)
   claim leaves_by_the_rule(stay, old stay, wharf)
 

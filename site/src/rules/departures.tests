@@ -1,7 +1,7 @@
 import ./fixtures { moored }
 
 fn unrecorded(id: Int, row: Int, along: Span, loading: Span) -> Stay {
-  Stay(moored(id, row, along, loading, loading).moorings, loading, is_departure_estimated: true)
+  Stay(moored(id, row, along, loading, loading).moorings, loading, departure: :estimated)
 }
 
 fn departures(take stays: List<Stay>) -> List<Int> {

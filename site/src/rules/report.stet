@@ -2,7 +2,7 @@
 import ./blocking { Block, blamed, is_in_the_way }
 import ./season { Piece, Season, scene, shown, stretch_length }
 import ./span { Span }
-import ./stay { Mooring, Stay, StayId, is_in_one_place }
+import ./stay { Departure, Mooring, Stay, StayId, is_in_one_place }
 import ./tally { Tally, counted, counts_minute_by_minute, spent }
 import ./timeline {
   Activity, Timeline, blames_truly, divides_truly, is_doing, spells_over, true_activity,
@@ -14,7 +14,7 @@ pub data Share {
   stay: StayId,
   boat: Text,
   during: Span,
-  is_departure_estimated: Bool,
+  departure: Departure,
   tally: Tally,
   // The minutes that other boats spent boxed in behind her. Where two boats were in the way, both
   // are charged in full.
@@ -45,7 +45,7 @@ spec fn is_share_of(share: Share, stay: Stay, season: Season, period: Span) -> B
   share.stay == stay.id
     and share.boat == stay.boat
     and share.during == stay.during
-    and share.is_departure_estimated == stay.is_departure_estimated
+    and share.departure == stay.departure
     and every activity: Activity {
       share.tally.minutes(activity)
         == counted(stay, season.moorings, activity, period.from, period.to)
@@ -78,7 +78,7 @@ pub fn shares(season: Season, period: Span) -> List<Share> {
       stay: stay.id,
       boat: stay.boat,
       during: stay.during,
-      is_departure_estimated: stay.is_departure_estimated,
+      departure: stay.departure,
       tally: Tally.of(timeline.spells, period),
       held_others: held.get(stay.id) else 0,
     }

@@ -48,7 +48,7 @@ fn planned(id: Int, plan: Plan) -> Stay {
 
   loading =
     Span.between(min(plan.arrives + plan.loading.0, now), min(plan.arrives + plan.loading.1, now))
-  Stay(moorings, loading, is_departure_estimated: not plan.is_recorded)
+  Stay(moorings, loading, departure: if plan.is_recorded { :recorded } else { :estimated })
 }
 
 fn model(stays: [Stay], period: Span) -> List<Tally> {
@@ -67,7 +67,7 @@ fn model(stays: [Stay], period: Span) -> List<Tally> {
         other => other.row == place.row and (other.along.from - place.along.from).abs() < 3
       )
       is_back = tying_up.any(other => other.boat == stay.boat)
-      is_held = stay.is_departure_estimated and is_covered and not is_replaced and not is_back
+      is_held = stay.departure == :estimated and is_covered and not is_replaced and not is_back
       if minute >= stay.during.to and not is_held { gone.add(stay.id) }
 
       if gone.has(stay.id) or minute < period.from or minute >= period.to { continue }

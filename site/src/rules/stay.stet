@@ -15,6 +15,12 @@ pub data Mooring {
   during: Span,
 }
 
+// How her stay's end is known.
+pub table Departure | label: Str {
+  recorded          | "recorded"
+  estimated         | "estimated"
+}
+
 // One visit to the wharf. She's ready to leave when her loading ends.
 pub type Stay {
   pub readonly key id: StayId,
@@ -22,7 +28,7 @@ pub type Stay {
   pub readonly during: Span,
   pub readonly loading: Span,
   pub readonly moorings: List<Mooring>,
-  pub readonly is_departure_estimated: Bool,
+  pub readonly departure: Departure,
 }
   claim @during.from <= @loading.from and @loading.to <= @during.to
   claim every own in @moorings { own.stay == @id and own.boat == @boat }
@@ -38,7 +44,7 @@ pub spec fn are_unbroken(moorings: [Mooring]) -> Bool {
 pub fn Stay.new(
   take moorings: List<Mooring>,
   loading: Span,
-  is_departure_estimated: Bool = false,
+  departure: Departure = :recorded,
 ) -> Stay {
   require not moorings.is_empty()
   proved require are_unbroken(moorings)
@@ -55,14 +61,14 @@ pub fn Stay.new(
     during: Span(moorings[0].during.from, moorings[moorings.size - 1].during.to),
     loading,
     moorings,
-    is_departure_estimated,
+    departure,
   }
 }
 
 // Keeps her in her last place until `minute`. It's the only way to change a stay, so nothing can
 // move a boat, or alter a departure that's on record.
 pub fn Stay.lengthen_to(edit self, minute: Int) {
-  proved require @is_departure_estimated and minute >= @during.to
+  proved require @departure == :estimated and minute >= @during.to
 
   edit last = @moorings[@moorings.size - 1]
   last.during = Span(last.during.from, minute)

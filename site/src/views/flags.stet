@@ -104,7 +104,7 @@ view LineLink(line: Int) {
 
 fn describe(place: Mooring) -> Text {
   stay = wharf.current.timeline(place.stay)?.stay else panic("a mooring belongs to a stay")
-  is_estimate = stay.is_departure_estimated and stay.moorings.last() == place
+  is_estimate = stay.departure == :estimated and stay.moorings.last() == place
   doubt = if is_estimate { " (departure estimated)" } else { "" }
   "{place.boat}, row {place.row}, {metres.range(place.along)}{doubt}"
 }

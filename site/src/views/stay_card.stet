@@ -37,7 +37,7 @@ view Story(history: Timeline) {
     <p class="muted">
       "{clock.range(@stay.during)}, {clock.duration(@stay.during.length())} in all"
     </p>
-    if @stay.is_departure_estimated {
+    if @stay.departure == :estimated {
       <span
         class="badge"
         tabindex="0"

@@ -7,6 +7,7 @@ import extra/data_table
 import ../records/clock
 import ../rules/report { Share }
 import ../rules/span { Span }
+import ../rules/stay { Departure }
 import ../rules/units { hour }
 import ../state/selection
 import ../state/spotlight
@@ -18,7 +19,7 @@ data Row {
   boat: Text,
   arrived: Int,
   left: Int,
-  is_estimated: Bool,
+  departure: Departure,
   working: Int,
   waiting: Int,
   boxed_in: Int,
@@ -48,7 +49,7 @@ fn Row.of(share: Share) -> Row {
     boat: share.boat,
     arrived: share.during.from,
     left: share.during.to,
-    is_estimated: share.is_departure_estimated,
+    departure: share.departure,
     working: share.tally.working,
     waiting: share.tally.waiting,
     boxed_in: share.tally.boxed_in,
@@ -124,9 +125,10 @@ fn to_csv(rows: [Row]) -> Text {
     ["Boat", "Arrived", "Left", "Departure"] + durations.map(((_, label)) => "{label} (h)")
   )
   for row in rows {
-    source = if row.is_estimated { "estimated" } else { "recorded" }
     hours = durations.map(((field, _)) => (F64(row.minutes(field)) / F64(hour)).to_fixed(2))
-    sheet.write_row([row.boat, clock.iso(row.arrived), clock.iso(row.left), source] + hours)
+    sheet.write_row(
+      [row.boat, clock.iso(row.arrived), clock.iso(row.left), row.departure.label] + hours
+    )
   }
 
   // Excel needs this mark to read Arabic names as UTF-8.
