@@ -3,9 +3,11 @@ import ../rules/stay { Stay, are_told_apart }
 import ./columns
 import ./doubts { Doubt, find_doubts }
 import ./entries { Entry, Problem, boat_key, read_entries }
-import ./visit
+import ./visit { Opening }
 
 part proofs/logbook
+
+const cut_off_hint = "If she's still here, fill in “Records up to”."
 
 // Each line after the headings is either a mooring in one of the stays, or one of the problems.
 // Each column with a heading is either read, or named in `ignored_headings`. One that's read as
@@ -19,7 +21,8 @@ pub type Logbook {
 }
   claim are_told_apart(@stays)
 
-pub fn Logbook.read(text: Str) -> Logbook {
+// The stays depend on whether there's a cut-off, but not on when it is. The season cuts them.
+pub fn Logbook.read(text: Str, cut_off: Int? = none, is_blank_still_here: Bool = false) -> Logbook {
   var unread = List<Problem>()
   headings = entries.typed_headings(text)
   ignored_headings = headings.filter(it => columns.is_ignored(it))
@@ -28,7 +31,7 @@ pub fn Logbook.read(text: Str) -> Logbook {
     return Logbook { stays: [], problems: [problem], doubts: [], ignored_headings, metre_headings }
   }
 
-  (stays, unused) = gather(all_entries, unread)
+  (stays, unused) = gather(all_entries, unread, opening_for(cut_off, is_blank_still_here))
   proof lines_tell_stays_apart(stays, unused, all_entries)
   problems = (unread + unused).sorted_by(it => it.line)
   Logbook {
@@ -40,8 +43,18 @@ pub fn Logbook.read(text: Str) -> Logbook {
   }
 }
 
+table opening_for(cut_off: Int?, is_blank_still_here: Bool) -> Opening {
+  none | _     => :closed
+  _    | false => :if_unfinished
+  _    | true  => :if_blank
+}
+
 // Returns the stays in order of arrival, and the lines that couldn't be used in one.
-fn gather(all_entries: [Entry], unread: [Problem]) -> (List<Stay>, List<Problem>) {
+fn gather(
+  all_entries: [Entry],
+  unread: [Problem],
+  opening: Opening,
+) -> (List<Stay>, List<Problem>) {
   // No line is lost, and none is used twice.
   claim every line: Int {
     uses(result.0, result.1, line) == numbered(all_entries, line)
@@ -62,7 +75,7 @@ fn gather(all_entries: [Entry], unread: [Problem]) -> (List<Stay>, List<Problem>
 
     invariant every stay in stays { is_from(stay, all_entries) }
 
-    add_visits(hers, gaps.get(name) else [], edit stays, edit unused)
+    add_visits(hers, gaps.get(name) else [], opening, edit stays, edit unused)
     spec done += 1
   }
 
@@ -100,7 +113,13 @@ spec fn is_from(stay: Stay, lines: [Entry]) -> Bool {
   }
 }
 
-fn add_visits(hers: [Entry], gaps: [Problem], edit stays: List<Stay>, edit unused: List<Problem>) {
+fn add_visits(
+  hers: [Entry],
+  gaps: [Problem],
+  opening: Opening,
+  edit stays: List<Stay>,
+  edit unused: List<Problem>,
+) {
   claim every line: Int {
     uses(stays, unused, line) == uses(old stays, old unused, line) + numbered(hers, line)
   }
@@ -114,14 +133,20 @@ fn add_visits(hers: [Entry], gaps: [Problem], edit stays: List<Stay>, edit unuse
         == uses(old stays, old unused, line) + visits[..at].sum(it => numbered(it, line))
     }
 
-    stays.push(visit.to_stay(hers[0].boat, lines)) catch unusable {
-      unused.append(lines.map(it => Problem {
-        line: it.line,
-        boat: it.boat,
-        message: unusable.reason,
-      }))
+    is_last = at == visits.size - 1
+    stays.push(
+      visit.to_stay(hers[0].boat, lines, if is_last { opening } else { :closed })
+    ) catch unusable {
+      var message = unusable.reason
+      if is_last and would_be_open(lines) { message.add(" {cut_off_hint}") }
+      unused.append(lines.map(it => Problem { line: it.line, boat: it.boat, message }))
     }
   }
+}
+
+fn would_be_open(lines: [Entry]) -> Bool {
+  stay = visit.to_stay(lines[0].boat, lines, :if_unfinished) catch _ { return false }
+  stay.departure == :still_here
 }
 
 // `gaps` are her lines that couldn't be read, and may have been arrivals.

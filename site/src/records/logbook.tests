@@ -1,12 +1,14 @@
 import ../rules/span { Span }
-import ../rules/stay { all_moorings }
+import ../rules/stay { Departure, all_moorings, forever }
 import ./clock
 
 // In these lines, "@90" stands for minute 90.
-fn read_lines(lines: List<Text>) -> Logbook {
+fn read_lines(lines: List<Text>, cut_off: Int? = none, is_ticked: Bool = false) -> Logbook {
   written = lines.map(line => line.split(',').list().map(spelled_out).join(","))
   Logbook.read(
-    "Boat,Arrived,Position,Row,Length,Loading from,Loading to,Left,Loading hours\n{written.join("\n")}"
+    "Boat,Arrived,Position,Row,Length,Loading from,Loading to,Left,Loading hours\n{written.join("\n")}",
+    cut_off: cut_off,
+    is_blank_still_here: is_ticked,
   )
 }
 
@@ -52,7 +54,10 @@ test "times that are out of order are reported, and not adjusted" {
     ("Noor,@10,0,1,30,@50,@20", "Her loading ends before it starts."),
     ("Noor,@10,0,1,30,@10,@50,@40", "She leaves before her loading ends."),
     ("Noor,@10,0,1,30,,,@10", "Left has to be later than Arrived."),
-    ("Noor,@10,0,2,30,,,,5", "Loading from is blank, and she never reaches the quay."),
+    (
+      "Noor,@10,0,2,30,,,,5",
+      "Loading from is blank, and she never reaches the quay. {cut_off_hint}",
+    ),
   )
 
   logbook = read_lines([line])
@@ -76,7 +81,7 @@ test "lines of one stay that disagree are all reported, and neither is preferred
 test "a stay whose loading is in dispute or has no end is left out, and has no doubts" {
   (first, second, reason) = each(
     (",,,1", ",,,2", "The lines of this stay give different loading hours."),
-    ("@5,,,", ",,,", "Her loading has no end. Fill in Loading to or Loading hours."),
+    ("@5,,,", ",,,", "Her loading has no end. Fill in Loading to or Loading hours. {cut_off_hint}"),
   )
 
   logbook = read_lines(["Noor,@0,10,1,30,{first}", "Noor,@90000,50,1,,{second}"])
@@ -136,17 +141,83 @@ test "a second space in her name doesn't make her another boat" {
   expect logbook.stays.map(it => it.boat) == ["Al Noor", "Al Noor"]
 }
 
+test "only the three kinds of unfinished loading are open, unless the box is ticked" {
+  // Each has her row, length and loading cells, and her loading if those make her stay open.
+  (cells, endless) = each(
+    ("1,30,,,,", some(Span(forever, forever))),
+    ("2,30,,,,", Span(forever, forever)),
+    ("2,30,,,,1", Span(forever, forever)),
+    ("2,30,@20,,,", Span(20, forever)),
+    ("1,30,@20,,,", Span(20, forever)),
+    ("1,30,,,,1", none),
+    ("2,30,@20,,,1", none),
+    ("2,30,@20,@50,,", none),
+    ("2,30,,@90,,1", none),
+    ("1,30,,@50,,", none),
+  )
+
+  lines: List<Text> = ["Noor,@10,0,{cells}"]
+  (uncut, unticked) = (read_lines(lines), read_lines(lines, cut_off: 500))
+  ticked = read_lines(lines, cut_off: 500, is_ticked: true)
+  expect read_lines(lines, is_ticked: true) == uncut
+  expect ticked.stays.map(it => (it.during, it.departure)) == [(Span(10, forever), :still_here)]
+  if endless is some(loading) {
+    expect unticked == ticked and ticked.stays[0].loading == loading
+    expect uncut.problems.map(it => it.message.contains("“Records up to”")) == [true]
+  } else {
+    expect unticked == uncut and uncut.stays[0].departure == :estimated
+    expect ticked.stays[0].loading == uncut.stays[0].loading
+  }
+}
+
+test "a stay that no cut-off would open is left out, and its flag doesn't suggest one" {
+  lines: List<Text> = each(
+    ["Noor,@10,0,2,30,,@50"].list(),
+    ["Noor,@10,0,1,30,@20,,@90"].list(),
+    ["Noor,@10,0,2,30,,,@90,1"].list(),
+    ["Noor,@10,0,1,30,@5"].list(),
+    ["Noor,@10,0,1,30,@5,@50"].list(),
+    ["Noor,@10,0,1"].list(),
+    ["Noor,@10,0,2,30", "Noor,@10,50,2"].list(),
+    ["Noor,@10,0,2,30,,,,1", "Noor,@20,50,2,,,,,2"].list(),
+    ["Noor,@10,0,2,30,@20", "Noor,@20,50,2,,@30"].list(),
+  ).map(it => "{it}")
+
+  logbook = read_lines(lines, cut_off: each(none, some(500)), is_ticked: each(false, true))
+  expect logbook.stays.is_empty() and logbook.problems.size == lines.size
+  expect not logbook.problems.any(it => it.message.contains("Records up to"))
+}
+
+test "only her last stay is open, even if that's after the cut-off or is left out" {
+  (later, open) = each(("NOOR,@900,0,2,30", [2].list()), ("Noor,@900,0,1,30,@5,@950", []))
+  (earlier, kept) =
+    each(("Noor,@0,0,1,30,@0,@50", [Departure.estimated].list()), ("Noor,@0,0,2,30", []))
+  logbook = read_lines([later, earlier], cut_off: 500, is_ticked: true)
+  expect logbook.stays.filter(it => it.departure == :still_here).map(it => it.id) == open
+  expect logbook.stays.filter(it => it.id == 3).map(it => it.departure) == kept
+  expect not read_lines([later, earlier]).problems
+    .any(it => it.line == 3 and it.message.contains("Records up to"))
+}
+
+test "a later line that can't be read doesn't stop her stay from being open" {
+  logbook = read_lines(["Noor,@0,0,2,30", "Noor,@900,0,outer,30"], cut_off: 500)
+  expect logbook.stays.map(it => it.departure) == [:still_here]
+  expect logbook.problems.map(it => it.line) == [3]
+}
+
 type Small = Int where 0 <= it <= 6
 
 test "no line is lost or used twice" (
   rows: List<(Bool, Small, Small, Small?, Small?, Small?, Small?)>,
+  cut_off: Small?,
+  is_ticked: Bool,
 ) {
   lines = rows.map(((boat, at, row, length, from, to, left)) => {
     times = [from, to, left].map(time => time.map(it => "@{it}") else "").join(",")
     "{boat},@{at},0,{row},{length.map(it => "{it}") else ""},{times}"
   })
 
-  logbook = read_lines(lines)
+  logbook = read_lines(lines, cut_off: cut_off.map(it => Int(it)), is_ticked: is_ticked)
   accounted_for =
     all_moorings(logbook.stays).map(it => it.line) + logbook.problems.map(it => it.line)
   expect accounted_for.sorted() == List.filled_by(rows.size, i => i + 2)

@@ -1,12 +1,15 @@
 // Turns the lines about one visit, which are an arrival and any moves after it, into a stay.
 import ../rules/span { Span }
-import ../rules/stay { Mooring, Stay }
+import ../rules/stay { Departure, Mooring, Stay, forever }
 import ./entries { Entry }
 
 pub data Unusable { reason: Text }
 
+// Whether a visit with no recorded departure is an open stay, which never ends.
+pub type Opening = closed | if_unfinished | if_blank
+
 // The entries are in order of time. The loading and the departure may be on any of them.
-pub fn to_stay(boat: Str, entries: [Entry]) -> Stay {
+pub fn to_stay(boat: Str, entries: [Entry], opening: Opening) -> Stay {
   require not entries.is_empty()
 
   // Each line puts her exactly where and when it says.
@@ -37,7 +40,7 @@ pub fn to_stay(boat: Str, entries: [Entry]) -> Stay {
     }
   }
 
-  // A recorded departure stands, and only a blank one is marked as an estimate.
+  // A recorded departure stands, and only a blank one is open or is marked as an estimate.
   claim if succeeds {
     every i, entry in entries {
       if gives_departure(entries, i) { entry.left == result.during.to }
@@ -45,8 +48,14 @@ pub fn to_stay(boat: Str, entries: [Entry]) -> Stay {
   }
 
   claim if succeeds {
-    (result.departure == :estimated) == not any i in 0..entries.size { gives_departure(entries, i) }
+    (result.departure == :recorded) == any i in 0..entries.size { gives_departure(entries, i) }
   }
+
+  claim if succeeds {
+    (result.departure == :still_here) == is_open(entries, opening)
+  }
+
+  claim if succeeds and is_open(entries, opening) { result.during.to == forever }
 
   // An estimate starts from her earliest minute.
   claim if succeeds and result.departure == :estimated {
@@ -55,17 +64,33 @@ pub fn to_stay(boat: Str, entries: [Entry]) -> Stay {
   }
 
   claim if succeeds {
-    loads_as_recorded(
-      result.loading,
-      entries,
-      if result.departure == :estimated { none } else { result.during.to },
-    )
+    if is_open(entries, opening) and has_yet_to_finish(entries) {
+      loads_forever(result.loading, entries)
+    } else {
+      loads_as_recorded(
+        result.loading,
+        entries,
+        if result.departure == :recorded { result.during.to } else { none },
+      )
+    }
   }
 
   // Lines that agree with one another, and whose times are in order, are never refused.
   claim every loading: Span {
     every gone: Int? {
-      if are_consistent(entries, loading, gone) { succeeds }
+      has_time = not is_open(entries, opening) or could_leave(entries, loading, forever)
+      if are_consistent(entries, loading, gone) and has_time { succeeds }
+    }
+  }
+
+  // That holds too of an open stay whose loading has no end.
+  claim every loading: Span {
+    if is_open(entries, opening)
+        and has_yet_to_finish(entries)
+        and loads_forever(loading, entries)
+        and agree(entries)
+        and are_in_order(entries, loading, forever) {
+      succeeds
     }
   }
 
@@ -80,9 +105,18 @@ pub fn to_stay(boat: Str, entries: [Entry]) -> Stay {
   }
 
   left = agreed("times for leaving", departures(entries))
-  loading = find_loading(entries, left)
+  is_endless = left is none and opening != :closed and is_unfinished(entries)
+  loading = find_loading(entries, left, is_endless)
+  departure: Departure = if left is not none {
+    :recorded
+  } else if is_endless or opening == :if_blank {
+    :still_here
+  } else {
+    :estimated
+  }
+
   (arrived, last_move) = (entries[0].at, entries[entries.size - 1].at)
-  end = left else max(loading.to, last_move + 1)
+  end = left else if departure == :still_here { forever } else { max(loading.to, last_move + 1) }
   if end <= last_move {
     fail Unusable { reason: "Left has to be later than Arrived." }
   }
@@ -104,7 +138,39 @@ pub fn to_stay(boat: Str, entries: [Entry]) -> Stay {
     during: Span(entries[i].at, entries.get(i + 1)?.at else end),
   })
 
-  Stay(moorings, loading, departure: if left is none { :estimated } else { :recorded })
+  Stay(moorings, loading, departure: departure)
+}
+
+// Whether her loading, as far as the lines go, either hasn't started or is still under way.
+fn is_unfinished(entries: [Entry]) -> Bool {
+  if entries.any(entry => entry.loading_to is not none) { return false }
+  has_started = entries.any(entry => entry.loading_from is not none or entry.row == 1)
+  not has_started or entries.all(entry => entry.loading_minutes is none)
+}
+
+spec fn is_open(entries: [Entry], opening: Opening) -> Bool {
+  (not any i in 0..entries.size { gives_departure(entries, i) })
+    and (opening == :if_blank or (opening == :if_unfinished and has_yet_to_finish(entries)))
+}
+
+// She has no loading times, or only hours and never reaches row 1, or only a start.
+spec fn has_yet_to_finish(entries: [Entry]) -> Bool {
+  has_start = any entry in entries { entry.loading_from is not none }
+  has_end = any entry in entries { entry.loading_to is not none }
+  has_hours = any entry in entries { entry.loading_minutes is not none }
+  reaches_the_quay = any entry in entries { entry.row == 1 }
+  (not has_start and not has_end and not has_hours)
+    or (has_hours and not has_start and not has_end and not reaches_the_quay)
+    or (has_start and not has_end and not has_hours)
+}
+
+// She works from the start that's given, and if there's none she never starts.
+spec fn loads_forever(loading: Span, entries: [Entry]) -> Bool {
+  loading.to == forever
+    and (every entry in entries {
+      entry.loading_from is none or entry.loading_from == loading.from
+    })
+    and (loading.from == forever or any entry in entries { entry.loading_from is not none })
 }
 
 // Whether a line's Left is for leaving the wharf, and not just for moving to her next place.
@@ -139,8 +205,22 @@ spec fn loads_as_recorded(loading: Span, entries: [Entry], left: Int?) -> Bool {
 
 // Whether the lines all describe one stay, which has this loading and this departure.
 spec fn are_consistent(entries: [Entry], loading: Span, left: Int?) -> Bool {
+  leaves_as_recorded = (left is not none)
+      == (any i in 0..entries.size { gives_departure(entries, i) })
+    and every i, entry in entries {
+      if gives_departure(entries, i) { entry.left == left }
+    }
+
+  agree(entries)
+    and leaves_as_recorded
+    and loads_as_recorded(loading, entries, left)
+    and are_in_order(entries, loading, left)
+}
+
+// They give her one length, and no two numbers of loading hours.
+spec fn agree(entries: [Entry]) -> Bool {
   has_length = any entry in entries { entry.length is not none }
-  agree = every a in entries {
+  has_length and every a in entries {
     every b in entries {
       (a.length is none or b.length is none or a.length == b.length)
         and (a.loading_minutes is none
@@ -148,22 +228,12 @@ spec fn are_consistent(entries: [Entry], loading: Span, left: Int?) -> Bool {
           or a.loading_minutes == b.loading_minutes)
     }
   }
+}
 
-  leaves_as_recorded = (left is not none)
-      == (any i in 0..entries.size { gives_departure(entries, i) })
-    and every i, entry in entries {
-      if gives_departure(entries, i) { entry.left == left }
-    }
-
-  is_in_order = (every i in 1..entries.size { entries[i - 1].at < entries[i].at })
+spec fn are_in_order(entries: [Entry], loading: Span, end: Int?) -> Bool {
+  (every i in 1..entries.size { entries[i - 1].at < entries[i].at })
     and (if entries.first() is some(arrival) { arrival.at <= loading.from })
-    and if left is some(minute) { could_leave(entries, loading, minute) }
-
-  has_length
-    and agree
-    and leaves_as_recorded
-    and loads_as_recorded(loading, entries, left)
-    and is_in_order
+    and if end is some(minute) { could_leave(entries, loading, minute) }
 }
 
 // The times given for leaving the wharf. Leaving one place as she ties up at the next isn't one.
@@ -184,8 +254,22 @@ pub fn departures(entries: [Entry]) -> List<Int> {
   times
 }
 
-fn find_loading(entries: [Entry], left: Int?) -> Span {
-  claim if succeeds { loads_as_recorded(result, entries, left) }
+fn find_loading(entries: [Entry], left: Int?, is_endless: Bool) -> Span {
+  proved require if is_endless { left is none and has_yet_to_finish(entries) }
+  claim if succeeds {
+    if is_endless {
+      loads_forever(result, entries)
+    } else {
+      loads_as_recorded(result, entries, left)
+    }
+  }
+
+  claim every loading: Span {
+    if is_endless and agree(entries) and loads_forever(loading, entries) {
+      succeeds and result == loading
+    }
+  }
+
   claim every loading: Span {
     if are_consistent(entries, loading, left) { succeeds and result == loading }
   }
@@ -193,6 +277,7 @@ fn find_loading(entries: [Entry], left: Int?) -> Span {
   from = agreed("starts for her loading", entries.filter_map(entry => entry.loading_from))
   to = agreed("ends for her loading", entries.filter_map(entry => entry.loading_to))
   minutes = agreed("loading hours", entries.filter_map(entry => entry.loading_minutes))
+  if is_endless { return Span(from else forever, forever) }
   if from is none and to is none and minutes is none {
     // She never loaded, so she was waiting for her turn until she gave up.
     gave_up = left else fail Unusable {

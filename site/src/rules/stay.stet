@@ -15,10 +15,14 @@ pub data Mooring {
   during: Span,
 }
 
-// How her stay's end is known.
+// The end of an open stay. It's two million years off, and no record can be dated after 9999.
+pub const forever = 1 << 40
+
+// How her stay's end is known. If she's still here, that's `forever`, and she has no departure.
 pub table Departure | label: Str {
   recorded          | "recorded"
   estimated         | "estimated"
+  still_here        | "still here"
 }
 
 // One visit to the wharf. She's ready to leave when her loading ends.
