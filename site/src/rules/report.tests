@@ -1,6 +1,6 @@
 import ./clashes { Clash, find_clashes }
 import ./fixtures { moored }
-import ./stay { Mooring, Stay, all_moorings }
+import ./stay { Mooring, Stay, all_moorings, forever }
 
 test "a period is shared out by boat, by spell and by stretch of quay" {
   season = Season([
@@ -99,6 +99,60 @@ test "every figure agrees with the model" (plans: List<Plan>, from: Small, lengt
     expect delays(season, activity, period).sum(it => it.during.length()) == minutes
     expect stretches(season, activity, period).sum(it => it.minutes) == minutes
   }
+}
+
+// Says whether the stay is open, and if so, whether her loading ever starts, and ever ends.
+type Openness = closed | loaded | loading | not_started
+
+fn opened(stay: Stay, openness: Openness) -> Stay {
+  loading = match openness {
+    :closed => return stay
+    :loaded => stay.loading
+    :loading => Span(stay.loading.from, forever)
+    :not_started => Span(forever, forever)
+  }
+
+  var moorings = copy stay.moorings
+  edit last = moorings[moorings.size - 1]
+  last.during = Span(last.during.from, forever)
+  Stay(moorings, loading, departure: :still_here)
+}
+
+fn planned_with_open(plans: [(Plan, Openness)]) -> List<Stay> {
+  List.filled_by(plans.size, id => opened(planned(id, plans[id].0), plans[id].1))
+}
+
+type CutOff = Int where 0 <= it < last_minute
+
+test "a season that's cut has just the model's minutes before the cut-off" (
+  plans: List<(Plan, Openness)>,
+  cut_off: CutOff,
+) {
+  stays = planned_with_open(plans)
+  (season, always) = (Season.up_to(stays, cut_off), Span(0, forever))
+  expected = model(stays, Span(0, cut_off))
+  expect shares(season, always).map(it => it.tally) == expected.filter(it => it.total() > 0)
+  expect season.dates.to == cut_off and season.pieces.all(it => it.during.to <= cut_off)
+  expect pairs(season.clashes)
+    == pairs(find_clashes(all_moorings(stays)).filter(it => it.during().from < cut_off))
+  expect season.clashes.all(it => it.during().to <= cut_off)
+}
+
+test "moving the cut-off later changes no place, category or blockers before it" (
+  plans: List<(Plan, Openness)>,
+  cut_off: CutOff,
+  later_by: CutOff,
+) {
+  stays = planned_with_open(plans)
+  (sooner, later) = (Season.up_to(stays, cut_off), Season.up_to(stays, cut_off + later_by))
+  for minute in 0..cut_off { expect seen(sooner, minute) == seen(later, minute) }
+}
+
+fn seen(season: Season, minute: Int) -> List<(Int, Int, Span, Activity, Text?)> {
+  season.at(minute).map(it => {
+    cause = season.timeline(it.mooring.stay)?.cause(Span(minute, minute + 1))
+    (it.mooring.stay, it.mooring.row, it.mooring.along, it.activity, cause)
+  })
 }
 
 test "a season flags just the records that clash if each boat leaves at her earliest" (

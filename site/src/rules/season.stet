@@ -23,7 +23,8 @@ pub type Season {
   pub readonly moorings: List<Mooring>,
   pub readonly pieces: List<Piece>,
   pub readonly clashes: List<Clash>,
-  pub readonly dates: Span,  // Whole days, which include every stay.
+  pub readonly cut_off: Int?,
+  pub readonly dates: Span,  // Whole days, which include every stay. They stop at any cut-off.
   pub readonly quay: Span,   // Whole stretches, which include every boat.
   pub readonly rows: Int,
 }
@@ -51,6 +52,17 @@ pub type Season {
       and mooring.row <= @rows
   }
   claim (@quay.to - @quay.from) % stretch_length == 0
+
+  // No minute from the cut-off on is in the season, and a boat that's still here stays up to it.
+  claim if @cut_off is some(end) {
+    @dates.from < end
+      and @dates.to == end
+      and every timeline in @timelines { ends_by(timeline.stay, end) }
+  }
+
+spec fn ends_by(stay: Stay, cut_off: Int) -> Bool {
+  stay.during.to <= cut_off and if stay.departure == :still_here { stay.during.to == cut_off }
+}
 
 // Where each boat is in one minute, and what she's doing.
 pub spec fn scene(timelines: [Timeline], wharf: [Mooring], minute: Int) -> [(Mooring, Activity)] {
@@ -84,6 +96,31 @@ pub fn Season.new(take stays: List<Stay>) -> Season {
 
   estimate_departures(edit stays)
   proof are_still_told_apart(stays, old stays)
+  Season.judge(stays, none)
+}
+
+// Departures are estimated from all the stays, later ones included, and only then are they cut.
+pub fn Season.up_to(take stays: List<Stay>, cut_off: Int) -> Season {
+  proved require are_told_apart(stays)
+  claim result.cut_off == cut_off
+
+  estimate_departures(edit stays)
+  proof are_still_told_apart(stays, old stays)
+  begun = stays.filter(stay => stay.during.from < cut_off)
+  Season.judge(begun.map(stay => stay.before(cut_off)), cut_off)
+}
+
+// Works out the rest from stays whose ends are settled.
+fn Season.judge(stays: [Stay], cut_off: Int?) -> Season {
+  proved require are_told_apart(stays)
+  proved require if cut_off is some(end) {
+    every stay in stays { ends_by(stay, end) }
+  }
+
+  claim result.cut_off == cut_off and result.timelines.size == stays.size
+  claim every i, stay in stays { identical(result.timelines[i].stay, stay) }
+  claim result.moorings == stays.flat_map(stay => stay.moorings)
+
   wharf = all_moorings(stays)
   timelines = stays.map(stay => Timeline(stay, wharf))
   pieces = timelines.flat_map(pieces_of)
@@ -101,12 +138,14 @@ pub fn Season.new(take stays: List<Stay>) -> Season {
   clashes.sort_by(clash => clash.during().from)
   proof clashes_may_be_reordered(found, clashes, wharf)
   proof flat_map_same(stays, stay => stay.moorings, timelines, timeline => timeline.stay.moorings)
+  days = enclose(wharf.map(it => it.during), day, day)
   Season {
     pieces,
     timelines,
     moorings: wharf,
     clashes,
-    dates: enclose(wharf.map(it => it.during), day, day),
+    cut_off,
+    dates: if cut_off is some(end) { Span(min(days.from, end - 1), end) } else { days },
     quay: enclose(wharf.map(it => it.along), stretch_length, shortest_quay),
     rows: wharf.map(it => it.row).max() else 1,
   }

@@ -35,6 +35,10 @@ pub fn Span.within(self, other: Span) -> Span {
   Span(from, max(from, min(@to, other.to)))
 }
 
+// The part that's before a point. If there's none, it's empty, and lies at that point.
+pub fn Span.before(self, point: Int) -> Span { Span(min(@from, point), min(@to, point)) }
+
+expect Span(0, 10).before(4) == Span(0, 4) and Span(5, 10).before(4) == Span(4, 4)
 expect Span(0, 10).overlaps(Span(9, 20)) and not Span(0, 10).overlaps(Span(10, 20))
 expect Span(0, 10).within(Span(4, 20)) == Span(4, 10)
 expect Span(0, 10).within(Span(15, 20)).is_empty()

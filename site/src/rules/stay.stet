@@ -18,7 +18,8 @@ pub data Mooring {
 // The end of an open stay. It's two million years off, and no record can be dated after 9999.
 pub const forever = 1 << 40
 
-// How her stay's end is known. If she's still here, that's `forever`, and she has no departure.
+// How her stay's end is known. If she's still here she has no departure, and it runs to `forever`,
+// or to where it was cut.
 pub table Departure | label: Str {
   recorded          | "recorded"
   estimated         | "estimated"
@@ -77,6 +78,50 @@ pub fn Stay.lengthen_to(edit self, minute: Int) {
   edit last = @moorings[@moorings.size - 1]
   last.during = Span(last.during.from, minute)
   @during = Span(@during.from, minute)
+}
+
+// The part of her stay that's before the cut-off. If it went on past that, she's still here.
+pub fn Stay.before(self, cut_off: Int) -> Stay {
+  require @during.from < cut_off
+  claim is_cut_from(result, self, cut_off)
+
+  last = @moorings.find_where(own => own.during.to >= cut_off) else @moorings.size - 1
+  Stay(
+    @moorings[..last + 1].map(own => Mooring { ..own, during: own.during.before(cut_off) }),
+    @loading.before(cut_off),
+    departure: if @during.to > cut_off { :still_here } else { @departure },
+  )
+}
+
+// It has each place that she tied up in before the cut-off, and no time is changed but a later one.
+pub spec fn is_cut_from(part: Stay, whole: Stay, cut_off: Int) -> Bool {
+  part.id == whole.id
+    and part.boat == whole.boat
+    and part.departure == (if whole.during.to > cut_off { :still_here } else { whole.departure })
+    and is_clipped(part.during, whole.during, cut_off)
+    and is_clipped(part.loading, whole.loading, cut_off)
+    and part.moorings.size <= whole.moorings.size
+    and every i, was in whole.moorings {
+      if i < part.moorings.size {
+        is_same_place(part.moorings[i], was)
+          and is_clipped(part.moorings[i].during, was.during, cut_off)
+      } else {
+        was.during.from >= cut_off
+      }
+    }
+}
+
+pub spec fn is_clipped(part: Span, whole: Span, cut_off: Int) -> Bool {
+  part.from == min(whole.from, cut_off) and part.to == min(whole.to, cut_off)
+}
+
+// They're one line's mooring, whenever each of them ends.
+pub spec fn is_same_place(a: Mooring, b: Mooring) -> Bool {
+  a.line == b.line
+    and a.stay == b.stay
+    and a.boat == b.boat
+    and a.row == b.row
+    and a.along == b.along
 }
 
 // She's in exactly one place in each minute of her stay, and in none at any other time.
