@@ -21,8 +21,9 @@ pub data Share {
   held_others: Int,
 }
 
-// An unbroken spell of one boat's, cut to the period.
-pub data Delay { stay: StayId, boat: Text, during: Span }
+// An unbroken spell of one boat's, cut to the period. It's ongoing if it runs to the cut-off, and
+// she's still here.
+pub data Delay { stay: StayId, boat: Text, during: Span, is_ongoing: Bool }
 
 pub data Stretch { along: Span, minutes: Int }
 
@@ -139,10 +140,12 @@ pub fn delays(season: Season, activity: Activity, period: Span) -> List<Delay> {
         == before + spent(timeline.spells[..j], activity, period.from, period.to)
 
       if spell.activity != activity or not spell.during.overlaps(period) { continue }
+      during = spell.during.within(period)
       delay = Delay {
         stay: timeline.stay.id,
         boat: timeline.stay.boat,
-        during: spell.during.within(period),
+        during,
+        is_ongoing: timeline.stay.departure == :still_here and during.to == timeline.stay.during.to,
       }
 
       // Its first and last minutes are in a spell, so they're in her stay.
@@ -169,6 +172,7 @@ spec fn is_delay_of(
   (from, to) = (delay.during.from, delay.during.to)
   delay.stay == stay.id
     and delay.boat == stay.boat
+    and delay.is_ongoing == (stay.departure == :still_here and to == stay.during.to)
     and period.from <= from < to <= period.to
     and (from == period.from or not is_doing(stay, wharf, activity, from - 1))
     and (to == period.to or not is_doing(stay, wharf, activity, to))

@@ -1,5 +1,6 @@
 import ./clashes { Clash, find_clashes }
 import ./fixtures { moored }
+import ./roll_call { roll_call }
 import ./stay { Mooring, Stay, all_moorings, forever }
 
 test "a period is shared out by boat, by spell and by stretch of quay" {
@@ -17,6 +18,23 @@ test "a period is shared out by boat, by spell and by stretch of quay" {
   expect delays(season, :boxed_in, period).map(it => (it.stay, it.during))
     == [(1, Span(20, 60)), (2, Span(30, 60))]
   expect stretches(season, :boxed_in, period).map(it => it.minutes) == [40, 0, 30, 0, 0, 0]
+}
+
+test "a delay is ongoing only if it runs to the cut-off, and she's still here" {
+  stays: List<Stay> = [
+    moored(1, 1, Span(0, 3000), Span(0, 100), Span(0, 10)),
+    moored(2, 1, Span(4000, 7000), Span(0, 60), Span(0, 30)),
+    moored(3, 2, Span(2000, 5000), Span(0, 60), Span(50, 60)),
+  ]
+
+  (cut_off, to, ongoing) = each(
+    (59, 59, [true, true]),
+    (60, 60, [true, false]),
+    (61, 61, [false, false]),
+    (59, 58, [false, false]),
+  )
+  expect delays(Season.up_to(stays, cut_off), :boxed_in, Span(0, to)).map(it => it.is_ongoing)
+    == ongoing
 }
 
 // The rest of this file compares whole seasons with a model that steps through them a minute at a
@@ -136,6 +154,18 @@ test "a season that's cut has just the model's minutes before the cut-off" (
   expect pairs(season.clashes)
     == pairs(find_clashes(all_moorings(stays)).filter(it => it.during().from < cut_off))
   expect season.clashes.all(it => it.during().to <= cut_off)
+
+  // A boat is still here if she has a minute on each side of the cut-off.
+  at_cut_off = model(stays, Span(cut_off, cut_off + 1))
+  here =
+    stays.map(it => it.id).filter(id => expected[id].total() > 0 and at_cut_off[id].total() > 0)
+  expect roll_call(season).map(it => it.mooring.stay).sorted() == here
+  expect shares(season, always).filter(it => it.departure == :still_here).map(it => it.stay) == here
+  for it in roll_call(season) {
+    (id, during) = (it.mooring.stay, it.spell.during)
+    expect model(stays, Span(during.from - 1, cut_off))[id].minutes(it.spell.activity)
+      == during.length()
+  }
 }
 
 test "moving the cut-off later changes no place, category or blockers before it" (
