@@ -21,6 +21,15 @@ pub const records = """
 pub const intruder =
   "\nFajr,2026-03-01 01:00,85,1,20,2026-03-01 01:00,2026-03-01 06:00,2026-03-01 06:00"
 
+// Another wharf, where Amal is ready on 4 Nov at 08:00, Bahar is waiting outside her, and Dana has
+// begun to load. None of them has left.
+pub const mid_season = """
+  Boat,Arrived,Position,Row,Length,Loading from,Loading to,Loading hours,Left
+  Amal,2025-11-03 06:00,10,1,30,2025-11-03 08:00,2025-11-04 08:00,,
+  Bahar,2025-11-03 12:00,15,2,30,,,,
+  Dana,2025-11-04 06:00,60,1,30,2025-11-04 10:00,,,
+  """
+
 pub fn open_records(text: Str) -> BrowserTab {
   tab = open_blank_tab()
   tab.store(:local, "wharf", "\{\"own_records\":{json.encode(text)},\"shows_sample\":false}")

@@ -8,23 +8,26 @@ import ./entries { Entry }
 part proofs/doubts
 
 const longest_silence = 168 * hour
+const longest_open_stay = 504 * hour
 
 pub table Guess | message: Str {
   stayed        | "This move is more than {longest_silence / hour} hours after her loading and her previous arrival or move. She was taken to have stayed. A return needs a Length."
   loaded_once   | "An earlier line of this stay gives Loading hours too. The hours were counted once. A new visit has to start at least a minute later."
+  still_here    | "She arrived more than {longest_open_stay / hour} hours before the cut-off, and has no departure. She was taken to be still here. If she has gone, fill in Left."
 }
 
 pub data Doubt { line: Int, stay: StayId, boat: Text, guess: Guess }
 
-// Returns them in the sheet's order.
-pub fn find_doubts(stays: [Stay], entries: [Entry]) -> List<Doubt> {
+// Returns them in the sheet's order. The stays aren't cut yet, so just the open ones are still
+// here.
+pub fn find_doubts(stays: [Stay], entries: [Entry], cut_off: Int?) -> List<Doubt> {
   proved require stays.all_distinct(stay => stay.id) and entries.all_distinct(entry => entry.line)
   proved require every stay in stays { has_her_lines(stay, entries) }
 
   // Each doubt that the rules call for is listed once, and no other is.
   claim result.all_distinct(doubt => doubt)
   claim every doubt: Doubt {
-    result.has(doubt) == any stay in stays { is_called_for(doubt, stay, entries) }
+    result.has(doubt) == any stay in stays { is_called_for(doubt, stay, entries, cut_off) }
   }
 
   by_line = Map.of(entries, entry => (entry.line, entry))
@@ -32,33 +35,35 @@ pub fn find_doubts(stays: [Stay], entries: [Entry]) -> List<Doubt> {
   for at, stay in stays {
     invariant doubts.all_distinct(doubt => doubt)
     invariant every doubt: Doubt {
-      doubts.has(doubt) == any done in stays[..at] { is_called_for(doubt, done, entries) }
+      doubts.has(doubt) == any done in stays[..at] { is_called_for(doubt, done, entries, cut_off) }
     }
 
     hers = stay.moorings.map(own => by_line.get(own.line) else panic("a mooring has a line"))
     proof lines_are_in_order(hers, stay)
-    proof other_lines_dont_matter(hers, stay, entries)
-    doubts.append(doubts_about(stay, hers))
+    proof other_lines_dont_matter(hers, stay, entries, cut_off)
+    doubts.append(doubts_about(stay, hers, cut_off))
   }
 
   doubts.sorted_by(doubt => doubt.line)
 }
 
-fn doubts_about(stay: Stay, hers: [Entry]) -> List<Doubt> {
+fn doubts_about(stay: Stay, hers: [Entry], cut_off: Int?) -> List<Doubt> {
   proved require are_her_lines(hers, stay) and hers.all_distinct(entry => entry.line)
   claim result.all_distinct(doubt => doubt)
-  claim every doubt: Doubt { result.has(doubt) == is_called_for(doubt, stay, hers) }
+  claim every doubt: Doubt {
+    result.has(doubt) == is_called_for(doubt, stay, hers, cut_off)
+  }
 
   var doubts = List<Doubt>()
   for i, entry in hers {
     invariant doubts.all_distinct(doubt => doubt)
     invariant every doubt: Doubt {
-      doubts.has(doubt) == any done in hers[..i] { is_about(doubt, done, stay, hers) }
+      doubts.has(doubt) == any done in hers[..i] { is_about(doubt, done, stay, hers, cut_off) }
     }
 
-    proof guesses_are_called_for(hers, stay, i)
+    proof guesses_are_called_for(hers, stay, i, cut_off)
     for guess in Guess.all {
-      if is_guessed(guess, entry, hers[..i], stay.loading) {
+      if is_guessed(guess, entry, hers[..i], stay, cut_off) {
         doubts.push(Doubt { line: entry.line, stay: stay.id, boat: stay.boat, guess })
       }
     }
@@ -68,16 +73,20 @@ fn doubts_about(stay: Stay, hers: [Entry]) -> List<Doubt> {
 }
 
 // `earlier` are the lines before this one in her stay, in order of time.
-fn is_guessed(guess: Guess, entry: Entry, earlier: [Entry], loading: Span) -> Bool {
-  previous = earlier.last() else return false
+fn is_guessed(guess: Guess, entry: Entry, earlier: [Entry], stay: Stay, cut_off: Int?) -> Bool {
   match guess {
     :stayed => entry.length is none
-      and entry.at > max(loading.to, previous.at) + longest_silence
+      and earlier.last() is some(previous)
+      and entry.at > max(stay.loading.to, previous.at) + longest_silence
       and not earlier.any(it => it.left is some(left) and left >= entry.at)
     :loaded_once => entry.loading_minutes is not none
       and entry.loading_from is none
       and entry.loading_to is none
       and earlier.any(it => it.loading_minutes is not none)
+    :still_here => earlier.is_empty()
+      and stay.departure == :still_here
+      and cut_off is some(end)
+      and end > entry.at + longest_open_stay
   }
 }
 
@@ -104,19 +113,20 @@ spec fn has_her_lines(stay: Stay, entries: [Entry]) -> Bool {
   }
 }
 
-spec fn is_called_for(doubt: Doubt, stay: Stay, entries: [Entry]) -> Bool {
+spec fn is_called_for(doubt: Doubt, stay: Stay, entries: [Entry], cut_off: Int?) -> Bool {
   any entry in entries {
-    is_part_of(entry, stay) and is_about(doubt, entry, stay, entries)
+    is_part_of(entry, stay) and is_about(doubt, entry, stay, entries, cut_off)
   }
 }
 
-spec fn is_about(doubt: Doubt, entry: Entry, stay: Stay, entries: [Entry]) -> Bool {
+spec fn is_about(doubt: Doubt, entry: Entry, stay: Stay, entries: [Entry], cut_off: Int?) -> Bool {
   doubt.line == entry.line
     and doubt.stay == stay.id
     and doubt.boat == stay.boat
     and match doubt.guess {
       :stayed => may_be_a_return(entry, stay, entries)
       :loaded_once => may_load_again(entry, stay, entries)
+      :still_here => may_have_left(entry, stay, cut_off)
     }
 }
 
@@ -135,6 +145,13 @@ spec fn may_load_again(entry: Entry, stay: Stay, entries: [Entry]) -> Bool {
     and any other in entries {
       is_part_of(other, stay) and other.at < entry.at and other.loading_minutes is not none
     }
+}
+
+spec fn may_have_left(entry: Entry, stay: Stay, cut_off: Int?) -> Bool {
+  stay.departure == :still_here
+    and entry.at == stay.during.from
+    and cut_off is some(end)
+    and end - stay.during.from > 504 * 60
 }
 
 spec fn is_part_of(entry: Entry, stay: Stay) -> Bool {

@@ -1,4 +1,5 @@
 // Gathers the lines of the records into stays.
+import ../rules/season { Season }
 import ../rules/stay { Stay, are_told_apart }
 import ./columns
 import ./doubts { Doubt, find_doubts }
@@ -13,6 +14,7 @@ const cut_off_hint = "If she's still here, fill in “Records up to”."
 // Each column with a heading is either read, or named in `ignored_headings`. One that's read as
 // metres, though its heading may say otherwise, is named in `metre_headings`.
 pub type Logbook {
+  pub readonly cut_off: Int?,
   pub readonly stays: List<Stay>,
   pub readonly problems: List<Problem>,
   pub readonly doubts: List<Doubt>,
@@ -28,20 +30,42 @@ pub fn Logbook.read(text: Str, cut_off: Int? = none, is_blank_still_here: Bool =
   ignored_headings = headings.filter(it => columns.is_ignored(it))
   metre_headings = headings.filter(it => columns.is_assumed_metres(it))
   all_entries = read_entries(text, edit unread) catch problem {
-    return Logbook { stays: [], problems: [problem], doubts: [], ignored_headings, metre_headings }
+    return Logbook {
+      cut_off,
+      stays: [],
+      problems: [problem],
+      doubts: [],
+      ignored_headings,
+      metre_headings,
+    }
   }
 
   (stays, unused) = gather(all_entries, unread, opening_for(cut_off, is_blank_still_here))
   proof lines_tell_stays_apart(stays, unused, all_entries)
   problems = (unread + unused).sorted_by(it => it.line)
   Logbook {
-    doubts: find_doubts(stays, all_entries),
+    cut_off,
+    doubts: find_doubts(stays, all_entries, cut_off),
     stays,
     problems,
     ignored_headings,
     metre_headings,
   }
 }
+
+pub fn Logbook.season(self) -> Season {
+  if @cut_off is some(end) { Season.up_to(@stays, end) } else { Season(@stays) }
+}
+
+// How many stays the season has.
+pub fn Logbook.stays_begun(self) -> Int { @stays.count(stay => not @is_later(stay.during.from)) }
+
+// How many usable lines tie up at or after the cut-off.
+pub fn Logbook.later_lines(self) -> Int {
+  @stays.sum(stay => stay.moorings.count(own => @is_later(own.during.from)))
+}
+
+fn Logbook.is_later(self, minute: Int) -> Bool { @cut_off is some(end) and minute >= end }
 
 table opening_for(cut_off: Int?, is_blank_still_here: Bool) -> Opening {
   none | _     => :closed

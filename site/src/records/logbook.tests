@@ -165,7 +165,7 @@ test "only the three kinds of unfinished loading are open, unless the box is tic
     expect unticked == ticked and ticked.stays[0].loading == loading
     expect uncut.problems.map(it => it.message.contains("“Records up to”")) == [true]
   } else {
-    expect unticked == uncut and uncut.stays[0].departure == :estimated
+    expect unticked.stays == uncut.stays and uncut.stays[0].departure == :estimated
     expect ticked.stays[0].loading == uncut.stays[0].loading
   }
 }

@@ -7,11 +7,11 @@ spec fn are_her_lines(hers: [Entry], stay: Stay) -> Bool {
     and every i, own in stay.moorings { hers[i].line == own.line and hers[i].at == own.during.from }
 }
 
-proof fn other_lines_dont_matter(hers: [Entry], stay: Stay, entries: [Entry]) {
+proof fn other_lines_dont_matter(hers: [Entry], stay: Stay, entries: [Entry], cut_off: Int?) {
   require are_her_lines(hers, stay) and entries.all_distinct(entry => entry.line)
   require every entry in hers { entries.has(entry) }
   claim every doubt: Doubt {
-    is_called_for(doubt, stay, hers) == is_called_for(doubt, stay, entries)
+    is_called_for(doubt, stay, hers, cut_off) == is_called_for(doubt, stay, entries, cut_off)
   }
 
   prove every entry in entries {
@@ -24,12 +24,14 @@ proof fn other_lines_dont_matter(hers: [Entry], stay: Stay, entries: [Entry]) {
 }
 
 // The code goes by a line's place in her stay, and the rules go by its time.
-proof fn guesses_are_called_for(hers: [Entry], stay: Stay, i: Int) {
+proof fn guesses_are_called_for(hers: [Entry], stay: Stay, i: Int, cut_off: Int?) {
   require are_her_lines(hers, stay) and 0 <= i < hers.size
-  claim is_guessed(:stayed, hers[i], hers[..i], stay.loading)
+  claim is_guessed(:stayed, hers[i], hers[..i], stay, cut_off)
     == may_be_a_return(hers[i], stay, hers)
-  claim is_guessed(:loaded_once, hers[i], hers[..i], stay.loading)
+  claim is_guessed(:loaded_once, hers[i], hers[..i], stay, cut_off)
     == may_load_again(hers[i], stay, hers)
+  claim is_guessed(:still_here, hers[i], hers[..i], stay, cut_off)
+    == may_have_left(hers[i], stay, cut_off)
 
   lines_are_in_order(hers, stay)
 }
