@@ -37,6 +37,13 @@ pub fn open_records(text: Str) -> BrowserTab {
   tab
 }
 
+pub fn open_up_to(text: Str, cut_off: Str = "2025-11-05 12:00") -> BrowserTab {
+  tab = open_blank_tab()
+  tab.store(:local, "wharf", "\{\"own_records\":{json.encode(text)},\"shows_sample\":false,\"up_to\":\"{cut_off}\"}")
+  tab.visit("/")
+  tab
+}
+
 // Leaves the dialog open, with nothing drawn yet.
 pub fn paste_records(text: Str) -> BrowserTab {
   tab = open_tab("/")

@@ -199,7 +199,7 @@ fn Line.entry(self) -> Entry {
 pub fn boat_key(name: Str) -> Text { unicode.name_key(as_shown(name)) }
 
 // A page draws any run of spaces as one, and marks of direction not at all.
-fn as_shown(text: Str) -> Text {
+pub fn as_shown(text: Str) -> Text {
   visible = unicode.split_where(text, unicode.is_default_ignorable).join("")
   unicode.words(visible).join(" ")
 }

@@ -3,6 +3,7 @@
 import browser
 import extra/code_view
 import widgets/toasts
+import ../records/sheet { Sheet }
 import ../sample/sample
 import ./wharf
 
@@ -14,14 +15,14 @@ const example = """
   """
 
 pub var is_open = false
-pub var text = ""
+pub var edited = Sheet {}
 
-// What the text was before she touched it.
-var original = ""
+// What they were before she touched them.
+var original = Sheet {}
 
-pub live lines = lines_of(@text)
+pub live lines = lines_of(@edited.text)
 
-live has_edits = @text != @original
+live has_edits = @edited != @original
 
 // Her edits were made to records that Undo or another tab has since replaced.
 pub live is_outdated = @has_edits and @original != wharf.own_records
@@ -39,7 +40,7 @@ task guard_edits {
 }
 
 pub fn discard_edits() {
-  fill(wharf.own_records)
+  replace_with(wharf.own_records)
   @original = wharf.own_records
 }
 
@@ -64,8 +65,8 @@ pub action open_at(line: Int) {
 // they've changed the line itself, its number is all that there is to go by.
 fn lines_before(saved_line: Int) -> Int {
   was_at = saved_line - 1
-  (saved, edited) = (lines_of(wharf.own_records), @lines)
-  matches = List.filled_by(edited.size, i => i).filter(i => edited[i] == saved.get(was_at))
+  (saved, now) = (lines_of(wharf.own_records.text), @lines)
+  matches = List.filled_by(now.size, i => i).filter(i => now[i] == saved.get(was_at))
   matches.min_by(i => (i - was_at).abs()) else was_at
 }
 
@@ -76,28 +77,33 @@ fn lines_of(records: Str) -> List<Text> {
 
 pub fn close() { @is_open = false }
 
-// Apart from her own typing, this is the only way that the text is replaced.
-pub action fill(records: Text) {
+// The settings stay as they are.
+pub fn fill(text: Text) { replace_with(Sheet { ..@edited, text }) }
+
+// Apart from her own typing, this is the only way that the text or a setting is replaced.
+action replace_with(records: Sheet) {
   overlap if running
 
-  (edited, begun_from) = (copy @text, copy @original)
-  @text = records
-  if edited == begun_from or edited == records or edited.is_blank() { return }
+  (hers, begun_from) = (copy @edited, copy @original)
+  @edited = records
+  loses_text = hers.text != begun_from.text and hers.text != records.text and not hers.text.is_blank()
+  loses_settings = not hers.has_settings_of(begun_from) and not hers.has_settings_of(records)
+  if not loses_text and not loses_settings { return }
 
   if await toasts.show_with_button("Your edits were replaced.", "Restore them") {
-    (@text, @original) = (edited, begun_from)
+    (@edited, @original) = (hers, begun_from)
     open()
   }
 }
 
 pub fn submit() {
-  @original = @text
+  @original = @edited
   close()
-  wharf.replace_records(@text)
+  wharf.replace_records(@edited)
 }
 
 pub fn forget() {
-  fill("")
+  replace_with(Sheet {})
   submit()
 }
 
@@ -114,7 +120,7 @@ pub action read_file(file: File) {
   }
 }
 
-// The field edits the text directly, and only this file may do that.
+// The fields edit the draft directly, and only this file may do that.
 pub view Field(marks: List<code_view.Mark>) {
   <code_view.CodeField
     id="records"
@@ -122,6 +128,15 @@ pub view Field(marks: List<code_view.Mark>) {
     placeholder={example}
     autofocus
     marks={marks}
-    value={edit @text}
+    value={edit @edited.text}
   />
+}
+
+// It's plain text, since a browser's date field reads as blank while it's half typed.
+pub view CutOffField() {
+  <input autocomplete="off" placeholder="yyyy-mm-dd hh:mm" value={edit @edited.up_to}/>
+}
+
+pub view StillHereBox() {
+  <input type="checkbox" checked={edit @edited.is_blank_still_here}/>
 }

@@ -7,6 +7,10 @@
   font-size: 0.875rem;
 }
 
+.settings { display: flex; flex-wrap: wrap; align-items: center; gap: 0.4rem 1.5rem; }
+.settings label { display: flex; align-items: center; gap: 0.5rem; white-space: nowrap; }
+.settings :global(input:not([type="checkbox"])) { width: 11rem; min-width: 0; }
+
 .preview p { margin: 0; }
 
 .preview { min-height: 2.6rem; }

@@ -8,12 +8,12 @@ import ../records/logbook { Logbook }
 import ../sample/sample
 import ../state/draft
 import ../state/wharf
-import ./unread { IgnoredColumns, MetreColumns }
+import ./unread { IgnoredColumns, LaterLines, MetreColumns }
 
 const most_problems_listed = 3
 
 pub view Editor() {
-  live book = Logbook.read(draft.text)
+  live book = draft.edited.read()
 
   <dialog.Dialog class="editor" aria-label="Your records" on.close={draft.close()}>
     <h2>"Your records"</h2>
@@ -23,6 +23,10 @@ pub view Editor() {
     <uploads.DropZone on.files={for file in value { draft.read_file(file) }}>
       <draft.Field marks={marks(@book)}/>
     </uploads.DropZone>
+    <div class="settings">
+      <label>"Records up to" <draft.CutOffField/></label>
+      <label><draft.StillHereBox/> "Blank Left means still here"</label>
+    </div>
     if draft.is_outdated {
       <p class="outdated danger" role="alert">
         "Your saved records have changed since you began these edits. Drawing these will replace them. "
@@ -30,7 +34,6 @@ pub view Editor() {
       </p>
     }
     <Preview book={@book}/>
-    <ColumnGuide/>
     <footer>
       <uploads.FileButton
         accept=".csv,.tsv,.txt"
@@ -39,17 +42,23 @@ pub view Editor() {
       >
         "Choose a file"
       </uploads.FileButton>
-      if draft.text.is_blank() {
+      if draft.edited.text.is_blank() {
         <button on.click={draft.fill(sample.records())}>"Start from the sample"</button>
       }
-      if not wharf.own_records.is_empty() {
+      if not wharf.own_records.text.is_empty() {
         <button class="ghost" on.click={draft.forget()}>"Forget my records"</button>
       }
       <button class="ghost end" on.click={draft.close()}>"Close"</button>
-      <button class="primary" disabled={@book.stays.is_empty()} on.click={draft.submit()}>
+      <button
+        class="primary"
+        disabled={not draft.edited.can_be_drawn(@book)}
+        on.click={draft.submit()}
+      >
         "Draw the season"
       </button>
     </footer>
+    // It's below the buttons, or it would push them off a laptop's screen, or under a toast.
+    <ColumnGuide/>
   </dialog.Dialog>
 }
 
@@ -64,12 +73,16 @@ fn marks(book: Logbook) -> List<code_view.Mark> {
 // The dates are spelled out here, so that a mix-up of days and months shows before it's drawn.
 view Preview(book: Logbook) {
   <div class="preview" role="status">
-    if book.stays.first() is some(first) and book.stays.map(it => it.during.to).max() is some(end) {
-      <p class="success">
-        "Read {book.stays.size.with_noun("stay", "stays")}, from {clock.long_date(first.during.from)} to {clock.long_date(end)}."
-      </p>
+    if draft.edited.mistake(book) is some(mistake) {
+      <p class="danger">{mistake}</p>
+    } else if dates_of(book) is some(dates) {
+      <p class="success">"Read {book.stays_begun().with_noun("stay", "stays")}, {dates}."</p>
+      <LaterLines count={book.later_lines()}/>
     } else if book.problems.is_empty() {
       <p class="muted">"There are no boats here yet."</p>
+    }
+    if draft.edited.is_blank_still_here and book.cut_off is none {
+      <p class="muted">"The tick counts only with a time in “Records up to”."</p>
     }
     for problem in book.problems.first_items(most_problems_listed) {
       <p class="danger">"Line {problem.line}: {problem.message}"</p>
@@ -83,6 +96,12 @@ view Preview(book: Logbook) {
     <IgnoredColumns headings={book.ignored_headings}/>
     <MetreColumns headings={book.metre_headings}/>
   </div>
+}
+
+fn dates_of(book: Logbook) -> Text? {
+  from = clock.long_date(try book.stays.first()?.during.from)
+  if book.cut_off is some(cut_off) { return "from {from} up to {clock.long(cut_off)}" }
+  "from {from} to {clock.long_date(try book.stays.map(it => it.during.to).max())}"
 }
 
 view Doubts(doubts: List<Doubt>) {
@@ -116,5 +135,13 @@ view ColumnGuide() {
     </dd>
     <dt>"When she moves"</dt>
     <dd>"Add a line with just her name, the time, and her new position and row."</dd>
+    <dt>"Records up to"</dt>
+    <dd>
+      "In mid-season, give a cut-off. Nothing from then on is drawn or counted. If a boat's last stay has no Left, she's still here if she has no loading times, only Loading from, or only Loading hours and never reaches row 1. She keeps her place, blocks as any boat does, and is listed under Still at the wharf. After 504 hours, that's flagged as a doubt."
+    </dd>
+    <dt>"Blank Left means still here"</dt>
+    <dd>
+      "With a cut-off, this keeps a boat whose last departure would be estimated. Without the tick, an estimate may send off a boat that's really still here."
+    </dd>
   </dl>
 }

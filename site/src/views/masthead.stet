@@ -13,7 +13,7 @@ pub view Masthead() {
       <p>{summary()}</p>
     </hgroup>
     if not wharf.is_refused { <FlagsLink/> }
-    if wharf.own_records.is_empty() {
+    if wharf.own_records.text.is_empty() {
       <button class="primary" on.click={draft.open()}>
         <Icon name={icons.clipboard_paste}/>"Paste records"
       </button>
@@ -38,5 +38,9 @@ fn summary() -> Text {
   if wharf.is_refused { return source }
   stays = wharf.current.timelines.size.with_noun("stay", "stays")
   dates = wharf.current.dates
+  if wharf.current.cut_off is some(cut_off) {
+    return "{source}: {stays}, from {clock.long_date(dates.from)} up to {clock.long(cut_off)}"
+  }
+
   "{source}: {stays}, {clock.long_date(dates.from)} to {clock.long_date(dates.to - 1)}"
 }

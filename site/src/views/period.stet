@@ -8,7 +8,7 @@ import ../state/selection
 import ../state/viewport
 import ../state/wharf
 import ./flags { Caveat }
-import ./unread { IgnoredColumns, MetreColumns }
+import ./unread { IgnoredColumns, LaterLines, MetreColumns }
 
 pub view Period() {
   <section class="period" aria-label="The period">
@@ -25,6 +25,7 @@ pub view Period() {
     <PeriodFields/>
     <Totals tally={report.total(wharf.current, selection.period)}/>
     <Caveat/>
+    <LaterLines count={wharf.later_lines}/>
     <IgnoredColumns headings={wharf.ignored_headings}/>
     <MetreColumns headings={wharf.metre_headings}/>
   </section>

@@ -1,4 +1,5 @@
-// Says which columns were ignored or taken to be metres, or why a sheet wasn't read at all.
+// Says which columns were ignored or taken to be metres, how many lines are past the cut-off, or why
+// a sheet wasn't read at all.
 import ../state/wharf
 
 pub view IgnoredColumns(headings: List<Text>) {
@@ -22,10 +23,19 @@ pub view MetreColumns(headings: List<Text>) {
   }
 }
 
+pub view LaterLines(count: Int) {
+  if count > 0 {
+    <p class="later-lines">
+      "{count.with_noun("later line ties", "later lines tie")} up at or after the cut-off."
+    </p>
+  }
+}
+
 // The dialog won't draw a sheet that's refused, but the browser may have one from an earlier visit.
 pub view Refusal() {
   <section class="panel refusal">
     <h2>"Your records can't be drawn"</h2>
+    if wharf.cut_off_mistake is some(mistake) { <p class="danger">{mistake}</p> }
     for problem in wharf.problems {
       <p class="danger">"Line {problem.line}: {problem.message}"</p>
     }

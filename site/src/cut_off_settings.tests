@@ -1,0 +1,159 @@
+// The dialog's two settings, which are edits like the text.
+import test_tabs { BrowserTab, css, open_tab }
+import ./small_wharf { mid_season, open_records, open_up_to, paste_records }
+
+with test_tabs
+
+const up_to = "Records up to"
+const box = "Blank Left means still here"
+const heading = "Your records: 3 stays, from 3 Nov 2025 up to Wed 5 Nov 2025, 12:00"
+
+fn shown(tab: BrowserTab) -> List<Text> { tab.texts(css(".masthead p, .totals dd:not(.share)")) }
+
+fn is_at_noon(tab: BrowserTab) -> Bool {
+  shown(tab) == [heading, "50 h", "48 h", "28 h", "6 h", "132 h"]
+}
+
+fn settings(tab: BrowserTab) -> (Text, Bool) { (tab.value(up_to), tab.is_checked(box)) }
+
+test "the dialog previews the cut-off, and it and the totals count the later lines" {
+  set_time_limit(120s)
+  tab = paste_records("{mid_season}\nLulwa,2025-11-05 12:00,60,1,30,,,,")
+  expect tab.texts(css(".preview .danger")).map(it => it.contains("“{up_to}”"))
+    == [true, true, true]
+  tab.type(up_to, each("2025-11-05 12:00", " 5/11/2025\u{a0}12:00 PM"))
+  later = "1 later line ties up at or after the cut-off."
+  expect tab.texts(css(".preview p"))
+    == ["Read 3 stays, from 3 Nov 2025 up to Wed 5 Nov 2025, 12:00.", later]
+  tab.click("Draw the season")
+  expect is_at_noon(tab) and tab.texts(css(".period p, .flag-link")) == [later]
+}
+
+test "it can't be drawn if the cut-off is half typed, or no stay begins before it" {
+  set_time_limit(120s)
+  tab = paste_records(mid_season)
+  for (typed, reason) in [
+    ("2025-11-05", "“Records up to” needs a whole date and time"),
+    ("2025-11-05 12:0", "“Records up to” needs a whole date and time"),
+    ("2025-11-03 06:00", "No stay begins before Mon 3 Nov 2025, 06:00."),
+  ] {
+    tab.type(up_to, typed)
+    expect tab.is_disabled("Draw the season")
+      and tab.texts(css(".preview p"))[0].starts_with(reason)
+  }
+
+  tab.type(up_to, "2025-11-03 06:01")
+  tab.click("Draw the season")
+  expect tab.texts(css(".sum dd")) == ["1 min"]
+}
+
+test "the tick counts only with a cut-off, and is saved" {
+  set_time_limit(120s)
+  tab = paste_records("{mid_season}\nBahar,2025-11-05 06:00,100,1")
+  tab.click(box)
+  expect tab.is_visible("The tick counts only with a time in “Records up to”.")
+  tab.click("Draw the season")
+  expect shown(tab)[1..5] == ["24 h", "0 h", "0 h", "2 h"]
+  tab.reload()
+  tab.click("Edit records")
+  tab.type(up_to, "2025-11-05 12:00")
+  tab.click("Draw the season")
+
+  // Amal and Bahar are each idle for the last six hours.
+  expect shown(tab)[1..5] == ["50 h", "42 h", "22 h", "18 h"]
+}
+
+test "the cut-off is kept through a reload and the sample, which has none" {
+  set_time_limit(120s)
+  tab = paste_records(mid_season)
+  tab.type(up_to, "2025-11-05 12:00")
+  tab.click("Draw the season")
+  tab.reload()
+  expect is_at_noon(tab)
+  tab.click("Sample season")
+  expect shown(tab)[3] == "4,623 h 30 min" and not shown(tab)[0].contains("up to")
+  tab.click("My records")
+  expect is_at_noon(tab)
+}
+
+test "records that were saved before there were settings have neither" {
+  tab = open_records(mid_season)
+  expect shown(tab)[0] == "Your records: 1 stay, 3 Nov 2025 to 4 Nov 2025"
+  tab.click("Edit records")
+  expect settings(tab) == ("", false)
+}
+
+test "a change to just a setting starts a fresh view, and can be undone" {
+  set_time_limit(120s)
+  tab = open_up_to(mid_season)
+  tab.type("From", "2025-11-04T00:00")
+  tab.click("Edit records")
+  if each(true, false) { tab.type(up_to, "2025-11-06 12:00") } else { tab.click(box) }
+  tab.click("Draw the season")
+  expect tab.is_visible("Whole season")
+  tab.click("Undo")
+  expect is_at_noon(tab)
+  tab.click("Edit records")
+  expect settings(tab) == ("2025-11-05 12:00", false)
+}
+
+test "the settings are forgotten with the records, and come back with Undo" {
+  tab = open_up_to(mid_season)
+  tab.click("Edit records")
+  tab.click("Forget my records")
+  expect tab.stored(:local, "wharf")?.contains("2025") == false
+  tab.click("Paste records")
+  expect settings(tab) == ("", false)
+  tab.click("Close")
+  tab.click("Undo")
+  expect is_at_noon(tab)
+}
+
+test "a setting that isn't drawn is kept, guarded, and not lost to another tab's change" {
+  set_time_limit(120s)
+  tab = open_up_to(mid_season)
+  tab.click("Edit records")
+  tab.type(up_to, "2025-11-0")
+  tab.click("Close")
+  expect is_at_noon(tab)
+
+  other = open_tab("/")
+  other.click("Edit records")
+  other.click(box)
+  other.click("Draw the season")
+  tab.click("Edit records")
+  expect settings(tab) == ("2025-11-0", false)
+  tab.click("Discard my edits")
+  expect settings(tab) == ("2025-11-05 12:00", true)
+  tab.click("Restore them")
+  expect settings(tab) == ("2025-11-0", false)
+  tab.reload()
+  expect tab.browser_messages() == ["Leave site?"]
+}
+
+test "the sample replaces just the text, and can then be cut" {
+  set_time_limit(120s)
+  tab = open_tab("/")
+  tab.click("Paste records")
+  tab.type(up_to, "2025-12-17 12:00")
+  tab.click("Start from the sample")
+  expect tab.count(css(".toast")) == 0
+  tab.click("Draw the season")
+  expect tab.has_text(css(".masthead p"), ": 121 stays,") and shown(tab)[3] == "1,427 h"
+  expect tab.texts(css(".flag-link, .later-lines"))
+    == ["3 flags", "283 later lines tie up at or after the cut-off."]
+}
+
+test "a saved cut-off that can't be drawn says why" {
+  (saved, reason) =
+    each(("soon", "needs a whole date and time"), ("2025-11-01 00:00", "No stay begins"))
+  tab = open_up_to(mid_season, cut_off: saved)
+  expect tab.has_text(css(".refusal"), reason) and tab.count(css(".totals")) == 0
+}
+
+test "the guide warns that an estimate may send off a boat" {
+  expect paste_records("").has_text(
+    css(".column-guide"),
+    "Without the tick, an estimate may send off a boat that's really still here.",
+  )
+}
