@@ -39,7 +39,11 @@ pub fn open_records(text: Str) -> BrowserTab {
 
 pub fn open_up_to(text: Str, cut_off: Str = "2025-11-05 12:00") -> BrowserTab {
   tab = open_blank_tab()
-  tab.store(:local, "wharf", "\{\"own_records\":{json.encode(text)},\"shows_sample\":false,\"up_to\":\"{cut_off}\"}")
+  tab.store(
+    :local,
+    "wharf",
+    "\{\"own_records\":{json.encode(text)},\"shows_sample\":false,\"up_to\":\"{cut_off}\"}",
+  )
   tab.visit("/")
   tab
 }

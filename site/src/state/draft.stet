@@ -86,7 +86,8 @@ action replace_with(records: Sheet) {
 
   (hers, begun_from) = (copy @edited, copy @original)
   @edited = records
-  loses_text = hers.text != begun_from.text and hers.text != records.text and not hers.text.is_blank()
+  loses_text =
+    hers.text != begun_from.text and hers.text != records.text and not hers.text.is_blank()
   loses_settings = not hers.has_settings_of(begun_from) and not hers.has_settings_of(records)
   if not loses_text and not loses_settings { return }
 

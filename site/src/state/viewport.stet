@@ -15,8 +15,9 @@ var wanted_dates: Span? = none
 var wanted_metres = whole_quay()
 var only_row: Int? = none
 
-// The page opens on the worst jam of the season.
-pub live opening_moment = wharf.current.worst_moment()
+// The page opens on the last minute before the cut-off, or else on the worst jam of the season.
+pub live opening_moment = wharf.current.cut_off.map(it => it - 1)
+  else wharf.current.worst_moment()
   else wharf.current.pieces.first()?.during.from
   else wharf.current.dates.from
 

@@ -6,7 +6,13 @@ import ../records/sheet { Sheet }
 import ../sample/sample
 
 // Her records are saved just as she pasted them, and are kept while she looks at the sample.
-data Saved { own_records: Text = "", shows_sample: Bool = true, up_to: Text = "", is_blank_still_here: Bool = false }
+data Saved {
+  own_records: Text = "",
+  shows_sample: Bool = true,
+  up_to: Text = "",
+  is_blank_still_here: Bool = false,
+}
+
 Saved is Json
 
 // Once another tab has saved, Undo here would erase its work.
@@ -19,7 +25,12 @@ pub live own_records = Sheet {
 }
 
 pub live shows_sample = @saved.value.shows_sample
-pub live records: Sheet = if @shows_sample { Sheet { text: sample.records() } } else { @own_records }
+
+pub live records: Sheet = if @shows_sample {
+  Sheet { text: sample.records() }
+} else {
+  @own_records
+}
 
 live book = @records.read()
 

@@ -81,3 +81,18 @@
   font-size: 0.7rem;
   translate: 0 -55%;
 }
+
+/* At the foot of the chart, half of its label would be cut off. */
+.cursor.low span { translate: 0 -100%; }
+
+.cut-off { inset: auto 0 0; border-bottom: 5px solid var(--primary-text); }
+
+.cut-off span {
+  position: absolute;
+  bottom: 0;
+  padding: 0 0.4rem;
+  border-radius: 0 4px 0 0;
+  background: var(--primary-text);
+  color: var(--paper);
+  font-size: 0.7rem;
+}

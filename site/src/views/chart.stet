@@ -20,6 +20,9 @@ live roomy = wharf.current.moorings.filter(it => {
 pub view Chart() {
   live ticks = axis.time_ticks(viewport.dates)
 
+  // The season ends at the cut-off, so that can only be at the foot of the chart.
+  live shows_cut_off = wharf.current.cut_off == viewport.dates.to
+
   <div class="time-axis" aria-hidden="true">
     for tick in @ticks {
       <span style.top="{axis.offset(viewport.dates, tick.at)}%">{tick.label}</span>
@@ -57,8 +60,15 @@ pub view Chart() {
         <Area class="chosen" along={mooring.along} during={mooring.during}/>
       }
     }
+    if @shows_cut_off {
+      <div class="cut-off"><span>"Records up to {clock.short(viewport.dates.to)}"</span></div>
+    }
     <div class="pin" style.top="{axis.offset(viewport.dates, cursor.pinned_minute)}%"></div>
-    <div class="cursor" style.top="{axis.offset(viewport.dates, cursor.minute)}%">
+    <div
+      class="cursor"
+      class.low={axis.offset(viewport.dates, cursor.minute) > 97.0}
+      style.top="{axis.offset(viewport.dates, cursor.minute)}%"
+    >
       <span>{clock.short(cursor.minute)}</span>
     </div>
   </div>

@@ -4,7 +4,7 @@ import ../records/clock
 import ../records/doubts { count_doubts }
 import ../records/metres
 import ../rules/clashes { Clash }
-import ../rules/stay { Mooring }
+import ../rules/stay { Departure, Mooring }
 import ../state/draft
 import ../state/selection
 import ../state/spotlight
@@ -47,7 +47,12 @@ pub view Flags() {
   <section id="flags" class="panel flags" tabindex="-1" aria-label="Flagged records">
     <h2>"Flagged records"</h2>
     if @flag_count == 0 {
-      <p class="muted">"Every line was read, and no two boats are ever in one place."</p>
+      when = if wharf.current.cut_off is none {
+        "ever in one place"
+      } else {
+        "in one place before the cut-off"
+      }
+      <p class="muted">"Every line was read, and no two boats are {when}."</p>
     } else {
       <p class="muted">
         "Nothing has been moved. Each boat is drawn where her record puts her, and clashes are hatched in purple."
@@ -67,6 +72,10 @@ pub view Flags() {
         <li>
           <b><LineLink line={doubt.line}/> " is kept, but in doubt ({doubt.boat})"</b>
           <span>{doubt.guess.message}</span>
+          if doubt.guess != :still_here
+              and wharf.current.timeline(doubt.stay)?.stay.departure == Departure.still_here {
+            <span class="muted">"She's still here."</span>
+          }
         </li>
       }
       for i, clash in wharf.current.clashes key i row_height 95 { <ClashRow clash={clash}/> }
@@ -104,7 +113,11 @@ view LineLink(line: Int) {
 
 fn describe(place: Mooring) -> Text {
   stay = wharf.current.timeline(place.stay)?.stay else panic("a mooring belongs to a stay")
-  is_estimate = stay.departure == :estimated and stay.moorings.last() == place
-  doubt = if is_estimate { " (departure estimated)" } else { "" }
-  "{place.boat}, row {place.row}, {metres.range(place.along)}{doubt}"
+  remark = match stay.departure {
+    :still_here => " (still here)"
+    :estimated if stay.moorings.last() == place => " (departure estimated)"
+    else => ""
+  }
+
+  "{place.boat}, row {place.row}, {metres.range(place.along)}{remark}"
 }

@@ -35,7 +35,12 @@ view Story(history: Timeline) {
   <header>
     <h3>{@stay.boat}</h3>
     <p class="muted">
-      "{clock.range(@stay.during)}, {clock.duration(@stay.during.length())} in all"
+      length = clock.duration(@stay.during.length())
+      if @stay.departure == :still_here {
+        "Arrived {clock.short(@stay.during.from)}, still here after {length}"
+      } else {
+        "{clock.range(@stay.during)}, {length} in all"
+      }
     </p>
     if @stay.departure == :estimated {
       <span

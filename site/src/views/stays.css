@@ -6,6 +6,7 @@ header h2 { font-size: 1.1rem; }
 header p { margin: 0; font-size: 0.8rem; }
 
 .stay-table { --background: var(--paper); }
+.still-here { display: block; color: var(--primary-text); font-weight: 600; line-height: 1; }
 
 @media (width >= 40rem) {
   .stay-table :global(:is(td, th):not(:first-child)) { padding-left: 0; }

@@ -18,7 +18,7 @@ data Row {
   stay: Int,
   boat: Text,
   arrived: Int,
-  left: Int,
+  until: Int,  // When she left, or the cut-off if she's still here.
   departure: Departure,
   working: Int,
   waiting: Int,
@@ -48,7 +48,7 @@ fn Row.of(share: Share) -> Row {
     stay: share.stay,
     boat: share.boat,
     arrived: share.during.from,
-    left: share.during.to,
+    until: share.during.to,
     departure: share.departure,
     working: share.tally.working,
     waiting: share.tally.waiting,
@@ -110,11 +110,16 @@ view Cell(row: Row, field: Str) {
   match field {
     "boat" => <button
       class="link"
-      on.click={spotlight.visit(row.stay, Span(row.arrived, row.left))}
+      on.click={spotlight.visit(row.stay, Span(row.arrived, row.until))}
     >
       {row.boat}
     </button>
-    "arrived" => "{clock.short(row.arrived)}"
+    "arrived" => <span>
+      {clock.short(row.arrived)}
+      if row.departure == :still_here {
+        " " <small class="still-here">{row.departure.label}</small>
+      }
+    </span>
     else => <span class.muted={row.minutes(field) == 0}>{clock.duration(row.minutes(field))}</span>
   }
 }
@@ -125,10 +130,9 @@ fn to_csv(rows: [Row]) -> Text {
     ["Boat", "Arrived", "Left", "Departure"] + durations.map(((_, label)) => "{label} (h)")
   )
   for row in rows {
+    left: Text = if row.departure == :still_here { "" } else { clock.iso(row.until) }
     hours = durations.map(((field, _)) => (F64(row.minutes(field)) / F64(hour)).to_fixed(2))
-    sheet.write_row(
-      [row.boat, clock.iso(row.arrived), clock.iso(row.left), row.departure.label] + hours
-    )
+    sheet.write_row([row.boat, clock.iso(row.arrived), left, row.departure.label] + hours)
   }
 
   // Excel needs this mark to read Arabic names as UTF-8.

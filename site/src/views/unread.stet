@@ -1,5 +1,5 @@
-// Says which columns were ignored or taken to be metres, how many lines are past the cut-off, or why
-// a sheet wasn't read at all.
+// Says which columns were ignored or taken to be metres, how many lines are past the cut-off, or
+// why a sheet wasn't read at all.
 import ../state/wharf
 
 pub view IgnoredColumns(headings: List<Text>) {

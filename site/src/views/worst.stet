@@ -50,7 +50,9 @@ view DelayRow(delay: Delay) {
   <li>
     <button class="plain" on.click={spotlight.visit(delay.stay, delay.during)}>
       <span class="who"><b>{delay.boat}</b><span class="muted">{@cause}</span></span>
-      <b>{clock.duration(delay.during.length())}</b>
+      <b>
+        {clock.duration(delay.during.length())} if delay.is_ongoing { " so far" }
+      </b>
       <small class="muted">{clock.range(delay.during)}</small>
     </button>
   </li>
