@@ -11,6 +11,7 @@ import ./views/period { Period }
 import ./views/plan { MomentBar, Plan }
 import ./views/stay_card { StayCard }
 import ./views/stays { Stays }
+import ./views/still_at_wharf { StillAtWharf }
 import ./views/toolbar { Toolbar }
 import ./views/unread { Refusal }
 import ./views/worst { WorstStretches }
@@ -40,6 +41,7 @@ view Panels() {
     <Period/>
     <WorstStretches/>
   </aside>
+  if wharf.current.cut_off is some(cut_off) { <StillAtWharf cut_off={cut_off}/> }
   <Stays/>
   <Flags/>
 }
