@@ -1,6 +1,6 @@
 // Gathers the lines of the records into stays.
 import ../rules/season { Season }
-import ../rules/stay { Stay, are_told_apart }
+import ../rules/stay { Stay, are_told_apart, never_ends_if_open }
 import ./columns
 import ./doubts { Doubt, find_doubts }
 import ./entries { Entry, Problem, boat_key, read_entries }
@@ -22,6 +22,12 @@ pub type Logbook {
   pub readonly metre_headings: List<Text>,
 }
   claim are_told_apart(@stays)
+  claim every stay in @stays { never_ends_if_open(stay) }
+
+  // Without a cut-off, no stay is open.
+  claim if @cut_off is none {
+    every stay in @stays { stay.departure != :still_here }
+  }
 
 // The stays depend on whether there's a cut-off, but not on when it is. The season cuts them.
 pub fn Logbook.read(text: Str, cut_off: Int? = none, is_blank_still_here: Bool = false) -> Logbook {
@@ -53,7 +59,16 @@ pub fn Logbook.read(text: Str, cut_off: Int? = none, is_blank_still_here: Bool =
   }
 }
 
+pub proof fn any_cut_off_reads_the_same_stays(text: Str, one: Int, another: Int, is_ticked: Bool) {
+  claim if Logbook.read(text, cut_off: one, is_blank_still_here: is_ticked) returns first
+      and Logbook.read(text, cut_off: another, is_blank_still_here: is_ticked) returns second {
+    identical(first.stays, second.stays)
+  }
+}
+
 pub fn Logbook.season(self) -> Season {
+  claim result.cut_off == @cut_off
+
   if @cut_off is some(end) { Season.up_to(@stays, end) } else { Season(@stays) }
 }
 
@@ -86,6 +101,7 @@ fn gather(
 
   // No boat is moved.
   claim every stay in result.0 { is_from(stay, all_entries) }
+  claim every stay in result.0 { ends_as_allowed(stay, opening) }
 
   var stays = List<Stay>(), unused = List<Problem>()
   boats = all_entries.group_by(entry => boat_key(entry.boat))
@@ -97,7 +113,9 @@ fn gather(
       uses(stays, unused, line) == boats.entry_list()[..done].sum(it => numbered(it.value, line))
     }
 
-    invariant every stay in stays { is_from(stay, all_entries) }
+    invariant every stay in stays {
+      is_from(stay, all_entries) and ends_as_allowed(stay, opening)
+    }
 
     add_visits(hers, gaps.get(name) else [], opening, edit stays, edit unused)
     spec done += 1
@@ -137,6 +155,10 @@ spec fn is_from(stay: Stay, lines: [Entry]) -> Bool {
   }
 }
 
+spec fn ends_as_allowed(stay: Stay, opening: Opening) -> Bool {
+  never_ends_if_open(stay) and if opening == :closed { stay.departure != :still_here }
+}
+
 fn add_visits(
   hers: [Entry],
   gaps: [Problem],
@@ -148,7 +170,9 @@ fn add_visits(
     uses(stays, unused, line) == uses(old stays, old unused, line) + numbered(hers, line)
   }
 
-  claim every stay in stays { (old stays).has(stay) or is_from(stay, hers) }
+  claim every stay in stays {
+    (old stays).has(stay) or (is_from(stay, hers) and ends_as_allowed(stay, opening))
+  }
 
   visits = split_into_visits(hers, gaps)
   for at, lines in visits {

@@ -2,7 +2,9 @@
 import ./season { Season }
 import ./span { Span }
 import ./stay { Mooring }
-import ./timeline { Activity, Spell, Timeline, is_doing }
+import ./timeline {
+  Activity, Spell, Timeline, divides_truly, has_whole_spells, is_doing, spells_over,
+}
 
 // `spell` is as long as she has been doing that unbroken. `blockers` are in her way at its end.
 pub data Standing { mooring: Mooring, spell: Spell, blockers: List<Text> }
@@ -33,13 +35,23 @@ pub fn roll_call(season: Season) -> List<Standing> {
   claim every i in 1..result.size { may_come_before(result[i - 1], result[i]) }
 
   if season.cut_off is none { return [] }
-  season.timelines
-    .filter(it => it.stay.departure == :still_here)
-    .map(it => standing_of(it))
-    .sorted_by(it => (urgency(it.spell.activity), it.spell.during.from, it.mooring.stay))
+  here = season.timelines.filter(it => it.stay.departure == :still_here)
+  var standings = here.map(it => standing_of(it))
+  prove standings.map(it => it.mooring.stay) == here.map(it => it.stay.id)
+  spec found = standings
+  standings.sort_by(it => (urgency(it.spell.activity), it.spell.during.from, it.mooring.stay))
+  proof permutation_map(standings, found, it => it.mooring.stay)
+  standings
 }
 
 fn standing_of(timeline: Timeline) -> Standing {
+  claim result.mooring.stay == timeline.stay.id
+  claim every wharf: List<Mooring> {
+    if divides_truly(timeline, wharf) and has_whole_spells(timeline, wharf) {
+      describes(result, timeline, wharf, timeline.stay.during.to)
+    }
+  }
+
   last_minute = Span(timeline.stay.during.to - 1, timeline.stay.during.to)
   Standing {
     mooring: timeline.stay.moorings.last() else panic("a stay has a mooring"),

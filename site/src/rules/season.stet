@@ -1,8 +1,11 @@
 // Everything that's worked out once from a set of stays.
 import ./clashes { Clash, are_listed_once, are_the_clashes, clashes_may_be_reordered, find_clashes }
+import ./cut { are_cut_from, cut_stays, cutting_changes_nothing_earlier, look_alike }
 import ./departures { estimate_departures, has_same_clashes, is_as_recorded, leaves_by_the_rule }
 import ./span { Span }
-import ./stay { Mooring, Stay, StayId, all_moorings, are_told_apart, is_in_one_place }
+import ./stay {
+  Mooring, Stay, StayId, all_moorings, are_told_apart, forever, is_in_one_place, never_ends_if_open,
+}
 import ./timeline {
   Activity, Spell, Timeline, blames_truly, divides_truly, has_whole_spells, spells_over,
   true_activity,
@@ -101,13 +104,40 @@ pub fn Season.new(take stays: List<Stay>) -> Season {
 
 // Departures are estimated from all the stays, later ones included, and only then are they cut.
 pub fn Season.up_to(take stays: List<Stay>, cut_off: Int) -> Season {
-  proved require are_told_apart(stays)
+  proved require are_told_apart(stays) and every stay in stays { never_ends_if_open(stay) }
+  require cut_off < forever
   claim result.cut_off == cut_off
+  claim if Season(old stays) returns whole {
+    are_cut_from(stays_of(result), stays_of(whole), cut_off)
+  }
 
   estimate_departures(edit stays)
   proof are_still_told_apart(stays, old stays)
-  begun = stays.filter(stay => stay.during.from < cut_off)
-  Season.judge(begun.map(stay => stay.before(cut_off)), cut_off)
+  Season.judge(cut_stays(stays, cut_off), cut_off)
+}
+
+spec fn stays_of(season: Season) -> [Stay] { season.timelines.map(timeline => timeline.stay) }
+
+// Moving the cut-off later changes no boat's place, category or blockers before it.
+pub proof fn a_later_cut_off_changes_nothing(
+  stays: List<Stay>,
+  sooner: Int,
+  later: Int,
+  minute: Int,
+) {
+  require are_told_apart(stays) and every stay in stays { never_ends_if_open(stay) }
+  require minute < sooner <= later < forever
+  require Season(stays) returns _
+  require Season.up_to(stays, sooner) returns _ and Season.up_to(stays, later) returns _
+  claim look_alike(
+    stays_of(Season.up_to(stays, sooner)),
+    stays_of(Season.up_to(stays, later)),
+    minute,
+  )
+
+  whole = stays_of(Season(stays))
+  cutting_changes_nothing_earlier(stays_of(Season.up_to(stays, sooner)), whole, sooner, minute)
+  cutting_changes_nothing_earlier(stays_of(Season.up_to(stays, later)), whole, later, minute)
 }
 
 // Works out the rest from stays whose ends are settled.
@@ -138,6 +168,12 @@ fn Season.judge(stays: [Stay], cut_off: Int?) -> Season {
   clashes.sort_by(clash => clash.during().from)
   proof clashes_may_be_reordered(found, clashes, wharf)
   proof flat_map_same(stays, stay => stay.moorings, timelines, timeline => timeline.stay.moorings)
+  prove every stay in stays {
+    every own in stay.moorings { own.during.to <= stay.during.to }
+  } by {
+    is_in_one_place(stay, own.during.to - 1)
+  }
+
   days = enclose(wharf.map(it => it.during), day, day)
   Season {
     pieces,

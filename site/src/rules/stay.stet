@@ -147,6 +147,11 @@ pub spec fn are_told_apart(stays: [Stay]) -> Bool {
     and stays.flat_map(stay => stay.moorings).all_distinct(own => own.line)
 }
 
+// That's so of every stay until it's cut.
+pub spec fn never_ends_if_open(stay: Stay) -> Bool {
+  if stay.departure == :still_here { stay.during.to == forever }
+}
+
 pub fn all_moorings(stays: [Stay]) -> List<Mooring> { stays.flat_map(stay => stay.moorings) }
 
 // Whether this place is between `inner` and the open water, anywhere along her length.
