@@ -2,7 +2,7 @@ import test_tabs { becomes_true, css, open_tab }
 import ./records/clock
 import ./rules/units { day, hour }
 import ./sample/sample
-import ./small_wharf { intruder, open_records, records }
+import ./small_wharf { intruder, mid_season, open_records, open_up_to, records }
 
 with test_tabs
 
@@ -83,6 +83,30 @@ test "a flood of doubts is counted in full, and the dialog can be scrolled to it
   })
 }
 
+test "three thousand boats that are all still here are counted and listed" {
+  set_time_limit(120s)
+
+  // Each inner boat loads for 10 hours, and is boxed in for the rest of the 24 by one that waits.
+  var lines: List<Text> = ["Boat,Arrived,Position,Row,Length,Loading hours"]
+  for berth in 0..1_500 {
+    lines.push("Inner {berth},{clock.iso(0)},{berth * 13},1,12,10")
+    lines.push("Outer {berth},{clock.iso(0)},{berth * 13},2,12,10")
+  }
+
+  tab = open_up_to(lines.join("\n"), cut_off: clock.iso(day))
+  expect tab.texts(css(".totals dd:not(.share)"))
+    == ["15,000 h", "36,000 h", "21,000 h", "0 h", "72,000 h"]
+  expect tab.has_text(css(".roll-call p"), "3,000 boats") and tab.count(css(".roll-call tr")) < 200
+}
+
+test "a cut-off with a mistyped year stretches the season, and the page still works" {
+  tab = open_up_to(mid_season, cut_off: "9999-12-31 23:59")
+  tab.click("Fit season")
+  expect tab.texts(css(".flag-link, .cut-off")) == ["2 flags", "Records up to 31 Dec 23:59"]
+  tab.click(css(".roll-call button", text: "Amal"))
+  expect tab.texts(css(".stay-card h3")) == ["Amal"]
+}
+
 test "a mistyped year stretches the season, and the page still works" {
   year = each("0026", "2062", "9999")
   tab = open_records(records + intruder.replace("2026", year))
@@ -95,6 +119,13 @@ test "a mistyped year stretches the season, and the page still works" {
 test "clicking and typing at random doesn't break the page" {
   set_time_limit(120s)
   tab = open_records(records + intruder)
+  tab.set_frame_rate(4)
+  tab.run_random_steps(80)
+}
+
+test "nor does it with boats that are still here" {
+  set_time_limit(120s)
+  tab = open_up_to("{mid_season}\nLulwa,2025-11-05 00:00,60,1,30,,,1,\nBahar,2025-11-06 00:00,90,1")
   tab.set_frame_rate(4)
   tab.run_random_steps(80)
 }
