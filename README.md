@@ -196,16 +196,20 @@ These are proved, for calls that return. Nothing proves that a call never panics
 
 - Each line that was read becomes exactly one mooring, or is left out with a reason. A mooring has the
   row, position and start that were read from its line (`records/logbook`).
-- Given the lines of one visit, a recorded departure stands, and only a blank one is marked as an
-  estimate. That starts from her earliest minute. Her length and her loading are as recorded, and she
+- Given the lines of one visit, a recorded departure stands, and only a blank one is open or is marked
+  as an estimate. That starts from her earliest minute. Her length and her loading are as recorded, and she
   keeps each place until she ties up at the next. The visit is never refused if its lines agree, give
   her length and either her loading or just a departure, and have their times in order
   (`records/visit`).
+- Given whether it's her last visit, and the settings, a stay is open in just the four cases above. It
+  then never ends, and an unfinished loading runs on from her Loading from, or else never starts. It's
+  never refused if its lines agree and are in order (`records/visit`). Without a cut-off no stay is
+  open, and with one, the stays that are read don't depend on when it is (`records/logbook`).
 - In every stay, her moorings cover the stay exactly, each for a minute or more, and her loading lies
   within it (`rules/stay`).
 - Headings are accepted only if one was understood as a loading column (`records/entries`).
-- Given the stays and their lines, each doubt that the two rules above call for is listed once, and no
-  other is. A period counts just those whose stays have a minute in it (`records/doubts`).
+- Given the stays and their lines, each doubt that the three rules above call for is listed once, and
+  no other is. A period counts just those whose stays have a minute in it (`records/doubts`).
 
 **The season that the page builds** (`rules/season`)
 
@@ -222,6 +226,19 @@ These are proved, for calls that return. Nothing proves that a call never panics
 - In any minute, the chart and the view from above are given each boat that's there, once for each
   stay, with her place and category. The season's dates and quay include every mooring.
 
+**A season with a cut-off** (`rules/season`, `rules/cut`)
+
+- It has each stay of the whole season that began before the cut-off, and no other, with only its
+  minutes from then on removed. She's marked as still here, and not as a recorded or an estimated
+  departure, just if her stay went on past it.
+- No stay, mooring or clash has a minute from the cut-off on, and the season's dates end there. What's
+  said above of spells, blame and clashes holds of what's left, and so do the figures below.
+- In any minute before the cut-off, each boat has the place, category and blockers that she has in the
+  whole season, and so with any later cut-off.
+- The list has each stay that's still here once, and no other, in the order given above. Each has her
+  place, category and blockers in the last minute, and the whole of her unbroken time in that category
+  (`rules/roll_call`).
+
 **The figures for any period** (`rules/report`)
 
 - Each stay's figures equal a count of its minutes, one by one, and the totals are their sum.
@@ -229,31 +246,38 @@ These are proved, for calls that return. Nothing proves that a call never panics
 - Each stretch of quay has the minutes of the boats whose middles lay in it, and the stretches add up
   to the total.
 - Each delay is a whole spell, cut only by the period. They're longest first, and add up to the total.
+  One is marked for "so far" just if she's still here and it runs to the end of her stay.
 
 A view that's fitted to the season or the quay is also proved to stay inside it (`drawing/axis`).
 
-**One thing is checked on every call,** and not proved: that the CSV reader gives each row a later line
-number than the one before. The proofs rely on that to tell stays and lines apart.
+**Two things are checked on every call,** and not proved. The CSV reader has to give each row a later
+line number than the one before, which the proofs rely on to tell stays and lines apart. And the
+cut-off has to be before the minute that stands for "never", which is two million years off. The proofs
+that an open stay isn't refused take her times to be before that too.
 
 **The rest is only tested:**
 
 - Reading the text: splitting it into lines and cells, finding ditto marks, its times, numbers and
   limits, understanding headings, accepting a sheet that has the right ones, and naming those that
   are ignored or read as metres.
-- Deciding which names are one boat and which lines make one visit, and then handing the stays on to
-  the season, and the doubts and the lines that were left out to the flags. No claim says that a doubt
-  changes no figure. Doubts are found from the finished stays, and the season isn't given them.
-- Saving the records, undoing a change, and keeping edits that haven't been drawn.
+- Deciding which names are one boat, which lines make one visit and which visit is her last, and then
+  handing the settings on to that visit, the stays to the season, and the doubts and the lines that
+  were left out to the flags. No claim says that a doubt changes no figure. Doubts are found from the
+  finished stays, and the season isn't given them.
+- Reading the cut-off, refusing to draw for it, counting later lines, and which flags mention it.
+- That a sheet with no cut-off has the figures that it had before there were cut-offs.
+- Saving the records and settings, undoing a change, and keeping edits that haven't been drawn.
 - The order of the clashes and of the names after "Boxed in by", and the moment that the page opens at.
 - All that the views do with those answers. That includes which period they ask about, picking the
-  worst stretch, "All boats' time", each stay's Total, the count of flags, the download and all that's
-  drawn.
+  worst stretch, "All boats' time", each stay's Total, the count of flags, the download, saying
+  "still here" in place of a departure, and all that's drawn.
 
 Generated visits are written as a sheet, in any order, and read back with their doubts. Generated
 sheets of quoted cells have to be refused at their first ditto mark, or lose no line. Generated
-seasons are compared with a model that steps through them a minute at a time. Page tests compare the
-figures and drawings with a small wharf that was worked out by hand. Ctrl with the wheel isn't tested,
-because the test browser can't send it, but a pinch is, and they share their zooming code.
+seasons, whole or cut and with open stays, are compared with a model that steps through them a minute
+at a time. Page tests compare the figures and drawings with two small wharves that were worked out by
+hand. Ctrl with the wheel isn't tested, because the test browser can't send it, but a pinch is, and
+they share their zooming code.
 
 ## The code
 
