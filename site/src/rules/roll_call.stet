@@ -38,9 +38,7 @@ pub fn roll_call(season: Season) -> List<Standing> {
   here = season.timelines.filter(it => it.stay.departure == :still_here)
   var standings = here.map(it => standing_of(it))
   prove standings.map(it => it.mooring.stay) == here.map(it => it.stay.id)
-  spec found = standings
   standings.sort_by(it => (urgency(it.spell.activity), it.spell.during.from, it.mooring.stay))
-  proof permutation_map(standings, found, it => it.mooring.stay)
   standings
 }
 

@@ -17,12 +17,10 @@ proof fn use_no_line_more(parts: [Stay], wholes: [Stay], cut_off: Int, line: Int
 
   if wholes.last() is some(whole) {
     earlier = wholes[..wholes.size - 1]
-    prove wharf_of(wholes) == wharf_of(earlier) + whole.moorings
     if whole.during.from < cut_off {
       part = parts[parts.size - 1]
       use_no_line_more(parts[..parts.size - 1], earlier, cut_off, line)
       has_no_line_more(part, whole, cut_off, line)
-      prove wharf_of(parts) == wharf_of(parts[..parts.size - 1]) + part.moorings
     } else {
       use_no_line_more(parts, earlier, cut_off, line)
     }
@@ -34,7 +32,6 @@ proof fn has_no_line_more(part: Stay, whole: Stay, cut_off: Int, line: Int) {
   claim part.moorings.count(it => it.line == line) <= whole.moorings.count(it => it.line == line)
 
   kept = whole.moorings[..part.moorings.size]
-  prove part.moorings.map(it => it.line) == kept.map(it => it.line)
   prove part.moorings.count(it => it.line == line) == kept.count(it => it.line == line)
 }
 
@@ -80,12 +77,6 @@ proof fn each_has_a_twin(parts: [Stay], wholes: [Stay], cut_off: Int, minute: In
   } by {
     a_part_is_a_twin(parts[i], whole, cut_off, minute)
   }
-
-  prove every whole in wholes {
-    if any own in whole.moorings { is_there(own, minute) } { whole.during.from < cut_off }
-  } by {
-    is_in_one_place(whole, minute)
-  }
 }
 
 proof fn a_part_is_a_twin(part: Stay, whole: Stay, cut_off: Int, minute: Int) {
@@ -108,8 +99,6 @@ proof fn twins_are_judged_alike(a: Stay, b: Stay, hers: [Mooring], other: [Moori
       any twin in other { twin.stay == outer.stay and is_in_the_way(twin, b, minute) }
     }
   }
-
-  prove is_boxed_in(a, hers, minute) == is_boxed_in(b, other, minute)
 }
 
 proof fn twins_look_alike(these: [Stay], those: [Stay], minute: Int) {
@@ -132,6 +121,7 @@ proof fn twins_look_alike(these: [Stay], those: [Stay], minute: Int) {
     }
   }
 
+  // The same boats are there in both, so each boat has the same ones outside her.
   twins_share_a_wharf(these, those, minute)
   twins_share_a_wharf(those, these, minute)
   prove every a in these {
