@@ -10,6 +10,14 @@ It's written in Stet, whose pages are experimental. It has only been tried in Ch
     stet test
     stet prove
 
+## A question for the owner
+
+**Should a line replace one that names another boat?** You asked that lines with the same Arrived,
+Position and Row give way to the lowest. If their names differ, though, they put two boats in one
+place, and the brief says that such records are flagged. Replacing one would take a boat and her hours
+off the chart with no flag. So a line only replaces lines of the same boat. The cost is that if today's
+page corrects the spelling of her name, you get a flag, and have to delete the old line by hand.
+
 ## Using it
 
 It opens on the worst jam of a made-up season. The quay runs across the chart, and time runs down.
@@ -23,6 +31,8 @@ It opens on the worst jam of a made-up season. The quay runs across the chart, a
 - **Paste records** from a spreadsheet, or open a CSV file. A flag takes you to its line.
 - **In mid-season, fill in "Records up to"** in the dialog, to keep the boats that are still at the
   wharf. See [Boats still at the wharf](#boats-still-at-the-wharf).
+- **Paste each day's page under the last,** without its headings. See
+  [The lower line wins](#the-lower-line-wins).
 - **Edits are saved when you draw them.** Until then the dialog keeps them, and the browser asks before
   you leave. You're warned if the saved records change meanwhile, as they can in another tab.
 
@@ -140,6 +150,27 @@ The brief leaves these open, and this is what the page does:
   invisible marks don't count.
 - **Limits** catch numbers in the wrong column: 20 rows, 20 km of quay, boats from 1 to 500 m, and
   10,000 loading hours.
+
+## The lower line wins
+
+When several lines of one boat have the same Arrived, Position and Row, only the one that's lowest in
+the sheet is used. The others are **replaced lines**. Values count as they're read, so 3/11/2025 06:00
+is 2025-11-03 06:00, 10.0 is 10, and AMAL is Amal. This holds for arrivals and moves alike, with or
+without a cut-off.
+
+- The lowest line is used as it stands. Its blank cells aren't filled in from those it replaces, and
+  they don't come back if its stay is left out.
+- A line that can't be read is flagged, and neither replaces nor is replaced. That includes a second
+  line of headings.
+- Lines that name different boats never replace each other. Both are kept, and clash as any two boats
+  in one place do.
+- A replaced line isn't drawn or counted, has no flag or doubt, and isn't a later line. All the other
+  rules go as if it were a blank line.
+- If there are any, the dialog and the totals say how many lines were replaced, whatever their time.
+  So does a saved sheet that can't be drawn. That's no flag, and doesn't stop you from drawing.
+- Your text stays just as you pasted it, and every line keeps its number.
+
+So if all of a sheet's lines can be read, pasting them all again beneath it changes no boat's hours.
 
 ## Boats still at the wharf
 
