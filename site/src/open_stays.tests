@@ -7,25 +7,29 @@ import ./rules/timeline { Activity }
 import ./sample/sample
 import ./small_wharf { mid_season }
 
-fn read_up_to(text: Str, cut_off: Str = "2025-11-05 12:00", is_ticked: Bool = false) -> Logbook {
+pub fn read_up_to(
+  text: Str,
+  cut_off: Str = "2025-11-05 12:00",
+  is_ticked: Bool = false,
+) -> Logbook {
   Logbook.read(text, cut_off: clock.parse(cut_off), is_blank_still_here: is_ticked)
 }
 
 // The time spent working, waiting, boxed in and idle.
-fn totals(book: Logbook) -> List<Text> {
+pub fn totals(book: Logbook) -> List<Text> {
   season = book.season()
   total = report.total(season, season.dates)
   Activity.all.map(activity => clock.duration(total.minutes(activity)))
 }
 
-fn listed(book: Logbook) -> List<Text> {
+pub fn listed(book: Logbook) -> List<Text> {
   roll_call(book.season()).map(it => {
     cause: Text = if it.blockers.is_empty() { "" } else { " by {it.blockers.join(", ")}" }
     "{it.mooring.boat} {it.spell.activity.name} {clock.duration(it.spell.during.length())}{cause}"
   })
 }
 
-fn flags(book: Logbook) -> List<Text> {
+pub fn flags(book: Logbook) -> List<Text> {
   book.problems.map(it => "left out {it.line}")
     + book.doubts.map(it => "{it.guess.name} {it.line}")
     + book.season().clashes.map(it => "clash {it.first.line} {it.second.line}")

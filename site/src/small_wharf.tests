@@ -30,6 +30,15 @@ pub const mid_season = """
   Dana,2025-11-04 06:00,60,1,30,2025-11-04 10:00,,,
   """
 
+// Two days' pages of the book, one under the other. Amal and Bahar are on both.
+pub const two_pages = """
+  Boat,Arrived,Position,Row,Length,Loading from,Loading to,Left
+  Amal,2025-11-03 06:00,10,1,30,2025-11-03 08:00,2025-11-04 08:00,
+  Bahar,2025-11-03 12:00,15,2,30,,,
+  Amal,2025-11-03 06:00,10,1,30,2025-11-03 08:00,2025-11-04 08:00,2025-11-05 09:00
+  Bahar,2025-11-03 12:00,15,2,30,2025-11-04 12:00,2025-11-05 06:00,2025-11-05 07:00
+  """
+
 pub fn open_records(text: Str) -> BrowserTab {
   tab = open_blank_tab()
   tab.store(:local, "wharf", "\{\"own_records\":{json.encode(text)},\"shows_sample\":false}")

@@ -4,13 +4,14 @@ import ../rules/stay { Stay, are_told_apart, never_ends_if_open }
 import ./columns
 import ./doubts { Doubt, find_doubts }
 import ./entries { Entry, Problem, boat_key, read_entries }
+import ./replacing { set_aside_replaced }
 import ./visit { Opening }
 
 part proofs/logbook
 
 const cut_off_hint = "If she's still here, fill in “Records up to”."
 
-// Each line after the headings is either a mooring in one of the stays, or one of the problems.
+// Each line after the headings is a mooring in one of the stays, one of the problems, or replaced.
 // Each column with a heading is either read, or named in `ignored_headings`. One that's read as
 // metres, though its heading may say otherwise, is named in `metre_headings`.
 pub type Logbook {
@@ -18,6 +19,7 @@ pub type Logbook {
   pub readonly stays: List<Stay>,
   pub readonly problems: List<Problem>,
   pub readonly doubts: List<Doubt>,
+  pub readonly replaced_lines: List<Int>,
   pub readonly ignored_headings: List<Text>,
   pub readonly metre_headings: List<Text>,
 }
@@ -41,19 +43,22 @@ pub fn Logbook.read(text: Str, cut_off: Int? = none, is_blank_still_here: Bool =
       stays: [],
       problems: [problem],
       doubts: [],
+      replaced_lines: [],
       ignored_headings,
       metre_headings,
     }
   }
 
-  (stays, unused) = gather(all_entries, unread, opening_for(cut_off, is_blank_still_here))
-  proof lines_tell_stays_apart(stays, unused, all_entries)
+  (kept, replaced_lines) = set_aside_replaced(all_entries)
+  (stays, unused) = gather(kept, unread, opening_for(cut_off, is_blank_still_here))
+  proof lines_tell_stays_apart(stays, unused, kept)
   problems = (unread + unused).sorted_by(it => it.line)
   Logbook {
     cut_off,
-    doubts: find_doubts(stays, all_entries, cut_off),
+    doubts: find_doubts(stays, kept, cut_off),
     stays,
     problems,
+    replaced_lines,
     ignored_headings,
     metre_headings,
   }

@@ -218,8 +218,9 @@ test "no line is lost or used twice" (
   })
 
   logbook = read_lines(lines, cut_off: cut_off.map(it => Int(it)), is_ticked: is_ticked)
-  accounted_for =
-    all_moorings(logbook.stays).map(it => it.line) + logbook.problems.map(it => it.line)
+  accounted_for = all_moorings(logbook.stays).map(it => it.line)
+    + logbook.problems.map(it => it.line)
+    + logbook.replaced_lines
   expect accounted_for.sorted() == List.filled_by(rows.size, i => i + 2)
 }
 

@@ -1,0 +1,82 @@
+// Sheets with one day's page under another's, from their text to their figures.
+import ./open_stays { flags, listed, read_up_to, totals }
+import ./records/clock
+import ./records/logbook { Logbook }
+import ./sample/sample
+import ./small_wharf { two_pages }
+
+const amal = "Amal,2025-11-03 06:00,10,1,30,2025-11-03 08:00,2025-11-04 08:00,"
+
+test "a boat that's on both pages is counted once, from her lower line" {
+  book = Logbook.read(two_pages)
+  expect book.stays.map(it => it.id) == [4, 5] and book.replaced_lines == [2, 3]
+  expect flags(book) == [] and totals(book) == ["42 h", "24 h", "23 h", "5 h"]
+}
+
+test "values count as they're read, and the lowest line's blanks aren't filled in" {
+  start = each("Amal,3/11/2025 06:00,10.0,1", " AMAL\u{200f} ,2025-11-03T06:00:59,10 m,01")
+
+  book = Logbook.read("{two_pages}\n{start},30,2025-11-03 08:00,2025-11-04 08:00,")
+  expect book.replaced_lines == [2, 3, 4] and flags(book) == []
+  stay = book.season().timelines[0].stay
+  expect stay.id == 6 and stay.departure == :estimated
+  expect clock.short(stay.during.to) == "5 Nov 07:00"
+  expect totals(book) == ["42 h", "24 h", "23 h", "3 h"]
+}
+
+test "a line that can't be read neither replaces nor is replaced" {
+  book = Logbook.read("{two_pages}\n{amal}soon")
+  expect flags(book) == ["left out 6"] and book.replaced_lines == [2, 3]
+  expect book.stays == Logbook.read(two_pages).stays
+
+  above = Logbook.read("{two_pages}\n{amal}soon\n{amal}soon\n{amal}")
+  expect flags(above) == ["left out 6", "left out 7"] and above.replaced_lines == [2, 3, 4]
+}
+
+test "replaced lines don't come back if the lowest one's stay is left out" {
+  book = Logbook.read("{two_pages}\n{amal}2025-11-03 07:00")
+  expect flags(book) == ["left out 6"]
+  expect book.problems[0].message == "She leaves before her loading ends."
+  expect book.replaced_lines == [2, 3, 4] and book.stays.size == 1
+  expect totals(book) == ["18 h", "24 h", "0 h", "1 h"]
+}
+
+test "a line that's a minute later replaces nothing" {
+  var lines = two_pages.lines().map(it => "{it}")
+  lines[3] = lines[3].replace("06:00", "06:01")
+  book = Logbook.read(lines.join("\n"))
+  expect book.replaced_lines == [3] and book.stays.size == 3 and flags(book) == ["clash 2 4"]
+  expect totals(book) == ["66 h", "24 h", "46 h", "6 h 59 min"]
+}
+
+test "a move is replaced too, whatever its time, and isn't then a later line" {
+  text = two_pages + "\nBahar,2025-11-04 11:00,100,1".repeat(2)
+  book = Logbook.read(text)
+  expect book.replaced_lines == [2, 3, 6] and flags(book) == []
+  expect totals(book) == ["42 h", "23 h", "3 h", "26 h"]
+
+  cut = read_up_to(text, cut_off: "2025-11-04 11:00")
+  expect cut.replaced_lines == [2, 3, 6] and cut.later_lines() == 1
+  expect listed(cut) == ["Amal boxed_in 3 h by Bahar", "Bahar waiting 23 h"]
+}
+
+test "a replaced line has no doubt" {
+  text = "{two_pages}\n{amal}" + "\nAmal,2025-12-01 00:00,100,1".repeat(2)
+  expect flags(Logbook.read(text)) == ["stayed 8"]
+}
+
+test "two boats that tie up in one place in one minute are flagged, and neither is replaced" {
+  book = Logbook.read("{two_pages}\n{amal.replace("Amal", "Dana")}")
+  expect book.replaced_lines == [2, 3] and flags(book) == ["clash 4 6"]
+  expect book.stays.map(it => it.boat) == ["Amal", "Dana", "Bahar"]
+}
+
+test "the sample, pasted again beneath itself, has its own figures and flags" {
+  once = Logbook.read(sample.records())
+  twice = Logbook.read("{sample.records()}\n{sample.records().lines()[1..].join("\n")}")
+  expect once.replaced_lines == [] and twice.replaced_lines == List.filled_by(478, i => i + 2)
+  expect twice.stays.size == 263 and flags(twice).size == 5
+  expect twice.season().clashes.map(it => (it.first.line, it.second.line))
+    == once.season().clashes.map(it => (it.first.line + 478, it.second.line + 478))
+  expect totals(twice) == ["15,006 h", "10,912 h 15 min", "4,623 h 30 min", "998 h 15 min"]
+}
