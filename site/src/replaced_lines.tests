@@ -2,6 +2,7 @@
 import ./open_stays { flags, listed, read_up_to, totals }
 import ./records/clock
 import ./records/logbook { Logbook }
+import ./rules/report
 import ./sample/sample
 import ./small_wharf { two_pages }
 
@@ -79,4 +80,99 @@ test "the sample, pasted again beneath itself, has its own figures and flags" {
   expect twice.season().clashes.map(it => (it.first.line, it.second.line))
     == once.season().clashes.map(it => (it.first.line + 478, it.second.line + 478))
   expect totals(twice) == ["15,006 h", "10,912 h 15 min", "4,623 h 30 min", "998 h 15 min"]
+}
+
+type Few = Int where 0 <= it <= 2
+type Hours = Int where 0 <= it <= 6
+type Typo = in_arrived | in_left
+
+// A line of a generated sheet. There are few times and places, so that many lines share them.
+type Written {
+  is_noor: Bool,
+  at: Few,
+  is_further_along: Bool,
+  is_outer: Bool,
+  is_move: Bool,
+  loading_hours: Hours?,
+  stays_for: Hours?,
+  is_respelled: Bool,
+}
+
+fn Written.text(self, typo: Typo? = none) -> Text {
+  (name, position) =
+    (if @is_noor { "Noor" } else { "Dana" }, if @is_further_along { 20 } else { 10 })
+  arrived: Text = if typo == :in_arrived {
+    "soon"
+  } else if @is_respelled {
+    "1/1/1970 {@at}:00"
+  } else {
+    clock.iso(@at * 60)
+  }
+
+  left: Text = if typo == :in_left {
+    "soon"
+  } else {
+    @stays_for.map(it => clock.iso((@at + it) * 60)) else ""
+  }
+
+  start: Text = if @is_respelled {
+    "{name.upper_ascii()},{arrived},{position}.0"
+  } else {
+    "{name},{arrived},{position}"
+  }
+
+  rest: Text = if @is_move { "," } else { "30,{@loading_hours.map(it => "{it}") else ""}" }
+  "{start},{1 + Int(@is_outer)},{rest},{left}"
+}
+
+fn Written.ties_up_as(self, other: Written) -> Bool {
+  @is_noor == other.is_noor
+    and @at == other.at
+    and @is_further_along == other.is_further_along
+    and @is_outer == other.is_outer
+}
+
+fn read_sheet(lines: List<Text>, cut_off: Hours?, is_ticked: Bool) -> Logbook {
+  Logbook.read(
+    "Boat,Arrived,Position,Row,Length,Loading hours,Left\n{lines.join("\n")}",
+    cut_off: cut_off.map(it => it * 60),
+    is_blank_still_here: is_ticked,
+  )
+}
+
+test "a sheet reads as it would if she had blanked each old line by hand" (
+  drawn: List<(Written, Typo?)>,
+  cut_off: Hours?,
+  is_ticked: Bool,
+) {
+  var by_hand = List<Text>(), blanked = List<Int>()
+  for i, (line, typo) in drawn {
+    is_old = typo is none
+      and drawn[i + 1..].any(((lower, its_typo)) => its_typo is none and lower.ties_up_as(line))
+    by_hand.push(if is_old { "" } else { line.text(typo: typo) })
+    if is_old { blanked.push(i + 2) }
+  }
+
+  book = read_sheet(drawn.map(((line, typo)) => line.text(typo: typo)), cut_off, is_ticked)
+  expected = read_sheet(by_hand, cut_off, is_ticked)
+  expect book.replaced_lines == blanked and expected.replaced_lines == []
+  expect book.stays == expected.stays and book.later_lines() == expected.later_lines()
+  expect book.problems == expected.problems and book.doubts == expected.doubts
+}
+
+test "pasting a sheet's lines again beneath it changes no boat's hours" (
+  drawn: List<Written>,
+  cut_off: Hours?,
+  is_ticked: Bool,
+) {
+  lines = drawn.map(it => it.text())
+  once = read_sheet(lines, cut_off, is_ticked)
+  twice = read_sheet(lines + lines, cut_off, is_ticked)
+  expect twice.replaced_lines.size == once.replaced_lines.size + lines.size
+  expect flags(twice).size == flags(once).size
+
+  (before, after) = (once.season(), twice.season())
+  expect report.shares(after, after.dates)
+    == report.shares(before, before.dates)
+      .map(it => report.Share { ..it, stay: it.stay + lines.size })
 }
