@@ -8,7 +8,7 @@ import ../records/logbook { Logbook }
 import ../sample/sample
 import ../state/draft
 import ../state/wharf
-import ./unread { IgnoredColumns, LaterLines, MetreColumns }
+import ./unread { IgnoredColumns, LaterLines, MetreColumns, ReplacedLines }
 
 const most_problems_listed = 3
 
@@ -81,6 +81,7 @@ view Preview(book: Logbook) {
     } else if book.problems.is_empty() {
       <p class="muted">"There are no boats here yet."</p>
     }
+    <ReplacedLines count={book.replaced_lines.size}/>
     if draft.edited.is_blank_still_here and book.cut_off is none {
       <p class="muted">"The tick counts only with a time in “Records up to”."</p>
     }
@@ -135,6 +136,10 @@ view ColumnGuide() {
     </dd>
     <dt>"When she moves"</dt>
     <dd>"Add a line with just her name, the time, and her new position and row."</dd>
+    <dt>"Each day's page"</dt>
+    <dd>
+      "Paste it under the last, without its headings. If several of a boat's lines have the same Arrived, Position and Row, only the lowest is used, and the others are replaced. Its blank cells aren't filled in from them. A line that can't be read replaces nothing, and two boats in one place are still flagged."
+    </dd>
     <dt>"Records up to"</dt>
     <dd>
       "In mid-season, give a cut-off. Nothing from then on is drawn or counted. If a boat's last stay has no Left, she's still here if she has no loading times, only Loading from, or only Loading hours and never reaches row 1. She keeps her place, blocks as any boat does, and is listed under Still at the wharf. After 504 hours, that's flagged as a doubt."

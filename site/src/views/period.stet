@@ -8,7 +8,7 @@ import ../state/selection
 import ../state/viewport
 import ../state/wharf
 import ./flags { Caveat }
-import ./unread { IgnoredColumns, LaterLines, MetreColumns }
+import ./unread { IgnoredColumns, LaterLines, MetreColumns, ReplacedLines }
 
 pub view Period() {
   <section class="period" aria-label="The period">
@@ -26,6 +26,7 @@ pub view Period() {
     <Totals tally={report.total(wharf.current, selection.period)}/>
     <Caveat/>
     <LaterLines count={wharf.later_lines}/>
+    <ReplacedLines count={wharf.replaced_count}/>
     <IgnoredColumns headings={wharf.ignored_headings}/>
     <MetreColumns headings={wharf.metre_headings}/>
   </section>

@@ -1,5 +1,5 @@
-// Says which columns were ignored or taken to be metres, how many lines are past the cut-off, or
-// why a sheet wasn't read at all.
+// Says which columns were ignored or taken to be metres, how many lines were replaced or are past
+// the cut-off, or why a sheet wasn't read at all.
 import ../state/wharf
 
 pub view IgnoredColumns(headings: List<Text>) {
@@ -31,6 +31,14 @@ pub view LaterLines(count: Int) {
   }
 }
 
+pub view ReplacedLines(count: Int) {
+  if count > 0 {
+    <p class="replaced-lines">
+      "{count.with_noun("line was replaced by a lower one", "lines were replaced by lower ones")}."
+    </p>
+  }
+}
+
 // The dialog won't draw a sheet that's refused, but the browser may have one from an earlier visit.
 pub view Refusal() {
   <section class="panel refusal">
@@ -39,6 +47,7 @@ pub view Refusal() {
     for problem in wharf.problems {
       <p class="danger">"Line {problem.line}: {problem.message}"</p>
     }
+    <ReplacedLines count={wharf.replaced_count}/>
     <IgnoredColumns headings={wharf.ignored_headings}/>
     <MetreColumns headings={wharf.metre_headings}/>
     <p>"Your records are still saved. Choose Edit records to correct them."</p>
