@@ -67,7 +67,10 @@ fn lines_before(saved_line: Int) -> Int {
   was_at = saved_line - 1
   (saved, now) = (lines_of(wharf.own_records.text), @lines)
   matches = List.filled_by(now.size, i => i).filter(i => now[i] == saved.get(was_at))
-  matches.min_by(i => (i - was_at).abs()) else was_at
+
+  // Correcting a copy that a lower line replaces would change nothing.
+  replaced = if matches.size > 1 { @edited.read().replaced_lines } else { [] }
+  matches.min_by(i => (replaced.has(i + 1), (i - was_at).abs())) else was_at
 }
 
 // As in the field and the CSV reader, a lone CR ends a line too.

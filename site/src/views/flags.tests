@@ -65,6 +65,18 @@ test "a flag finds its line, after edits that haven't been drawn have moved it" 
   expect tab.value("Records") == edited.join("\n").replace("\n,", "\nZ,")
 }
 
+test "a flag finds its line, and not a replaced copy that her edits have moved nearer" {
+  stray = "\nMoti,2026-03-01 01:00,0,1"
+  tab = open_records(records + stray + stray)
+  tab.click("Edit records")
+  tab.type("Records", "")
+  tab.paste("Records", records + intruder + stray + stray)
+  tab.click("Close")
+  tab.click("Line 8")
+  tab.press("Z")
+  expect tab.value("Records") == records + intruder + stray + stray.replace("Moti", "ZMoti")
+}
+
 test "three boats in one place are three flags" {
   tab = open_records(records + intruder + intruder.replace("Fajr", "Moti"))
   expect tab.is_visible("3 flags") and tab.count(css("#flags li")) == 3
