@@ -26,6 +26,12 @@ pub type Logbook {
   claim are_told_apart(@stays)
   claim every stay in @stays { never_ends_if_open(stay) }
 
+  // A replaced line is in no stay, and has no doubt.
+  claim every stay in @stays {
+    every own in stay.moorings { not @replaced_lines.has(own.line) }
+  }
+  claim every doubt in @doubts { not @replaced_lines.has(doubt.line) }
+
   // Without a cut-off, no stay is open.
   claim if @cut_off is none {
     every stay in @stays { stay.departure != :still_here }
@@ -53,15 +59,12 @@ pub fn Logbook.read(text: Str, cut_off: Int? = none, is_blank_still_here: Bool =
   (stays, unused) = gather(kept, unread, opening_for(cut_off, is_blank_still_here))
   proof lines_tell_stays_apart(stays, unused, kept)
   problems = (unread + unused).sorted_by(it => it.line)
-  Logbook {
-    cut_off,
-    doubts: find_doubts(stays, kept, cut_off),
-    stays,
-    problems,
-    replaced_lines,
-    ignored_headings,
-    metre_headings,
+  doubts = find_doubts(stays, kept, cut_off)
+  prove every doubt in doubts {
+    any entry in kept { entry.line == doubt.line }
   }
+
+  Logbook { cut_off, doubts, stays, problems, replaced_lines, ignored_headings, metre_headings }
 }
 
 pub proof fn any_cut_off_reads_the_same_stays(text: Str, one: Int, another: Int, is_ticked: Bool) {
