@@ -53,6 +53,20 @@ test "three thousand stays on a long quay add up" {
     == ["45,000 h", "0 h", "15,000 h", "0 h", "60,000 h"]
 }
 
+test "three thousand stays that are each on ten days' pages add up to the same" {
+  set_time_limit(120s)
+  page = long_wharf().lines()[1..].join("\n")
+  tab = open_records(sample.headings + "\n{page}".repeat(10))
+  expect tab.texts(css(".totals dd:not(.share), .period p, .flag-link")) == [
+    "45,000 h",
+    "0 h",
+    "15,000 h",
+    "0 h",
+    "60,000 h",
+    "27,000 lines were replaced by lower ones.",
+  ]
+}
+
 test "berth numbers given as positions make a flood of flags, and the page still opens" {
   set_time_limit(120s)
   tab = open_records(long_wharf(metres_apart: 1))
