@@ -165,7 +165,7 @@ without a cut-off.
 - Lines that name different boats never replace each other. Both are kept, and clash as any two boats
   in one place do.
 - A replaced line isn't drawn or counted, has no flag or doubt, and isn't a later line. All the other
-  rules go as if it were a blank line.
+  rules go as if it were a blank line, even the one that goes by a line's place in the sheet.
 - If there are any, the dialog and the totals say how many lines were replaced, whatever their time.
   So does a saved sheet that can't be drawn. That's no flag, and doesn't stop you from drawing.
 - Your text stays just as you pasted it, and every line keeps its number.
@@ -225,8 +225,13 @@ These are proved, for calls that return. Nothing proves that a call never panics
 
 **From lines to stays**
 
-- Each line that was read becomes exactly one mooring, or is left out with a reason. A mooring has the
-  row, position and start that were read from its line (`records/logbook`).
+- Of the lines that were read, one is replaced just if a lower one has the same boat, Arrived, Position
+  and Row. The rest are kept unchanged and in order. Wherever a line ties a boat up, exactly one of her
+  lines for that time and place is kept, so one boat never replaces another. If the lines are all
+  repeated beneath themselves, the ones kept are the copies of those kept before (`records/replacing`).
+- Each line that's kept becomes exactly one mooring, or is left out with a reason. A mooring has the
+  row, position and start that were read from its line. A replaced line is in no stay, and has no doubt
+  (`records/logbook`).
 - Given the lines of one visit, a recorded departure stands, and only a blank one is open or is marked
   as an estimate. That starts from her earliest minute. Her length and her loading are as recorded, and she
   keeps each place until she ties up at the next. The visit is never refused if its lines agree, give
@@ -297,14 +302,17 @@ that an open stay isn't refused take her times to be before that too.
   finished stays, and the season isn't given them.
 - Reading the cut-off, refusing to draw for it, counting later lines, and which flags mention it.
 - That a sheet with no cut-off has the figures that it had before there were cut-offs.
+- That pasting a sheet's lines again changes no boat's hours, that a replaced line isn't also flagged as
+  left out, and that a sheet with no replaced lines has the figures and flags that it had before.
 - Saving the records and settings, undoing a change, and keeping edits that haven't been drawn.
 - The order of the clashes and of the names after "Boxed in by", and the moment that the page opens at.
 - All that the views do with those answers. That includes which period they ask about, picking the
-  worst stretch, "All boats' time", each stay's Total, the count of flags, the download, saying
-  "still here" in place of a departure, and all that's drawn.
+  worst stretch, "All boats' time", each stay's Total, the counts of flags and of replaced lines,
+  the download, saying "still here" in place of a departure, and all that's drawn.
 
 Generated visits are written as a sheet, in any order, and read back with their doubts. Generated
-sheets of quoted cells have to be refused at their first ditto mark, or lose no line. Generated
+sheets of quoted cells have to be refused at their first ditto mark, or lose no line. Generated sheets
+with repeated lines are compared with the same sheets once their old lines are blanked. Generated
 seasons, whole or cut and with open stays, are compared with a model that steps through them a minute
 at a time. Page tests compare the figures and drawings with two small wharves that were worked out by
 hand. Ctrl with the wheel isn't tested, because the test browser can't send it, but a pinch is, and
