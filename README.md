@@ -221,42 +221,45 @@ on the last minute before it.
 
 ## What's proved, and what's only tested
 
-These are proved, for calls that return. Nothing proves that a call never panics.
+The rules below are proved, though nothing proves that the page never stops with an error. A **mooring**
+is one boat in one place, until she moves or leaves. A **visit** is the lines about one stay: her arrival
+and any moves. A **spell** is an unbroken time in one category.
+
+**The proofs don't run all the way from your text to the screen.** Each step is proved right for what
+it's given. Reading the text, sorting its lines into visits, and passing each step's answer to the next
+are only tested. So it isn't proved that a good line is drawn, and not left out with a flag.
 
 **From lines to stays**
 
-- Of the lines that were read, one is replaced just if a lower one has the same boat, Arrived, Position
-  and Row. The rest are kept unchanged and in order. Wherever a line ties a boat up, exactly one of her
-  lines for that time and place is kept, so one boat never replaces another. If the lines are all
-  repeated beneath themselves, the ones kept are the copies of those kept before (`records/replacing`).
-- Each line that's kept becomes exactly one mooring, or is left out with a reason. A mooring has the
-  row, position and start that were read from its line. A replaced line is in no stay, and has no doubt
+- A line that was read is replaced if, and only if, a lower one has the same boat, Arrived, Position
+  and Row. The rest are kept, unchanged and in order. So each boat keeps exactly one line for each time
+  and place, and one boat never replaces another. If all the lines are pasted again beneath themselves,
+  it's the copies of the same lines that are kept (`records/replacing`).
+- Each line that's kept either becomes one mooring, with that line's row, position and time, or is left
+  out with a reason. A replaced line is in no stay, and has no doubt (`records/logbook`).
+- A visit's stay has her length and her loading as recorded, and she keeps each place until she ties up
+  at the next. A recorded departure stands. Only a blank one is open or estimated, and an estimate starts
+  from her earliest minute (`records/visit`).
+- A visit is accepted if its lines agree, have their times in order, and give her length and either her
+  loading or just a departure. An open stay needs neither of those last two (`records/visit`).
+- With a cut-off, her last stay is open in just the four cases above. It then never ends, and an
+  unfinished loading runs on from her Loading from, or else never starts (`records/visit`).
+- Without a cut-off, no stay is open. Which stays are open doesn't depend on when the cut-off is
   (`records/logbook`).
-- Given the lines of one visit, a recorded departure stands, and only a blank one is open or is marked
-  as an estimate. That starts from her earliest minute. Her length and her loading are as recorded, and she
-  keeps each place until she ties up at the next. The visit is never refused if its lines agree, give
-  her length and either her loading or just a departure, and have their times in order
-  (`records/visit`).
-- Given whether it's her last visit, and the settings, a stay is open in just the four cases above. It
-  then never ends, and an unfinished loading runs on from her Loading from, or else never starts. It's
-  never refused if its lines agree and are in order (`records/visit`). Without a cut-off no stay is
-  open, and with one, the stays that are read don't depend on when it is (`records/logbook`).
-- In every stay, her moorings cover the stay exactly, each for a minute or more, and her loading lies
-  within it (`rules/stay`).
+- Her moorings cover her stay exactly, each for a minute or more, and her loading lies within it
+  (`rules/stay`).
 - Headings are accepted only if one was understood as a loading column (`records/entries`).
-- Given the stays and their lines, each doubt that the three rules above call for is listed once, and
-  no other is. A period counts just those whose stays have a minute in it (`records/doubts`).
+- Each doubt that the three rules above call for is listed once, and no other is. A period counts just
+  those whose stays have a minute in it (`records/doubts`).
 
-**The season that the page builds** (`rules/season`)
+**The season** (`rules/season`)
 
 - An estimated departure is the first one that the rule above allows. Estimating changes no recorded
-  time, row or position. Two moorings clash afterwards exactly if they would with each such boat
-  leaving at her earliest minute.
-- Each stay is judged against the whole wharf, after those estimates. Each of its minutes is in exactly
-  one spell, whose category is the one in the table above. So a boat is boxed in when, and only when,
-  she's ready and an outer boat overlaps her.
-- In each minute, every boat that's in her way is blamed once, and no other is. The names for "Boxed in
-  by" are just those boats, each once (`rules/timeline`).
+  time, row or position. The clashes are the same as if each such boat left at her earliest minute.
+- Each minute of a stay is in exactly one category, which is the one in the table above. So a boat is
+  boxed in when, and only when, she's ready and an outer boat overlaps her.
+- In each minute, every stay that's in her way is blamed once, and no other is. "Boxed in by" names just
+  those boats, each once (`rules/timeline`).
 - Every pair of moorings that puts two boats in one place, or one boat in two, is listed as a clash,
   once. Nothing else is, and no line clashes with itself.
 - In any minute, the chart and the view from above are given each boat that's there, once for each
@@ -264,42 +267,42 @@ These are proved, for calls that return. Nothing proves that a call never panics
 
 **A season with a cut-off** (`rules/season`, `rules/cut`)
 
-- It has each stay of the whole season that began before the cut-off, and no other, with only its
-  minutes from then on removed. She's marked as still here, and not as a recorded or an estimated
-  departure, just if her stay went on past it.
+- It has each stay that began before the cut-off, and no other, with only its minutes from then on
+  removed. She's marked as still here if, and only if, her stay went on past it.
 - No stay, mooring or clash has a minute from the cut-off on, and the season's dates end there. What's
-  said above of spells, blame and clashes holds of what's left, and so do the figures below.
-- In any minute before the cut-off, each boat has the place, category and blockers that she has in the
-  whole season, and so with any later cut-off.
-- The list has each stay that's still here once, and no other, in the order given above. Each has her
-  place, category and blockers in the last minute, and the whole of her unbroken time in that category
+  said above of categories, blame and clashes holds of what's left, and so do the figures below.
+- Cutting the stays, or moving the cut-off later, changes no boat's place, category or blockers before
+  it. That's for the same text and tick. Pasting more lines can change earlier hours, and so can
+  clearing the cut-off, since no stay is then open.
+- "Still at the wharf" has each stay that's still here once, and no other, in the order given above. Each
+  has her place, category and blockers in the last minute, and the whole of her last spell
   (`rules/roll_call`).
 
 **The figures for any period** (`rules/report`)
 
 - Each stay's figures equal a count of its minutes, one by one, and the totals are their sum.
-- Held others has one minute for each minute and each stay that she was in the way of.
+- Her "Held others" is the minutes that each other stay spent boxed in behind her, added up.
 - Each stretch of quay has the minutes of the boats whose middles lay in it, and the stretches add up
   to the total.
 - Each delay is a whole spell, cut only by the period. They're longest first, and add up to the total.
-  One is marked for "so far" just if she's still here and it runs to the end of her stay.
+  One is marked for "so far" if, and only if, she's still here and it runs to the cut-off.
 
-A view that's fitted to the season or the quay is also proved to stay inside it (`drawing/axis`).
+Fitting the chart's view to the season or the quay is also proved to keep it inside them (`drawing/axis`).
 
-**Two things are checked on every call,** and not proved. The CSV reader has to give each row a later
-line number than the one before, which the proofs rely on to tell stays and lines apart. And the
-cut-off has to be before the minute that stands for "never", which is two million years off. The proofs
-that an open stay isn't refused take her times to be before that too.
+**Two things are checked on every call,** and not proved. Each row of the text has to get a later line
+number than the one before, since the proofs tell lines and stays apart by those numbers. And the cut-off
+has to be before the minute that stands for "never", which is two million years off. The proof that an
+open stay is accepted takes her times to be before that too.
 
 **The rest is only tested:**
 
-- Reading the text: splitting it into lines and cells, finding ditto marks, its times, numbers and
-  limits, understanding headings, accepting a sheet that has the right ones, and naming those that
-  are ignored or read as metres.
-- Deciding which names are one boat, which lines make one visit and which visit is her last, and then
-  handing the settings on to that visit, the stays to the season, and the doubts and the lines that
-  were left out to the flags. No claim says that a doubt changes no figure. Doubts are found from the
-  finished stays, and the season isn't given them.
+- Reading the text: splitting it into lines and cells without losing one, finding ditto marks, its
+  times, numbers and limits, understanding headings, accepting a sheet that has the right ones, and
+  naming those that are ignored or read as metres.
+- Deciding which names are one boat, which lines make one visit, which moves go with an arrival that
+  can't be read, and which visit is her last.
+- That a doubt changes no figure. Doubts are found from the finished stays, and the season isn't given
+  them.
 - Reading the cut-off, refusing to draw for it, counting later lines, and which flags mention it.
 - That a sheet with no cut-off has the figures that it had before there were cut-offs.
 - That pasting a sheet's lines again changes no boat's hours, that a replaced line isn't also flagged as
