@@ -78,3 +78,92 @@ These keep to README.md, but could hurt. The first six give no flag.
 - Two tabs, drawing twice, Undo, forgetting the records, and reloading.
 - 30,000 lines, which open in 3 s and take 1 to 2 s for each key typed in the dialog. At 3,000 lines, a
   key takes a quarter of a second. 3,000 open stays with 76,298 flags took 13 s to draw, on a busy machine.
+
+## 8 January 2027, second review, at c43c939
+
+This looked where the review above didn't: files, the keyboard, the chart and the other views. Three
+more bugs were found, all seen in the built page, in Chromium. The code hasn't changed, so the bug
+above is still there. Below, "the small sheet" is this one, whose totals are 42 h working, 24 h waiting,
+23 h boxed in and 5 h idle.
+
+```csv
+Boat,Arrived,Position,Row,Length,Loading from,Loading to,Left
+Amal,2025-11-03 06:00,10,1,30,2025-11-03 08:00,2025-11-04 08:00,2025-11-05 09:00
+Bahar,2025-11-03 12:00,15,2,30,2025-11-04 12:00,2025-11-05 06:00,2025-11-05 07:00
+```
+
+### Bug 1: of several files dropped together, all but the last are ignored without a word
+
+Save the small sheet as two CSV files, each with the headings and one boat, as two pages of the book
+would be. Drop both at once on the dialog's text, Amal's first, and draw.
+
+**The right answer** is either both boats, with 23 h boxed in, or a message that only one file can be
+opened. The page names every other line or headed column that it doesn't use.
+
+**The page** takes the drop, reads only Bahar's file, and gives no notice or flag. The totals are 18 h,
+24 h, 0 h and 1 h, and Flagged records says "Every line was read". In the other order, it's Bahar who's
+lost. The only sign is that her line isn't in the dialog's text.
+
+### Bug 2: an arrival with Boat blank leaves its move behind, which stretches her earlier stay
+
+In the small sheet, blank Amal's Left, and add these as lines 4 to 6. Line 4 is Amal's return, with her
+name left off.
+
+```csv
+,2025-11-09 06:00,100,2,30,,,2025-11-11 06:00
+Amal,2025-11-10 06:00,100,1
+Carim,2025-11-06 06:00,15,2,30,,,2025-11-09 06:00
+```
+
+**The right answer** leaves out lines 4 and 5, with totals of 42 h, 96 h, 23 h and 3 h. README.md says
+that an arrival that can't be read takes its moves with it, and that they're found by its time. That's
+the answer if line 4 has her name and `two` for its Row. If the page can't tell whose line 4 is, line 5
+at least needs a doubt.
+
+**The page** flags only line 4, and joins line 5 to the stay that would have ended on 5 Nov. Amal stays
+five days longer, and Carim, who never met her, is charged with boxing her in for 72 h. The totals are
+42 h, 96 h, 95 h and 50 h 1 min. Nothing points at line 5, or at either boat.
+
+### Bug 3: records can't be drawn by keyboard alone
+
+Tab to "Paste records", press Enter, and paste the small sheet. Then try to reach "Draw the season".
+
+**The right answer** is that some key moves on from the text to the settings and buttons. The rest of
+the page is made to work by keyboard, and `stet doc code_view.CodeField` says that Tab moves the focus
+after Escape.
+
+**The page** keeps the focus in the text. Tab adds two spaces to her records, and Shift+Tab doesn't
+move it either. Escape closes the dialog, and reopening it puts the focus back in the text, with Tab
+as before. Ctrl+Enter does nothing. So it takes a pointer to draw, set a cut-off or choose a file.
+
+### For the owner to decide
+
+These keep to README.md, but could hurt. None gives a flag. The totals are the small sheet's.
+
+1. **A slip of a month in a recorded Left is believed.** With Bahar's Left as 2025-12-05 and Amal's
+   blank, 23 h boxed in becomes 743 h. Only an open stay is doubted for being long.
+2. **A column with a blank heading is ignored and isn't named,** even if it's full. Without the heading
+   Left, both departures become estimates, and Amal is boxed in for 22 h.
+3. **Only Position and Length are checked for another unit.** Under `Loading hours (أيام)`, which says
+   days, 2 is read as 2 h.
+4. **A dot for thousands is read as a decimal point.** With Amal at `1.200` and Bahar at `1205`, Amal is
+   put at 1.2 m, and is never boxed in. `1,200` is flagged.
+5. **A curly ditto mark under Boat makes a boat called `”`,** if its line has a Length.
+6. **A period's download doesn't say that it's of a period.** From 5 Nov, Amal's row has 3 Nov 06:00 to
+   5 Nov 09:00 beside a Total of 9.00 h. The file is still called stays.csv.
+7. **The totals ignore the quay slider and "Row 2 only",** and don't say so.
+
+### What else was tried, and held
+
+- 200 random seasons across New Year, with moves, cut-offs, open stays and periods, against a separate
+  model. It matched the chart's bands, the view from above, the stay's card, the five longest delays,
+  "so far", the worst stretch of quay, and "Still at the wharf".
+- About 3,000 random clicks, drags, keys, pinches and redraws, on sheets with 20 rows, 500 m boats and
+  mistyped years. The page never stopped with an error.
+- Pasting cells with a picture of them also on the clipboard, as a spreadsheet can put there.
+- Files with a byte-order mark and CRLF, in UTF-16, empty, or cut short in a line, and pasting the
+  page's own download. A cut inside a line was flagged, but one just before a Left only makes an estimate.
+- Typing a period key by key, Play to the end, and "Restore them" together with Undo.
+- Sorting the table by each column both ways, and searching for Arabic, accented and oddly spaced names.
+- Scrolling through 240 stays and 340 flags at a desk's width and a phone's. Every row could be reached,
+  and every row is drawn for printing.
