@@ -39,6 +39,13 @@ pub const two_pages = """
   Bahar,2025-11-03 12:00,15,2,30,2025-11-04 12:00,2025-11-05 06:00,2025-11-05 07:00
   """
 
+// The same two boats, on one page. The totals are 42 h working, 24 h waiting, 23 h boxed in and 5 h
+// idle.
+pub const headings = "Boat,Arrived,Position,Row,Length,Loading from,Loading to,Left"
+pub const amal = "Amal,2025-11-03 06:00,10,1,30,2025-11-03 08:00,2025-11-04 08:00,2025-11-05 09:00"
+pub const bahar = "Bahar,2025-11-03 12:00,15,2,30,2025-11-04 12:00,2025-11-05 06:00,2025-11-05 07:00"
+pub const one_page = "{headings}\n{amal}\n{bahar}"
+
 pub fn open_records(text: Str) -> BrowserTab {
   tab = open_blank_tab()
   tab.store(:local, "wharf", "\{\"own_records\":{json.encode(text)},\"shows_sample\":false}")
