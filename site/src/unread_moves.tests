@@ -1,5 +1,6 @@
 // Sheets with a move that can't be read, from their text to their figures.
 import ./open_stays { flags, listed, read_up_to, totals }
+import ./records/clock
 import ./records/logbook { Logbook }
 import ./small_wharf { amal, headings }
 
@@ -50,4 +51,85 @@ test "a line with anything in Length still takes its moves with it" {
     """)
   expect flags(book) == ["left out 3", "left out 4"]
   expect totals(book) == ["24 h", "0 h", "0 h", "2 h"]
+}
+
+type Hour = Int where 0 <= it <= 5
+type CellNumber = Int where 1 <= it <= 8
+
+// How a line is spoiled. A jotted one has her name and time, with something else between them.
+type Typo = in_cell(CellNumber) | no_name | no_time | extra_cell | jotted(Separator)
+
+table Separator | text: Str {
+  comma         | ","
+  tab           | "\t"
+  semicolon     | ";"
+}
+
+// A line of a generated sheet. There are few boats and times, so that most lines meet others.
+type Written {
+  is_noor: Bool,
+  at: Hour,
+  is_outer: Bool,
+  is_move: Bool,
+  gives_from: Bool,
+  gives_to: Bool,
+  gives_hours: Bool,
+  gives_left: Bool,
+  typo: Typo?,
+}
+
+fn Written.text(self, separator: Separator) -> Text {
+  var cells: List<Text> = [
+    if @is_noor { "Noor" } else { "Dana" },
+    clock.iso(@at * 60),
+    "10",
+    if @is_outer { "2" } else { "1" },
+    if @is_move { " " } else { "30" },
+    if @gives_from { clock.iso(6 * 60) } else { "" },
+    if @gives_to { clock.iso(7 * 60) } else { "" },
+    if @gives_hours { "1" } else { "" },
+    if @gives_left { clock.iso(8 * 60) } else { "" },
+    if separator == :comma { "Rice; tea" } else { "Rice, tea" },
+  ]
+
+  match @typo {
+    some(:no_name) => cells[0] = ""
+    some(:in_cell(4)) if @is_move => cells[2] = "tbc"
+    some(:in_cell(at)) => cells[at] = "tbc"
+    some(:no_time) => cells[1] = ""
+    some(:extra_cell) => cells.push("tbc")
+    some(:jotted(between)) => return cells[..2].join(between.text)
+    none => {}
+  }
+
+  cells.join(separator.text)
+}
+
+fn Written.is_unread_move(self) -> Bool { @typo is some(typo) and (@is_move or typo is :jotted(_)) }
+
+fn read_sheet(lines: List<Text>, separator: Separator, cut_off: Hour?, is_ticked: Bool) -> Logbook {
+  top = "Boat,Arrived,Position,Row,Length,Loading from,Loading to,Loading hours,Left,Cargo"
+  Logbook.read(
+    "{top.replace(",", separator.text)}\n{lines.join("\n")}",
+    cut_off: cut_off.map(it => it * 120),
+    is_blank_still_here: is_ticked,
+  )
+}
+
+test "a sheet reads as it would if she had blanked each move that can't be read" (
+  drawn: List<Written>,
+  separator: Separator,
+  cut_off: Hour?,
+  is_ticked: Bool,
+) {
+  as_typed = drawn.map(it => it.text(separator))
+  blanked = drawn.map(it => if it.is_unread_move() { "" } else { it.text(separator) })
+  book = read_sheet(as_typed, separator, cut_off, is_ticked)
+  expected = read_sheet(blanked, separator, cut_off, is_ticked)
+
+  moves = List.filled_by(drawn.size, i => i + 2).filter(line => drawn[line - 2].is_unread_move())
+  expect book.problems.map(it => it.line).filter(line => moves.has(line)) == moves
+  expect book.problems.filter(it => not moves.has(it.line)) == expected.problems
+  expect book.stays == expected.stays and book.doubts == expected.doubts
+  expect book.replaced_lines == expected.replaced_lines
 }
