@@ -47,7 +47,8 @@ Position is the metres from the start of the quay to the boat's nearer end, and 
 quay. A line with no length is a move, and so is one that starts in the minute that her last line
 ends. Columns can be in any order. A Loading hours column can stand in for a blank end of the
 loading, and with no start given, she starts when she reaches row 1. Dates with slashes have the day
-first. Seconds are dropped, and there are no time zones.
+first. Seconds are dropped, and there are no time zones. Cells are separated as the headings are, by
+commas, tabs, semicolons or bars.
 
 A sheet is refused unless it has headings that are understood as Boat, Arrived, Position, Row, Length,
 and at least one of Loading from, Loading to and Loading hours. A heading that isn't understood is

@@ -47,7 +47,7 @@ pub fn read_entries(text: Str, edit problems: List<Problem>) -> List<Entry> {
   claim if succeeds { result.all_distinct(entry => entry.line) }
 
   // What's above a ditto mark is still split, so that the sheet is refused at its first fault.
-  separator = csv.guess_separator(text)
+  (separator, _) = split_headings(text)
   ditto = find_ditto(text, separator)
   above = text[..ditto else text.size]
   rows = read_rows(above, separator) catch csv.ParseError(error) {
@@ -77,9 +77,24 @@ pub fn read_entries(text: Str, edit problems: List<Problem>) -> List<Entry> {
 
 // The headings, as they were typed. Nothing below them is read, so they're found even in a sheet
 // that's refused.
-pub fn typed_headings(text: Str) -> List<Text> {
+pub fn typed_headings(text: Str) -> List<Text> { split_headings(text).1 }
+
+// Returns the sheet's separator, and its headings. The guess goes by the lines below them too, and
+// a bad line can sway it, so it gives way to a separator that makes sense of the headings.
+fn split_headings(text: Str) -> (csv.Separator, List<Text>) {
+  guess = csv.guess_separator(text)
+  for separator in [guess, ',', '\t', ';', '|'] {
+    headings = first_row(text, separator)
+    _ = read_headings(1, headings) catch _ { continue }
+    return (separator, headings)
+  }
+
+  (guess, first_row(text, guess))
+}
+
+fn first_row(text: Str, separator: csv.Separator) -> List<Text> {
   // If the first line can't be split, there are no headings, and read_entries says why.
-  rows = read_rows(text, csv.guess_separator(text), most: 1) catch _ { return [] }
+  rows = read_rows(text, separator, most: 1) catch _ { return [] }
   rows.first()?.1 else []
 }
 
