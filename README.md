@@ -98,9 +98,13 @@ Every minute of a stay falls in exactly one category:
 
 Records that put two boats in one place are flagged, and are drawn and counted just as they were
 written. So are those that put one boat in two places. A line that can't be used is left out and
-flagged, so it blocks nobody. A period's totals say when either has happened. An arrival that
-can't be read takes its moves with it. They're found by its time, or if that can't be read either, by
-its place in the sheet.
+flagged, so it blocks nobody. A period's totals say when either has happened.
+
+**A line that can't be read** is a move if its Length is blank, whatever else it holds. It's flagged,
+and all else goes as if it weren't there, so she keeps her earlier place. With anything in Length it's
+an arrival, and takes its moves with it. They're found by its time, or if that can't be read either,
+by its place in the sheet. A ditto mark or a broken quote is another matter, on any line, since the
+text then can't be split into lines.
 
 **A doubt** is a flag on a line that the records can't settle. The line is kept, and is drawn and
 counted as any other. The dialog shows each doubt before you draw, and a period's totals say how many
@@ -302,6 +306,7 @@ open stay is accepted takes her times to be before that too.
   naming those that are ignored or read as metres.
 - Deciding which names are one boat, which lines make one visit, which moves go with an arrival that
   can't be read, and which visit is her last.
+- That a move that can't be read changes nothing about any other line.
 - That a doubt changes no figure. Doubts are found from the finished stays, and the season isn't given
   them.
 - Reading the cut-off, refusing to draw for it, counting later lines, and which flags mention it.
@@ -316,11 +321,11 @@ open stay is accepted takes her times to be before that too.
 
 Generated visits are written as a sheet, in any order, and read back with their doubts. Generated
 sheets of quoted cells have to be refused at their first ditto mark, or lose no line. Generated sheets
-with repeated lines are compared with the same sheets once their old lines are blanked. Generated
-seasons, whole or cut and with open stays, are compared with a model that steps through them a minute
-at a time. Page tests compare the figures and drawings with two small wharves that were worked out by
-hand. Ctrl with the wheel isn't tested, because the test browser can't send it, but a pinch is, and
-they share their zooming code.
+with repeated lines, or with moves that can't be read, are compared with the same sheets once those
+lines are blanked. Generated seasons, whole or cut and with open stays, are compared with a model that
+steps through them a minute at a time. Page tests compare the figures and drawings with two small
+wharves that were worked out by hand. Ctrl with the wheel isn't tested, because the test browser can't
+send it, but a pinch is, and they share their zooming code.
 
 ## The code
 

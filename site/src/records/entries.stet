@@ -37,7 +37,8 @@ pub data Problem {
   key line: Int,
   boat: Text = "",
   message: Text,
-  // These are what can still be made out of a line that couldn't be read.
+  // These are what can still be made out of a line that couldn't be read. With Length blank it's a
+  // move, whatever else it holds.
   may_be_arrival: Bool = false,
   at: Int? = none,
 }
@@ -240,13 +241,11 @@ fn Line.optional(self, column: Column) -> Int? {
 }
 
 fn Line.problem(self, message: Str) -> Problem {
-  is_bare_move =
-    Column.all.all(it => it is :boat | :arrived | :position | :row or @cell(it).is_empty())
   Problem {
     line: @number,
     boat: @as_typed(:boat),
     message,
-    may_be_arrival: not is_bare_move,
+    may_be_arrival: not @cell(:length).is_empty(),
     at: parse(:arrived, @cell(:arrived)),
   }
 }
