@@ -1,6 +1,6 @@
 // Lines that are kept, though the records can't settle what they mean.
 import test_tabs { BrowserTab, css }
-import ./small_wharf { open_records, paste_records }
+import ./small_wharf { nameless_return, open_records, paste_records }
 
 with test_tabs
 
@@ -149,4 +149,24 @@ test "there's no flag on hours that disagree with both ends, or on leaving while
     """)
   expect totals(tab)[0] == "72 h" and totals(tab)[2] == "22 h"
   expect tab.count(css(".flag-link, .caveat")) == 0
+}
+
+const may_have_returned = "Line 4 has Boat blank, and may be her return before this move. She was taken to have stayed. Fill in the name on that line."
+
+test "a move after a nameless arrival is counted as a move, with a doubt that names that line" {
+  set_time_limit(120s)
+  tab = paste_records(nameless_return)
+  expect tab.texts(css(".doubts p")) == ["Line 5 (Amal): {may_have_returned}"]
+
+  tab.click("Draw the season")
+  expect totals(tab)[..4] == ["42 h", "96 h", "95 h", "50 h 1 min"]
+  expect tab.texts(css(".flag-link, .caveat, #flags li :is(b, span)")) == [
+    "2 flags",
+    "This includes 1 doubt, counted as recorded.",
+    "This leaves out 1 line that couldn't be used.",
+    "Line 4 was left out",
+    "Boat is blank.",
+    "Line 5 is kept, but in doubt (Amal)",
+    may_have_returned,
+  ]
 }

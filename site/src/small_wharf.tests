@@ -46,6 +46,14 @@ pub const amal = "Amal,2025-11-03 06:00,10,1,30,2025-11-03 08:00,2025-11-04 08:0
 pub const bahar = "Bahar,2025-11-03 12:00,15,2,30,2025-11-04 12:00,2025-11-05 06:00,2025-11-05 07:00"
 pub const one_page = "{headings}\n{amal}\n{bahar}"
 
+// Amal comes back on line 4, with her name left off. Carim was there while she was away.
+pub const nameless_return = """
+  {one_page.replace("2025-11-05 09:00", "")}
+  ,2025-11-09 06:00,100,2,30,,,2025-11-11 06:00
+  Amal,2025-11-10 06:00,100,1
+  Carim,2025-11-06 06:00,15,2,30,,,2025-11-09 06:00
+  """
+
 pub fn open_records(text: Str) -> BrowserTab {
   tab = open_blank_tab()
   tab.store(:local, "wharf", "\{\"own_records\":{json.encode(text)},\"shows_sample\":false}")
