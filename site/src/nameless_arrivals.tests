@@ -1,5 +1,6 @@
 // Sheets with an arrival whose Boat is blank, from their text to their figures.
 import ./open_stays { flags, read_up_to, totals }
+import ./records/clock
 import ./records/logbook { Logbook }
 import ./small_wharf { headings, nameless_return }
 
@@ -78,4 +79,64 @@ test "a move has one such doubt, which names the first line in the sheet, and he
 test "a move can have that doubt and the one for 168 hours" {
   book = Logbook.read(nameless_return.replace("Amal,2025-11-10", "Amal,2025-11-20"))
   expect flags(book) == ["left out 4", "stayed 5", "nameless 4 before 5"]
+}
+
+type Small = Int where 0 <= it <= 5
+
+// One line of a visit, which comes `wait` minutes after her last one, or after her loading. Lines
+// are put in the sheet in order of `rank`.
+type Stop { wait: Small, rank: Small }
+type Moves = List<Stop> where it.size <= 3
+type Slip = no_name | no_row | neither
+
+type Visit {
+  is_noor: Bool,
+  arrival: Stop,
+  loading_minutes: Small,
+  moves: Moves,
+  is_recorded: Bool,
+  slip: Slip?,
+}
+
+test "whatever arrivals are lost, no stay runs on into another visit without a doubt on that move" (
+  visits: List<Visit>,
+) {
+  // Each line has its rank, its text and the number of its visit.
+  var lines = List<(Small, Text, Int)>(), clocks = [0, 0]
+  for number, made in visits {
+    boat = if made.is_noor { "Noor" } else { "Dana" }
+    arrives = clocks[Int(made.is_noor)] + made.arrival.wait + 1
+    ready = arrives + made.loading_minutes
+    var now = arrives
+    for stop in made.moves {
+      now += stop.wait + 1
+      lines.push((stop.rank, "{boat},{clock.iso(now)},10,1", number))
+    }
+
+    gone = max(ready, now + 1)
+    clocks[Int(made.is_noor)] = if made.is_recorded { gone } else { max(ready, now) }
+
+    name = if made.slip is some(:no_name | :neither) { "" } else { boat }
+    row = if made.slip is some(:no_row | :neither) { "" } else { "1" }
+    left: Text = if made.is_recorded { clock.iso(gone) } else { "" }
+    loading = "{clock.iso(arrives)},{clock.iso(ready)}"
+    lines.push(
+      (made.arrival.rank, "{name},{clock.iso(arrives)},10,{row},30,{loading},{left}", number)
+    )
+  }
+
+  lines.sort_by(it => it.0)
+  book = Logbook.read("{headings}\n{lines.map(it => it.1).join("\n")}")
+  for stay in book.stays {
+    for i in 1..stay.moorings.size {
+      (previous, move) = (stay.moorings[i - 1].line, stay.moorings[i].line)
+      if lines[previous - 2].2 != lines[move - 2].2 {
+        expect book.doubts.any(it => it.line == move)
+      }
+    }
+  }
+
+  // The doubts that nameless lines cause change no stay.
+  named = lines.map(it => if it.1.starts_with(",") { "" } else { it.1 })
+  expect book.stays == Logbook.read("{headings}\n{named.join("\n")}").stays
 }
