@@ -102,9 +102,9 @@ flagged, so it blocks nobody. A period's totals say when either has happened.
 
 **A line that can't be read** is a move if its Length is blank, whatever else it holds. It's flagged,
 and all else goes as if it weren't there, so she keeps her earlier place. With anything in Length it's
-an arrival, and takes its moves with it. They're found by its time, or if that can't be read either,
-by its place in the sheet. A ditto mark or a broken quote is another matter, on any line, since the
-text then can't be split into lines.
+an arrival, and takes its moves with it, unless Boat is blank. They're found by its time, or if that
+can't be read either, by its place in the sheet. A ditto mark or a broken quote refuses the whole sheet,
+even on a move, since the text then can't be split into lines.
 
 **A doubt** is a flag on a line that the records can't settle. The line is kept, and is drawn and
 counted as any other. The dialog shows each doubt before you draw, and a period's totals say how many
@@ -114,6 +114,12 @@ are on stays that have a minute in it. A line can have several kinds, and one th
   end of her loading and her previous arrival or move. She's taken to have stayed, since a return needs
   a Length. There's no doubt if a line that's earlier in time, in that stay, has a Left at or after the
   move. Nor is there if she has no loading times, since her loading then never ends.
+- **A move may follow a nameless return** if its Length is blank, and some line has Boat blank, anything
+  in Length, and an Arrived that's later than both the end of her loading and her previous arrival or
+  move, and no later than this move. The page can't know whose line that is, so she's taken to have
+  stayed. The same two exceptions apply. The move gets one such doubt, which names the first such line
+  in the sheet. A nameless line whose Arrived can't be read causes no doubt, so a move after it can
+  still stretch her earlier stay unflagged.
 - **A loading may be a second one** if its line gives Loading hours and neither end, and a line that's
   earlier in time, in that stay, gives Loading hours too. The hours are counted once, since a new visit
   has to start at least a minute after her last one ends.
@@ -254,8 +260,9 @@ are only tested. So it isn't proved that a good line is drawn, and not left out 
 - Her moorings cover her stay exactly, each for a minute or more, and her loading lies within it
   (`rules/stay`).
 - Headings are accepted only if one was understood as a loading column (`records/entries`).
-- Each doubt that the three rules above call for is listed once, and no other is. A period counts just
-  those whose stays have a minute in it (`records/doubts`).
+- Each doubt that the four rules above call for is listed once, and no other is. That's given the
+  nameless arrivals, and finding those is only tested. A period counts just the doubts whose stays have
+  a minute in it (`records/doubts`).
 
 **The season** (`rules/season`)
 
@@ -319,7 +326,8 @@ open stay is accepted takes her times to be before that too.
   worst stretch, "All boats' time", each stay's Total, the counts of flags and of replaced lines,
   the download, saying "still here" in place of a departure, and all that's drawn.
 
-Generated visits are written as a sheet, in any order, and read back with their doubts. Generated
+Generated visits are written as a sheet, in any order, and read back with their doubts. When names are
+left off their arrivals, no stay may run on into the next visit without a doubt. Generated
 sheets of quoted cells have to be refused at their first ditto mark, or lose no line. Generated sheets
 with repeated lines, or with moves that can't be read, are compared with the same sheets once those
 lines are blanked. Generated seasons, whole or cut and with open stays, are compared with a model that

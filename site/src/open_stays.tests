@@ -31,7 +31,12 @@ pub fn listed(book: Logbook) -> List<Text> {
 
 pub fn flags(book: Logbook) -> List<Text> {
   book.problems.map(it => "left out {it.line}")
-    + book.doubts.map(it => "{it.guess.name} {it.line}")
+    + book.doubts.map(it => match it.guess {
+      :stayed => "stayed {it.line}"
+      :not_back_on(line) => "nameless {line} before {it.line}"
+      :loaded_once => "loaded_once {it.line}"
+      :still_here => "still_here {it.line}"
+    })
     + book.season().clashes.map(it => "clash {it.first.line} {it.second.line}")
 }
 

@@ -43,7 +43,10 @@ pub const two_pages = """
 // idle.
 pub const headings = "Boat,Arrived,Position,Row,Length,Loading from,Loading to,Left"
 pub const amal = "Amal,2025-11-03 06:00,10,1,30,2025-11-03 08:00,2025-11-04 08:00,2025-11-05 09:00"
-pub const bahar = "Bahar,2025-11-03 12:00,15,2,30,2025-11-04 12:00,2025-11-05 06:00,2025-11-05 07:00"
+
+pub const bahar =
+  "Bahar,2025-11-03 12:00,15,2,30,2025-11-04 12:00,2025-11-05 06:00,2025-11-05 07:00"
+
 pub const one_page = "{headings}\n{amal}\n{bahar}"
 
 // Amal comes back on line 4, with her name left off. Carim was there while she was away.

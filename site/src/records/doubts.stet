@@ -3,31 +3,52 @@ import ../rules/season { Season }
 import ../rules/span { Span }
 import ../rules/stay { Stay, StayId }
 import ../rules/units { hour }
-import ./entries { Entry }
+import ./entries { Entry, Problem, as_shown }
 
 part proofs/doubts
 
 const longest_silence = 168 * hour
 const longest_open_stay = 504 * hour
 
-pub table Guess | message: Str {
-  stayed        | "This move is more than {longest_silence / hour} hours after her loading and her previous arrival or move. She was taken to have stayed. A return needs a Length."
-  loaded_once   | "An earlier line of this stay gives Loading hours too. The hours were counted once. A new visit has to start at least a minute later."
-  still_here    | "She arrived more than {longest_open_stay / hour} hours before the cut-off, and has no departure. She was taken to be still here. If she has gone, fill in Left."
+// `not_back_on` has the number of a nameless line, which may be her return.
+pub type Guess = stayed | not_back_on(line: Int) | loaded_once | still_here
+
+pub fn Guess.message(self) -> Text {
+  match self {
+    :stayed => "This move is more than {longest_silence / hour} hours after her loading and her previous arrival or move. She was taken to have stayed. A return needs a Length."
+    :not_back_on(line) => "Line {line} has Boat blank, and may be her return before this move. She was taken to have stayed. Fill in the name on that line."
+    :loaded_once => "An earlier line of this stay gives Loading hours too. The hours were counted once. A new visit has to start at least a minute later."
+    :still_here => "She arrived more than {longest_open_stay / hour} hours before the cut-off, and has no departure. She was taken to be still here. If she has gone, fill in Left."
+  }
+}
+
+// An arrival that was left out with Boat blank, so that it could be anyone's.
+pub data Nameless { line: Int, at: Int }
+
+pub fn nameless_arrivals(unread: [Problem]) -> List<Nameless> {
+  unread
+    .filter(it => it.may_be_arrival and as_shown(it.boat).is_empty())
+    .filter_map(it => Nameless { line: it.line, at: try it.at })
 }
 
 pub data Doubt { line: Int, stay: StayId, boat: Text, guess: Guess }
 
 // Returns them in the sheet's order. The stays aren't cut yet, so just the open ones are still
 // here.
-pub fn find_doubts(stays: [Stay], entries: [Entry], cut_off: Int?) -> List<Doubt> {
+pub fn find_doubts(
+  stays: [Stay],
+  entries: [Entry],
+  nameless: [Nameless],
+  cut_off: Int?,
+) -> List<Doubt> {
   proved require stays.all_distinct(stay => stay.id) and entries.all_distinct(entry => entry.line)
   proved require every stay in stays { has_her_lines(stay, entries) }
 
   // Each doubt that the rules call for is listed once, and no other is.
   claim result.all_distinct(doubt => doubt)
   claim every doubt: Doubt {
-    result.has(doubt) == any stay in stays { is_called_for(doubt, stay, entries, cut_off) }
+    result.has(doubt)
+      == any stay in stays { is_called_for(doubt, stay, entries, nameless, cut_off) }
   }
 
   by_line = Map.of(entries, entry => (entry.line, entry))
@@ -35,59 +56,85 @@ pub fn find_doubts(stays: [Stay], entries: [Entry], cut_off: Int?) -> List<Doubt
   for at, stay in stays {
     invariant doubts.all_distinct(doubt => doubt)
     invariant every doubt: Doubt {
-      doubts.has(doubt) == any done in stays[..at] { is_called_for(doubt, done, entries, cut_off) }
+      doubts.has(doubt)
+        == any done in stays[..at] { is_called_for(doubt, done, entries, nameless, cut_off) }
     }
 
     hers = stay.moorings.map(own => by_line.get(own.line) else panic("a mooring has a line"))
     proof lines_are_in_order(hers, stay)
-    proof other_lines_dont_matter(hers, stay, entries, cut_off)
-    doubts.append(doubts_about(stay, hers, cut_off))
+    proof other_lines_dont_matter(hers, stay, entries, nameless, cut_off)
+    doubts.append(doubts_about(stay, hers, nameless, cut_off))
   }
 
   doubts.sorted_by(doubt => doubt.line)
 }
 
-fn doubts_about(stay: Stay, hers: [Entry], cut_off: Int?) -> List<Doubt> {
+fn doubts_about(stay: Stay, hers: [Entry], nameless: [Nameless], cut_off: Int?) -> List<Doubt> {
   proved require are_her_lines(hers, stay) and hers.all_distinct(entry => entry.line)
   claim result.all_distinct(doubt => doubt)
   claim every doubt: Doubt {
-    result.has(doubt) == is_called_for(doubt, stay, hers, cut_off)
+    result.has(doubt) == is_called_for(doubt, stay, hers, nameless, cut_off)
   }
 
   var doubts = List<Doubt>()
   for i, entry in hers {
     invariant doubts.all_distinct(doubt => doubt)
     invariant every doubt: Doubt {
-      doubts.has(doubt) == any done in hers[..i] { is_about(doubt, done, stay, hers, cut_off) }
+      doubts.has(doubt)
+        == any done in hers[..i] { is_about(doubt, done, stay, hers, nameless, cut_off) }
     }
 
-    proof guesses_are_called_for(hers, stay, i, cut_off)
-    for guess in Guess.all {
-      if is_guessed(guess, entry, hers[..i], stay, cut_off) {
-        doubts.push(Doubt { line: entry.line, stay: stay.id, boat: stay.boat, guess })
-      }
-    }
+    proof guesses_are_called_for(hers, stay, i, nameless, cut_off)
+    guesses = guesses_about(entry, hers[..i], stay, nameless, cut_off)
+    doubts.append(guesses.map(guess => Doubt {
+      line: entry.line,
+      stay: stay.id,
+      boat: stay.boat,
+      guess,
+    }))
   }
 
   doubts
 }
 
 // `earlier` are the lines before this one in her stay, in order of time.
-fn is_guessed(guess: Guess, entry: Entry, earlier: [Entry], stay: Stay, cut_off: Int?) -> Bool {
-  match guess {
-    :stayed => entry.length is none
-      and earlier.last() is some(previous)
-      and entry.at > max(stay.loading.to, previous.at) + longest_silence
-      and not earlier.any(it => it.left is some(left) and left >= entry.at)
-    :loaded_once => entry.loading_minutes is not none
+fn guesses_about(
+  entry: Entry,
+  earlier: [Entry],
+  stay: Stay,
+  nameless: [Nameless],
+  cut_off: Int?,
+) -> List<Guess> {
+  var guesses = List<Guess>()
+  if unheard_of_since(entry, earlier, stay) is some(since) {
+    if entry.at > since + longest_silence { guesses.push(:stayed) }
+    returns = nameless.filter(it => since < it.at <= entry.at)
+    if returns.map(it => it.line).min() is some(line) { guesses.push(:not_back_on(line)) }
+  }
+
+  if entry.loading_minutes is not none
       and entry.loading_from is none
       and entry.loading_to is none
-      and earlier.any(it => it.loading_minutes is not none)
-    :still_here => earlier.is_empty()
+      and earlier.any(it => it.loading_minutes is not none) {
+    guesses.push(:loaded_once)
+  }
+
+  if earlier.is_empty()
       and stay.departure == :still_here
       and cut_off is some(end)
-      and end > entry.at + longest_open_stay
+      and end > entry.at + longest_open_stay {
+    guesses.push(:still_here)
   }
+
+  guesses
+}
+
+// When she could first have gone, if nothing but this line's blank Length says that she stayed.
+fn unheard_of_since(entry: Entry, earlier: [Entry], stay: Stay) -> Int? {
+  previous = try earlier.last()
+  if entry.length is not none { return none }
+  if earlier.any(it => it.left is some(left) and left >= entry.at) { return none }
+  max(stay.loading.to, previous.at)
 }
 
 // How many of the doubts are on stays that have a minute in the period. It takes the season's
@@ -113,18 +160,32 @@ spec fn has_her_lines(stay: Stay, entries: [Entry]) -> Bool {
   }
 }
 
-spec fn is_called_for(doubt: Doubt, stay: Stay, entries: [Entry], cut_off: Int?) -> Bool {
+spec fn is_called_for(
+  doubt: Doubt,
+  stay: Stay,
+  entries: [Entry],
+  nameless: [Nameless],
+  cut_off: Int?,
+) -> Bool {
   any entry in entries {
-    is_part_of(entry, stay) and is_about(doubt, entry, stay, entries, cut_off)
+    is_part_of(entry, stay) and is_about(doubt, entry, stay, entries, nameless, cut_off)
   }
 }
 
-spec fn is_about(doubt: Doubt, entry: Entry, stay: Stay, entries: [Entry], cut_off: Int?) -> Bool {
+spec fn is_about(
+  doubt: Doubt,
+  entry: Entry,
+  stay: Stay,
+  entries: [Entry],
+  nameless: [Nameless],
+  cut_off: Int?,
+) -> Bool {
   doubt.line == entry.line
     and doubt.stay == stay.id
     and doubt.boat == stay.boat
     and match doubt.guess {
       :stayed => may_be_a_return(entry, stay, entries)
+      :not_back_on(line) => is_first_possible_return(line, entry, stay, entries, nameless)
       :loaded_once => may_load_again(entry, stay, entries)
       :still_here => may_have_left(entry, stay, cut_off)
     }
@@ -134,6 +195,29 @@ spec fn may_be_a_return(entry: Entry, stay: Stay, entries: [Entry]) -> Bool {
   entry.length is none and entry.at - stay.loading.to > 168 * 60 and every other in entries {
     if is_part_of(other, stay) and other.at < entry.at {
       entry.at - other.at > 168 * 60 and (other.left is not some(left) or left < entry.at)
+    }
+  }
+}
+
+spec fn is_first_possible_return(
+  line: Int,
+  entry: Entry,
+  stay: Stay,
+  entries: [Entry],
+  nameless: [Nameless],
+) -> Bool {
+  (any it in nameless {
+    it.line == line and may_be_back_at(it.at, entry, stay, entries)
+  })
+    and every it in nameless {
+      it.line >= line or not may_be_back_at(it.at, entry, stay, entries)
+    }
+}
+
+spec fn may_be_back_at(minute: Int, entry: Entry, stay: Stay, entries: [Entry]) -> Bool {
+  entry.length is none and stay.loading.to < minute <= entry.at and every other in entries {
+    if is_part_of(other, stay) and other.at < entry.at {
+      other.at < minute and (other.left is not some(left) or left < entry.at)
     }
   }
 }

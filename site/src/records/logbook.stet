@@ -2,7 +2,7 @@
 import ../rules/season { Season }
 import ../rules/stay { Stay, are_told_apart, never_ends_if_open }
 import ./columns
-import ./doubts { Doubt, find_doubts }
+import ./doubts { Doubt, find_doubts, nameless_arrivals }
 import ./entries { Entry, Problem, boat_key, read_entries }
 import ./replacing { set_aside_replaced }
 import ./visit { Opening }
@@ -59,7 +59,7 @@ pub fn Logbook.read(text: Str, cut_off: Int? = none, is_blank_still_here: Bool =
   (stays, unused) = gather(kept, unread, opening_for(cut_off, is_blank_still_here))
   proof lines_tell_stays_apart(stays, unused, kept)
   problems = (unread + unused).sorted_by(it => it.line)
-  doubts = find_doubts(stays, kept, cut_off)
+  doubts = find_doubts(stays, kept, nameless_arrivals(unread), cut_off)
   prove every doubt in doubts {
     any entry in kept { entry.line == doubt.line }
   }

@@ -111,7 +111,7 @@ view Doubts(doubts: List<Doubt>) {
   </p>
   <div class="doubts" role="group" aria-label="Doubts" tabindex="0">
     for i, doubt in doubts key i row_height 42 {
-      <p>"Line {doubt.line} ({doubt.boat}): {doubt.guess.message}"</p>
+      <p>"Line {doubt.line} ({doubt.boat}): {doubt.guess.message()}"</p>
     }
   </div>
 }

@@ -71,7 +71,7 @@ pub view Flags() {
       for i, doubt in wharf.doubts key i row_height 110 {
         <li>
           <b><LineLink line={doubt.line}/> " is kept, but in doubt ({doubt.boat})"</b>
-          <span>{doubt.guess.message}</span>
+          <span>{doubt.guess.message()}</span>
           if doubt.guess != :still_here
               and wharf.current.timeline(doubt.stay)?.stay.departure == Departure.still_here {
             <span class="muted">"She's still here."</span>
