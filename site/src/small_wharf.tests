@@ -49,6 +49,16 @@ pub const bahar =
 
 pub const one_page = "{headings}\n{amal}\n{bahar}"
 
+// Bahar's move on line 4 can't be read, and is filled in on the next day's page.
+pub const tbc_move = """
+  {headings}
+  {amal}
+  Bahar,2025-11-03 12:00,15,2,30,,,
+  Bahar,2025-11-04 11:00,100,1,,2025-11-04 12:00,tbc,
+  Bahar,2025-11-03 12:00,15,2,30,,,
+  Bahar,2025-11-04 11:00,100,1,,2025-11-04 12:00,2025-11-05 06:00,2025-11-05 07:00
+  """
+
 // Amal comes back on line 4, with her name left off. Carim was there while she was away.
 pub const nameless_return = """
   {one_page.replace("2025-11-05 09:00", "")}

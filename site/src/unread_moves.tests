@@ -2,17 +2,10 @@
 import ./open_stays { flags, listed, read_up_to, totals }
 import ./records/clock
 import ./records/logbook { Logbook }
-import ./small_wharf { amal, headings }
+import ./small_wharf { amal, headings, tbc_move }
 
 test "yesterday's unfinished move is left out by itself, and today's is used" {
-  book = Logbook.read("""
-    {headings}
-    {amal}
-    Bahar,2025-11-03 12:00,15,2,30,,,
-    Bahar,2025-11-04 11:00,100,1,,2025-11-04 12:00,tbc,
-    Bahar,2025-11-03 12:00,15,2,30,,,
-    Bahar,2025-11-04 11:00,100,1,,2025-11-04 12:00,2025-11-05 06:00,2025-11-05 07:00
-    """)
+  book = Logbook.read(tbc_move)
   expect flags(book) == ["left out 4"]
   expect book.stays.size == 2 and book.replaced_lines == [3]
   expect totals(book) == ["42 h", "23 h", "3 h", "26 h"]
