@@ -29,3 +29,31 @@ test "of two files that are dropped together, neither is read, and her text and 
   tab.drop_files("Records", ["amal.csv"])
   expect tab.value("Records") == amals_file
 }
+
+test "whatever is dropped, and wherever, either it becomes her text or she's told" {
+  set_time_limit(120s)
+  (target, is_dialog_open) =
+    each((css("textarea"), true), (css("dialog h2"), true), (css("h1"), false))
+  tab = open_dialog()
+  tab.add_file("book.xlsx", "application/zip", [0x50, 0x4b, 0xff, 0xfe])
+  tab.set_frame_rate(4)
+
+  drops: List<List<Str>> = [
+    ["bahar.csv", "amal.csv"],
+    ["amal.csv", "amal.csv"],
+    ["book.xlsx", "amal.csv"],
+    ["amal.csv", "book.xlsx", "bahar.csv"],
+    ["book.xlsx"],
+    ["amal.csv"],
+  ]
+  for names in drops {
+    if not is_dialog_open { tab.click("Close") }
+    tab.drop_files(target, names)
+    if not is_dialog_open { tab.click("Edit records") }
+
+    is_read = names == ["amal.csv"] and target == css("textarea")
+    expect tab.value("Records") == if is_read { amals_file } else { tbc_move }
+    expect errors(tab).size == Int(not is_read)
+    if not is_read { tab.click("Dismiss") }
+  }
+}
