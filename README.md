@@ -29,6 +29,8 @@ It opens on the worst jam of a made-up season. The quay runs across the chart, a
 - **Zoom** with the buttons, a pinch, or Ctrl and the wheel. The strip on the right is the whole
   season, and the slider narrows the quay. The keyboard button lists the keys.
 - **Paste records** from a spreadsheet, or open a CSV file. A flag takes you to its line.
+- **Drop one file at a time,** on the dialog's text. If you drop several together, or drop one anywhere
+  else, none is read. Your text and settings stay as they were, and the page tells you.
 - **In mid-season, fill in "Records up to"** in the dialog, to keep the boats that are still at the
   wharf. See [Boats still at the wharf](#boats-still-at-the-wharf).
 - **Paste each day's page under the last,** without its headings. See
@@ -321,6 +323,8 @@ open stay is accepted takes her times to be before that too.
 - That pasting a sheet's lines again changes no boat's hours, that a replaced line isn't also flagged as
   left out, and that a sheet with no replaced lines has the figures and flags that it had before.
 - Saving the records and settings, undoing a change, and keeping edits that haven't been drawn.
+- That a dropped file is read, or else you're told. A drop that comes while another file is still being
+  read waits its turn, and that was only tried by hand.
 - The order of the clashes and of the names after "Boxed in by", and the moment that the page opens at.
 - All that the views do with those answers. That includes which period they ask about, picking the
   worst stretch, "All boats' time", each stay's Total, the counts of flags and of replaced lines,

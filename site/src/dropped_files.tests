@@ -15,7 +15,9 @@ fn open_dialog() -> BrowserTab {
   tab
 }
 
-fn errors(tab: BrowserTab) -> List<Text> { tab.texts(css(".toast[data-kind=error]")) }
+fn errors(tab: BrowserTab) -> List<Text> {
+  tab.texts(css(".toast[data-kind=error]")).map(it => it.replace(" ×", ""))
+}
 
 test "of two files that are dropped together, neither is read, and her text and settings stay" {
   tab = open_dialog()

@@ -20,7 +20,7 @@ pub view Editor() {
     <p class="muted">
       "Paste them from a spreadsheet, with their headings, or drop in a CSV file. They stay in this browser."
     </p>
-    <uploads.DropZone on.files={for file in value { draft.read_file(file) }}>
+    <uploads.DropZone on.files={draft.open_files(value)}>
       <draft.Field marks={marks(@book)}/>
     </uploads.DropZone>
     <div class="settings">
@@ -38,7 +38,7 @@ pub view Editor() {
       <uploads.FileButton
         accept=".csv,.tsv,.txt"
         multiple={false}
-        on.files={for file in value { draft.read_file(file) }}
+        on.files={draft.open_files(value)}
       >
         "Choose a file"
       </uploads.FileButton>
