@@ -28,7 +28,8 @@ It opens on the worst jam of a made-up season. The quay runs across the chart, a
   delays, its worst stretch of quay, and a table of stays to sort or download.
 - **Zoom** with the buttons, a pinch, or Ctrl and the wheel. The strip on the right is the whole
   season, and the slider narrows the quay. The keyboard button lists the keys.
-- **Paste records** from a spreadsheet, or open a CSV file. A flag takes you to its line.
+- **Paste records** from a spreadsheet, or open a CSV file. A flag takes you to its line. Tab and
+  Shift+Tab move on and back from the text, and don't change it.
 - **Drop one file at a time,** on the dialog's text. If you drop several together, or drop one anywhere
   else, none is read. Your text and settings stay as they were, and the page tells you.
 - **In mid-season, fill in "Records up to"** in the dialog, to keep the boats that are still at the

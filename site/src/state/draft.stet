@@ -147,14 +147,22 @@ fn has_files(event: DragEvent) -> Bool { event.data_transfer?.types.has("Files")
 
 // The fields edit the draft directly, and only this file may do that.
 pub view Field(marks: List<code_view.Mark>) {
-  <code_view.CodeField
-    id="records"
-    aria-label="Records"
-    placeholder={example}
-    autofocus
-    marks={marks}
-    value={edit @edited.text}
-  />
+  <div on.mount={leave_tab_to_browser(element)}>
+    <code_view.CodeField
+      id="records"
+      aria-label="Records"
+      placeholder={example}
+      autofocus
+      marks={marks}
+      value={edit @edited.text}
+    />
+  </div>
+}
+
+// The code field indents on Tab, and only lets go after Escape, which closes the dialog. So Tab is
+// stopped on its way down to the field, and the browser moves the focus as usual.
+fn leave_tab_to_browser(frame: HTMLElement) {
+  frame.on_keydown(event => if event.key == "Tab" { event.stop_propagation() }, capture: true)
 }
 
 // It's plain text, since a browser's date field reads as blank while it's half typed.
