@@ -1,5 +1,5 @@
 import test_tabs { becomes_true, css }
-import ../small_wharf { cursor_time, intruder, open_records, records }
+import ../small_wharf { amal, cursor_time, intruder, one_page, open_records, records }
 
 with test_tabs
 
@@ -98,4 +98,15 @@ test "a long list of flags can be scrolled to its last" {
 test "a place that she moved on from isn't called an estimate" {
   tab = open_records("{records}{intruder}\nDana,2026-03-01 12:00,110,1")
   expect tab.texts(css("#flags li span")).last() == "Line 6: Dana, row 1, 60–90 m"
+}
+
+test "a corrected position is one boat in two places, and a corrected name is two boats in one" {
+  (name, title) = each(("AMAL", "One boat in two places"), ("Amel", "Two boats in one place"))
+  tab = open_records("{one_page}\n{amal.replace("Amal", name).replace(",10,", ",11,")}")
+  expect tab.texts(css("#flags li b")) == [title] and tab.is_visible("Show lines 2 and 4")
+  expect tab.has_text(css(".masthead p"), "3 stays")
+  expect tab.texts(css(".totals dd:not(.share)"))[..4] == ["66 h", "24 h", "46 h", "9 h"]
+
+  // It's the 29 m that both lines claim that's hatched.
+  expect tab.attribute(css(".clash-mark"), "d") == "M1100 360h2900v3060h-2900z"
 }
