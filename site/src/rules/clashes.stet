@@ -7,12 +7,32 @@ pub data Clash { first: Mooring, second: Mooring }
 
 pub fn Clash.during(self) -> Span { @first.during.within(@second.during) }
 
-// If a clash isn't two boats in one place, it's one boat in two.
-pub fn Clash.is_one_place(self) -> Bool { have_one_place(@first, @second) }
+pub table Kind | title: Str {
+  two_boats    | "Two boats in one place"
+  one_boat     | "One boat in two places"
+}
 
-// The length of quay that two boats both claim, or else both of one boat's places.
+pub fn Clash.kind(self) -> Kind {
+  // Nobody is sent to look for a second boat that isn't there, and no second boat is hidden.
+  claim if contradict(@first, @second) {
+    match result {
+      :two_boats => @first.boat != @second.boat
+        and @first.row == @second.row
+        and @first.along.overlaps(@second.along)
+      :one_boat => @first.boat == @second.boat
+    }
+  }
+
+  if have_one_place(@first, @second) { :two_boats } else { :one_boat }
+}
+
+// The length of quay that both lines claim, or else both of their places.
 pub fn Clash.disputed(self) -> List<Span> {
-  if @is_one_place() { [@first.along.within(@second.along)] } else { [@first.along, @second.along] }
+  if have_one_place(@first, @second) {
+    [@first.along.within(@second.along)]
+  } else {
+    [@first.along, @second.along]
+  }
 }
 
 pub fn have_one_place(a: Mooring, b: Mooring) -> Bool {

@@ -9,7 +9,7 @@ fn clashes_with(id: Int, row: Int, along: Span, during: Span) -> List<Clash> {
 
 test "two boats in one place clash for as long as both are there" {
   [clash] = clashes_with(2, 1, Span(129, 160), Span(40, 90)) else panic("there should be one")
-  expect clash.is_one_place() and clash.during() == Span(40, 50)
+  expect clash.kind() == :two_boats and clash.during() == Span(40, 50)
 }
 
 test "boats may lie end to end, abreast, or one straight after another" {
@@ -20,7 +20,7 @@ test "boats may lie end to end, abreast, or one straight after another" {
 
 test "one boat in two places is a clash too" {
   [clash] = clashes_with(1, 1, Span(0, 30), Span(10, 20)) else panic("there should be one")
-  expect not clash.is_one_place() and clash.during() == Span(10, 20)
+  expect clash.kind() == :one_boat and clash.during() == Span(10, 20)
 }
 
 test "each pair is listed once, even one boat that's written twice in one place" {

@@ -86,9 +86,7 @@ pub view Flags() {
 view ClashRow(clash: Clash) {
   <li>
     <div class="title">
-      <b>
-        if clash.is_one_place() { "Two boats in one place" } else { "One boat in two places" }
-      </b>
+      <b>{clash.kind().title}</b>
       <button
         class="link"
         aria-label="Show lines {clash.first.line} and {clash.second.line}"
