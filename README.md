@@ -100,7 +100,8 @@ Every minute of a stay falls in exactly one category:
 | Idle | She's at the quay before her loading starts, or she's loaded and free to go. |
 
 Records that put two boats in one place are flagged, and are drawn and counted just as they were
-written. So are those that put one boat in two places. A line that can't be used is left out and
+written. So are those that put one boat in two places, which is what a clash between two of her stays
+is always called, even if the places overlap or are the same. A line that can't be used is left out and
 flagged, so it blocks nobody. A period's totals say when either has happened.
 
 **A line that can't be read** is a move if its Length is blank, whatever else it holds. It's flagged,
@@ -276,7 +277,8 @@ are only tested. So it isn't proved that a good line is drawn, and not left out 
 - In each minute, every stay that's in her way is blamed once, and no other is. "Boxed in by" names just
   those boats, each once (`rules/timeline`).
 - Every pair of moorings that puts two boats in one place, or one boat in two, is listed as a clash,
-  once. Nothing else is, and no line clashes with itself.
+  once. Nothing else is, and no line clashes with itself. It's called "One boat in two places" if, and
+  only if, both stays have the same boat (`rules/clashes`).
 - In any minute, the chart and the view from above are given each boat that's there, once for each
   stay, with her place and category. The season's dates and quay include every mooring.
 

@@ -23,7 +23,7 @@ pub fn Clash.kind(self) -> Kind {
     }
   }
 
-  if have_one_place(@first, @second) { :two_boats } else { :one_boat }
+  if @first.boat == @second.boat { :one_boat } else { :two_boats }
 }
 
 // The length of quay that both lines claim, or else both of their places.

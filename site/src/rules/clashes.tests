@@ -24,7 +24,7 @@ test "one boat in two places is a clash too" {
 }
 
 test "each pair is listed once, even one boat that's written twice in one place" {
-  expect clashes_with(1, 1, Span(100, 130), Span(0, 50)).size == 1
+  expect clashes_with(1, 1, Span(100, 130), Span(0, 50)).map(it => it.kind()) == [:one_boat]
 
   piled = [7, 5, 6].map(id => moored(id, 1, Span(0, 30), Span(0, 50), Span(0, 50)))
   expect find_clashes(all_moorings(piled)).map(it => (it.first.line, it.second.line))
