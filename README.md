@@ -10,14 +10,6 @@ It's written in Stet, whose pages are experimental. It has only been tried in Ch
     stet test
     stet prove
 
-## A question for the owner
-
-**Should a line replace one that names another boat?** You asked that lines with the same Arrived,
-Position and Row give way to the lowest. If their names differ, though, they put two boats in one
-place, and the brief says that such records are flagged. Replacing one would take a boat and her hours
-off the chart with no flag. So a line only replaces lines of the same boat. The cost is that if today's
-page corrects the spelling of her name, you get a flag, and have to delete the old line by hand.
-
 ## Using it
 
 It opens on the worst jam of a made-up season. The quay runs across the chart, and time runs down.
@@ -143,7 +135,8 @@ card, her flags and the download mark the departure as an estimate. A recorded d
 if she was boxed in then, and whatever it clashes with.
 
 The estimate has a limit. She may really have left earlier or later, and a mistyped position can end
-an estimated stay without a flag.
+an estimated stay without a flag. A recorded Left has a limit too. It's believed, however late, so a
+mistyped month gets no flag unless it makes a clash.
 
 The brief leaves these open, and this is what the page does:
 
@@ -186,6 +179,10 @@ without a cut-off.
 - Your text stays just as you pasted it, and every line keeps its number.
 
 So if all of a sheet's lines can be read, pasting them all again beneath it changes no boat's hours.
+
+The rule has a limit. A line with a corrected name or time doesn't replace the old one, and nor does
+one with a corrected Position or Row, so delete the old line by hand. Until then both count, and they're
+flagged only if they clash or can't be one stay.
 
 ## Boats still at the wharf
 
