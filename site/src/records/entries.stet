@@ -15,6 +15,9 @@ const longest_loading = 10_000 * hour
 // A move has just a boat, a time, a position and a row.
 const fewest_cells = 4
 
+// Trying each separator on the whole of a long sheet would be slow, so only this much is used.
+const room_for_headings = 10_000
+
 const leniency = csv.Leniency { quotes: :allow_bare, trim_around_quotes: true }
 const stray_quote = "A quote mark here runs on into the next record. Remove it, or if it's a ditto mark, write the cell out."
 
@@ -48,7 +51,7 @@ pub fn read_entries(text: Str, edit problems: List<Problem>) -> List<Entry> {
   claim if succeeds { result.all_distinct(entry => entry.line) }
 
   // What's above a ditto mark is still split, so that the sheet is refused at its first fault.
-  (separator, _) = split_headings(text)
+  separator = separator_of(text)
   ditto = find_ditto(text, separator)
   above = text[..ditto else text.size]
   rows = read_rows(above, separator) catch csv.ParseError(error) {
@@ -78,19 +81,19 @@ pub fn read_entries(text: Str, edit problems: List<Problem>) -> List<Entry> {
 
 // The headings, as they were typed. Nothing below them is read, so they're found even in a sheet
 // that's refused.
-pub fn typed_headings(text: Str) -> List<Text> { split_headings(text).1 }
+pub fn typed_headings(text: Str) -> List<Text> { first_row(text, separator_of(text)) }
 
-// Returns the sheet's separator, and its headings. The guess goes by the lines below them too, and
-// a bad line can sway it, so it gives way to a separator that makes sense of the headings.
-fn split_headings(text: Str) -> (csv.Separator, List<Text>) {
+// The guess goes by the lines below the headings too, and a bad line can sway it. So it gives way
+// to a separator that makes sense of the headings.
+fn separator_of(text: Str) -> csv.Separator {
   guess = csv.guess_separator(text)
+  top = text.first_bytes(room_for_headings)
   for separator in [guess, ',', '\t', ';', '|'] {
-    headings = first_row(text, separator)
-    _ = read_headings(1, headings) catch _ { continue }
-    return (separator, headings)
+    _ = read_headings(1, first_row(top, separator)) catch _ { continue }
+    return separator
   }
 
-  (guess, first_row(text, guess))
+  guess
 }
 
 fn first_row(text: Str, separator: csv.Separator) -> List<Text> {
