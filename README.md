@@ -331,13 +331,13 @@ open stay is accepted takes her times to be before that too.
   the download, saying "still here" in place of a departure, and all that's drawn.
 
 Generated visits are written as a sheet, in any order, and read back with their doubts. When names are
-left off their arrivals, no stay may run on into the next visit without a doubt. Generated
-sheets of quoted cells have to be refused at their first ditto mark, or lose no line. Generated sheets
-with repeated lines, or with moves that can't be read, are compared with the same sheets once those
-lines are blanked. Generated seasons, whole or cut and with open stays, are compared with a model that
-steps through them a minute at a time. Page tests compare the figures and drawings with two small
-wharves that were worked out by hand. Ctrl with the wheel isn't tested, because the test browser can't
-send it, but a pinch is, and they share their zooming code.
+left off arrivals whose loading is given, no stay may run on into the next visit without a doubt.
+Generated sheets of quoted cells have to be refused at their first ditto mark, or lose no line.
+Generated sheets with repeated lines, or with moves that can't be read, are compared with the same
+sheets once those lines are blanked. Generated seasons, whole or cut and with open stays, are compared
+with a model that steps through them a minute at a time. Page tests compare the figures and drawings
+with two small wharves that were worked out by hand. Ctrl with the wheel isn't tested, because the test
+browser can't send it, but a pinch is, and they share their zooming code.
 
 ## The code
 

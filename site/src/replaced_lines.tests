@@ -80,6 +80,7 @@ test "the sample, pasted again beneath itself, has its own figures and flags" {
   expect twice.season().clashes.map(it => (it.first.line, it.second.line))
     == once.season().clashes.map(it => (it.first.line + 478, it.second.line + 478))
   expect totals(twice) == ["15,006 h", "10,912 h 15 min", "4,623 h 30 min", "998 h 15 min"]
+  expect once.stays.size == 263 and flags(once).size == 5 and totals(once) == totals(twice)
 }
 
 type Few = Int where 0 <= it <= 2
