@@ -2,7 +2,8 @@ import test_tabs { becomes_true, css, open_tab }
 import ./records/clock
 import ./rules/units { day, hour }
 import ./sample/sample
-import ./small_wharf { intruder, mid_season, open_records, open_up_to, records }
+import ./testing/browsing { open_records, open_up_to }
+import ./testing/sheets { intruder, march_wharf, mid_season }
 
 with test_tabs
 
@@ -22,7 +23,7 @@ test "nothing spills off a phone, and a laptop shows every column of the table" 
 }
 
 test "the keyboard can reach everything that has a tip" {
-  tab = open_records(records + intruder)
+  tab = open_records(march_wharf + intruder)
   tab.click(css(".boat", text: "Dana"))
 
   // The overview's tip is only about dragging, and an empty stretch can be seen to have no hours.
@@ -123,7 +124,7 @@ test "a cut-off with a mistyped year stretches the season, and the page still wo
 
 test "a mistyped year stretches the season, and the page still works" {
   year = each("0026", "2062", "9999")
-  tab = open_records(records + intruder.replace("2026", year))
+  tab = open_records(march_wharf + intruder.replace("2026", year))
   tab.click("Fit season")
   expect tab.texts(css(".sum dd")) == ["90 h"]
   tab.click(css(".stays button", text: "Fajr"))
@@ -132,7 +133,7 @@ test "a mistyped year stretches the season, and the page still works" {
 
 test "clicking and typing at random doesn't break the page" {
   set_time_limit(120s)
-  tab = open_records(records + intruder)
+  tab = open_records(march_wharf + intruder)
   tab.set_frame_rate(4)
   tab.run_random_steps(80)
 }

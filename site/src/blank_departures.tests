@@ -6,7 +6,7 @@ import ./rules/report
 import ./rules/season { Season }
 import ./rules/timeline { Activity }
 import ./sample/sample
-import ./small_wharf { open_records }
+import ./testing/browsing { open_records }
 
 // Amal is ready on 4 Nov at 08:00, and Bahar lies outside her until 8 Nov at 14:00.
 const amal_and_bahar = """

@@ -1,6 +1,7 @@
 // The dialog's two settings, which are edits like the text.
 import test_tabs { BrowserTab, css, open_tab }
-import ./small_wharf { mid_season, open_records, open_up_to, paste_records }
+import ./testing/browsing { open_records, open_up_to, paste_records }
+import ./testing/sheets { mid_season }
 
 with test_tabs
 

@@ -1,6 +1,6 @@
 // Sheets in which a quote mark stands for "the same as above".
 import test_tabs { css }
-import ./small_wharf { open_records, paste_records }
+import ./testing/browsing { open_records, paste_records }
 
 with test_tabs
 

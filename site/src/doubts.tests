@@ -1,6 +1,7 @@
 // Lines that are kept, though the records can't settle what they mean.
 import test_tabs { BrowserTab, css }
-import ./small_wharf { nameless_return, open_records, paste_records }
+import ./testing/browsing { open_records, paste_records }
+import ./testing/sheets { nameless_return }
 
 with test_tabs
 

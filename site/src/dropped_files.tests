@@ -1,6 +1,7 @@
 // Files that are dropped on the page.
 import test_tabs { BrowserTab, css }
-import ./small_wharf { amal, bahar, headings, open_records, tbc_move }
+import ./testing/browsing { open_records }
+import ./testing/sheets { amal, bahar, headings, tbc_move }
 
 with test_tabs
 

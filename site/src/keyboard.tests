@@ -1,7 +1,8 @@
 // Using the dialog with no pointer.
 import json
 import test_tabs { BrowserTab, css, open_tab }
-import ./small_wharf { nameless_return, one_page, open_records }
+import ./testing/browsing { open_records }
+import ./testing/sheets { nameless_return, small_sheet }
 
 with test_tabs
 
@@ -19,7 +20,7 @@ test "records can be pasted, given a cut-off and drawn by keyboard alone" {
   tab_to(tab, "Paste records")
   tab.press("enter")
   expect tab.is_focused("Records")
-  tab.paste("Records", one_page)
+  tab.paste("Records", small_sheet)
 
   tab.press("tab")
   expect tab.is_focused("Records up to")
@@ -36,7 +37,7 @@ test "records can be pasted, given a cut-off and drawn by keyboard alone" {
 
   expect tab.texts(css(".totals dd:not(.share)"))[..4] == ["42 h", "24 h", "23 h", "5 h"]
   expect tab.stored(:local, "wharf")
-    == "\{\"own_records\":{json.encode(one_page)},\"shows_sample\":false,\"up_to\":\"2025-11-05 12:00\",\"is_blank_still_here\":true}"
+    == "\{\"own_records\":{json.encode(small_sheet)},\"shows_sample\":false,\"up_to\":\"2025-11-05 12:00\",\"is_blank_still_here\":true}"
 }
 
 test "Tab goes through all of the dialog's controls, Shift+Tab comes back, and neither edits" {
@@ -44,7 +45,7 @@ test "Tab goes through all of the dialog's controls, Shift+Tab comes back, and n
 
   // A code field would indent a selection, or take the spaces off the start of the last line.
   (text, first_key) =
-    each(("{nameless_return}\n  Dana", "end"), (one_page.replace(",", "\t"), "ctrl+a"))
+    each(("{nameless_return}\n  Dana", "end"), (small_sheet.replace(",", "\t"), "ctrl+a"))
 
   tab = open_records(text)
   tab.click("Edit records")

@@ -2,7 +2,7 @@
 import ./open_stays { flags, read_up_to, totals }
 import ./records/clock
 import ./records/logbook { Logbook }
-import ./small_wharf { headings, nameless_return }
+import ./testing/sheets { headings, nameless_return }
 
 const nameless = ",2025-11-09 06:00,100,2,30"
 const as_if_she_stayed: List<Text> = ["42 h", "96 h", "95 h", "50 h 1 min"]

@@ -5,7 +5,7 @@ import ./rules/report
 import ./rules/roll_call { roll_call }
 import ./rules/timeline { Activity }
 import ./sample/sample
-import ./small_wharf { mid_season }
+import ./testing/sheets { mid_season }
 
 pub fn read_up_to(
   text: Str,

@@ -4,7 +4,7 @@ import ./records/clock
 import ./records/logbook { Logbook }
 import ./rules/report
 import ./sample/sample
-import ./small_wharf { two_pages }
+import ./testing/sheets { two_pages }
 
 const amal = "Amal,2025-11-03 06:00,10,1,30,2025-11-03 08:00,2025-11-04 08:00,"
 

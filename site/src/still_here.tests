@@ -1,6 +1,7 @@
 // What the page shows of a season that's cut, and of the boats that are still here.
 import test_tabs { css, role }
-import ./small_wharf { cursor_time, hours_down, measured, mid_season, open_up_to }
+import ./testing/browsing { cursor_time, hours_down, measured, open_up_to }
+import ./testing/sheets { mid_season }
 
 with test_tabs
 

@@ -1,6 +1,6 @@
 // Sheets with headings that the page doesn't understand.
 import test_tabs { css }
-import ./small_wharf { open_records, paste_records }
+import ./testing/browsing { open_records, paste_records }
 
 const misnamed = """
   Boat,Arrived,Position,Row,Length,Start loading,Finish loading,Left

@@ -2,7 +2,7 @@
 import ./open_stays { flags, listed, read_up_to, totals }
 import ./records/clock
 import ./records/logbook { Logbook }
-import ./small_wharf { amal, headings, tbc_move }
+import ./testing/sheets { amal, headings, tbc_move }
 
 test "yesterday's unfinished move is left out by itself, and today's is used" {
   book = Logbook.read(tbc_move)

@@ -1,12 +1,13 @@
 import test_tabs { css, wait }
-import ../small_wharf {
-  chart_view, cursor_time, measured, open_records, point_at, records, select_hours,
+import ../testing/browsing {
+  chart_view, cursor_time, measured, open_records, point_at, select_hours,
 }
+import ../testing/sheets { march_wharf }
 
 with test_tabs
 
 test "playback crosses the chart in twenty seconds, stops at the end, and can start over" {
-  tab = open_records(records)
+  tab = open_records(march_wharf)
   tab.set_frame_rate(10)
   tab.click("Play")
   wait(5s)
@@ -22,7 +23,7 @@ test "playback crosses the chart in twenty seconds, stops at the end, and can st
 }
 
 test "going to a delay stops playback there" {
-  tab = open_records(records)
+  tab = open_records(march_wharf)
   tab.click("Play")
   tab.click(css(".delays li:first-child button"))
   wait(1s)
@@ -30,7 +31,7 @@ test "going to a delay stops playback there" {
 }
 
 test "the keys move the cursor, mark a period and zoom" {
-  tab = open_records(records)
+  tab = open_records(march_wharf)
   tab.focus(css("#chart"))
   for key in ["up", "]", "down", "[", "pagedown", "]"] { tab.press(key) }
   expect measured(tab) == "2026-03-01T18:00 to 2026-03-02T18:00"
@@ -40,14 +41,14 @@ test "the keys move the cursor, mark a period and zoom" {
 }
 
 test "the keys reach the minutes between the hours" {
-  tab = open_records(records)
+  tab = open_records(march_wharf)
   tab.focus(css("#chart"))
   for key in ["shift+down", "shift+down", "shift+down", "shift+up"] { tab.press(key) }
   expect cursor_time(tab) == "Sun 1 Mar 2026, 18:02"
 }
 
 test "Escape during a drag brings back the old period" {
-  tab = open_records(records)
+  tab = open_records(march_wharf)
   select_hours(tab, 9.0, 20.0)
   tab.pointer_down()
   point_at(tab, 145.0, 30.0)

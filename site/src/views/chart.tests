@@ -1,10 +1,11 @@
 import test_tabs { css }
-import ../small_wharf { hours_down, intruder, open_records, records, select_hours }
+import ../testing/browsing { hours_down, open_records, select_hours }
+import ../testing/sheets { intruder, march_wharf }
 
 with test_tabs
 
 test "the chart draws each spell at its place and time" {
-  tab = open_records(records)
+  tab = open_records(march_wharf)
   expect tab.attribute(css("#chart svg"), "viewBox") == "0 0 15000 2880"
   expect tab.attribute(css(".band.boxed_in"), "d")
     == "M1000 600h3000v840h-3000zM6000 1080h3000v360h-3000z"
@@ -17,14 +18,14 @@ test "the chart draws each spell at its place and time" {
 }
 
 test "a clash is hatched, and both boats are drawn where the records put them" {
-  tab = open_records(records + intruder)
+  tab = open_records(march_wharf + intruder)
   expect tab.attribute(css(".clash-mark"), "d") == "M8500 240h500v120h-500z"
   working = tab.attribute(css(".band.working"), "d") else ""
   expect working.contains("M8500 60h2000v300") and working.contains("M6000 240h3000v840")
 }
 
 test "one boat in two places is hatched in both" {
-  tab = open_records("{records}\nAmal,2026-03-01 01:00,110,1,30,,,2026-03-01 03:00")
+  tab = open_records("{march_wharf}\nAmal,2026-03-01 01:00,110,1,30,,,2026-03-01 03:00")
   expect tab.attribute(css(".clash-mark"), "d")
     == "M1000 60h3000v120h-3000zM11000 60h3000v120h-3000z"
 }
@@ -32,7 +33,7 @@ test "one boat in two places is hatched in both" {
 test "the overview marks each time that has a clash, and joins those that overlap" {
   // Each of these lies on Amal, and on nobody else.
   tab = open_records(
-    records
+    march_wharf
       + "\nFajr,2026-03-01 02:00,10,1,10,,,2026-03-01 08:00"
       + "\nMoti,2026-03-01 04:00,20,1,10,,,2026-03-01 06:00"
       + "\nNajm,2026-03-01 12:00,10,1,10,,,2026-03-01 15:00"
@@ -44,11 +45,11 @@ test "the overview marks each time that has a clash, and joins those that overla
 }
 
 test "an outer boat's whole length is outlined" {
-  expect open_records(records).attribute(css(".outline"), "d") == "M3000 360h4000v1080h-4000z"
+  expect open_records(march_wharf).attribute(css(".outline"), "d") == "M3000 360h4000v1080h-4000z"
 }
 
 test "the cursor and the period are marked at their times, on the chart and in the overview" {
-  tab = open_records(records)
+  tab = open_records(march_wharf)
   select_hours(tab, 12.0, 20.0)
   tab.click("Zoom in")  // The chart now shows 24 hours from 09:00.
   expect hours_down(tab, "#chart", ".cursor", 24.0) == [9.0, 9.0]

@@ -1,16 +1,17 @@
 import test_tabs { becomes_true, css }
-import ../small_wharf { amal, cursor_time, intruder, one_page, open_records, records }
+import ../testing/browsing { cursor_time, open_records }
+import ../testing/sheets { amal, intruder, march_wharf, small_sheet }
 
 with test_tabs
 
 test "clean records have no flags" {
-  tab = open_records(records)
+  tab = open_records(march_wharf)
   expect tab.is_visible("Every line was read, and no two boats are ever in one place.")
   expect tab.count(css(".flag-link, .caveat")) == 0
 }
 
 test "a clash names both lines, and can be shown" {
-  tab = open_records(records + intruder)
+  tab = open_records(march_wharf + intruder)
   tab.click("1 flag")
   expect tab.is_focused(css("#flags"))
   expect tab.texts(css("#flags li :is(b, span)")) == [
@@ -24,7 +25,7 @@ test "a clash names both lines, and can be shown" {
 }
 
 test "a period's figures count a clash as it's recorded, and say so" {
-  tab = open_records(records + intruder)
+  tab = open_records(march_wharf + intruder)
   expect tab.texts(css(".sum dd, .caveat"))
     == ["90 h", "This includes 1 clash, counted as recorded."]
   tab.type("From", "2026-03-01T06:00")
@@ -33,7 +34,7 @@ test "a period's figures count a clash as it's recorded, and say so" {
 
 test "a line that's left out is flagged, and so is one boat in two places" {
   tab = open_records(
-    "{records}\nAmal,2026-03-01 01:00,110,1,30,,,2026-03-01 03:00\nMoti,2026-03-01 01:00,0,1"
+    "{march_wharf}\nAmal,2026-03-01 01:00,110,1,30,,,2026-03-01 03:00\nMoti,2026-03-01 01:00,0,1"
   )
   expect tab.texts(css("#flags li b")) == ["Line 8 was left out (Moti)", "One boat in two places"]
   expect tab.is_visible("2 flags")
@@ -41,7 +42,7 @@ test "a line that's left out is flagged, and so is one boat in two places" {
 }
 
 test "a flag opens the records at its line, and goes once that's corrected" {
-  tab = open_records(records.replace("\nDana,", "\n,").replace("\n", each("\n", "\r\n", "\r")))
+  tab = open_records(march_wharf.replace("\nDana,", "\n,").replace("\n", each("\n", "\r\n", "\r")))
   tab.click("Line 6")
   tab.press("Z")
   tab.click("Draw the season")
@@ -50,7 +51,7 @@ test "a flag opens the records at its line, and goes once that's corrected" {
 
 test "a flag finds its line, after edits that haven't been drawn have moved it" {
   set_time_limit(120s)
-  flagged = records.replace("\nDana,", "\n,") + intruder
+  flagged = march_wharf.replace("\nDana,", "\n,") + intruder
   (removed, added) = (each(0, 1, 2), each(0, 1))
   edited = flagged.lines()[..5 - removed].list()
     + List.filled(added, intruder.trim())
@@ -67,18 +68,18 @@ test "a flag finds its line, after edits that haven't been drawn have moved it" 
 
 test "a flag finds its line, and not a replaced copy that her edits have moved nearer" {
   stray = "\nMoti,2026-03-01 01:00,0,1"
-  tab = open_records(records + stray + stray)
+  tab = open_records(march_wharf + stray + stray)
   tab.click("Edit records")
   tab.type("Records", "")
-  tab.paste("Records", records + intruder + stray + stray)
+  tab.paste("Records", march_wharf + intruder + stray + stray)
   tab.click("Close")
   tab.click("Line 8")
   tab.press("Z")
-  expect tab.value("Records") == records + intruder + stray + stray.replace("Moti", "ZMoti")
+  expect tab.value("Records") == march_wharf + intruder + stray + stray.replace("Moti", "ZMoti")
 }
 
 test "three boats in one place are three flags" {
-  tab = open_records(records + intruder + intruder.replace("Fajr", "Moti"))
+  tab = open_records(march_wharf + intruder + intruder.replace("Fajr", "Moti"))
   expect tab.is_visible("3 flags") and tab.count(css("#flags li")) == 3
   expect tab.texts(css(".caveat")) == ["This includes 3 clashes, counted as recorded."]
 }
@@ -86,7 +87,7 @@ test "three boats in one place are three flags" {
 test "a long list of flags can be scrolled to its last" {
   boats =
     List.filled_by(30, n => "\nDhow {n},2026-03-01 00:00,200,1,20,,,2026-03-01 06:00\nNote {n}")
-  tab = open_records(records + boats.join(""))
+  tab = open_records(march_wharf + boats.join(""))
   tab.click("465 flags")
   expect tab.is_visible("Line 8") and not tab.is_visible("Show lines 63 and 65")
   expect becomes_true(2s, () => {
@@ -96,13 +97,13 @@ test "a long list of flags can be scrolled to its last" {
 }
 
 test "a place that she moved on from isn't called an estimate" {
-  tab = open_records("{records}{intruder}\nDana,2026-03-01 12:00,110,1")
+  tab = open_records("{march_wharf}{intruder}\nDana,2026-03-01 12:00,110,1")
   expect tab.texts(css("#flags li span")).last() == "Line 6: Dana, row 1, 60–90 m"
 }
 
 test "a corrected position is one boat in two places, and a corrected name is two boats in one" {
   (name, title) = each(("AMAL", "One boat in two places"), ("Amel", "Two boats in one place"))
-  tab = open_records("{one_page}\n{amal.replace("Amal", name).replace(",10,", ",11,")}")
+  tab = open_records("{small_sheet}\n{amal.replace("Amal", name).replace(",10,", ",11,")}")
   expect tab.texts(css("#flags li b")) == [title] and tab.is_visible("Show lines 2 and 4")
   expect tab.has_text(css(".masthead p"), "3 stays")
   expect tab.texts(css(".totals dd:not(.share)"))[..4] == ["66 h", "24 h", "46 h", "9 h"]

@@ -1,12 +1,13 @@
 import test_tabs { css, role }
-import ../small_wharf {
-  chart_view, click_at, hours_across, measured, open_records, records, select_hours,
+import ../testing/browsing {
+  chart_view, click_at, hours_across, measured, open_records, select_hours,
 }
+import ../testing/sheets { march_wharf }
 
 with test_tabs
 
 test "with nothing selected, the whole season is measured" {
-  expect open_records(records).texts(css(".totals div")) == [
+  expect open_records(march_wharf).texts(css(".totals div")) == [
     "Working 42 h 49%",
     "Waiting for the quay 18 h 21%",
     "Boxed in 20 h 24%",
@@ -17,7 +18,7 @@ test "with nothing selected, the whole season is measured" {
 
 test "a drag in either direction measures a period, which a click doesn't lose" {
   (from, to) = each((9.0, 20.0), (20.0, 9.0))
-  tab = open_records(records)
+  tab = open_records(march_wharf)
   select_hours(tab, from, to)
   click_at(tab, 145.0, 30.0)
   expect measured(tab) == "2026-03-01T09:00 to 2026-03-01T20:00"
@@ -30,7 +31,7 @@ test "a drag in either direction measures a period, which a click doesn't lose" 
 
 test "a drag that's interrupted, or that turns into a pinch, leaves the old period" {
   is_interrupted = each(true, false)
-  tab = open_records(records)
+  tab = open_records(march_wharf)
   select_hours(tab, 9.0, 20.0)
   tab.finger_down(css("#chart"), 300.0, 200.0)
   tab.finger_move(css("#chart"), 300.0, 260.0)
@@ -48,7 +49,7 @@ test "a drag that's interrupted, or that turns into a pinch, leaves the old peri
 }
 
 test "a period can be typed, and a mistake in it leaves the figures alone" {
-  tab = open_records(records)
+  tab = open_records(march_wharf)
   tab.type("From", "2026-03-02T20:30")
   for (typed, message) in [
     ("2026-03-01T00:00", "end after it starts"),
@@ -66,5 +67,5 @@ test "a period can be typed, and a mistake in it leaves the figures alone" {
 }
 
 test "the strip is divided as the totals are" {
-  expect hours_across(open_records(records), ".period .strip", 85.0) == [42.0, 18.0, 20.0, 5.0]
+  expect hours_across(open_records(march_wharf), ".period .strip", 85.0) == [42.0, 18.0, 20.0, 5.0]
 }

@@ -1,10 +1,11 @@
 import test_tabs { css }
-import ../small_wharf { click_at, cursor_time, intruder, open_records, point_at, records }
+import ../testing/browsing { click_at, cursor_time, open_records, point_at }
+import ../testing/sheets { intruder, march_wharf }
 
 with test_tabs
 
 test "the page opens at the worst moment, and says who's in whose way" {
-  tab = open_records(records)
+  tab = open_records(march_wharf)
   expect cursor_time(tab) == "Sun 1 Mar 2026, 18:00"
   expect tab.texts(css(".key li"))
     == ["Working 0", "Waiting for the quay 1", "Boxed in 2", "Idle 0"]
@@ -13,7 +14,7 @@ test "the page opens at the worst moment, and says who's in whose way" {
 }
 
 test "a boat is drawn to scale, over her place on the chart, and outside the inner row" {
-  tab = open_records(records)
+  tab = open_records(march_wharf)
   chart = tab.bounding_box(css("#chart"))
   amal = tab.bounding_box(css(".boat", text: "Amal"))
   bahar = tab.bounding_box(css(".boat", text: "Bahar"))
@@ -23,7 +24,7 @@ test "a boat is drawn to scale, over her place on the chart, and outside the inn
 }
 
 test "the cursor follows the pointer, and goes back to where it was last pinned" {
-  tab = open_records(records)
+  tab = open_records(march_wharf)
   click_at(tab, 145.0, 5.0)
   expect tab.texts(css(".boat")) == ["Amal", "Dana"]
   point_at(tab, 145.0, 47.0)
@@ -34,7 +35,7 @@ test "the cursor follows the pointer, and goes back to where it was last pinned"
 }
 
 test "two boats in one place are both drawn, and marked while they clash" {
-  tab = open_records(records + intruder)
+  tab = open_records(march_wharf + intruder)
   point_at(tab, 145.0, 5.0)
   expect tab.texts(css(".boat.flagged")) == ["Fajr", "Dana"]
   point_at(tab, 145.0, 3.0)

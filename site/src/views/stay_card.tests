@@ -1,10 +1,11 @@
 import test_tabs { css }
-import ../small_wharf { click_at, cursor_time, hours_across, open_records, records }
+import ../testing/browsing { click_at, cursor_time, hours_across, open_records }
+import ../testing/sheets { march_wharf }
 
 with test_tabs
 
 test "a click on the chart tells the story of the boat that's drawn there" {
-  tab = open_records(records)
+  tab = open_records(march_wharf)
   click_at(tab, 20.0, 12.0)
   expect tab.texts(css(".stay-card header")) == ["Amal 1 Mar 00:00 to 2 Mar 01:00, 25 h in all"]
   expect tab.texts(css(".spells li"))
@@ -22,7 +23,7 @@ test "a click on the chart tells the story of the boat that's drawn there" {
 }
 
 test "a boat can be chosen from above, and an estimated departure says so" {
-  tab = open_records(records)
+  tab = open_records(march_wharf)
   tab.click(css(".boat", text: "Dana"))
   expect tab.texts(css(".stay-card header"))
     == ["Dana 1 Mar 04:00 to 2 Mar 00:00, 20 h in all Departure estimated"]

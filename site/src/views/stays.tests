@@ -1,10 +1,11 @@
 import test_tabs { becomes_true, css }
-import ../small_wharf { cursor_time, open_records, records }
+import ../testing/browsing { cursor_time, open_records }
+import ../testing/sheets { march_wharf }
 
 with test_tabs
 
 test "each stay's hours are listed, with the most boxed in first" {
-  tab = open_records(records)
+  tab = open_records(march_wharf)
   expect tab.texts(css(".stays tbody tr:has(button)")) == [
     "Amal 1 Mar 00:00 8 h 0 h 14 h 3 h 25 h 0 h",
     "Dana 1 Mar 04:00 14 h 0 h 6 h 0 h 20 h 0 h",
@@ -15,7 +16,7 @@ test "each stay's hours are listed, with the most boxed in first" {
 }
 
 test "the table and its download follow the period and the search" {
-  tab = open_records(records)
+  tab = open_records(march_wharf)
   tab.type("From", "2026-03-02T00:00")
   expect tab.is_visible("2 stays in this period")
   tab.type("From", "2026-03-01T16:30")
@@ -31,7 +32,7 @@ test "the table and its download follow the period and the search" {
 
 test "two boats in her way are each charged in full, and recorded departures say so" {
   // Moti lies outside Amal from 12:00 to 15:00, while Bahar does too.
-  tab = open_records("{records}\nMoti,2026-03-01 12:00,0,3,20,,,2026-03-01 15:00")
+  tab = open_records("{march_wharf}\nMoti,2026-03-01 12:00,0,3,20,,,2026-03-01 15:00")
   tab.click("Download")
   expect tab.downloads()[0].text().lines()[1..].sorted() == [
     "Amal,2026-03-01 00:00,2026-03-02 01:00,recorded,8.00,0.00,14.00,3.00,25.00,0.00",

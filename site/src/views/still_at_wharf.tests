@@ -1,6 +1,7 @@
 import test_tabs { BrowserTab, css }
 import ../sample/sample
-import ../small_wharf { cursor_time, mid_season, open_up_to, records }
+import ../testing/browsing { cursor_time, open_up_to }
+import ../testing/sheets { march_wharf, mid_season }
 
 with test_tabs
 
@@ -29,7 +30,7 @@ test "choosing a boat follows her stay" {
 }
 
 test "it says so if nobody is here" {
-  tab = open_up_to(records, cut_off: "2026-03-02 22:00")
+  tab = open_up_to(march_wharf, cut_off: "2026-03-02 22:00")
   expect tab.texts(css(".roll-call p")) == ["No boat is still here at 2 Mar 22:00."]
   expect listed(tab) == [] and cursor_time(tab) == "Mon 2 Mar 2026, 21:59"
 }

@@ -1,6 +1,7 @@
 import test_tabs { css, open_tab }
 import ../sample/sample
-import ../small_wharf { open_records, open_up_to, paste_records, two_pages }
+import ../testing/browsing { open_records, open_up_to, paste_records }
+import ../testing/sheets { two_pages }
 
 with test_tabs
 

@@ -1,14 +1,13 @@
-// Two days at a small wharf, for page tests. Its figures were worked out by hand, in hours from
-// midnight on 1 March:
+// The sheets that several files of tests use.
+
+// Two days at a small wharf. Its figures were worked out by hand, in hours from midnight on 1
+// March:
 //
 //   Amal   row 1, 10–40 m     idle 0–2, working 2–10, boxed in 10–24 by Bahar, idle 24–25
 //   Bahar  row 2, 30–70 m     waiting 6–24
 //          row 1, 0–40 m      working 26–46, with a stop at 100–140 m, idle, for 24–26
 //   Dana   row 1, 60–90 m     working 4–18, boxed in 18–24 by Bahar, and no departure on record
-import json
-import test_tabs { BrowserTab, css, open_blank_tab, open_tab }
-
-pub const records = """
+pub const march_wharf = """
   Boat,Arrived,Position,Row,Length,Loading from,Loading to,Left
   Amal,2026-03-01 00:00,10,1,30,2026-03-01 02:00,2026-03-01 10:00,2026-03-02 01:00
   Bahar,2026-03-01 06:00,30,2,40,2026-03-02 02:00,2026-03-02 22:00,2026-03-02 22:00
@@ -47,7 +46,7 @@ pub const amal = "Amal,2025-11-03 06:00,10,1,30,2025-11-03 08:00,2025-11-04 08:0
 pub const bahar =
   "Bahar,2025-11-03 12:00,15,2,30,2025-11-04 12:00,2025-11-05 06:00,2025-11-05 07:00"
 
-pub const one_page = "{headings}\n{amal}\n{bahar}"
+pub const small_sheet = "{headings}\n{amal}\n{bahar}"
 
 // Bahar's move on line 4 can't be read, and is filled in on the next day's page.
 pub const tbc_move = """
@@ -61,75 +60,8 @@ pub const tbc_move = """
 
 // Amal comes back on line 4, with her name left off. Carim was there while she was away.
 pub const nameless_return = """
-  {one_page.replace("2025-11-05 09:00", "")}
+  {small_sheet.replace("2025-11-05 09:00", "")}
   ,2025-11-09 06:00,100,2,30,,,2025-11-11 06:00
   Amal,2025-11-10 06:00,100,1
   Carim,2025-11-06 06:00,15,2,30,,,2025-11-09 06:00
   """
-
-pub fn open_records(text: Str) -> BrowserTab {
-  tab = open_blank_tab()
-  tab.store(:local, "wharf", "\{\"own_records\":{json.encode(text)},\"shows_sample\":false}")
-  tab.visit("/")
-  tab
-}
-
-pub fn open_up_to(text: Str, cut_off: Str = "2025-11-05 12:00") -> BrowserTab {
-  tab = open_blank_tab()
-  tab.store(
-    :local,
-    "wharf",
-    "\{\"own_records\":{json.encode(text)},\"shows_sample\":false,\"up_to\":\"{cut_off}\"}",
-  )
-  tab.visit("/")
-  tab
-}
-
-// Leaves the dialog open, with nothing drawn yet.
-pub fn paste_records(text: Str) -> BrowserTab {
-  tab = open_tab("/")
-  tab.click("Paste records")
-  tab.paste("Records", text)
-  tab
-}
-
-// Points at the chart while it shows the whole of the small wharf: 150 m, and 48 hours.
-pub fn point_at(tab: BrowserTab, metres: F64, hours: F64) {
-  box = tab.bounding_box(css("#chart"))
-  tab.point_at(css("#chart"), box.width * metres / 150.0, box.height * hours / 48.0)
-}
-
-pub fn click_at(tab: BrowserTab, metres: F64, hours: F64) {
-  point_at(tab, metres, hours)
-  tab.pointer_down()
-  tab.pointer_up()
-}
-
-// The centimetres across the chart and the minutes down it, and then its first label.
-pub fn chart_view(tab: BrowserTab) -> Text {
-  size = tab.attribute(css("#chart svg"), "viewBox")?.strip_prefix("0 0 ") else panic("no chart")
-  "{size} from {tab.texts(css(".time-axis span"))[0]}"
-}
-
-pub fn cursor_time(tab: BrowserTab) -> Text { tab.texts(css(".moment h2")).join("") }
-
-pub fn select_hours(tab: BrowserTab, from: F64, to: F64) {
-  point_at(tab, 145.0, from)
-  tab.pointer_down()
-  point_at(tab, 145.0, to)
-  tab.pointer_up()
-}
-
-pub fn measured(tab: BrowserTab) -> Text { "{tab.value("From")} to {tab.value("To")}" }
-
-// The hours at which an element starts and ends, inside a frame that's `hours` tall.
-pub fn hours_down(tab: BrowserTab, frame: Str, part: Str, hours: F64) -> List<F64> {
-  (outer, inner) = (tab.bounding_box(css(frame)), tab.bounding_box(css(part)))
-  [inner.y, inner.y + inner.height].map(y => ((y - outer.y) / outer.height * hours).round())
-}
-
-// The hours that each part of a strip stands for, if the whole strip is `hours` long.
-pub fn hours_across(tab: BrowserTab, strip: Str, hours: F64) -> List<F64> {
-  whole = tab.bounding_box(css(strip)).width
-  tab.bounding_boxes(css("{strip} .part")).map(part => (part.width / whole * hours).round())
-}
