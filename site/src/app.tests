@@ -2,8 +2,8 @@ import test_tabs { becomes_true, css, open_tab }
 import ./records/clock
 import ./rules/units { day, hour }
 import ./sample/sample
-import ./testing/browsing { open_records, open_up_to }
-import ./testing/sheets { intruder, march_wharf, mid_season }
+import ./testing/browsing { open_records, shown_totals }
+import ./testing/sheets { intruder, march_wharf, mid_season, noon }
 
 with test_tabs
 
@@ -50,22 +50,15 @@ fn long_wharf(metres_apart: Int = 40) -> Text {
 test "three thousand stays on a long quay add up" {
   set_time_limit(120s)
   tab = open_records(long_wharf())
-  expect tab.texts(css(".totals dd:not(.share)"))
-    == ["45,000 h", "0 h", "15,000 h", "0 h", "60,000 h"]
+  expect shown_totals(tab) == ["45,000 h", "0 h", "15,000 h", "0 h", "60,000 h"]
 }
 
 test "three thousand stays that are each on ten days' pages add up to the same" {
   set_time_limit(120s)
   page = long_wharf().lines()[1..].join("\n")
   tab = open_records(sample.headings + "\n{page}".repeat(10))
-  expect tab.texts(css(".totals dd:not(.share), .period p, .flag-link")) == [
-    "45,000 h",
-    "0 h",
-    "15,000 h",
-    "0 h",
-    "60,000 h",
-    "27,000 lines were replaced by lower ones.",
-  ]
+  expect shown_totals(tab) == ["45,000 h", "0 h", "15,000 h", "0 h", "60,000 h"]
+  expect tab.texts(css(".period p, .flag-link")) == ["27,000 lines were replaced by lower ones."]
 }
 
 test "berth numbers given as positions make a flood of flags, and the page still opens" {
@@ -108,14 +101,13 @@ test "three thousand boats that are all still here are counted and listed" {
     lines.push("Outer {berth},{clock.iso(0)},{berth * 13},2,12,10")
   }
 
-  tab = open_up_to(lines.join("\n"), cut_off: clock.iso(day))
-  expect tab.texts(css(".totals dd:not(.share)"))
-    == ["15,000 h", "36,000 h", "21,000 h", "0 h", "72,000 h"]
+  tab = open_records(lines.join("\n"), cut_off: clock.iso(day))
+  expect shown_totals(tab) == ["15,000 h", "36,000 h", "21,000 h", "0 h", "72,000 h"]
   expect tab.has_text(css(".roll-call p"), "3,000 boats") and tab.count(css(".roll-call tr")) < 200
 }
 
 test "a cut-off with a mistyped year stretches the season, and the page still works" {
-  tab = open_up_to(mid_season, cut_off: "9999-12-31 23:59")
+  tab = open_records(mid_season, cut_off: "9999-12-31 23:59")
   tab.click("Fit season")
   expect tab.texts(css(".flag-link, .cut-off")) == ["2 flags", "Records up to 31 Dec 23:59"]
   tab.click(css(".roll-call button", text: "Amal"))
@@ -140,7 +132,10 @@ test "clicking and typing at random doesn't break the page" {
 
 test "nor does it with boats that are still here" {
   set_time_limit(120s)
-  tab = open_up_to("{mid_season}\nLulwa,2025-11-05 00:00,60,1,30,,,1,\nBahar,2025-11-06 00:00,90,1")
+  tab = open_records(
+    "{mid_season}\nLulwa,2025-11-05 00:00,60,1,30,,,1,\nBahar,2025-11-06 00:00,90,1",
+    cut_off: noon,
+  )
   tab.set_frame_rate(4)
   tab.run_random_steps(80)
 }

@@ -1,7 +1,7 @@
 // The dialog's two settings, which are edits like the text.
 import test_tabs { BrowserTab, css, open_tab }
-import ./testing/browsing { open_records, open_up_to, paste_records }
-import ./testing/sheets { mid_season }
+import ./testing/browsing { open_records, paste_records, shown_totals, summary }
+import ./testing/sheets { mid_season, noon }
 
 with test_tabs
 
@@ -9,10 +9,8 @@ const up_to = "Records up to"
 const box = "Blank Left means still here"
 const heading = "Your records: 3 stays, from 3 Nov 2025 up to Wed 5 Nov 2025, 12:00"
 
-fn shown(tab: BrowserTab) -> List<Text> { tab.texts(css(".masthead p, .totals dd:not(.share)")) }
-
 fn is_at_noon(tab: BrowserTab) -> Bool {
-  shown(tab) == [heading, "50 h", "48 h", "28 h", "6 h", "132 h"]
+  summary(tab) == heading and shown_totals(tab) == ["50 h", "48 h", "28 h", "6 h", "132 h"]
 }
 
 fn settings(tab: BrowserTab) -> (Text, Bool) { (tab.value(up_to), tab.is_checked(box)) }
@@ -22,7 +20,7 @@ test "the dialog previews the cut-off, and it and the totals count the later lin
   tab = paste_records("{mid_season}\nLulwa,2025-11-05 12:00,60,1,30,,,,")
   expect tab.texts(css(".preview .danger")).map(it => it.contains("“{up_to}”"))
     == [true, true, true]
-  tab.type(up_to, each("2025-11-05 12:00", " 5/11/2025\u{a0}12:00 PM"))
+  tab.type(up_to, each(noon, " 5/11/2025\u{a0}12:00 PM"))
   later = "1 later line ties up at or after the cut-off."
   expect tab.texts(css(".preview p"))
     == ["Read 3 stays, from 3 Nov 2025 up to Wed 5 Nov 2025, 12:00.", later]
@@ -54,39 +52,39 @@ test "the tick counts only with a cut-off, and is saved" {
   tab.click(box)
   expect tab.is_visible("The tick counts only with a time in “Records up to”.")
   tab.click("Draw the season")
-  expect shown(tab)[1..5] == ["24 h", "0 h", "0 h", "2 h"]
+  expect shown_totals(tab)[..4] == ["24 h", "0 h", "0 h", "2 h"]
   tab.reload()
   tab.click("Edit records")
-  tab.type(up_to, "2025-11-05 12:00")
+  tab.type(up_to, noon)
   tab.click("Draw the season")
 
   // Amal and Bahar are each idle for the last six hours.
-  expect shown(tab)[1..5] == ["50 h", "42 h", "22 h", "18 h"]
+  expect shown_totals(tab)[..4] == ["50 h", "42 h", "22 h", "18 h"]
 }
 
 test "the cut-off is kept through a reload and the sample, which has none" {
   set_time_limit(120s)
   tab = paste_records(mid_season)
-  tab.type(up_to, "2025-11-05 12:00")
+  tab.type(up_to, noon)
   tab.click("Draw the season")
   tab.reload()
   expect is_at_noon(tab)
   tab.click("Sample season")
-  expect shown(tab)[3] == "4,623 h 30 min" and not shown(tab)[0].contains("up to")
+  expect shown_totals(tab)[2] == "4,623 h 30 min" and not summary(tab).contains("up to")
   tab.click("My records")
   expect is_at_noon(tab)
 }
 
 test "records that were saved before there were settings have neither" {
   tab = open_records(mid_season)
-  expect shown(tab)[0] == "Your records: 1 stay, 3 Nov 2025 to 4 Nov 2025"
+  expect summary(tab) == "Your records: 1 stay, 3 Nov 2025 to 4 Nov 2025"
   tab.click("Edit records")
   expect settings(tab) == ("", false)
 }
 
 test "a change to just a setting starts a fresh view, and can be undone" {
   set_time_limit(120s)
-  tab = open_up_to(mid_season)
+  tab = open_records(mid_season, cut_off: noon)
   tab.type("From", "2025-11-04T00:00")
   tab.click("Edit records")
   if each(true, false) { tab.type(up_to, "2025-11-06 12:00") } else { tab.click(box) }
@@ -95,11 +93,11 @@ test "a change to just a setting starts a fresh view, and can be undone" {
   tab.click("Undo")
   expect is_at_noon(tab)
   tab.click("Edit records")
-  expect settings(tab) == ("2025-11-05 12:00", false)
+  expect settings(tab) == (noon, false)
 }
 
 test "the settings are forgotten with the records, and come back with Undo" {
-  tab = open_up_to(mid_season)
+  tab = open_records(mid_season, cut_off: noon)
   tab.click("Edit records")
   tab.click("Forget my records")
   expect tab.stored(:local, "wharf")?.contains("2025") == false
@@ -112,7 +110,7 @@ test "the settings are forgotten with the records, and come back with Undo" {
 
 test "a setting that isn't drawn is kept, guarded, and not lost to another tab's change" {
   set_time_limit(120s)
-  tab = open_up_to(mid_season)
+  tab = open_records(mid_season, cut_off: noon)
   tab.click("Edit records")
   tab.type(up_to, "2025-11-0")
   tab.click("Close")
@@ -125,7 +123,7 @@ test "a setting that isn't drawn is kept, guarded, and not lost to another tab's
   tab.click("Edit records")
   expect settings(tab) == ("2025-11-0", false)
   tab.click("Discard my edits")
-  expect settings(tab) == ("2025-11-05 12:00", true)
+  expect settings(tab) == (noon, true)
   tab.click("Restore them")
   expect settings(tab) == ("2025-11-0", false)
   tab.reload()
@@ -140,7 +138,7 @@ test "the sample replaces just the text, and can then be cut" {
   tab.click("Start from the sample")
   expect tab.count(css(".toast")) == 0
   tab.click("Draw the season")
-  expect tab.has_text(css(".masthead p"), ": 121 stays,") and shown(tab)[3] == "1,427 h"
+  expect tab.has_text(css(".masthead p"), ": 121 stays,") and shown_totals(tab)[2] == "1,427 h"
   expect tab.texts(css(".flag-link, .later-lines"))
     == ["3 flags", "283 later lines tie up at or after the cut-off."]
 }
@@ -148,7 +146,7 @@ test "the sample replaces just the text, and can then be cut" {
 test "a saved cut-off that can't be drawn says why" {
   (saved, reason) =
     each(("soon", "needs a whole date and time"), ("2025-11-01 00:00", "No stay begins"))
-  tab = open_up_to(mid_season, cut_off: saved)
+  tab = open_records(mid_season, cut_off: saved)
   expect tab.has_text(css(".refusal"), reason) and tab.count(css(".totals")) == 0
 }
 

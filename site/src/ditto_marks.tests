@@ -1,6 +1,6 @@
 // Sheets in which a quote mark stands for "the same as above".
 import test_tabs { css }
-import ./testing/browsing { open_records, paste_records }
+import ./testing/browsing { open_records, paste_records, shown_totals }
 
 with test_tabs
 
@@ -36,5 +36,5 @@ test "a note of two lines and an empty quoted cell aren't ditto marks" {
     Dana,2025-11-03 08:00,110,1,30,24,""
     """)
   expect tab.has_text(css(".masthead p"), "3 stays")
-  expect tab.texts(css(".totals dd"))[0] == "72 h" and tab.count(css(".flag-link")) == 0
+  expect shown_totals(tab)[0] == "72 h" and tab.count(css(".flag-link")) == 0
 }

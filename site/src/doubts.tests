@@ -1,14 +1,9 @@
 // Lines that are kept, though the records can't settle what they mean.
 import test_tabs { BrowserTab, css }
-import ./testing/browsing { open_records, paste_records }
+import ./testing/browsing { open_records, paste_records, shown_flags, shown_totals }
 import ./testing/sheets { nameless_return }
 
 with test_tabs
-
-// The hours spent working, waiting, boxed in and idle.
-fn totals(tab: BrowserTab) -> List<Text> { tab.texts(css(".totals dd:not(.share)")) }
-
-fn flags(tab: BrowserTab) -> List<Text> { tab.texts(css("#flags li b")) }
 
 fn measure(tab: BrowserTab, from: Str, to: Str) {
   tab.type("From", from)
@@ -35,7 +30,7 @@ test "a move that may be a return is counted as a move, and flagged as a doubt" 
 
   tab.click("Draw the season")
   expect tab.has_text(css(".masthead p"), "2 stays")
-  expect totals(tab)[0] == "144 h" and totals(tab)[2] == "122 h"
+  expect shown_totals(tab)[0] == "144 h" and shown_totals(tab)[2] == "122 h"
   expect tab.texts(css(".flag-link, #flags li :is(b, span)"))
     == ["1 flag", "Line 4 is kept, but in doubt (Amal)", stayed]
 
@@ -53,8 +48,8 @@ test "a doubt opens the records at its line" {
 test "a move is in doubt from a minute past 168 hours, but not in a period after she has gone" {
   (time, expected) = each(("08:00", 0), ("08:01", 1))
   tab = open_records(returning.replace("2026-01-05 06:00", "2025-11-11 {time}"))
-  expect flags(tab) == List.filled(expected, "Line 4 is kept, but in doubt (Amal)")
-  expect totals(tab)[2] == "0 h" and tab.count(css(".caveat")) == expected
+  expect shown_flags(tab) == List.filled(expected, "Line 4 is kept, but in doubt (Amal)")
+  expect shown_totals(tab)[2] == "0 h" and tab.count(css(".caveat")) == expected
   measure(tab, "2025-12-01T00:00", "2025-12-02T00:00")
   expect tab.count(css(".caveat")) == 0
 }
@@ -70,7 +65,7 @@ test "a Left settles the doubt only if it's on an earlier line" {
   var lines = returning.lines().map(it => "{it}")
   lines[line - 1].add(left)
   tab = open_records(lines.join("\n"))
-  expect totals(tab)[2] == boxed_in and flags(tab).join("\n") == expected
+  expect shown_totals(tab)[2] == boxed_in and shown_flags(tab).join("\n") == expected
 }
 
 test "a period counts each doubt for as long as her stay lasts, even by estimate" {
@@ -119,7 +114,7 @@ test "two visits that meet in one minute are one stay, with a doubt on the later
   expect tab.texts(css(".doubts p")) == ["Line {line} (Amal): {counted_once}"]
   tab.click("Draw the season")
   expect tab.has_text(css(".masthead p"), "1 stay,")
-  expect totals(tab) == ["24 h", "0 h", "0 h", "72 h", "96 h"]
+  expect shown_totals(tab) == ["24 h", "0 h", "0 h", "72 h", "96 h"]
   expect tab.texts(css(".flag-link, #flags li :is(b, span)"))
     == ["1 flag", "Line {line} is kept, but in doubt (Amal)", counted_once]
 }
@@ -131,13 +126,13 @@ test "there's no doubt if the second visit starts a minute later, or gives no ho
   )
 
   tab = open_records("{headings}\n{first_visit}\n{second}")
-  expect tab.has_text(css(".masthead p"), stays) and totals(tab)[0] == working
+  expect tab.has_text(css(".masthead p"), stays) and shown_totals(tab)[0] == working
   expect tab.count(css(".flag-link, .caveat")) == 0
 }
 
 test "one line can have both doubts" {
   tab = open_records("{headings}\nAmal,2025-11-03 06:00,10,1,30,24\nAmal,2026-01-05 06:00,60,1,,24")
-  expect flags(tab) == List.filled(2, "Line 3 is kept, but in doubt (Amal)")
+  expect shown_flags(tab) == List.filled(2, "Line 3 is kept, but in doubt (Amal)")
   expect tab.texts(css(".flag-link, .caveat, #flags li span"))
     == ["2 flags", "This includes 2 doubts, counted as recorded.", stayed, counted_once]
 }
@@ -148,7 +143,7 @@ test "there's no flag on hours that disagree with both ends, or on leaving while
     Amal,2025-11-03 06:00,10,1,30,2025-11-03 08:00,2025-11-04 08:00,10,2025-11-05 06:00
     Bahar,2025-11-03 12:00,15,2,30,2025-11-03 14:00,2025-11-05 14:00,,
     """)
-  expect totals(tab)[0] == "72 h" and totals(tab)[2] == "22 h"
+  expect shown_totals(tab)[0] == "72 h" and shown_totals(tab)[2] == "22 h"
   expect tab.count(css(".flag-link, .caveat")) == 0
 }
 
@@ -160,7 +155,7 @@ test "a move after a nameless arrival is counted as a move, with a doubt that na
   expect tab.texts(css(".doubts p")) == ["Line 5 (Amal): {may_have_returned}"]
 
   tab.click("Draw the season")
-  expect totals(tab)[..4] == ["42 h", "96 h", "95 h", "50 h 1 min"]
+  expect shown_totals(tab)[..4] == ["42 h", "96 h", "95 h", "50 h 1 min"]
   expect tab.texts(css(".flag-link, .caveat, #flags li :is(b, span)")) == [
     "2 flags",
     "This includes 1 doubt, counted as recorded.",

@@ -1,7 +1,7 @@
 // Using the dialog with no pointer.
 import json
 import test_tabs { BrowserTab, css, open_tab }
-import ./testing/browsing { open_records }
+import ./testing/browsing { open_records, shown_totals }
 import ./testing/sheets { nameless_return, small_sheet }
 
 with test_tabs
@@ -35,7 +35,7 @@ test "records can be pasted, given a cut-off and drawn by keyboard alone" {
   tab_to(tab, "Draw the season")
   tab.press("enter")
 
-  expect tab.texts(css(".totals dd:not(.share)"))[..4] == ["42 h", "24 h", "23 h", "5 h"]
+  expect shown_totals(tab)[..4] == ["42 h", "24 h", "23 h", "5 h"]
   expect tab.stored(:local, "wharf")
     == "\{\"own_records\":{json.encode(small_sheet)},\"shows_sample\":false,\"up_to\":\"2025-11-05 12:00\",\"is_blank_still_here\":true}"
 }

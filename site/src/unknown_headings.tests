@@ -1,6 +1,6 @@
 // Sheets with headings that the page doesn't understand.
 import test_tabs { css }
-import ./testing/browsing { open_records, paste_records }
+import ./testing/browsing { open_records, paste_records, shown_totals }
 
 const misnamed = """
   Boat,Arrived,Position,Row,Length,Start loading,Finish loading,Left
@@ -35,7 +35,7 @@ test "an ignored column is named, but it's no flag, and the season is drawn" wit
   expect tab.texts(css(".preview p"))
     == ["Read 2 stays, from 3 Nov 2025 to 6 Nov 2025.", "Ignored column: “Cargo”."]
   tab.click("Draw the season")
-  expect tab.texts(css(".totals dd:not(.share)")) == ["72 h", "2 h", "31 h", "18 h", "123 h"]
+  expect shown_totals(tab) == ["72 h", "2 h", "31 h", "18 h", "123 h"]
   expect tab.count(css(".flag-link, .caveat, #flags li")) == 0
 }
 
@@ -91,7 +91,7 @@ test "a length in feet is said to be read as metres, and is no flag" with test_t
   expect tab.texts(css(".period p")) == [said_of_feet]
   tab.reload()
   expect tab.texts(css(".period p")) == [said_of_feet]
-  expect tab.texts(css(".totals dd:not(.share)"))[2] == "24 h"
+  expect shown_totals(tab)[2] == "24 h"
   expect tab.count(css(".flag-link, #flags li")) == 0
 }
 
@@ -99,7 +99,7 @@ test "nothing is said of another bilingual heading, or of a length in metres" wi
   tab = paste_records(in_feet.replace("Boat", "Boat القارب").replace("قدم", "m"))
   expect tab.texts(css(".preview p")) == ["Read 2 stays, from 3 Nov 2025 to 6 Nov 2025."]
   tab.click("Draw the season")
-  expect tab.texts(css(".totals dd:not(.share)"))[2] == "24 h"
+  expect shown_totals(tab)[2] == "24 h"
   expect tab.count(css(".period p, .flag-link")) == 0
 }
 

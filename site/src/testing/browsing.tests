@@ -2,19 +2,14 @@
 import json
 import test_tabs { BrowserTab, css, open_blank_tab, open_tab }
 
-pub fn open_records(text: Str) -> BrowserTab {
-  tab = open_blank_tab()
-  tab.store(:local, "wharf", "\{\"own_records\":{json.encode(text)},\"shows_sample\":false}")
-  tab.visit("/")
-  tab
-}
-
-pub fn open_up_to(text: Str, cut_off: Str = "2025-11-05 12:00") -> BrowserTab {
+// With no cut-off, they're stored as they were before there were settings.
+pub fn open_records(text: Str, cut_off: Str? = none) -> BrowserTab {
+  setting = cut_off.map(it => ",\"up_to\":\"{it}\"") else ""
   tab = open_blank_tab()
   tab.store(
     :local,
     "wharf",
-    "\{\"own_records\":{json.encode(text)},\"shows_sample\":false,\"up_to\":\"{cut_off}\"}",
+    "\{\"own_records\":{json.encode(text)},\"shows_sample\":false{setting}}",
   )
   tab.visit("/")
   tab
@@ -27,6 +22,15 @@ pub fn paste_records(text: Str) -> BrowserTab {
   tab.paste("Records", text)
   tab
 }
+
+// The line under the page's title.
+pub fn summary(tab: BrowserTab) -> Text { tab.texts(css(".masthead p")).join("") }
+
+// The time spent working, waiting, boxed in and idle, and then all boats' time.
+pub fn shown_totals(tab: BrowserTab) -> List<Text> { tab.texts(css(".totals dd:not(.share)")) }
+
+// The title of each flag.
+pub fn shown_flags(tab: BrowserTab) -> List<Text> { tab.texts(css("#flags li b")) }
 
 // Points at the chart while it shows the whole of `march_wharf`: 150 m, and 48 hours.
 pub fn point_at(tab: BrowserTab, metres: F64, hours: F64) {

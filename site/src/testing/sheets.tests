@@ -29,6 +29,9 @@ pub const mid_season = """
   Dana,2025-11-04 06:00,60,1,30,2025-11-04 10:00,,,
   """
 
+// The cut-off that most tests give it.
+pub const noon = "2025-11-05 12:00"
+
 // Two days' pages of the book, one under the other. Amal and Bahar are on both.
 pub const two_pages = """
   Boat,Arrived,Position,Row,Length,Loading from,Loading to,Left

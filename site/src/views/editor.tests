@@ -1,12 +1,10 @@
 import test_tabs { BrowserTab, css, open_tab }
-import ../testing/browsing { chart_view, measured, open_records }
+import ../testing/browsing { chart_view, measured, open_records, summary }
 import ../testing/sheets { intruder, march_wharf }
 
 with test_tabs
 
 const three_stays = "Your records: 3 stays, 1 Mar 2026 to 2 Mar 2026"
-
-fn summary(tab: BrowserTab) -> Text { tab.texts(css(".masthead p")).join("") }
 
 fn enter(tab: BrowserTab, text: Str) {
   tab.type("Records", "")

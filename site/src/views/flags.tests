@@ -1,5 +1,5 @@
 import test_tabs { becomes_true, css }
-import ../testing/browsing { cursor_time, open_records }
+import ../testing/browsing { cursor_time, open_records, shown_flags, shown_totals }
 import ../testing/sheets { amal, intruder, march_wharf, small_sheet }
 
 with test_tabs
@@ -36,7 +36,7 @@ test "a line that's left out is flagged, and so is one boat in two places" {
   tab = open_records(
     "{march_wharf}\nAmal,2026-03-01 01:00,110,1,30,,,2026-03-01 03:00\nMoti,2026-03-01 01:00,0,1"
   )
-  expect tab.texts(css("#flags li b")) == ["Line 8 was left out (Moti)", "One boat in two places"]
+  expect shown_flags(tab) == ["Line 8 was left out (Moti)", "One boat in two places"]
   expect tab.is_visible("2 flags")
     and tab.is_visible("This leaves out 1 line that couldn't be used.")
 }
@@ -104,9 +104,9 @@ test "a place that she moved on from isn't called an estimate" {
 test "a corrected position is one boat in two places, and a corrected name is two boats in one" {
   (name, title) = each(("AMAL", "One boat in two places"), ("Amel", "Two boats in one place"))
   tab = open_records("{small_sheet}\n{amal.replace("Amal", name).replace(",10,", ",11,")}")
-  expect tab.texts(css("#flags li b")) == [title] and tab.is_visible("Show lines 2 and 4")
+  expect shown_flags(tab) == [title] and tab.is_visible("Show lines 2 and 4")
   expect tab.has_text(css(".masthead p"), "3 stays")
-  expect tab.texts(css(".totals dd:not(.share)"))[..4] == ["66 h", "24 h", "46 h", "9 h"]
+  expect shown_totals(tab)[..4] == ["66 h", "24 h", "46 h", "9 h"]
 
   // It's the 29 m that both lines claim that's hatched.
   expect tab.attribute(css(".clash-mark"), "d") == "M1100 360h2900v3060h-2900z"

@@ -1,6 +1,6 @@
 import test_tabs { css, role }
 import ../testing/browsing {
-  chart_view, click_at, hours_across, measured, open_records, select_hours,
+  chart_view, click_at, hours_across, measured, open_records, select_hours, shown_totals,
 }
 import ../testing/sheets { march_wharf }
 
@@ -22,7 +22,7 @@ test "a drag in either direction measures a period, which a click doesn't lose" 
   select_hours(tab, from, to)
   click_at(tab, 145.0, 30.0)
   expect measured(tab) == "2026-03-01T09:00 to 2026-03-01T20:00"
-  expect tab.texts(css(".totals dd:not(.share)")) == ["10 h", "11 h", "12 h", "0 h", "33 h"]
+  expect shown_totals(tab) == ["10 h", "11 h", "12 h", "0 h", "33 h"]
   tab.click("Zoom to it")
   expect chart_view(tab) == "15000 660 from 09:00"
   tab.click("Clear")

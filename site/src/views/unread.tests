@@ -1,12 +1,11 @@
 import test_tabs { css, open_tab }
 import ../sample/sample
-import ../testing/browsing { open_records, open_up_to, paste_records }
+import ../testing/browsing { open_records, paste_records, shown_totals }
 import ../testing/sheets { two_pages }
 
 with test_tabs
 
 const two_replaced = "2 lines were replaced by lower ones."
-const figures = ".totals dd:not(.share), .period p, .flag-link"
 
 test "the dialog and the totals count the replaced lines, and her text is kept as she pasted it" {
   set_time_limit(120s)
@@ -18,7 +17,8 @@ test "the dialog and the totals count the replaced lines, and her text is kept a
   expect tab.downloads()[0].text().lines()[1]
     == "Amal,2025-11-03 06:00,2025-11-05 09:00,recorded,24.00,0.00,23.00,4.00,51.00,0.00"
   tab.reload()
-  expect tab.texts(css(figures)) == ["42 h", "24 h", "23 h", "5 h", "94 h", two_replaced]
+  expect shown_totals(tab) == ["42 h", "24 h", "23 h", "5 h", "94 h"]
+  expect tab.texts(css(".sum dd, .period p, .flag-link")) == ["94 h", two_replaced]
   tab.click("Edit records")
   expect tab.value("Records") == two_pages
 }
@@ -32,7 +32,7 @@ test "one replaced line is counted too, and a flag keeps its lines' numbers" {
 
 test "they're counted whatever the cut-off or the period" {
   set_time_limit(120s)
-  tab = open_up_to(
+  tab = open_records(
     two_pages + "\nBahar,2025-11-04 11:00,100,1".repeat(2),
     cut_off: "2025-11-04 11:00",
   )
