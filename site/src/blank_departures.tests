@@ -1,12 +1,11 @@
 // Sheets that leave Left blank, from their text to their figures.
 import test_tabs { css }
 import ./records/clock
-import ./records/logbook { Logbook }
 import ./rules/report
 import ./rules/season { Season }
-import ./rules/timeline { Activity }
 import ./sample/sample
 import ./testing/browsing { open_records }
+import ./testing/reading { read_lines, read_records, totals }
 
 // Amal is ready on 4 Nov at 08:00, and Bahar lies outside her until 8 Nov at 14:00.
 const amal_and_bahar = """
@@ -22,7 +21,7 @@ const amal = 2
 const bahar = 3
 
 fn season_of(text: Str) -> Season {
-  book = Logbook.read(text)
+  book = read_records(text)
   expect book.problems == []
   Season(book.stays)
 }
@@ -116,28 +115,21 @@ test "a line that was left out ends nobody's stay" {
     "Amal,2025-11-05 06:00,90,1,30,2025-11-05 05:00,2025-11-06 08:00,",
   )
 
-  book = Logbook.read("{amal_and_bahar}\n{line}")
+  book = read_records("{amal_and_bahar}\n{line}")
   expect book.problems.map(it => it.line) == [4]
   expect outcome(Season(book.stays), amal) == "8 Nov 14:00 estimated, boxed in 102 h by Bahar"
 }
 
-fn totals(season: Season) -> List<Text> {
-  total = report.total(season, season.dates)
-  Activity.all.map(activity => clock.duration(total.minutes(activity)))
-}
-
 test "the sample has much the same figures without its departures" {
-  recorded = season_of(sample.records())
-  expect totals(recorded)[2] == "4,623 h 30 min" and recorded.clashes.size == 5
+  recorded = read_records(sample.records())
+  expect totals(recorded)[2] == "4,623 h 30 min" and recorded.season().clashes.size == 5
 
   lines = sample.records().lines()[1..].map(it => it.split(',').list().first_items(7).join(","))
-  without_left = "{sample.headings}\n{lines.join("\n")}"
-  blanked = season_of(without_left)
+  blanked = read_lines(lines, under: sample.headings)
   expect totals(blanked) == ["15,006 h", "10,912 h 15 min", "4,382 h 30 min", "580 h 15 min"]
-  expect blanked.clashes.size == 5
+  expect blanked.season().clashes.size == 5
 
-  book = Logbook.read(each(sample.records(), without_left))
-  expect book.problems == [] and book.doubts == []
+  for book in [recorded, blanked] { expect book.problems == [] and book.doubts == [] }
 }
 
 test "the page shows that she left as her place was taken, and flags nothing" with test_tabs {

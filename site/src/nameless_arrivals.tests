@@ -1,14 +1,14 @@
 // Sheets with an arrival whose Boat is blank, from their text to their figures.
-import ./open_stays { flags, read_up_to, totals }
 import ./records/clock
 import ./records/logbook { Logbook }
-import ./testing/sheets { headings, nameless_return }
+import ./testing/reading { flags, read_records, totals }
+import ./testing/sheets { headings, nameless_return, noon }
 
 const nameless = ",2025-11-09 06:00,100,2,30"
 const as_if_she_stayed: List<Text> = ["42 h", "96 h", "95 h", "50 h 1 min"]
 const doubted: List<Text> = ["left out 4", "nameless 4 before 5"]
 
-fn with_line_4(start: Str) -> Logbook { Logbook.read(nameless_return.replace(nameless, start)) }
+fn with_line_4(start: Str) -> Logbook { read_records(nameless_return.replace(nameless, start)) }
 
 test "the move is in doubt if the nameless line is after her loading, and no later than the move" {
   (arrived, is_in_doubt) = each(
@@ -41,18 +41,21 @@ test "a nameless line counts if it has anything in Length, whatever else is wron
 }
 
 test "there's no doubt if an earlier line has her leaving after the move" {
-  book = Logbook.read(nameless_return.replace("04 08:00,", "04 08:00,2025-11-12 06:00"))
+  book = read_records(nameless_return.replace("04 08:00,", "04 08:00,2025-11-12 06:00"))
   expect flags(book) == ["left out 4"] and totals(book) == ["42 h", "96 h", "95 h", "98 h"]
 }
 
 test "nor if she has no loading times" {
   left = each("", "2025-11-04 12:00")
-  book = read_up_to("""
-    {headings}
-    Amal,2025-11-03 06:00,10,2,30
-    ,2025-11-03 12:00,100,2,30
-    Amal,2025-11-04 06:00,100,1,,,,{left}
-    """)
+  book = read_records(
+    """
+      {headings}
+      Amal,2025-11-03 06:00,10,2,30
+      ,2025-11-03 12:00,100,2,30
+      Amal,2025-11-04 06:00,100,1,,,,{left}
+      """,
+    cut_off: noon,
+  )
   expect flags(book) == ["left out 3"]
 }
 
@@ -67,7 +70,7 @@ test "with her name on it, it's her return, or takes her move with it if it can'
 }
 
 test "a move has one such doubt, which names the first line in the sheet, and her next has none" {
-  book = Logbook.read("""
+  book = read_records("""
     {nameless_return}
     ,2025-11-08 06:00,200,1,30
     ,2025-11-10 06:00,200,1,30
@@ -77,7 +80,7 @@ test "a move has one such doubt, which names the first line in the sheet, and he
 }
 
 test "a move can have that doubt and the one for 168 hours" {
-  book = Logbook.read(nameless_return.replace("Amal,2025-11-10", "Amal,2025-11-20"))
+  book = read_records(nameless_return.replace("Amal,2025-11-10", "Amal,2025-11-20"))
   expect flags(book) == ["left out 4", "stayed 5", "nameless 4 before 5"]
 }
 
@@ -126,7 +129,7 @@ test "whatever arrivals are lost, no stay runs on into another visit without a d
   }
 
   lines.sort_by(it => it.0)
-  book = Logbook.read("{headings}\n{lines.map(it => it.1).join("\n")}")
+  book = read_records("{headings}\n{lines.map(it => it.1).join("\n")}")
   for stay in book.stays {
     for i in 1..stay.moorings.size {
       (previous, move) = (stay.moorings[i - 1].line, stay.moorings[i].line)
@@ -138,5 +141,5 @@ test "whatever arrivals are lost, no stay runs on into another visit without a d
 
   // The doubts that nameless lines cause change no stay.
   named = lines.map(it => if it.1.starts_with(",") { "" } else { it.1 })
-  expect book.stays == Logbook.read("{headings}\n{named.join("\n")}").stays
+  expect book.stays == read_records("{headings}\n{named.join("\n")}").stays
 }

@@ -1,44 +1,10 @@
 // Sheets with boats that are still at the wharf, from their text to their figures.
 import ./records/clock
-import ./records/logbook { Logbook }
-import ./rules/report
 import ./rules/roll_call { roll_call }
 import ./rules/timeline { Activity }
 import ./sample/sample
-import ./testing/sheets { mid_season }
-
-pub fn read_up_to(
-  text: Str,
-  cut_off: Str = "2025-11-05 12:00",
-  is_ticked: Bool = false,
-) -> Logbook {
-  Logbook.read(text, cut_off: clock.parse(cut_off), is_blank_still_here: is_ticked)
-}
-
-// The time spent working, waiting, boxed in and idle.
-pub fn totals(book: Logbook) -> List<Text> {
-  season = book.season()
-  total = report.total(season, season.dates)
-  Activity.all.map(activity => clock.duration(total.minutes(activity)))
-}
-
-pub fn listed(book: Logbook) -> List<Text> {
-  roll_call(book.season()).map(it => {
-    cause: Text = if it.blockers.is_empty() { "" } else { " by {it.blockers.join(", ")}" }
-    "{it.mooring.boat} {it.spell.activity.name} {clock.duration(it.spell.during.length())}{cause}"
-  })
-}
-
-pub fn flags(book: Logbook) -> List<Text> {
-  book.problems.map(it => "left out {it.line}")
-    + book.doubts.map(it => match it.guess {
-      :stayed => "stayed {it.line}"
-      :not_back_on(line) => "nameless {line} before {it.line}"
-      :loaded_once => "loaded_once {it.line}"
-      :still_here => "still_here {it.line}"
-    })
-    + book.season().clashes.map(it => "clash {it.first.line} {it.second.line}")
-}
+import ./testing/reading { flags, listed, read_records, totals }
+import ./testing/sheets { mid_season, noon }
 
 const bahar_with_hours = mid_season.replace("15,2,30,,,,", "15,2,30,,,20,")
 const bahar_moving_in = "{bahar_with_hours}\nBahar,2025-11-05 06:00,100,1"
@@ -50,75 +16,76 @@ test "boats that are waiting or loading are kept, and so is the one that they bo
     ("{mid_season}\nLulwa,2025-11-05 12:00,60,1,30,,,,", 1),
   )
 
-  book = read_up_to(text)
+  book = read_records(text, cut_off: noon)
   expect book.stays_begun() == 3 and book.later_lines() == later_lines and flags(book) == []
   expect totals(book) == ["50 h", "48 h", "28 h", "6 h"]
   expect listed(book) == ["Amal boxed_in 28 h by Bahar", "Bahar waiting 48 h", "Dana working 26 h"]
 }
 
 test "with no cut-off they're left out, ticked or not" {
-  book = read_up_to(mid_season, cut_off: "", is_ticked: each(false, true))
+  book = read_records(mid_season, is_ticked: each(false, true))
   expect book.stays_begun() == 1 and flags(book) == ["left out 3", "left out 4"]
   expect totals(book) == ["24 h", "0 h", "0 h", "2 h"] and listed(book) == []
 }
 
 test "once her way is clear she's taken to have left, unless the box is ticked" {
-  book = read_up_to(bahar_moving_in)
+  book = read_records(bahar_moving_in, cut_off: noon)
   expect totals(book) == ["56 h", "42 h", "22 h", "6 h"]
   expect listed(book) == ["Dana working 26 h", "Bahar working 6 h"]
   amal = book.season().timelines[0].stay
   expect amal.departure == :estimated and clock.short(amal.during.to) == "5 Nov 06:00"
 
-  ticked = read_up_to(bahar_moving_in, is_ticked: true)
+  ticked = read_records(bahar_moving_in, cut_off: noon, is_ticked: true)
   expect totals(ticked) == ["56 h", "42 h", "22 h", "12 h"]
   expect listed(ticked) == ["Dana working 26 h", "Bahar working 6 h", "Amal idle 6 h"]
 }
 
 test "a boat that leaves at the cut-off has left, and a move then is a later line" {
-  book = read_up_to(bahar_moving_in, cut_off: "2025-11-05 06:00")
+  book = read_records(bahar_moving_in, cut_off: "2025-11-05 06:00")
   expect book.later_lines() == 1 and listed(book) == ["Bahar waiting 42 h", "Dana working 20 h"]
   expect roll_call(book.season())[0].mooring.row == 2
 
-  sooner = read_up_to(bahar_moving_in, cut_off: "2025-11-05 05:59")
+  sooner = read_records(bahar_moving_in, cut_off: "2025-11-05 05:59")
   expect listed(sooner)[0] == "Amal boxed_in 21 h 59 min by Bahar"
 }
 
 test "a boat that takes her place ends an estimated stay, and clashes with an open one" {
   text = "{mid_season}\nLulwa,2025-11-05 00:00,10,1,30,,,,"
-  book = read_up_to(text)
+  book = read_records(text, cut_off: noon)
   expect flags(book) == [] and totals(book) == ["50 h", "48 h", "16 h", "18 h"]
   expect listed(book) == ["Bahar waiting 48 h", "Dana working 26 h", "Lulwa idle 12 h"]
 
-  ticked = read_up_to(text, is_ticked: true)
+  ticked = read_records(text, cut_off: noon, is_ticked: true)
   expect totals(ticked)[2] == "28 h" and flags(ticked) == ["clash 2 5"]
   expect clock.range(ticked.season().clashes[0].during()) == "5 Nov 00:00 to 5 Nov 12:00"
 }
 
 test "a stay isn't open if she has a later one, or a recorded departure" {
-  back = read_up_to("{mid_season}\nBahar,2025-11-08 06:00,100,1,30,,,24,")
+  back = read_records("{mid_season}\nBahar,2025-11-08 06:00,100,1,30,,,24,", cut_off: noon)
   expect flags(back) == ["left out 3"] and back.later_lines() == 1
   expect totals(back)[2] == "0 h" and listed(back) == ["Dana working 26 h"]
 
-  gone = read_up_to("{mid_season}2025-11-05 06:00")
+  gone = read_records("{mid_season}2025-11-05 06:00", cut_off: noon)
   expect flags(gone) == ["left out 4"] and totals(gone) == ["24 h", "48 h", "28 h", "2 h"]
 }
 
 test "an open stay is in doubt from a minute past 504 hours" {
-  book = read_up_to(mid_season, cut_off: "2025-11-24 12:00")
+  book = read_records(mid_season, cut_off: "2025-11-24 12:00")
   expect flags(book) == [] and totals(book)[2] == "484 h"
-  expect flags(read_up_to(mid_season, cut_off: "2025-11-24 12:01")) == ["still_here 3"]
-  expect flags(read_up_to(mid_season, cut_off: "2025-11-24 12:00", is_ticked: true))
+  expect flags(read_records(mid_season, cut_off: "2025-11-24 12:01")) == ["still_here 3"]
+  expect flags(read_records(mid_season, cut_off: "2025-11-24 12:00", is_ticked: true))
     == ["still_here 2"]
 }
 
 test "that doubt is on her arrival's line alone, and other doubts are listed whatever their time" {
   text = "{mid_season}\nBahar,2025-11-04 00:00,15,3\nAmal,2026-01-05 06:00,200,1\nMoti,2026-02-01 00:00,0,1"
-  expect flags(read_up_to(text, cut_off: "2025-11-25 01:00"))
+  expect flags(read_records(text, cut_off: "2025-11-25 01:00"))
     == ["left out 7", "still_here 3", "stayed 6"]
 }
 
 test "a boat with two stays that are both going on is listed for each" {
-  book = read_up_to("{mid_season}\nDana,2025-11-03 00:00,200,1,30,,,,2025-11-09 00:00")
+  book =
+    read_records("{mid_season}\nDana,2025-11-03 00:00,200,1,30,,,,2025-11-09 00:00", cut_off: noon)
   expect listed(book)[2..] == ["Dana working 26 h", "Dana idle 60 h"]
     and flags(book) == ["clash 5 4"]
 }
@@ -126,7 +93,7 @@ test "a boat with two stays that are both going on is listed for each" {
 const in_the_jam = "2025-12-17 12:00"
 
 test "the sample can be cut in its jam" {
-  book = read_up_to(sample.records(), cut_off: in_the_jam)
+  book = read_records(sample.records(), cut_off: in_the_jam)
   expect book.stays_begun() == 121 and book.later_lines() == 283
   expect flags(book).map(it => it.starts_with("clash")) == [true, true, true]
   expect totals(book) == ["6,420 h 45 min", "2,413 h 15 min", "1,427 h", "431 h 30 min"]
@@ -149,11 +116,11 @@ test "the book as it stood that day has the same figures, if the box is ticked" 
     )
   }
 
-  whole = read_up_to(sample.records(), cut_off: in_the_jam)
-  ticked = read_up_to(lines.join("\n"), cut_off: in_the_jam, is_ticked: true)
+  whole = read_records(sample.records(), cut_off: in_the_jam)
+  ticked = read_records(lines.join("\n"), cut_off: in_the_jam, is_ticked: true)
   expect totals(ticked) == totals(whole) and listed(ticked) == listed(whole)
   expect ticked.later_lines() == 0
 
-  unticked = read_up_to(lines.join("\n"), cut_off: in_the_jam)
+  unticked = read_records(lines.join("\n"), cut_off: in_the_jam)
   expect totals(unticked)[2] == "1,289 h 45 min" and listed(unticked).size == 15
 }

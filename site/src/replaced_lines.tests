@@ -1,15 +1,14 @@
 // Sheets with one day's page under another's, from their text to their figures.
-import ./open_stays { flags, listed, read_up_to, totals }
 import ./records/clock
-import ./records/logbook { Logbook }
 import ./rules/report
 import ./sample/sample
+import ./testing/reading { flags, listed, read_lines, read_records, totals }
 import ./testing/sheets { two_pages }
 
 const amal = "Amal,2025-11-03 06:00,10,1,30,2025-11-03 08:00,2025-11-04 08:00,"
 
 test "a boat that's on both pages is counted once, from her lower line" {
-  book = Logbook.read(two_pages)
+  book = read_records(two_pages)
   expect book.stays.map(it => it.id) == [4, 5] and book.replaced_lines == [2, 3]
   expect flags(book) == [] and totals(book) == ["42 h", "24 h", "23 h", "5 h"]
 }
@@ -17,7 +16,7 @@ test "a boat that's on both pages is counted once, from her lower line" {
 test "values count as they're read, and the lowest line's blanks aren't filled in" {
   start = each("Amal,3/11/2025 06:00,10.0,1", " AMAL\u{200f} ,2025-11-03T06:00:59,10 m,01")
 
-  book = Logbook.read("{two_pages}\n{start},30,2025-11-03 08:00,2025-11-04 08:00,")
+  book = read_records("{two_pages}\n{start},30,2025-11-03 08:00,2025-11-04 08:00,")
   expect book.replaced_lines == [2, 3, 4] and flags(book) == []
   stay = book.season().timelines[0].stay
   expect stay.id == 6 and stay.departure == :estimated
@@ -26,16 +25,16 @@ test "values count as they're read, and the lowest line's blanks aren't filled i
 }
 
 test "a line that can't be read neither replaces nor is replaced" {
-  book = Logbook.read("{two_pages}\n{amal}soon")
+  book = read_records("{two_pages}\n{amal}soon")
   expect flags(book) == ["left out 6"] and book.replaced_lines == [2, 3]
-  expect book.stays == Logbook.read(two_pages).stays
+  expect book.stays == read_records(two_pages).stays
 
-  above = Logbook.read("{two_pages}\n{amal}soon\n{amal}soon\n{amal}")
+  above = read_records("{two_pages}\n{amal}soon\n{amal}soon\n{amal}")
   expect flags(above) == ["left out 6", "left out 7"] and above.replaced_lines == [2, 3, 4]
 }
 
 test "replaced lines don't come back if the lowest one's stay is left out" {
-  book = Logbook.read("{two_pages}\n{amal}2025-11-03 07:00")
+  book = read_records("{two_pages}\n{amal}2025-11-03 07:00")
   expect flags(book) == ["left out 6"]
   expect book.problems[0].message == "She leaves before her loading ends."
   expect book.replaced_lines == [2, 3, 4] and book.stays.size == 1
@@ -45,36 +44,36 @@ test "replaced lines don't come back if the lowest one's stay is left out" {
 test "a line that's a minute later replaces nothing" {
   var lines = two_pages.lines().map(it => "{it}")
   lines[3] = lines[3].replace("06:00", "06:01")
-  book = Logbook.read(lines.join("\n"))
+  book = read_records(lines.join("\n"))
   expect book.replaced_lines == [3] and book.stays.size == 3 and flags(book) == ["clash 2 4"]
   expect totals(book) == ["66 h", "24 h", "46 h", "6 h 59 min"]
 }
 
 test "a move is replaced too, whatever its time, and isn't then a later line" {
   text = two_pages + "\nBahar,2025-11-04 11:00,100,1".repeat(2)
-  book = Logbook.read(text)
+  book = read_records(text)
   expect book.replaced_lines == [2, 3, 6] and flags(book) == []
   expect totals(book) == ["42 h", "23 h", "3 h", "26 h"]
 
-  cut = read_up_to(text, cut_off: "2025-11-04 11:00")
+  cut = read_records(text, cut_off: "2025-11-04 11:00")
   expect cut.replaced_lines == [2, 3, 6] and cut.later_lines() == 1
   expect listed(cut) == ["Amal boxed_in 3 h by Bahar", "Bahar waiting 23 h"]
 }
 
 test "a replaced line has no doubt" {
   text = "{two_pages}\n{amal}" + "\nAmal,2025-12-01 00:00,100,1".repeat(2)
-  expect flags(Logbook.read(text)) == ["stayed 8"]
+  expect flags(read_records(text)) == ["stayed 8"]
 }
 
 test "two boats that tie up in one place in one minute are flagged, and neither is replaced" {
-  book = Logbook.read("{two_pages}\n{amal.replace("Amal", "Dana")}")
+  book = read_records("{two_pages}\n{amal.replace("Amal", "Dana")}")
   expect book.replaced_lines == [2, 3] and flags(book) == ["clash 4 6"]
   expect book.stays.map(it => it.boat) == ["Amal", "Dana", "Bahar"]
 }
 
 test "the sample, pasted again beneath itself, has its own figures and flags" {
-  once = Logbook.read(sample.records())
-  twice = Logbook.read("{sample.records()}\n{sample.records().lines()[1..].join("\n")}")
+  once = read_records(sample.records())
+  twice = read_records("{sample.records()}\n{sample.records().lines()[1..].join("\n")}")
   expect once.replaced_lines == [] and twice.replaced_lines == List.filled_by(478, i => i + 2)
   expect twice.stays.size == 263 and flags(twice).size == 5
   expect twice.season().clashes.map(it => (it.first.line, it.second.line))
@@ -133,13 +132,7 @@ fn Written.ties_up_as(self, other: Written) -> Bool {
     and @is_outer == other.is_outer
 }
 
-fn read_sheet(lines: List<Text>, cut_off: Hours?, is_ticked: Bool) -> Logbook {
-  Logbook.read(
-    "Boat,Arrived,Position,Row,Length,Loading hours,Left\n{lines.join("\n")}",
-    cut_off: cut_off.map(it => it * 60),
-    is_blank_still_here: is_ticked,
-  )
-}
+const written_headings = "Boat,Arrived,Position,Row,Length,Loading hours,Left"
 
 test "a sheet reads as it would if she had blanked each old line by hand" (
   drawn: List<(Written, Typo?)>,
@@ -154,8 +147,10 @@ test "a sheet reads as it would if she had blanked each old line by hand" (
     if is_old { blanked.push(i + 2) }
   }
 
-  book = read_sheet(drawn.map(((line, typo)) => line.text(typo: typo)), cut_off, is_ticked)
-  expected = read_sheet(by_hand, cut_off, is_ticked)
+  as_typed = drawn.map(((line, typo)) => line.text(typo: typo))
+  end = cut_off.map(it => it * 60)
+  book = read_lines(as_typed, under: written_headings, cut_off: end, is_ticked: is_ticked)
+  expected = read_lines(by_hand, under: written_headings, cut_off: end, is_ticked: is_ticked)
   expect book.replaced_lines == blanked and expected.replaced_lines == []
   expect book.stays == expected.stays and book.later_lines() == expected.later_lines()
   expect book.problems == expected.problems and book.doubts == expected.doubts
@@ -166,9 +161,9 @@ test "pasting a sheet's lines again beneath it changes no boat's hours" (
   cut_off: Hours?,
   is_ticked: Bool,
 ) {
-  lines = drawn.map(it => it.text())
-  once = read_sheet(lines, cut_off, is_ticked)
-  twice = read_sheet(lines + lines, cut_off, is_ticked)
+  (lines, end) = (drawn.map(it => it.text()), cut_off.map(it => it * 60))
+  once = read_lines(lines, under: written_headings, cut_off: end, is_ticked: is_ticked)
+  twice = read_lines(lines + lines, under: written_headings, cut_off: end, is_ticked: is_ticked)
   expect twice.replaced_lines.size == once.replaced_lines.size + lines.size
   expect flags(twice).size == flags(once).size
 

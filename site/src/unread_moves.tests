@@ -1,24 +1,26 @@
 // Sheets with a move that can't be read, from their text to their figures.
-import ./open_stays { flags, listed, read_up_to, totals }
 import ./records/clock
-import ./records/logbook { Logbook }
-import ./testing/sheets { amal, headings, tbc_move }
+import ./testing/reading { flags, listed, read_lines, read_records, totals }
+import ./testing/sheets { amal, headings, noon, tbc_move }
 
 test "yesterday's unfinished move is left out by itself, and today's is used" {
-  book = Logbook.read(tbc_move)
+  book = read_records(tbc_move)
   expect flags(book) == ["left out 4"]
   expect book.stays.size == 2 and book.replaced_lines == [3]
   expect totals(book) == ["42 h", "23 h", "3 h", "26 h"]
 }
 
 test "she keeps her earlier place until her next move, and is still here" {
-  book = read_up_to("""
-    {headings}
-    {amal}
-    Bahar,2025-11-03 12:00,15,3,30,,,
-    Bahar,2025-11-04 06:00,15,2,,tbc,,
-    Bahar,2025-11-04 11:00,100,1,,2025-11-04 12:00,,
-    """)
+  book = read_records(
+    """
+      {headings}
+      {amal}
+      Bahar,2025-11-03 12:00,15,3,30,,,
+      Bahar,2025-11-04 06:00,15,2,,tbc,,
+      Bahar,2025-11-04 11:00,100,1,,2025-11-04 12:00,,
+      """,
+    cut_off: noon,
+  )
   expect flags(book) == ["left out 4"]
   expect totals(book) == ["48 h", "23 h", "3 h", "25 h"]
   expect listed(book) == ["Bahar working 24 h"]
@@ -26,7 +28,7 @@ test "she keeps her earlier place until her next move, and is still here" {
 }
 
 test "a move that's jotted down with a comma doesn't get the sheet refused" {
-  book = Logbook.read("""
+  book = read_records("""
     Boat;Arrived;Position;Row;Length;Loading hours;Cargo
     Amal moved, time tbc
     Amal;2025-11-03 06:00;10;1;30;24;Rice, tea
@@ -36,7 +38,7 @@ test "a move that's jotted down with a comma doesn't get the sheet refused" {
 
 test "a line with anything in Length still takes its moves with it" {
   (row, length) = each(("two", "30"), ("2", "tbc"), ("2", "0"), ("2", "-"))
-  book = Logbook.read("""
+  book = read_records("""
     {headings}
     {amal.replace("2025-11-05 09:00", "")}
     Amal,2025-11-09 06:00,100,{row},{length}
@@ -100,15 +102,6 @@ fn Written.text(self, separator: Separator) -> Text {
 
 fn Written.is_unread_move(self) -> Bool { @typo is some(typo) and (@is_move or typo is :jotted(_)) }
 
-fn read_sheet(lines: List<Text>, separator: Separator, cut_off: Hour?, is_ticked: Bool) -> Logbook {
-  top = "Boat,Arrived,Position,Row,Length,Loading from,Loading to,Loading hours,Left,Cargo"
-  Logbook.read(
-    "{top.replace(",", separator.text)}\n{lines.join("\n")}",
-    cut_off: cut_off.map(it => it * 120),
-    is_blank_still_here: is_ticked,
-  )
-}
-
 test "a sheet reads as it would if she had blanked each move that can't be read" (
   drawn: List<Written>,
   separator: Separator,
@@ -117,8 +110,13 @@ test "a sheet reads as it would if she had blanked each move that can't be read"
 ) {
   as_typed = drawn.map(it => it.text(separator))
   blanked = drawn.map(it => if it.is_unread_move() { "" } else { it.text(separator) })
-  book = read_sheet(as_typed, separator, cut_off, is_ticked)
-  expected = read_sheet(blanked, separator, cut_off, is_ticked)
+  top = "Boat,Arrived,Position,Row,Length,Loading from,Loading to,Loading hours,Left,Cargo".replace(
+    ",",
+    separator.text,
+  )
+  end = cut_off.map(it => it * 120)
+  book = read_lines(as_typed, under: top, cut_off: end, is_ticked: is_ticked)
+  expected = read_lines(blanked, under: top, cut_off: end, is_ticked: is_ticked)
 
   moves = List.filled_by(drawn.size, i => i + 2).filter(line => drawn[line - 2].is_unread_move())
   expect book.problems.map(it => it.line).filter(line => moves.has(line)) == moves

@@ -1,6 +1,5 @@
-import ../rules/units { hour }
+import ../testing/reading { read_records }
 import ./clock
-import ./logbook { Logbook }
 
 // Her loading always takes her first hour, so these lie on either side of both limits.
 table Gap               | minutes: Int {
@@ -85,5 +84,5 @@ test "a sheet has just the doubts that the rules call for, in any order of lines
     for guess in guesses { expected.push((i + 2, text.cut(',').0, guess)) }
   }
 
-  expect Logbook.read(sheet).doubts.map(it => (it.line, it.boat, it.guess)) == expected
+  expect read_records(sheet).doubts.map(it => (it.line, it.boat, it.guess)) == expected
 }

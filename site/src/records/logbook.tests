@@ -1,18 +1,7 @@
 import ../rules/span { Span }
 import ../rules/stay { Departure, all_moorings, forever }
+import ../testing/reading { read_lines }
 import ./clock
-
-// In these lines, "@90" stands for minute 90.
-fn read_lines(lines: List<Text>, cut_off: Int? = none, is_ticked: Bool = false) -> Logbook {
-  written = lines.map(line => line.split(',').list().map(spelled_out).join(","))
-  Logbook.read(
-    "Boat,Arrived,Position,Row,Length,Loading from,Loading to,Left,Loading hours\n{written.join("\n")}",
-    cut_off: cut_off,
-    is_blank_still_here: is_ticked,
-  )
-}
-
-fn spelled_out(cell: Str) -> Text { clock.iso(cell.strip_prefix("@")?.to_int() else return cell) }
 
 fn only_stay(lines: List<Text>) -> Stay {
   logbook = read_lines(lines)

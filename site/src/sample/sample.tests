@@ -1,8 +1,8 @@
-import ../records/logbook { Logbook }
 import ../rules/season { Season }
+import ../testing/reading { read_records }
 
 test "every line of the sample is read, and just its two slips are flagged" {
-  book = Logbook.read(records())
+  book = read_records(records())
   expect book.problems == [] and book.stays.size > 200
 
   true_lines = write(simulation.play(seed))
