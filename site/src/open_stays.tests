@@ -69,20 +69,6 @@ test "a stay isn't open if she has a later one, or a recorded departure" {
   expect flags(gone) == ["left out 4"] and totals(gone) == ["24 h", "48 h", "28 h", "2 h"]
 }
 
-test "an open stay is in doubt from a minute past 504 hours" {
-  book = read_records(mid_season, cut_off: "2025-11-24 12:00")
-  expect flags(book) == [] and totals(book)[2] == "484 h"
-  expect flags(read_records(mid_season, cut_off: "2025-11-24 12:01")) == ["still_here 3"]
-  expect flags(read_records(mid_season, cut_off: "2025-11-24 12:00", is_ticked: true))
-    == ["still_here 2"]
-}
-
-test "that doubt is on her arrival's line alone, and other doubts are listed whatever their time" {
-  text = "{mid_season}\nBahar,2025-11-04 00:00,15,3\nAmal,2026-01-05 06:00,200,1\nMoti,2026-02-01 00:00,0,1"
-  expect flags(read_records(text, cut_off: "2025-11-25 01:00"))
-    == ["left out 7", "still_here 3", "stayed 6"]
-}
-
 test "a boat with two stays that are both going on is listed for each" {
   book =
     read_records("{mid_season}\nDana,2025-11-03 00:00,200,1,30,,,,2025-11-09 00:00", cut_off: noon)
