@@ -1,7 +1,7 @@
 // Sheets with a move that can't be read, from their text to their figures.
 import ./records/clock
 import ./testing/reading { flags, listed, read_lines, read_records, totals }
-import ./testing/sheets { amal, headings, noon, tbc_move }
+import ./testing/sheets { amal, amal_without_left, headings, noon, tbc_move }
 
 test "yesterday's unfinished move is left out by itself, and today's is used" {
   book = read_records(tbc_move)
@@ -40,7 +40,7 @@ test "a line with anything in Length still takes its moves with it" {
   (row, length) = each(("two", "30"), ("2", "tbc"), ("2", "0"), ("2", "-"))
   book = read_records("""
     {headings}
-    {amal.replace("2025-11-05 09:00", "")}
+    {amal_without_left}
     Amal,2025-11-09 06:00,100,{row},{length}
     Amal,2025-11-10 06:00,100,1
     """)

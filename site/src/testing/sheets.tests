@@ -44,7 +44,8 @@ pub const two_pages = """
 // The same two boats, on one page. The totals are 42 h working, 24 h waiting, 23 h boxed in and 5 h
 // idle.
 pub const headings = "Boat,Arrived,Position,Row,Length,Loading from,Loading to,Left"
-pub const amal = "Amal,2025-11-03 06:00,10,1,30,2025-11-03 08:00,2025-11-04 08:00,2025-11-05 09:00"
+pub const amal_without_left = "Amal,2025-11-03 06:00,10,1,30,2025-11-03 08:00,2025-11-04 08:00,"
+pub const amal = "{amal_without_left}2025-11-05 09:00"
 
 pub const bahar =
   "Bahar,2025-11-03 12:00,15,2,30,2025-11-04 12:00,2025-11-05 06:00,2025-11-05 07:00"
@@ -63,7 +64,9 @@ pub const tbc_move = """
 
 // Amal comes back on line 4, with her name left off. Carim was there while she was away.
 pub const nameless_return = """
-  {small_sheet.replace("2025-11-05 09:00", "")}
+  {headings}
+  {amal_without_left}
+  {bahar}
   ,2025-11-09 06:00,100,2,30,,,2025-11-11 06:00
   Amal,2025-11-10 06:00,100,1
   Carim,2025-11-06 06:00,15,2,30,,,2025-11-09 06:00

@@ -1,11 +1,11 @@
-// Sheets with one day's page under another's, from their text to their figures.
-import ./records/clock
-import ./rules/report
-import ./sample/sample
-import ./testing/reading { flags, listed, read_lines, read_records, totals }
-import ./testing/sheets { two_pages }
-
-const amal = "Amal,2025-11-03 06:00,10,1,30,2025-11-03 08:00,2025-11-04 08:00,"
+// Sheets with one day's page under another's: their figures, and what the page says of them.
+import test_tabs { css, open_tab }
+import ../rules/report
+import ../sample/sample
+import ../testing/browsing { open_records, paste_records, shown_totals }
+import ../testing/reading { flags, listed, read_lines, read_records, totals }
+import ../testing/sheets { amal_without_left, two_pages }
+import ./clock
 
 test "a boat that's on both pages is counted once, from her lower line" {
   book = read_records(two_pages)
@@ -25,16 +25,18 @@ test "values count as they're read, and the lowest line's blanks aren't filled i
 }
 
 test "a line that can't be read neither replaces nor is replaced" {
-  book = read_records("{two_pages}\n{amal}soon")
+  book = read_records("{two_pages}\n{amal_without_left}soon")
   expect flags(book) == ["left out 6"] and book.replaced_lines == [2, 3]
   expect book.stays == read_records(two_pages).stays
 
-  above = read_records("{two_pages}\n{amal}soon\n{amal}soon\n{amal}")
+  above = read_records(
+    "{two_pages}\n{amal_without_left}soon\n{amal_without_left}soon\n{amal_without_left}"
+  )
   expect flags(above) == ["left out 6", "left out 7"] and above.replaced_lines == [2, 3, 4]
 }
 
 test "replaced lines don't come back if the lowest one's stay is left out" {
-  book = read_records("{two_pages}\n{amal}2025-11-03 07:00")
+  book = read_records("{two_pages}\n{amal_without_left}2025-11-03 07:00")
   expect flags(book) == ["left out 6"]
   expect book.problems[0].message == "She leaves before her loading ends."
   expect book.replaced_lines == [2, 3, 4] and book.stays.size == 1
@@ -61,12 +63,12 @@ test "a move is replaced too, whatever its time, and isn't then a later line" {
 }
 
 test "a replaced line has no doubt" {
-  text = "{two_pages}\n{amal}" + "\nAmal,2025-12-01 00:00,100,1".repeat(2)
+  text = "{two_pages}\n{amal_without_left}" + "\nAmal,2025-12-01 00:00,100,1".repeat(2)
   expect flags(read_records(text)) == ["stayed 8"]
 }
 
 test "two boats that tie up in one place in one minute are flagged, and neither is replaced" {
-  book = read_records("{two_pages}\n{amal.replace("Amal", "Dana")}")
+  book = read_records("{two_pages}\n{amal_without_left.replace("Amal", "Dana")}")
   expect book.replaced_lines == [2, 3] and flags(book) == ["clash 4 6"]
   expect book.stays.map(it => it.boat) == ["Amal", "Dana", "Bahar"]
 }
@@ -171,4 +173,77 @@ test "pasting a sheet's lines again beneath it changes no boat's hours" (
   expect report.shares(after, after.dates)
     == report.shares(before, before.dates)
       .map(it => report.Share { ..it, stay: it.stay + lines.size })
+}
+
+const two_replaced = "2 lines were replaced by lower ones."
+
+test "the dialog and the totals count the replaced lines, and her text is kept as she pasted it"
+    with test_tabs {
+  set_time_limit(120s)
+  tab = paste_records(two_pages)
+  expect tab.texts(css(".preview p"))
+    == ["Read 2 stays, from 3 Nov 2025 to 5 Nov 2025.", two_replaced]
+  tab.click("Draw the season")
+  tab.click("Download")
+  expect tab.downloads()[0].text().lines()[1]
+    == "Amal,2025-11-03 06:00,2025-11-05 09:00,recorded,24.00,0.00,23.00,4.00,51.00,0.00"
+  tab.reload()
+  expect shown_totals(tab) == ["42 h", "24 h", "23 h", "5 h", "94 h"]
+  expect tab.texts(css(".sum dd, .period p, .flag-link")) == ["94 h", two_replaced]
+  tab.click("Edit records")
+  expect tab.value("Records") == two_pages
+}
+
+test "one replaced line is counted too, and a flag keeps its lines' numbers" with test_tabs {
+  tab = open_records(two_pages.replace(",,,\nAmal,2025-11-03 06:00", ",,,\nAmal,2025-11-03 06:01"))
+  expect tab.texts(css(".flag-link, .replaced-lines"))
+    == ["1 flag", "1 line was replaced by a lower one."]
+  expect tab.is_visible("Show lines 2 and 4")
+}
+
+test "they're counted whatever the cut-off or the period" with test_tabs {
+  set_time_limit(120s)
+  tab = open_records(
+    two_pages + "\nBahar,2025-11-04 11:00,100,1".repeat(2),
+    cut_off: "2025-11-04 11:00",
+  )
+  notes: List<Text> = [
+    "1 later line ties up at or after the cut-off.",
+    "3 lines were replaced by lower ones.",
+  ]
+  expect tab.texts(css(".period p")) == notes
+  tab.type("To", "2025-11-03T01:00")
+  expect tab.texts(css(".period p")) == ["No boat was at the wharf in this period."] + notes
+  tab.click("Edit records")
+  expect tab.texts(css(".preview p"))[1..] == notes
+  tab.type("Records up to", "2025-11-0")
+  expect tab.texts(css(".preview .replaced-lines")) == notes[1..]
+}
+
+test "a sheet that's left with no stay says that lines were replaced" with test_tabs {
+  tab = open_records(two_pages.lines()[..2].join("\n") + "\nAmal,2025-11-03 06:00,10,1".repeat(2))
+  expect tab.has_text(css(".refusal"), "Line 4: Length is blank")
+  tab.click("Edit records")
+  expect tab.texts(css(".refusal .replaced-lines, .preview .replaced-lines"))
+    == [two_replaced, two_replaced]
+}
+
+test "the sample says nothing of replaced lines, until it's pasted beneath itself" with test_tabs {
+  set_time_limit(120s)
+  tab = open_tab("/")
+  tab.click("Paste records")
+  tab.click("Start from the sample")
+  expect tab.count(css(".replaced-lines")) == 0
+  tab.type("Records", "")
+  tab.paste("Records", "{sample.records()}\n{sample.records().lines()[1..].join("\n")}")
+  tab.click("Draw the season")
+  expect tab.texts(css(".flag-link, .replaced-lines"))
+    == ["5 flags", "478 lines were replaced by lower ones."]
+  tab.click("Sample season")
+  expect tab.count(css(".replaced-lines")) == 0
+}
+
+test "the guide says that the lowest line is used" with test_tabs {
+  expect paste_records("")
+    .has_text(css(".column-guide"), "same Arrived, Position and Row, only the lowest is used")
 }
