@@ -1,13 +1,7 @@
 import ../rules/span { Span }
-import ../rules/stay { Departure, all_moorings, forever }
-import ../testing/reading { read_lines }
+import ../rules/stay { all_moorings }
+import ../testing/reading { only_stay, read_lines }
 import ./clock
-
-fn only_stay(lines: List<Text>) -> Stay {
-  logbook = read_lines(lines)
-  expect logbook.problems == [] and logbook.stays.size == 1
-  logbook.stays[0]
-}
 
 test "a move is a line with no length, or one that starts as the last one ends" {
   (first, second) = each(
@@ -22,60 +16,9 @@ test "a move is a line with no length, or one that starts as the last one ends" 
     == [(2, Span(1000, 4000), Span(0, 20)), (1, Span(5000, 8000), Span(20, 90))]
 }
 
-test "loading hours count from when she reaches the quay, unless a start or an end is given" {
-  expect only_stay(["Noor,@0,10,2,30,,,,1.5", "Noor,@20,50,1"]).loading == Span(20, 110)
-  expect only_stay(["Noor,@0,10,2,30,@5,,,1.5"]).loading == Span(5, 95)
-  expect only_stay(["Noor,@0,10,1,30,,@100,,1.5"]).loading == Span(10, 100)
-}
-
-test "a boat that leaves without loading is never ready while she's there" {
-  expect only_stay(["Noor,@0,10,2,30,,,@40"]).loading == Span(40, 40)
-}
-
 test "a boat that comes back has two stays" {
   logbook = read_lines(["Noor,@100,10,1,30,@100,@150", "Noor,@0,10,1,30,@0,@50,@60"])
   expect logbook.stays.map(it => (it.id, it.departure)) == [(3, :recorded), (2, :estimated)]
-}
-
-test "times that are out of order are reported, and not adjusted" {
-  (line, reason) = each(
-    ("Noor,@10,0,1,30,@5,@50", "Her loading starts before she arrives."),
-    ("Noor,@10,0,1,30,@50,@20", "Her loading ends before it starts."),
-    ("Noor,@10,0,1,30,@10,@50,@40", "She leaves before her loading ends."),
-    ("Noor,@10,0,1,30,,,@10", "Left has to be later than Arrived."),
-    (
-      "Noor,@10,0,2,30,,,,5",
-      "Loading from is blank, and she never reaches the quay. {cut_off_hint}",
-    ),
-  )
-
-  logbook = read_lines([line])
-  expect logbook.stays.is_empty() and logbook.problems.map(it => it.message) == [reason]
-}
-
-test "lines of one stay that disagree are all reported, and neither is preferred" {
-  (second, reason) = each(
-    ("Noor,@0,50,1", "She ties up twice in the same minute."),
-    ("Noor,@20,50,1,31", "The lines of this stay give different lengths."),
-    ("Noor,@20,50,1,,@6", "The lines of this stay give different starts for her loading."),
-    ("Noor,@20,50,1,,,@16", "The lines of this stay give different ends for her loading."),
-    ("Noor,@10,50,1,,,,@30", "The lines of this stay give different times for leaving."),
-  )
-
-  logbook = read_lines(["Noor,@0,10,2,30,@5,@15,@20", second])
-  expect logbook.stays.is_empty()
-  expect logbook.problems.map(it => (it.line, it.message)) == [(2, reason), (3, reason)]
-}
-
-test "a stay whose loading is in dispute or has no end is left out, and has no doubts" {
-  (first, second, reason) = each(
-    (",,,1", ",,,2", "The lines of this stay give different loading hours."),
-    ("@5,,,", ",,,", "Her loading has no end. Fill in Loading to or Loading hours. {cut_off_hint}"),
-  )
-
-  logbook = read_lines(["Noor,@0,10,1,30,{first}", "Noor,@90000,50,1,,{second}"])
-  expect logbook.stays.is_empty() and logbook.doubts == []
-  expect logbook.problems.map(it => (it.line, it.message)) == [(2, reason), (3, reason)]
 }
 
 test "a move after she has left is reported, and her stay is kept" {
@@ -128,70 +71,6 @@ test "a move in the minute that she arrives is refused with her arrival, whichev
 test "a second space in her name doesn't make her another boat" {
   logbook = read_lines(["Al Noor,@0,10,1,30,@0,@50", "Al  Noor,@20,10,2,30,@20,@90"])
   expect logbook.stays.map(it => it.boat) == ["Al Noor", "Al Noor"]
-}
-
-test "only the three kinds of unfinished loading are open, unless the box is ticked" {
-  // Each has her row, length and loading cells, and her loading if those make her stay open.
-  (cells, endless) = each(
-    ("1,30,,,,", some(Span(forever, forever))),
-    ("2,30,,,,", Span(forever, forever)),
-    ("2,30,,,,1", Span(forever, forever)),
-    ("2,30,@20,,,", Span(20, forever)),
-    ("1,30,@20,,,", Span(20, forever)),
-    ("1,30,,,,1", none),
-    ("2,30,@20,,,1", none),
-    ("2,30,@20,@50,,", none),
-    ("2,30,,@90,,1", none),
-    ("1,30,,@50,,", none),
-  )
-
-  lines: List<Text> = ["Noor,@10,0,{cells}"]
-  (uncut, unticked) = (read_lines(lines), read_lines(lines, cut_off: 500))
-  ticked = read_lines(lines, cut_off: 500, is_ticked: true)
-  expect read_lines(lines, is_ticked: true) == uncut
-  expect ticked.stays.map(it => (it.during, it.departure)) == [(Span(10, forever), :still_here)]
-  if endless is some(loading) {
-    expect unticked == ticked and ticked.stays[0].loading == loading
-    expect uncut.problems.map(it => it.message.contains("“Records up to”")) == [true]
-  } else {
-    expect unticked.stays == uncut.stays and uncut.stays[0].departure == :estimated
-    expect ticked.stays[0].loading == uncut.stays[0].loading
-  }
-}
-
-test "a stay that no cut-off would open is left out, and its flag doesn't suggest one" {
-  lines: List<Text> = each(
-    ["Noor,@10,0,2,30,,@50"].list(),
-    ["Noor,@10,0,1,30,@20,,@90"].list(),
-    ["Noor,@10,0,2,30,,,@90,1"].list(),
-    ["Noor,@10,0,1,30,@5"].list(),
-    ["Noor,@10,0,1,30,@5,@50"].list(),
-    ["Noor,@10,0,1"].list(),
-    ["Noor,@10,0,2,30", "Noor,@10,50,2"].list(),
-    ["Noor,@10,0,2,30,,,,1", "Noor,@20,50,2,,,,,2"].list(),
-    ["Noor,@10,0,2,30,@20", "Noor,@20,50,2,,@30"].list(),
-  ).map(it => "{it}")
-
-  logbook = read_lines(lines, cut_off: each(none, some(500)), is_ticked: each(false, true))
-  expect logbook.stays.is_empty() and logbook.problems.size == lines.size
-  expect not logbook.problems.any(it => it.message.contains("Records up to"))
-}
-
-test "only her last stay is open, even if that's after the cut-off or is left out" {
-  (later, open) = each(("NOOR,@900,0,2,30", [2].list()), ("Noor,@900,0,1,30,@5,@950", []))
-  (earlier, kept) =
-    each(("Noor,@0,0,1,30,@0,@50", [Departure.estimated].list()), ("Noor,@0,0,2,30", []))
-  logbook = read_lines([later, earlier], cut_off: 500, is_ticked: true)
-  expect logbook.stays.filter(it => it.departure == :still_here).map(it => it.id) == open
-  expect logbook.stays.filter(it => it.id == 3).map(it => it.departure) == kept
-  expect not read_lines([later, earlier]).problems
-    .any(it => it.line == 3 and it.message.contains("Records up to"))
-}
-
-test "a later line that can't be read doesn't stop her stay from being open" {
-  logbook = read_lines(["Noor,@0,0,2,30", "Noor,@900,0,outer,30"], cut_off: 500)
-  expect logbook.stays.map(it => it.departure) == [:still_here]
-  expect logbook.problems.map(it => it.line) == [3]
 }
 
 type Small = Int where 0 <= it <= 6

@@ -3,6 +3,7 @@ import ../records/clock
 import ../records/logbook { Logbook }
 import ../rules/report
 import ../rules/roll_call { roll_call }
+import ../rules/stay { Stay }
 import ../rules/timeline { Activity }
 
 pub fn read_records(text: Str, cut_off: Str = "", is_ticked: Bool = false) -> Logbook {
@@ -53,4 +54,11 @@ pub fn flags(book: Logbook) -> List<Text> {
       :still_here => "still_here {it.line}"
     })
     + book.season().clashes.map(it => "clash {it.first.line} {it.second.line}")
+}
+
+// The one stay that the lines make, with none of them left out.
+pub fn only_stay(lines: List<Text>) -> Stay {
+  logbook = read_lines(lines)
+  expect logbook.problems == [] and logbook.stays.size == 1
+  logbook.stays[0]
 }

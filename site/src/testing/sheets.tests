@@ -32,6 +32,10 @@ pub const mid_season = """
 // The cut-off that most tests give it.
 pub const noon = "2025-11-05 12:00"
 
+// There, Bahar is to load for 20 hours, and may then move in to the quay on 5 Nov at 06:00.
+pub const bahar_with_hours = mid_season.replace("15,2,30,,,,", "15,2,30,,,20,")
+pub const bahar_moving_in = "{bahar_with_hours}\nBahar,2025-11-05 06:00,100,1"
+
 // Two days' pages of the book, one under the other. Amal and Bahar are on both.
 pub const two_pages = """
   Boat,Arrived,Position,Row,Length,Loading from,Loading to,Left
