@@ -1,6 +1,8 @@
+// Which lines make one visit.
 import ../rules/span { Span }
 import ../rules/stay { all_moorings }
-import ../testing/reading { only_stay, read_lines }
+import ../testing/reading { flags, listed, only_stay, read_lines, read_records, totals }
+import ../testing/sheets { amal, amal_without_left, headings, noon, tbc_move }
 import ./clock
 
 test "a move is a line with no length, or one that starts as the last one ends" {
@@ -26,41 +28,10 @@ test "a move after she has left is reported, and her stay is kept" {
   expect logbook.stays.size == 1 and logbook.problems.map(it => it.line) == [3]
 }
 
-test "a move whose arrival can't be read doesn't stretch an earlier stay" {
-  logbook = read_lines(["Noor,@0,10,1,30,@0,@50", "Noor,soon,10,2,30,@910,@950", "Noor,@900,50,1"])
-  expect logbook.stays.map(it => it.during) == [Span(0, 50)]
-  expect logbook.problems.map(it => it.line) == [3, 4]
-}
-
 test "a move in the minute that she leaves is reported, and her stay is kept" {
   logbook = read_lines(["Noor,@0,10,2,30,@0,@50,@60", "Noor,@20,10,1", "Noor,@60,50,1"])
   expect logbook.stays.map(it => it.during) == [Span(0, 60)]
   expect logbook.problems.map(it => it.line) == [4]
-}
-
-test "an unread arrival cuts off its move in a sheet that has the latest line first" {
-  logbook = read_lines(["Noor,@900,50,1", "NOOR,soon,10,2,30,@910,@950", "Noor,@0,10,1,30,@0,@50"])
-  expect logbook.stays.map(it => it.during) == [Span(0, 50)]
-  expect logbook.problems.map(it => it.line) == [2, 3]
-}
-
-test "an unread arrival cuts off its move, even from further down the sheet" {
-  logbook =
-    read_lines(["Noor,@0,10,1,30,@0,@50", "Noor,@900,50,1", "Noor,@800,10,outer,30,@910,@950"])
-  expect logbook.stays.map(it => it.during) == [Span(0, 50)]
-  expect logbook.problems.map(it => it.line) == [3, 4]
-}
-
-test "an unread move doesn't cut off her next one" {
-  logbook = read_lines(["Noor,@0,10,3,30,@20,@50", "Noor,@10,10,second", "Noor,@20,10,1"])
-  expect all_moorings(logbook.stays).map(it => it.line) == [2, 4]
-  expect logbook.problems.map(it => it.line) == [3]
-}
-
-test "another boat's unread line doesn't cut off her move" {
-  logbook = read_lines(["Noor,@0,10,2,30,@0,@50", "Dana,soon,10,2,30", "Noor,@20,50,1"])
-  expect all_moorings(logbook.stays).map(it => it.line) == [2, 4]
-  expect logbook.problems.map(it => it.line) == [3]
 }
 
 test "a move in the minute that she arrives is refused with her arrival, whichever is written first" {
@@ -152,6 +123,49 @@ test "visits read back as they were written, in any order and with either kind o
   expect found.sorted() == expected.sorted()
 }
 
+test "what can't be seen in a cell doesn't change how it's read" {
+  cells = ["Al Noor", "1/1/1970 12:20 AM", "50 m", "1", "", "", "", "1970-01-01 01:30", ""]
+  (changed, space) = (each(0..cells.size), each(" ", "  ", "\u{a0}", "\u{202f}"))
+  mark = each("", "\u{200e}", "\u{200f}", "\u{61c}", "\u{200b}")
+  var typed = cells.map(it => "{it}")
+  typed[changed] = "{mark}{cells[changed].replace(" ", "{mark}{space}")}{space}{mark}"
+
+  arrival = "Al Noor,@0,10,2,30,@25,@50"
+  expect only_stay([arrival, typed.join(",")]) == only_stay([arrival, cells.join(",")])
+}
+
+// The rest of this file is about lines that can't be read, and what they take with them.
+test "a move whose arrival can't be read doesn't stretch an earlier stay" {
+  logbook = read_lines(["Noor,@0,10,1,30,@0,@50", "Noor,soon,10,2,30,@910,@950", "Noor,@900,50,1"])
+  expect logbook.stays.map(it => it.during) == [Span(0, 50)]
+  expect logbook.problems.map(it => it.line) == [3, 4]
+}
+
+test "an unread arrival cuts off its move in a sheet that has the latest line first" {
+  logbook = read_lines(["Noor,@900,50,1", "NOOR,soon,10,2,30,@910,@950", "Noor,@0,10,1,30,@0,@50"])
+  expect logbook.stays.map(it => it.during) == [Span(0, 50)]
+  expect logbook.problems.map(it => it.line) == [2, 3]
+}
+
+test "an unread arrival cuts off its move, even from further down the sheet" {
+  logbook =
+    read_lines(["Noor,@0,10,1,30,@0,@50", "Noor,@900,50,1", "Noor,@800,10,outer,30,@910,@950"])
+  expect logbook.stays.map(it => it.during) == [Span(0, 50)]
+  expect logbook.problems.map(it => it.line) == [3, 4]
+}
+
+test "an unread move doesn't cut off her next one" {
+  logbook = read_lines(["Noor,@0,10,3,30,@20,@50", "Noor,@10,10,second", "Noor,@20,10,1"])
+  expect all_moorings(logbook.stays).map(it => it.line) == [2, 4]
+  expect logbook.problems.map(it => it.line) == [3]
+}
+
+test "another boat's unread line doesn't cut off her move" {
+  logbook = read_lines(["Noor,@0,10,2,30,@0,@50", "Dana,soon,10,2,30", "Noor,@20,50,1"])
+  expect all_moorings(logbook.stays).map(it => it.line) == [2, 4]
+  expect logbook.problems.map(it => it.line) == [3]
+}
+
 // One of her lines, which are an hour apart. They're put in the sheet in order of `rank`.
 type Step { is_arrival: Bool, has_typo: Bool, rank: Small }
 
@@ -173,109 +187,124 @@ test "a typo costs its own line, or for an arrival its own visit, wherever it is
   expect logbook.stays.map(stay => stay.moorings.map(it => it.during.from)) == expected
 }
 
-test "what can't be seen in a cell doesn't change how it's read" {
-  cells = ["Al Noor", "1/1/1970 12:20 AM", "50 m", "1", "", "", "", "1970-01-01 01:30", ""]
-  (changed, space) = (each(0..cells.size), each(" ", "  ", "\u{a0}", "\u{202f}"))
-  mark = each("", "\u{200e}", "\u{200f}", "\u{61c}", "\u{200b}")
-  var typed = cells.map(it => "{it}")
-  typed[changed] = "{mark}{cells[changed].replace(" ", "{mark}{space}")}{space}{mark}"
-
-  arrival = "Al Noor,@0,10,2,30,@25,@50"
-  expect only_stay([arrival, typed.join(",")]) == only_stay([arrival, cells.join(",")])
+test "yesterday's unfinished move is left out by itself, and today's is used" {
+  book = read_records(tbc_move)
+  expect flags(book) == ["left out 4"]
+  expect book.stays.size == 2 and book.replaced_lines == [3]
+  expect totals(book) == ["42 h", "23 h", "3 h", "26 h"]
 }
 
-type Meaning = loading | other | unknown | blank
-
-table Heading | typed: Str       | meaning: Meaning {
-  row         | "Row"            | :other
-  left        | "Sailed"         | :other
-  from        | "loading FROM"   | :loading
-  to          | "Ready"          | :loading
-  hours       | "Loading hours"  | :loading
-  start       | "Start loading"  | :unknown
-  time        | "Loading  TIME"  | :unknown
-  cargo       | "Cargo, in tons" | :unknown
-  arabic      | "الحمولة"        | :unknown
-  number      | "#"              | :unknown
-  empty       | ""               | :blank
-  space       | " "              | :blank
+test "she keeps her earlier place until her next move, and is still here" {
+  book = read_records(
+    """
+      {headings}
+      {amal}
+      Bahar,2025-11-03 12:00,15,3,30,,,
+      Bahar,2025-11-04 06:00,15,2,,tbc,,
+      Bahar,2025-11-04 11:00,100,1,,2025-11-04 12:00,,
+      """,
+    cut_off: noon,
+  )
+  expect flags(book) == ["left out 4"]
+  expect totals(book) == ["48 h", "23 h", "3 h", "25 h"]
+  expect listed(book) == ["Bahar working 24 h"]
+  expect book.stays[1].moorings.map(it => it.row) == [3, 1]
 }
 
-type Headings = List<(Heading, Small)> where it.size <= 6
-
-test "every ignored column is named, and a sheet is only read if a loading column is known" (
-  drawn: Headings,
-  has_row: Bool,
-  has_open_quote: Bool,
-) {
-  added = drawn + if has_row { [(Heading.row, 3)] } else { [] }
-  var columns: List<(Text, Text, Meaning)> = [
-    ("Boat", "Noor", :other),
-    ("Arrived", clock.iso(0), :other),
-    ("Position", "0", :other),
-    ("Length", "30", :other),
-  ]
-  for (heading, place) in added {
-    cell: Text = match heading {
-      :row => "1"
-      :left => clock.iso(60)
-      else => ""
-    }
-
-    columns.insert(min(place, columns.size), (heading.typed, cell, heading.meaning))
-  }
-
-  lines = [columns.map(it => "\"{it.0}\"").join(","), columns.map(it => it.1).join(",")]
-  logbook = Logbook.read(lines.join("\n") + if has_open_quote { "\n\"Dana" } else { "" })
-  expect logbook.ignored_headings == columns.filter(it => it.2 == :unknown).map(it => it.0)
-
-  known = added.map(it => it.0).filter(it => it.meaning is :loading | :other)
-  is_readable = known.has(:row)
-    and known.any(it => it.meaning == :loading)
-    and Set.of(known).size == known.size
-    and not has_open_quote
-  expect logbook.problems.all(it => it.line == 2) == is_readable
-  expect logbook.stays.size == Int(is_readable and known.has(:left))
+test "a move that's jotted down with a comma doesn't get the sheet refused" {
+  book = read_records("""
+    Boat;Arrived;Position;Row;Length;Loading hours;Cargo
+    Amal moved, time tbc
+    Amal;2025-11-03 06:00;10;1;30;24;Rice, tea
+    """)
+  expect flags(book) == ["left out 2"] and totals(book) == ["24 h", "0 h", "0 h", "0 h"]
 }
 
-// What may be typed beside a heading without changing which column it is.
-table Beside | typed: Str | has_letter: Bool {
-  nothing    | ""         | false
-  arabic     | " (قدم) "  | true
-  persian    | "فوت"      | true
-  hindi      | " फ़ुट"      | true
-  russian    | " футы"    | true
-  accented   | " É"       | true
-  numbers    | " 2 ٣"     | false
-  symbols    | " (#) – ′" | false
-  invisible  | "\u{200f}" | false
+test "a line with anything in Length still takes its moves with it" {
+  (row, length) = each(("two", "30"), ("2", "tbc"), ("2", "0"), ("2", "-"))
+  book = read_records("""
+    {headings}
+    {amal_without_left}
+    Amal,2025-11-09 06:00,100,{row},{length}
+    Amal,2025-11-10 06:00,100,1
+    """)
+  expect flags(book) == ["left out 3", "left out 4"]
+  expect totals(book) == ["24 h", "0 h", "0 h", "2 h"]
 }
 
-type Retitled { before: Beside, after: Beside, has_other_name: Bool, rank: Small }
+type Hour = Int where 0 <= it <= 5
+type CellNumber = Int where 1 <= it <= 8
 
-test "a distance whose heading has letters that weren't matched is said to be in metres" (
-  retitled: [Retitled; 7],
-) {
-  // Each has two names, a cell, and whether it's a distance.
-  columns = [
-    ("Boat", "Dhow", "Noor", false),
-    ("Arrived", "Time", "1970-01-01 00:00", false),
-    ("Position", "Quay position", "10", true),
-    ("Row", "Tier", "1", false),
-    ("Length (M)", "LOA", "30", true),
-    ("Loading hours", "Load hours", "1", false),
-    ("Width", "", "8", false),
+// How a line is spoiled. A jotted one has her name and time, with something else between them.
+type Typo = in_cell(CellNumber) | no_name | no_time | extra_cell | jotted(Separator)
+
+table Separator | text: Str {
+  comma         | ","
+  tab           | "\t"
+  semicolon     | ";"
+}
+
+// A line of a generated sheet. There are few boats and times, so that most lines meet others.
+type Written {
+  is_noor: Bool,
+  at: Hour,
+  is_outer: Bool,
+  is_move: Bool,
+  gives_from: Bool,
+  gives_to: Bool,
+  gives_hours: Bool,
+  gives_left: Bool,
+  typo: Typo?,
+}
+
+fn Written.text(self, separator: Separator) -> Text {
+  var cells: List<Text> = [
+    if @is_noor { "Noor" } else { "Dana" },
+    clock.iso(@at * 60),
+    "10",
+    if @is_outer { "2" } else { "1" },
+    if @is_move { " " } else { "30" },
+    if @gives_from { clock.iso(6 * 60) } else { "" },
+    if @gives_to { clock.iso(7 * 60) } else { "" },
+    if @gives_hours { "1" } else { "" },
+    if @gives_left { clock.iso(8 * 60) } else { "" },
+    if separator == :comma { "Rice; tea" } else { "Rice, tea" },
   ]
 
-  var made = List<(Small, Text, Text, Bool)>()
-  for i, (name, other_name, cell, is_distance) in columns {
-    Retitled { before, after, has_other_name, rank } = retitled[i]
-    heading = "{before.typed}{if has_other_name { other_name } else { name }}{after.typed}"
-    made.push((rank, heading, cell, is_distance and (before.has_letter or after.has_letter)))
+  match @typo {
+    some(:no_name) => cells[0] = ""
+    some(:in_cell(4)) if @is_move => cells[2] = "tbc"
+    some(:in_cell(at)) => cells[at] = "tbc"
+    some(:no_time) => cells[1] = ""
+    some(:extra_cell) => cells.push("tbc")
+    some(:jotted(between)) => return cells[..2].join(between.text)
+    none => {}
   }
 
-  made.sort_by(it => it.0)
-  logbook = Logbook.read("{made.map(it => it.1).join("\t")}\n{made.map(it => it.2).join("\t")}")
-  expect logbook.metre_headings == made.filter(it => it.3).map(it => it.1)
-  expect logbook.problems == [] and all_moorings(logbook.stays)[0].along == Span(1000, 4000)
+  cells.join(separator.text)
+}
+
+fn Written.is_unread_move(self) -> Bool { @typo is some(typo) and (@is_move or typo is :jotted(_)) }
+
+test "a sheet reads as it would if she had blanked each move that can't be read" (
+  drawn: List<Written>,
+  separator: Separator,
+  cut_off: Hour?,
+  is_ticked: Bool,
+) {
+  as_typed = drawn.map(it => it.text(separator))
+  blanked = drawn.map(it => if it.is_unread_move() { "" } else { it.text(separator) })
+  top = "Boat,Arrived,Position,Row,Length,Loading from,Loading to,Loading hours,Left,Cargo".replace(
+    ",",
+    separator.text,
+  )
+  end = cut_off.map(it => it * 120)
+  book = read_lines(as_typed, under: top, cut_off: end, is_ticked: is_ticked)
+  expected = read_lines(blanked, under: top, cut_off: end, is_ticked: is_ticked)
+
+  moves = List.filled_by(drawn.size, i => i + 2).filter(line => drawn[line - 2].is_unread_move())
+  expect book.problems.map(it => it.line).filter(line => moves.has(line)) == moves
+  expect book.problems.filter(it => not moves.has(it.line)) == expected.problems
+  expect book.stays == expected.stays and book.doubts == expected.doubts
+  expect book.replaced_lines == expected.replaced_lines
 }

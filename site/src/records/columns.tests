@@ -1,6 +1,10 @@
-// Sheets with headings that the page doesn't understand.
+// Which headings are understood, and what's said of the others.
 import test_tabs { css }
-import ./testing/browsing { open_records, paste_records, shown_totals }
+import ../rules/span { Span }
+import ../rules/stay { all_moorings }
+import ../testing/browsing { open_records, paste_records, shown_totals }
+import ./clock
+import ./logbook { Logbook }
 
 const misnamed = """
   Boat,Arrived,Position,Row,Length,Start loading,Finish loading,Left
@@ -14,7 +18,7 @@ const with_cargo = """
   Bahar,2025-11-03 12:00,15,2,30,2025-11-03 14:00,2025-11-05 14:00,2025-11-05 15:00,Tea
   """
 
-const refusal = "The first line has to name the columns. It's missing one of Loading from, Loading to or Loading hours."
+const no_loading_column = "The first line has to name the columns. It's missing one of Loading from, Loading to or Loading hours."
 
 test "a sheet with no known heading for loading is refused" with test_tabs {
   (text, ignored) = each(
@@ -26,7 +30,7 @@ test "a sheet with no known heading for loading is refused" with test_tabs {
   )
 
   tab = paste_records(text)
-  expect tab.texts(css(".preview p")) == ["Line 1: {refusal}", ignored]
+  expect tab.texts(css(".preview p")) == ["Line 1: {no_loading_column}", ignored]
   expect tab.is_disabled("Draw the season")
 }
 
@@ -52,7 +56,7 @@ test "a saved sheet that's refused says why, shows no figures, and can be correc
   tab = open_records(misnamed)
   expect tab.texts(css("main :is(h2, p)")) == [
     "Your records can't be drawn",
-    "Line 1: {refusal}",
+    "Line 1: {no_loading_column}",
     "Ignored columns: “Start loading”, “Finish loading”.",
     "Your records are still saved. Choose Edit records to correct them.",
   ]
@@ -107,4 +111,101 @@ test "a saved sheet that's refused still says which headings are read as metres"
   tab = open_records(in_feet.replace("Position,Row", "الموقع Position,Line"))
   expect tab.texts(css(".refusal p"))[1..4]
     == ["Ignored column: “Line”.", "“الموقع Position” is read as metres.", said_of_feet]
+}
+
+type Small = Int where 0 <= it <= 6
+type Meaning = loading | other | unknown | blank
+
+table Heading | typed: Str       | meaning: Meaning {
+  row         | "Row"            | :other
+  left        | "Sailed"         | :other
+  from        | "loading FROM"   | :loading
+  to          | "Ready"          | :loading
+  hours       | "Loading hours"  | :loading
+  start       | "Start loading"  | :unknown
+  time        | "Loading  TIME"  | :unknown
+  cargo       | "Cargo, in tons" | :unknown
+  arabic      | "الحمولة"        | :unknown
+  number      | "#"              | :unknown
+  empty       | ""               | :blank
+  space       | " "              | :blank
+}
+
+type Headings = List<(Heading, Small)> where it.size <= 6
+
+test "every ignored column is named, and a sheet is only read if a loading column is known" (
+  drawn: Headings,
+  has_row: Bool,
+  has_open_quote: Bool,
+) {
+  added = drawn + if has_row { [(Heading.row, 3)] } else { [] }
+  var columns: List<(Text, Text, Meaning)> = [
+    ("Boat", "Noor", :other),
+    ("Arrived", clock.iso(0), :other),
+    ("Position", "0", :other),
+    ("Length", "30", :other),
+  ]
+  for (heading, place) in added {
+    cell: Text = match heading {
+      :row => "1"
+      :left => clock.iso(60)
+      else => ""
+    }
+
+    columns.insert(min(place, columns.size), (heading.typed, cell, heading.meaning))
+  }
+
+  lines = [columns.map(it => "\"{it.0}\"").join(","), columns.map(it => it.1).join(",")]
+  logbook = Logbook.read(lines.join("\n") + if has_open_quote { "\n\"Dana" } else { "" })
+  expect logbook.ignored_headings == columns.filter(it => it.2 == :unknown).map(it => it.0)
+
+  known = added.map(it => it.0).filter(it => it.meaning is :loading | :other)
+  is_readable = known.has(:row)
+    and known.any(it => it.meaning == :loading)
+    and Set.of(known).size == known.size
+    and not has_open_quote
+  expect logbook.problems.all(it => it.line == 2) == is_readable
+  expect logbook.stays.size == Int(is_readable and known.has(:left))
+}
+
+// What may be typed beside a heading without changing which column it is.
+table Beside | typed: Str | has_letter: Bool {
+  nothing    | ""         | false
+  arabic     | " (قدم) "  | true
+  persian    | "فوت"      | true
+  hindi      | " फ़ुट"      | true
+  russian    | " футы"    | true
+  accented   | " É"       | true
+  numbers    | " 2 ٣"     | false
+  symbols    | " (#) – ′" | false
+  invisible  | "\u{200f}" | false
+}
+
+type Retitled { before: Beside, after: Beside, has_other_name: Bool, rank: Small }
+
+test "a distance whose heading has letters that weren't matched is said to be in metres" (
+  retitled: [Retitled; 7],
+) {
+  // Each has two names, a cell, and whether it's a distance.
+  columns = [
+    ("Boat", "Dhow", "Noor", false),
+    ("Arrived", "Time", "1970-01-01 00:00", false),
+    ("Position", "Quay position", "10", true),
+    ("Row", "Tier", "1", false),
+    ("Length (M)", "LOA", "30", true),
+    ("Loading hours", "Load hours", "1", false),
+    ("Width", "", "8", false),
+  ]
+
+  var made = List<(Small, Text, Text, Bool)>()
+  for i, (name, other_name, cell, is_distance) in columns {
+    Retitled { before, after, has_other_name, rank } = retitled[i]
+    heading = "{before.typed}{if has_other_name { other_name } else { name }}{after.typed}"
+    made.push((rank, heading, cell, is_distance and (before.has_letter or after.has_letter)))
+  }
+
+  made.sort_by(it => it.0)
+  logbook = Logbook.read("{made.map(it => it.1).join("\t")}\n{made.map(it => it.2).join("\t")}")
+  expect logbook.metre_headings == made.filter(it => it.3).map(it => it.1)
+  expect logbook.problems == [] and all_moorings(logbook.stays)[0].along == Span(1000, 4000)
 }
