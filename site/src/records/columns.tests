@@ -2,7 +2,7 @@
 import test_tabs { css }
 import ../rules/span { Span }
 import ../rules/stay { all_moorings }
-import ../testing/browsing { open_records, paste_records, shown_totals }
+import ../testing/browsing { open_records, paste_records, retype_records, shown_totals }
 import ./clock
 import ./logbook { Logbook }
 
@@ -64,8 +64,7 @@ test "a saved sheet that's refused says why, shows no figures, and can be correc
 
   tab.click("Edit records")
   expect tab.value("Records") == misnamed
-  tab.type("Records", "")
-  tab.paste("Records", misnamed.replace("Start loading,Finish loading", "Loading from,Loading to"))
+  retype_records(tab, misnamed.replace("Start loading,Finish loading", "Loading from,Loading to"))
   tab.click("Draw the season")
   expect tab.texts(css(".sum dd")) == ["123 h"] and tab.count(css(".ignored")) == 0
 }

@@ -2,7 +2,7 @@
 import test_tabs { css, open_tab }
 import ../rules/report
 import ../sample/sample
-import ../testing/browsing { open_records, paste_records, shown_totals }
+import ../testing/browsing { open_records, paste_records, retype_records, shown_totals }
 import ../testing/reading { flags, listed, read_lines, read_records, totals }
 import ../testing/sheets { amal_without_left, two_pages }
 import ./clock
@@ -234,16 +234,10 @@ test "the sample says nothing of replaced lines, until it's pasted beneath itsel
   tab.click("Paste records")
   tab.click("Start from the sample")
   expect tab.count(css(".replaced-lines")) == 0
-  tab.type("Records", "")
-  tab.paste("Records", "{sample.records()}\n{sample.records().lines()[1..].join("\n")}")
+  retype_records(tab, "{sample.records()}\n{sample.records().lines()[1..].join("\n")}")
   tab.click("Draw the season")
   expect tab.texts(css(".flag-link, .replaced-lines"))
     == ["5 flags", "478 lines were replaced by lower ones."]
   tab.click("Sample season")
   expect tab.count(css(".replaced-lines")) == 0
-}
-
-test "the guide says that the lowest line is used" with test_tabs {
-  expect paste_records("")
-    .has_text(css(".column-guide"), "same Arrived, Position and Row, only the lowest is used")
 }

@@ -23,6 +23,18 @@ pub fn paste_records(text: Str) -> BrowserTab {
   tab
 }
 
+// Replaces the text of a dialog that's open.
+pub fn retype_records(tab: BrowserTab, text: Str) {
+  tab.type("Records", "")
+  tab.paste("Records", text)
+}
+
+pub fn draw_records(tab: BrowserTab, text: Str) {
+  tab.click(css(".masthead .primary"))
+  retype_records(tab, text)
+  tab.click("Draw the season")
+}
+
 // The line under the page's title.
 pub fn summary(tab: BrowserTab) -> Text { tab.texts(css(".masthead p")).join("") }
 

@@ -16,6 +16,8 @@ pub const march_wharf = """
   Dana,2026-03-01 04:00,60,1,30,2026-03-01 04:00,2026-03-01 18:00,
   """
 
+pub const march_summary = "Your records: 3 stays, 1 Mar 2026 to 2 Mar 2026"
+
 // This line puts a boat on the last 5 m of Dana, from 04:00 to 06:00.
 pub const intruder =
   "\nFajr,2026-03-01 01:00,85,1,20,2026-03-01 01:00,2026-03-01 06:00,2026-03-01 06:00"

@@ -1,5 +1,5 @@
 import test_tabs { becomes_true, css }
-import ../testing/browsing { cursor_time, open_records, shown_flags, shown_totals }
+import ../testing/browsing { cursor_time, open_records, retype_records, shown_flags, shown_totals }
 import ../testing/sheets { amal, intruder, march_wharf, small_sheet }
 
 with test_tabs
@@ -58,8 +58,7 @@ test "a flag finds its line, after edits that haven't been drawn have moved it" 
     + flagged.lines()[5..].list()
   tab = open_records(flagged)
   tab.click("Edit records")
-  tab.type("Records", "")
-  tab.paste("Records", edited.join("\n"))
+  retype_records(tab, edited.join("\n"))
   tab.click("Close")
   tab.click("Line 6")
   tab.press("Z")
@@ -70,8 +69,7 @@ test "a flag finds its line, and not a replaced copy that her edits have moved n
   stray = "\nMoti,2026-03-01 01:00,0,1"
   tab = open_records(march_wharf + stray + stray)
   tab.click("Edit records")
-  tab.type("Records", "")
-  tab.paste("Records", march_wharf + intruder + stray + stray)
+  retype_records(tab, march_wharf + intruder + stray + stray)
   tab.click("Close")
   tab.click("Line 8")
   tab.press("Z")

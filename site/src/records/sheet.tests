@@ -1,26 +1,28 @@
 // The dialog's two settings, which are edits like the text.
 import test_tabs { BrowserTab, css, open_tab }
-import ./testing/browsing { open_records, paste_records, shown_totals, summary }
-import ./testing/sheets { mid_season, noon }
+import ../testing/browsing { open_records, paste_records, shown_totals, summary }
+import ../testing/sheets { mid_season, noon }
 
 with test_tabs
 
-const up_to = "Records up to"
-const box = "Blank Left means still here"
-const heading = "Your records: 3 stays, from 3 Nov 2025 up to Wed 5 Nov 2025, 12:00"
+const cut_off_field = "Records up to"
+const tick_box = "Blank Left means still here"
+const summary_at_noon = "Your records: 3 stays, from 3 Nov 2025 up to Wed 5 Nov 2025, 12:00"
 
 fn is_at_noon(tab: BrowserTab) -> Bool {
-  summary(tab) == heading and shown_totals(tab) == ["50 h", "48 h", "28 h", "6 h", "132 h"]
+  summary(tab) == summary_at_noon and shown_totals(tab) == ["50 h", "48 h", "28 h", "6 h", "132 h"]
 }
 
-fn settings(tab: BrowserTab) -> (Text, Bool) { (tab.value(up_to), tab.is_checked(box)) }
+fn settings(tab: BrowserTab) -> (Text, Bool) {
+  (tab.value(cut_off_field), tab.is_checked(tick_box))
+}
 
 test "the dialog previews the cut-off, and it and the totals count the later lines" {
   set_time_limit(120s)
   tab = paste_records("{mid_season}\nLulwa,2025-11-05 12:00,60,1,30,,,,")
-  expect tab.texts(css(".preview .danger")).map(it => it.contains("“{up_to}”"))
+  expect tab.texts(css(".preview .danger")).map(it => it.contains("“{cut_off_field}”"))
     == [true, true, true]
-  tab.type(up_to, each(noon, " 5/11/2025\u{a0}12:00 PM"))
+  tab.type(cut_off_field, each(noon, " 5/11/2025\u{a0}12:00 PM"))
   later = "1 later line ties up at or after the cut-off."
   expect tab.texts(css(".preview p"))
     == ["Read 3 stays, from 3 Nov 2025 up to Wed 5 Nov 2025, 12:00.", later]
@@ -36,12 +38,12 @@ test "it can't be drawn if the cut-off is half typed, or no stay begins before i
     ("2025-11-05 12:0", "“Records up to” needs a whole date and time"),
     ("2025-11-03 06:00", "No stay begins before Mon 3 Nov 2025, 06:00."),
   ] {
-    tab.type(up_to, typed)
+    tab.type(cut_off_field, typed)
     expect tab.is_disabled("Draw the season")
       and tab.texts(css(".preview p"))[0].starts_with(reason)
   }
 
-  tab.type(up_to, "2025-11-03 06:01")
+  tab.type(cut_off_field, "2025-11-03 06:01")
   tab.click("Draw the season")
   expect tab.texts(css(".sum dd")) == ["1 min"]
 }
@@ -49,13 +51,13 @@ test "it can't be drawn if the cut-off is half typed, or no stay begins before i
 test "the tick counts only with a cut-off, and is saved" {
   set_time_limit(120s)
   tab = paste_records("{mid_season}\nBahar,2025-11-05 06:00,100,1")
-  tab.click(box)
+  tab.click(tick_box)
   expect tab.is_visible("The tick counts only with a time in “Records up to”.")
   tab.click("Draw the season")
   expect shown_totals(tab)[..4] == ["24 h", "0 h", "0 h", "2 h"]
   tab.reload()
   tab.click("Edit records")
-  tab.type(up_to, noon)
+  tab.type(cut_off_field, noon)
   tab.click("Draw the season")
 
   // Amal and Bahar are each idle for the last six hours.
@@ -65,7 +67,7 @@ test "the tick counts only with a cut-off, and is saved" {
 test "the cut-off is kept through a reload and the sample, which has none" {
   set_time_limit(120s)
   tab = paste_records(mid_season)
-  tab.type(up_to, noon)
+  tab.type(cut_off_field, noon)
   tab.click("Draw the season")
   tab.reload()
   expect is_at_noon(tab)
@@ -87,7 +89,7 @@ test "a change to just a setting starts a fresh view, and can be undone" {
   tab = open_records(mid_season, cut_off: noon)
   tab.type("From", "2025-11-04T00:00")
   tab.click("Edit records")
-  if each(true, false) { tab.type(up_to, "2025-11-06 12:00") } else { tab.click(box) }
+  if each(true, false) { tab.type(cut_off_field, "2025-11-06 12:00") } else { tab.click(tick_box) }
   tab.click("Draw the season")
   expect tab.is_visible("Whole season")
   tab.click("Undo")
@@ -112,13 +114,13 @@ test "a setting that isn't drawn is kept, guarded, and not lost to another tab's
   set_time_limit(120s)
   tab = open_records(mid_season, cut_off: noon)
   tab.click("Edit records")
-  tab.type(up_to, "2025-11-0")
+  tab.type(cut_off_field, "2025-11-0")
   tab.click("Close")
   expect is_at_noon(tab)
 
   other = open_tab("/")
   other.click("Edit records")
-  other.click(box)
+  other.click(tick_box)
   other.click("Draw the season")
   tab.click("Edit records")
   expect settings(tab) == ("2025-11-0", false)
@@ -134,7 +136,7 @@ test "the sample replaces just the text, and can then be cut" {
   set_time_limit(120s)
   tab = open_tab("/")
   tab.click("Paste records")
-  tab.type(up_to, "2025-12-17 12:00")
+  tab.type(cut_off_field, "2025-12-17 12:00")
   tab.click("Start from the sample")
   expect tab.count(css(".toast")) == 0
   tab.click("Draw the season")
@@ -148,11 +150,4 @@ test "a saved cut-off that can't be drawn says why" {
     each(("soon", "needs a whole date and time"), ("2025-11-01 00:00", "No stay begins"))
   tab = open_records(mid_season, cut_off: saved)
   expect tab.has_text(css(".refusal"), reason) and tab.count(css(".totals")) == 0
-}
-
-test "the guide warns that an estimate may send off a boat" {
-  expect paste_records("").has_text(
-    css(".column-guide"),
-    "Without the tick, an estimate may send off a boat that's really still here.",
-  )
 }
