@@ -2,7 +2,7 @@ import test_tabs { becomes_true, css, open_tab }
 import ./records/clock
 import ./rules/units { day, hour }
 import ./sample/sample
-import ./testing/browsing { open_records, shown_totals }
+import ./testing/browsing { open_records, paste_records, shown_flags, shown_totals, summary }
 import ./testing/sheets { intruder, march_wharf, mid_season, noon }
 
 with test_tabs
@@ -11,6 +11,19 @@ test "the first visit opens the sample season" {
   tab = open_tab("/")
   expect tab.has_text(css(".masthead"), "A made-up season on Dubai Creek: 263 stays, 1 Nov 2025")
   expect tab.count(css(".band.boxed_in")) > 0
+}
+
+test "the example in README.md has the figures that it gives" {
+  set_time_limit(120s)
+  tab = paste_records("""
+    Boat,Arrived,Position,Row,Length,Loading from,Loading to,Left
+    Al Noor,2025-11-03 06:00,10,1,32,2025-11-03 08:00,2025-11-05 14:00,2025-11-06 09:00
+    Bahar,2025-11-04 11:30,18,2,28,2025-11-06 10:00,2025-11-08 17:00,
+    Bahar,2025-11-06 09:00,12,1
+    """)
+  tab.click("Draw the season")
+  expect summary(tab).contains(": 2 stays,") and shown_flags(tab) == []
+  expect shown_totals(tab) == ["109 h", "45 h 30 min", "19 h", "3 h", "176 h 30 min"]
 }
 
 test "nothing spills off a phone, and a laptop shows every column of the table" {

@@ -3,8 +3,21 @@ import test_tabs { css }
 import ../rules/span { Span }
 import ../rules/stay { all_moorings }
 import ../testing/browsing { open_records, paste_records, retype_records, shown_totals }
+import ../testing/reading { flags, read_records, totals }
+import ../testing/sheets { headings, small_sheet }
 import ./clock
 import ./logbook { Logbook }
+
+test "the columns are known by their other names, and bars can separate them" {
+  others = each(
+    "Vessel|Tied up|Quay position|Abreast|LOA|Loading started|Loading finished|Departed",
+    "Boat name|Time|Position (m)|Tier|Length (m)|Loading start|Loading end|Departure",
+  )
+
+  book = read_records(small_sheet.replace(headings, others).replace(",", "|"))
+  expect totals(book) == ["42 h", "24 h", "23 h", "5 h"] and flags(book) == []
+  expect book.ignored_headings == [] and book.metre_headings == []
+}
 
 const misnamed = """
   Boat,Arrived,Position,Row,Length,Start loading,Finish loading,Left

@@ -154,6 +154,16 @@ test "an unread arrival cuts off its move, even from further down the sheet" {
   expect logbook.problems.map(it => it.line) == [3, 4]
 }
 
+test "an unread arrival with no time takes a move that's below it, and not one that's above" {
+  (move, arrival) = ("Amal,2025-11-10 06:00,100,1", "Amal,soon,100,2,30")
+  above = read_lines([amal_without_left, move, arrival], under: headings)
+  expect flags(above) == ["left out 4"] and totals(above) == ["24 h", "0 h", "0 h", "144 h 1 min"]
+
+  below = read_lines([amal_without_left, arrival, move], under: headings)
+  expect flags(below) == ["left out 3", "left out 4"]
+  expect totals(below) == ["24 h", "0 h", "0 h", "2 h"]
+}
+
 test "an unread move doesn't cut off her next one" {
   logbook = read_lines(["Noor,@0,10,3,30,@20,@50", "Noor,@10,10,second", "Noor,@20,10,1"])
   expect all_moorings(logbook.stays).map(it => it.line) == [2, 4]

@@ -4,7 +4,7 @@ import ../rules/report
 import ../sample/sample
 import ../testing/browsing { open_records, paste_records, retype_records, shown_totals }
 import ../testing/reading { flags, listed, read_lines, read_records, totals }
-import ../testing/sheets { amal_without_left, two_pages }
+import ../testing/sheets { amal_without_left, small_sheet, two_pages }
 import ./clock
 
 test "a boat that's on both pages is counted once, from her lower line" {
@@ -49,6 +49,18 @@ test "a line that's a minute later replaces nothing" {
   book = read_records(lines.join("\n"))
   expect book.replaced_lines == [3] and book.stays.size == 3 and flags(book) == ["clash 2 4"]
   expect totals(book) == ["66 h", "24 h", "46 h", "6 h 59 min"]
+}
+
+test "a move with a corrected time or row replaces nothing" {
+  moved = "{small_sheet}\nBahar,2025-11-04 09:00,100,1"
+  later = read_records("{moved}\nBahar,2025-11-04 11:00,100,1")
+  expect later.replaced_lines == [] and flags(later) == []
+  expect totals(later) == ["42 h", "21 h", "1 h", "30 h"]
+
+  further_out = read_records("{moved}\nBahar,2025-11-04 09:00,100,2")
+  expect flags(further_out) == ["left out 3", "left out 4", "left out 5"]
+  expect further_out.problems.all(it => it.message == "She ties up twice in the same minute.")
+  expect totals(further_out) == ["24 h", "0 h", "0 h", "27 h"]
 }
 
 test "a move is replaced too, whatever its time, and isn't then a later line" {

@@ -3,7 +3,8 @@ import test_tabs { css }
 import ../records/clock
 import ../sample/sample
 import ../testing/browsing { open_records }
-import ../testing/reading { read_lines, read_records, totals }
+import ../testing/reading { flags, read_lines, read_records, totals }
+import ../testing/sheets { amal_without_left, bahar, headings }
 import ./fixtures { moored }
 import ./report
 import ./season { Season }
@@ -83,6 +84,12 @@ test "a recorded departure stands, whatever it clashes with" {
   )
   expect outcome(season, amals_stay) == "5 Nov 12:00 recorded, boxed in 28 h by Bahar"
   expect clash_times(season) == ["5 Nov 06:00 to 5 Nov 12:00"]
+}
+
+test "a recorded departure is believed, even if it's a month late" {
+  late = bahar.replace("2025-11-05 07:00", "2025-12-05 07:00")
+  book = read_lines([amal_without_left, late], under: headings)
+  expect flags(book) == [] and totals(book) == ["42 h", "24 h", "743 h", "723 h"]
 }
 
 test "a centimetre takes her place, but touching end to end doesn't" {

@@ -3,7 +3,7 @@ import test_tabs { css }
 import ../testing/browsing {
   chart_view, cursor_time, measured, open_records, point_at, select_hours,
 }
-import ../testing/sheets { march_wharf }
+import ../testing/sheets { march_wharf, small_sheet }
 
 with test_tabs
 
@@ -33,4 +33,19 @@ test "Escape during a drag brings back the old period" {
   point_at(tab, 145.0, 40.0)
   tab.pointer_up()
   expect measured(tab) == "2026-03-01T09:00 to 2026-03-01T20:00"
+}
+
+test "=, - and 0 zoom, and Space plays and pauses" {
+  tab = open_records(small_sheet)
+  tab.focus(css("#chart"))
+  expect chart_view(tab).starts_with("15000 {72 * 60} ")
+  for (key, hours) in [("=", 36), ("=", 18), ("-", 36), ("0", 72)] {
+    tab.press(key)
+    expect chart_view(tab).starts_with("15000 {hours * 60} ")
+  }
+
+  tab.press("space")
+  expect tab.texts(css(".play")) == ["Pause"]
+  tab.press("space")
+  expect tab.texts(css(".play")) == ["Play"]
 }

@@ -1,7 +1,7 @@
 // The dialog's preview and its guide.
 import test_tabs { css, open_tab }
 import ../testing/browsing { open_records, paste_records, retype_records, summary }
-import ../testing/sheets { march_summary, march_wharf }
+import ../testing/sheets { headings, march_summary, march_wharf }
 
 with test_tabs
 
@@ -17,6 +17,12 @@ test "the dialog says what it can't read before anything is drawn" {
     "Line 7: Row should be a whole number from 1, against the quay, to 20, not “outer”.",
     "1 line will be left out, and listed under Flagged records.",
   ]
+}
+
+test "headings alone are no fault, but can't be drawn" {
+  tab = paste_records(headings)
+  expect tab.texts(css(".preview p")) == ["There are no boats here yet."]
+  expect tab.is_disabled("Draw the season")
 }
 
 test "a dropped file is read, unless it isn't text" {
@@ -53,4 +59,9 @@ test "the guide warns that an estimate may send off a boat" {
 test "the guide says that the lowest line is used" {
   expect paste_records("")
     .has_text(css(".column-guide"), "same Arrived, Position and Row, only the lowest is used")
+}
+
+test "the guide says when an open stay is in doubt" {
+  expect paste_records("")
+    .has_text(css(".column-guide"), "After 504 hours, that's flagged as a doubt.")
 }

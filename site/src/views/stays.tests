@@ -1,6 +1,6 @@
 import test_tabs { becomes_true, css }
 import ../testing/browsing { cursor_time, open_records }
-import ../testing/sheets { march_wharf }
+import ../testing/sheets { march_wharf, small_sheet }
 
 with test_tabs
 
@@ -40,4 +40,15 @@ test "two boats in her way are each charged in full, and recorded departures say
     "Dana,2026-03-01 04:00,2026-03-02 00:00,estimated,14.00,0.00,6.00,0.00,20.00,0.00",
     "Moti,2026-03-01 12:00,2026-03-01 15:00,recorded,0.00,3.00,0.00,0.00,3.00,3.00",
   ]
+}
+
+test "a heading sorts the table, and its download too" {
+  tab = open_records(small_sheet)
+  expect tab.texts(css(".stays tbody button")) == ["Amal", "Bahar"]
+  for _ in 0..2 { tab.click(css(".stays th button", showing: "Held others")) }
+  expect tab.texts(css(".stays tbody tr:has(button)"))[0]
+    == "Bahar 3 Nov 12:00 18 h 24 h 0 h 1 h 43 h 23 h"
+  tab.click("Download")
+  expect tab.downloads()[0].text().lines()[1]
+    == "Bahar,2025-11-03 12:00,2025-11-05 07:00,recorded,18.00,24.00,0.00,1.00,43.00,23.00"
 }
