@@ -13,14 +13,14 @@ import ./views/stay_card { StayCard }
 import ./views/stays { Stays }
 import ./views/still_at_wharf { StillAtWharf }
 import ./views/toolbar { Toolbar }
-import ./views/unread { Refusal }
+import ./views/unread { CannotBeDrawn }
 import ./views/worst { WorstStretches }
 
 view Page() {
   <div class="page">
     <Masthead/>
     <main>
-      if wharf.is_refused { <Refusal/> } else { <Panels/> }
+      if wharf.is_refused { <CannotBeDrawn/> } else { <Panels/> }
     </main>
     if draft.is_open { <Editor/> }
     <toasts.ToastList/>

@@ -176,7 +176,8 @@ test "every ignored column is named, and a sheet is only read if a loading colum
     and known.any(it => it.meaning == :loading)
     and Set.of(known).size == known.size
     and not has_open_quote
-  expect logbook.problems.all(it => it.line == 2) == is_readable
+  expect (logbook.refusal is none) == is_readable and logbook.left_out.all(it => it.line == 2)
+  expect logbook.refusal?.line != 2
   expect logbook.stays.size == Int(is_readable and known.has(:left))
 }
 
@@ -217,7 +218,7 @@ test "a distance whose heading has letters that weren't matched is said to be in
   }
 
   made.sort_by(it => it.0)
-  logbook = Logbook.read("{made.map(it => it.1).join("\t")}\n{made.map(it => it.2).join("\t")}")
+  logbook = read_records("{made.map(it => it.1).join("\t")}\n{made.map(it => it.2).join("\t")}")
   expect logbook.metre_headings == made.filter(it => it.3).map(it => it.1)
-  expect logbook.problems == [] and all_moorings(logbook.stays)[0].along == Span(1000, 4000)
+  expect logbook.left_out == [] and all_moorings(logbook.stays)[0].along == Span(1000, 4000)
 }

@@ -3,7 +3,8 @@ import ../rules/season { Season }
 import ../rules/span { Span }
 import ../rules/stay { Stay, StayId }
 import ../rules/units { hour }
-import ./entries { Entry, Problem, as_shown }
+import ./entries { Entry, as_shown }
+import ./faults { UnreadArrival }
 
 part proofs/doubts
 
@@ -22,23 +23,19 @@ pub fn Guess.message(self) -> Text {
   }
 }
 
-// An arrival that was left out with Boat blank, so that it could be anyone's.
-pub data Nameless { line: Int, at: Int }
-
-pub fn nameless_arrivals(unread: [Problem]) -> List<Nameless> {
-  unread
-    .filter(it => it.may_be_arrival and as_shown(it.boat).is_empty())
-    .filter_map(it => Nameless { line: it.line, at: try it.at })
+// With Boat blank it could be anyone's return, but without a time it can't be put before a move.
+pub fn could_be_anyones(arrival: UnreadArrival) -> Bool {
+  arrival.at is not none and as_shown(arrival.boat).is_empty()
 }
 
 pub data Doubt { line: Int, stay: StayId, boat: Text, guess: Guess }
 
 // Returns them in the sheet's order. The stays aren't cut yet, so just the open ones are still
-// here.
+// here. `nameless` are the unread arrivals that could be anyone's.
 pub fn find_doubts(
   stays: [Stay],
   entries: [Entry],
-  nameless: [Nameless],
+  nameless: [UnreadArrival],
   cut_off: Int?,
 ) -> List<Doubt> {
   proved require stays.all_distinct(stay => stay.id) and entries.all_distinct(entry => entry.line)
@@ -69,7 +66,12 @@ pub fn find_doubts(
   doubts.sorted_by(doubt => doubt.line)
 }
 
-fn doubts_about(stay: Stay, hers: [Entry], nameless: [Nameless], cut_off: Int?) -> List<Doubt> {
+fn doubts_about(
+  stay: Stay,
+  hers: [Entry],
+  nameless: [UnreadArrival],
+  cut_off: Int?,
+) -> List<Doubt> {
   proved require are_her_lines(hers, stay) and hers.all_distinct(entry => entry.line)
   claim result.all_distinct(doubt => doubt)
   claim every doubt: Doubt {
@@ -102,13 +104,13 @@ fn guesses_about(
   entry: Entry,
   earlier: [Entry],
   stay: Stay,
-  nameless: [Nameless],
+  nameless: [UnreadArrival],
   cut_off: Int?,
 ) -> List<Guess> {
   var guesses = List<Guess>()
   if unheard_of_since(entry, earlier, stay) is some(since) {
     if entry.at > since + longest_silence { guesses.push(:stayed) }
-    returns = nameless.filter(it => since < it.at <= entry.at)
+    returns = nameless.filter(it => it.at is some(at) and since < at <= entry.at)
     if returns.map(it => it.line).min() is some(line) { guesses.push(:not_back_on(line)) }
   }
 
@@ -164,7 +166,7 @@ spec fn is_called_for(
   doubt: Doubt,
   stay: Stay,
   entries: [Entry],
-  nameless: [Nameless],
+  nameless: [UnreadArrival],
   cut_off: Int?,
 ) -> Bool {
   any entry in entries {
@@ -177,7 +179,7 @@ spec fn is_about(
   entry: Entry,
   stay: Stay,
   entries: [Entry],
-  nameless: [Nameless],
+  nameless: [UnreadArrival],
   cut_off: Int?,
 ) -> Bool {
   doubt.line == entry.line
@@ -204,17 +206,23 @@ spec fn is_first_possible_return(
   entry: Entry,
   stay: Stay,
   entries: [Entry],
-  nameless: [Nameless],
+  nameless: [UnreadArrival],
 ) -> Bool {
   (any it in nameless {
-    it.line == line and may_be_back_at(it.at, entry, stay, entries)
+    it.line == line and may_be_her_return(it, entry, stay, entries)
   })
     and every it in nameless {
-      it.line >= line or not may_be_back_at(it.at, entry, stay, entries)
+      it.line >= line or not may_be_her_return(it, entry, stay, entries)
     }
 }
 
-spec fn may_be_back_at(minute: Int, entry: Entry, stay: Stay, entries: [Entry]) -> Bool {
+spec fn may_be_her_return(
+  arrival: UnreadArrival,
+  entry: Entry,
+  stay: Stay,
+  entries: [Entry],
+) -> Bool {
+  minute = arrival.at else return false
   entry.length is none and stay.loading.to < minute <= entry.at and every other in entries {
     if is_part_of(other, stay) and other.at < entry.at {
       other.at < minute and (other.left is not some(left) or left < entry.at)

@@ -4,6 +4,7 @@ import unicode
 import ../rules/units { hour, metre }
 import ./clock
 import ./columns { Column }
+import ./faults { LeftOut, Refusal, UnreadArrival }
 import ./metres
 
 // These are far beyond any dhow wharf. They catch a number that's in the wrong column.
@@ -35,48 +36,49 @@ pub data Entry {
   left: Int?,
 }
 
-// Why a line was left out.
-pub data Problem {
-  key line: Int,
-  boat: Text = "",
-  message: Text,
-  // These are what can still be made out of a line that couldn't be read. With Length blank it's a
-  // move, whatever else it holds.
-  may_be_arrival: Bool = false,
-  at: Int? = none,
+// Each line below the headings is an entry, or is left out. An unread arrival is left out too.
+pub data Reading {
+  entries: List<Entry> = [],
+  left_out: List<LeftOut> = [],
+  unread_arrivals: List<UnreadArrival> = [],
 }
 
-// Fails if nothing at all can be read.
-pub fn read_entries(text: Str, edit problems: List<Problem>) -> List<Entry> {
-  claim if succeeds { result.all_distinct(entry => entry.line) }
+// Fails with a Refusal if nothing at all can be read.
+pub fn read_entries(text: Str) -> Reading {
+  claim if succeeds { result.entries.all_distinct(entry => entry.line) }
 
   // What's above a ditto mark is still split, so that the sheet is refused at its first fault.
   separator = separator_of(text)
   ditto = find_ditto(text, separator)
   above = text[..ditto else text.size]
   rows = read_rows(above, separator) catch csv.ParseError(error) {
-    fail Problem {
+    fail Refusal {
       line: error.line,
       message: "The text can't be split into cells: {error.kind.message()}.",
     }
   }
 
   if ditto is not none {
-    fail Problem { line: line_breaks(above) + 1, message: stray_quote }
+    fail Refusal { line: line_breaks(above) + 1, message: stray_quote }
   }
 
-  (heading_line, headings) = rows.first() else return []
+  (heading_line, headings) = rows.first() else return Reading {}
   columns = read_headings(heading_line, headings)
-  var entries = List<Entry>()
+  var entries = List<Entry>(), left_out = List<LeftOut>()
+  var unread_arrivals = List<UnreadArrival>()
   for at, (number, cells) in rows[1..] {
     invariant every entry in entries {
       any row in rows[..at + 1] { row.0 == entry.line }
     }
 
-    entries.push(Line { number, columns, cells }.entry()) catch problem { problems.push(problem) }
+    line = Line { number, columns, cells }
+    entries.push(line.entry()) catch unread {
+      left_out.push(unread)
+      if line.as_unread_arrival() is some(arrival) { unread_arrivals.push(arrival) }
+    }
   }
 
-  entries
+  Reading { entries, left_out, unread_arrivals }
 }
 
 // The headings, as they were typed. Nothing below them is read, so they're found even in a sheet
@@ -119,7 +121,7 @@ fn read_rows(text: Str, separator: csv.Separator, most: Int? = none) -> List<(In
     }
 
     if reader.row.any(cell => swallows_a_record(cell, separator)) {
-      fail Problem { line: reader.line, message: stray_quote }
+      fail Refusal { line: reader.line, message: stray_quote }
     }
 
     if not reader.row.all(cell => cell.is_blank()) { rows.push((reader.line, reader.row)) }
@@ -181,11 +183,11 @@ fn read_headings(line: Int, headings: [Text]) -> List<Column?> {
 
   if not missing.is_empty() {
     names = missing.join(", ")
-    fail Problem { line, message: "The first line has to name the columns. It's missing {names}." }
+    fail Refusal { line, message: "The first line has to name the columns. It's missing {names}." }
   }
 
   if Column.all.first_where(column => columns.count(it => it == column) > 1) is some(twice) {
-    fail Problem { line, message: "Two columns both mean {twice.heading}. Rename one of them." }
+    fail Refusal { line, message: "Two columns both mean {twice.heading}. Rename one of them." }
   }
 
   columns
@@ -195,10 +197,10 @@ type Line { number: Int, columns: [Column?], cells: [Text] }
 
 fn Line.entry(self) -> Entry {
   if @cells.size > @columns.size and not @cells[@columns.size..].all(cell => cell.is_blank()) {
-    fail @problem("There are more cells than columns. Put quotes round a cell that has a comma.")
+    fail @left_out("There are more cells than columns. Put quotes round a cell that has a comma.")
   }
 
-  if @cell(:boat).is_empty() { fail @problem("Boat is blank.") }
+  if @cell(:boat).is_empty() { fail @left_out("Boat is blank.") }
 
   Entry {
     line: @number,
@@ -232,25 +234,25 @@ fn Line.as_typed(self, column: Column) -> Str {
 }
 
 fn Line.required(self, column: Column) -> Int {
-  @optional(column) else fail @problem("{column.heading} is blank.")
+  @optional(column) else fail @left_out("{column.heading} is blank.")
 }
 
 fn Line.optional(self, column: Column) -> Int? {
   text = @cell(column)
   if text.is_empty() { return none }
   value = parse(column, text)
-    else fail @problem("{column.heading} should be {expected(column)}, not “{text}”.")
+    else fail @left_out("{column.heading} should be {expected(column)}, not “{text}”.")
   value
 }
 
-fn Line.problem(self, message: Str) -> Problem {
-  Problem {
-    line: @number,
-    boat: @as_typed(:boat),
-    message,
-    may_be_arrival: not @cell(:length).is_empty(),
-    at: parse(:arrived, @cell(:arrived)),
-  }
+fn Line.left_out(self, message: Str) -> LeftOut {
+  LeftOut { line: @number, boat: @as_typed(:boat), message }
+}
+
+// With Length blank it's a move, whatever else it holds.
+fn Line.as_unread_arrival(self) -> UnreadArrival? {
+  if @cell(:length).is_empty() { return none }
+  UnreadArrival { line: @number, boat: @as_typed(:boat), at: parse(:arrived, @cell(:arrived)) }
 }
 
 fn parse(column: Column, text: Str) -> Int? {

@@ -1,11 +1,11 @@
 const headings = "Boat,Arrived,Position,Row,Length,Loading hours\n"
 
 test "a paste from a spreadsheet may have its columns in any order, and others besides" {
-  var problems = List<Problem>()
   text = "Row\tCargo\tDhow\tLength (m)\tPosition\tArrival\tReady\r\n\r\n2\tRice, tea\t Al Noor \t28.5\t100\t1/1/1970 2:00\r\n\t\t\t\r\n"
-  [entry] = read_entries(text, edit problems) else panic("there should be one")
+  Reading { entries, left_out, .. } = read_entries(text)
+  [entry] = entries else panic("there should be one")
   expect (entry.line, entry.at, entry.position, entry.row) == (3, 120, 10_000, 2)
-  expect entry.boat == "Al Noor" and entry.length == 2850 and problems.is_empty()
+  expect entry.boat == "Al Noor" and entry.length == 2850 and left_out.is_empty()
 }
 
 test "a bad line is reported by its number, and the others are still read" {
@@ -19,17 +19,15 @@ test "a bad line is reported by its number, and the others are still read" {
     ("B,1970-01-01 00:00,0,1,30,5,8", "There are more cells"),
   )
 
-  var problems = List<Problem>()
-  entries = read_entries("{headings}{bad}\nA,1970-01-01 00:00,0,1,30", edit problems)
-  expect entries.map(entry => entry.line) == [3] and problems.map(problem => problem.line) == [2]
-  expect problems[0].message.starts_with(reason)
+  Reading { entries, left_out, .. } = read_entries("{headings}{bad}\nA,1970-01-01 00:00,0,1,30")
+  expect entries.map(entry => entry.line) == [3] and left_out.map(it => it.line) == [2]
+  expect left_out[0].message.starts_with(reason)
 }
 
 // The position, row, length and loading minutes that are read from those four cells.
 fn numbers(cells: Str) -> (Int, Int, Int, Int)? {
-  var problems = List<Problem>()
-  entries = read_entries("{headings}A,1970-01-01 00:00,{cells}", edit problems)
-  expect entries.size + problems.size == 1
+  Reading { entries, left_out, .. } = read_entries("{headings}A,1970-01-01 00:00,{cells}")
+  expect entries.size + left_out.size == 1
   entry = try entries.first()
   (entry.position, entry.row, try entry.length, try entry.loading_minutes)
 }
@@ -47,23 +45,22 @@ test "loading hours are taken to the nearest minute, and have to be a number" {
 }
 
 test "text with missing or doubled headings, or an open quote, is refused whole" {
-  var problems = List<Problem>()
-  expect read_entries("Boat,Arrived,Length,Loading to", edit problems) fails Problem {
+  expect read_entries("Boat,Arrived,Length,Loading to") fails Refusal {
     message: "The first line has to name the columns. It's missing Position, Row.",
     ..,
   }
 
-  expect read_entries("Boat,Arrived,Length", edit problems) fails Problem {
+  expect read_entries("Boat,Arrived,Length") fails Refusal {
     message: "The first line has to name the columns. It's missing Position, Row, one of Loading from, Loading to or Loading hours.",
     ..,
   }
 
-  expect read_entries("Name,{headings}", edit problems) fails Problem {
+  expect read_entries("Name,{headings}") fails Refusal {
     message: "Two columns both mean Boat. Rename one of them.",
     ..,
   }
 
-  expect read_entries("{headings}\"A,1", edit problems) fails Problem { line: 2, .. }
+  expect read_entries("{headings}\"A,1") fails Refusal { line: 2, .. }
 }
 
 table Written | text: Str                                | lines: Int | is_entry: Bool {
@@ -85,20 +82,18 @@ test "each entry has the number of the line that it starts on" (
     line += row.lines
   }
 
-  var problems = List<Problem>()
-  expect read_entries(text, edit problems).map(entry => entry.line) == expected
-  expect problems == []
+  Reading { entries, left_out, .. } = read_entries(text)
+  expect entries.map(entry => entry.line) == expected and left_out == []
 }
 
 test "two ditto marks don't swallow the boat between them" {
-  var problems = List<Problem>()
   text = """
     Boat,Arrived,Position,Row,Length,Loading hours,Cargo
     Amal,2025-11-03 06:00,10,1,30,24,Rice
     Dana,2025-11-03 12:00,100,1,30,24,"
     Bahar,2025-11-03 12:00,200,1,30,24,"
     """.replace(",", each(",", "\t"))
-  expect read_entries(text, edit problems) fails Problem {
+  expect read_entries(text) fails Refusal {
     line: 3,
     message: "A quote mark here runs on into the next record. Remove it, or if it's a ditto mark, write the cell out.",
     ..,
@@ -128,9 +123,10 @@ fn Record.written(self) -> Text {
 }
 
 test "wherever quotes stray, a line is read or else a message leads to it" (records: Records) {
-  var problems = List<Problem>()
   text = "{noted_headings}\n{records.map(it => it.written()).join("\n")}"
-  entries = read_entries(text.replace(",", each(",", "\t", ";")), edit problems) catch refusal {
+  Reading { entries, left_out, .. } = read_entries(
+    text.replace(",", each(",", "\t", ";"))
+  ) catch refusal {
     expect records[refusal.line - 2].slip is not none
     return
   }
@@ -141,17 +137,17 @@ test "wherever quotes stray, a line is read or else a message leads to it" (reco
     if entries.any(it => it.line == line) {
       is_flagged = false
     } else {
-      is_flagged = is_flagged or problems.any(it => it.line == line)
+      is_flagged = is_flagged or left_out.any(it => it.line == line)
       expect is_flagged
     }
   }
 }
 
 test "a note of several lines is still one cell" {
-  var problems = List<Problem>()
   note = each("Rice, tea, dates, sugar\nTyres", "Checked, 1970-01-01 00:00\nby Ali")
   text = "{noted_headings}\nAli,Noor,1970-01-01 00:00,0,1,\"{note}\",30,5"
-  expect read_entries(text, edit problems).size == 1 and problems == []
+  Reading { entries, left_out, .. } = read_entries(text)
+  expect entries.size == 1 and left_out == []
 }
 
 // What can be typed in a cell. A comma stands for the sheet's separator.
@@ -192,15 +188,14 @@ test "a sheet is refused at its first ditto mark, and without one no line is los
     }
   }
 
-  var problems = List<Problem>()
   sheet = text.replace(",", each(",", "\t", ";")).replace("\n", each("\n", "\r\n"))
-  entries = read_entries(sheet, edit problems) catch refusal {
+  Reading { entries, left_out, .. } = read_entries(sheet) catch refusal {
     expect refusal.line == dittos.first() and refusal.message.ends_with("write the cell out.")
     return
   }
 
   expect dittos == []
-  expect (entries.map(it => it.line) + problems.map(it => it.line)).sorted() == starts
+  expect (entries.map(it => it.line) + left_out.map(it => it.line)).sorted() == starts
 }
 
 test "a ditto mark is found on any line, however lines end, unless a fault comes before it" {
@@ -211,9 +206,8 @@ test "a ditto mark is found on any line, however lines end, unless a fault comes
     ("{headings}\"Al\" Noor\nDana,\"", 2, "The text can't be split into cells"),
   )
 
-  var problems = List<Problem>()
   sheet = text.replace("\n", each("\n", "\r\n", "\r"))
-  _ = read_entries(sheet, edit problems) catch refusal {
+  _ = read_entries(sheet) catch refusal {
     expect refusal.line == line and refusal.message.starts_with(message)
     return
   }

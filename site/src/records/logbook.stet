@@ -2,8 +2,9 @@
 import ../rules/season { Season }
 import ../rules/stay { Stay, are_told_apart, never_ends_if_open }
 import ./columns
-import ./doubts { Doubt, find_doubts, nameless_arrivals }
-import ./entries { Entry, Problem, boat_key, read_entries }
+import ./doubts { Doubt, find_doubts, could_be_anyones }
+import ./entries { Entry, Reading, boat_key, read_entries }
+import ./faults { LeftOut, Refusal, UnreadArrival }
 import ./replacing { set_aside_replaced }
 import ./visit { Opening }
 
@@ -11,13 +12,15 @@ part proofs/logbook
 
 const cut_off_hint = "If she's still here, fill in “Records up to”."
 
-// Each line after the headings is a mooring in one of the stays, one of the problems, or replaced.
+// Unless the sheet was refused, each line after the headings is a mooring in one of the stays, or
+// is left out, or replaced.
 // Each column with a heading is either read, or named in `ignored_headings`. One that's read as
 // metres, though its heading may say otherwise, is named in `metre_headings`.
 pub type Logbook {
   pub readonly cut_off: Int?,
+  pub readonly refusal: Refusal?,
   pub readonly stays: List<Stay>,
-  pub readonly problems: List<Problem>,
+  pub readonly left_out: List<LeftOut>,
   pub readonly doubts: List<Doubt>,
   pub readonly replaced_lines: List<Int>,
   pub readonly ignored_headings: List<Text>,
@@ -39,32 +42,31 @@ pub type Logbook {
 
 // The stays depend on whether there's a cut-off, but not on when it is. The season cuts them.
 pub fn Logbook.read(text: Str, cut_off: Int? = none, is_blank_still_here: Bool = false) -> Logbook {
-  var unread = List<Problem>()
-  headings = entries.typed_headings(text)
-  ignored_headings = headings.filter(it => columns.is_ignored(it))
-  metre_headings = headings.filter(it => columns.is_assumed_metres(it))
-  all_entries = read_entries(text, edit unread) catch problem {
-    return Logbook {
-      cut_off,
-      stays: [],
-      problems: [problem],
-      doubts: [],
-      replaced_lines: [],
-      ignored_headings,
-      metre_headings,
-    }
+  var refusal: Refusal? = none
+  reading = read_entries(text) catch reason {
+    refusal = reason
+    Reading {}
   }
 
-  (kept, replaced_lines) = set_aside_replaced(all_entries)
-  (stays, unused) = gather(kept, unread, opening_for(cut_off, is_blank_still_here))
+  (kept, replaced_lines) = set_aside_replaced(reading.entries)
+  (stays, unused) = gather(kept, reading.unread_arrivals, opening_for(cut_off, is_blank_still_here))
   proof lines_tell_stays_apart(stays, unused, kept)
-  problems = (unread + unused).sorted_by(it => it.line)
-  doubts = find_doubts(stays, kept, nameless_arrivals(unread), cut_off)
+  doubts = find_doubts(stays, kept, reading.unread_arrivals.filter(could_be_anyones), cut_off)
   prove every doubt in doubts {
     any entry in kept { entry.line == doubt.line }
   }
 
-  Logbook { cut_off, doubts, stays, problems, replaced_lines, ignored_headings, metre_headings }
+  headings = entries.typed_headings(text)
+  Logbook {
+    cut_off,
+    refusal,
+    stays,
+    left_out: (reading.left_out + unused).sorted_by(it => it.line),
+    doubts,
+    replaced_lines,
+    ignored_headings: headings.filter(it => columns.is_ignored(it)),
+    metre_headings: headings.filter(it => columns.is_assumed_metres(it)),
+  }
 }
 
 pub proof fn any_cut_off_reads_the_same_stays(text: Str, one: Int, another: Int, is_ticked: Bool) {
@@ -99,9 +101,9 @@ table opening_for(cut_off: Int?, is_blank_still_here: Bool) -> Opening {
 // Returns the stays in order of arrival, and the lines that couldn't be used in one.
 fn gather(
   all_entries: [Entry],
-  unread: [Problem],
+  unread_arrivals: [UnreadArrival],
   opening: Opening,
-) -> (List<Stay>, List<Problem>) {
+) -> (List<Stay>, List<LeftOut>) {
   // No line is lost, and none is used twice.
   claim every line: Int {
     uses(result.0, result.1, line) == numbered(all_entries, line)
@@ -111,9 +113,9 @@ fn gather(
   claim every stay in result.0 { is_from(stay, all_entries) }
   claim every stay in result.0 { ends_as_allowed(stay, opening) }
 
-  var stays = List<Stay>(), unused = List<Problem>()
+  var stays = List<Stay>(), unused = List<LeftOut>()
   boats = all_entries.group_by(entry => boat_key(entry.boat))
-  gaps = unread.filter(it => it.may_be_arrival).group_by(it => boat_key(it.boat))
+  unread_arrivals_of = unread_arrivals.group_by(it => boat_key(it.boat))
   spec var done = 0
   for name, hers in boats {
     invariant 0 <= done <= boats.size and identical(boats.entry_list()[done..], _rest.entry_list())
@@ -125,7 +127,7 @@ fn gather(
       is_from(stay, all_entries) and ends_as_allowed(stay, opening)
     }
 
-    add_visits(hers, gaps.get(name) else [], opening, edit stays, edit unused)
+    add_visits(hers, unread_arrivals_of.get(name) else [], opening, edit stays, edit unused)
     spec done += 1
   }
 
@@ -143,10 +145,10 @@ fn gather(
   (stays.sorted_by(it => (it.during.from, it.id)), unused)
 }
 
-// How often a line appears as a mooring or as a problem.
-spec fn uses(stays: [Stay], problems: [Problem], line: Int) -> Int {
+// How often a line appears as a mooring, or is left out.
+spec fn uses(stays: [Stay], left_out: [LeftOut], line: Int) -> Int {
   stays.sum(stay => stay.moorings.count(it => it.line == line))
-    + problems.count(it => it.line == line)
+    + left_out.count(it => it.line == line)
 }
 
 spec fn numbered(lines: [Entry], line: Int) -> Int { lines.sum(entry => Int(entry.line == line)) }
@@ -169,10 +171,10 @@ spec fn ends_as_allowed(stay: Stay, opening: Opening) -> Bool {
 
 fn add_visits(
   hers: [Entry],
-  gaps: [Problem],
+  unread_arrivals: [UnreadArrival],
   opening: Opening,
   edit stays: List<Stay>,
-  edit unused: List<Problem>,
+  edit unused: List<LeftOut>,
 ) {
   claim every line: Int {
     uses(stays, unused, line) == uses(old stays, old unused, line) + numbered(hers, line)
@@ -182,7 +184,7 @@ fn add_visits(
     (old stays).has(stay) or (is_from(stay, hers) and ends_as_allowed(stay, opening))
   }
 
-  visits = split_into_visits(hers, gaps)
+  visits = split_into_visits(hers, unread_arrivals)
   for at, lines in visits {
     invariant every line: Int {
       uses(stays, unused, line)
@@ -195,7 +197,7 @@ fn add_visits(
     ) catch unusable {
       var message = unusable.reason
       if is_last and would_be_open(lines) { message.add(" {cut_off_hint}") }
-      unused.append(lines.map(it => Problem { line: it.line, boat: it.boat, message }))
+      unused.append(lines.map(it => LeftOut { line: it.line, boat: it.boat, message }))
     }
   }
 }
@@ -205,8 +207,8 @@ fn would_be_open(lines: [Entry]) -> Bool {
   stay.departure == :still_here
 }
 
-// `gaps` are her lines that couldn't be read, and may have been arrivals.
-fn split_into_visits(hers: [Entry], gaps: [Problem]) -> List<List<Entry>> {
+// The lines and the unread arrivals are all one boat's.
+fn split_into_visits(hers: [Entry], unread_arrivals: [UnreadArrival]) -> List<List<Entry>> {
   claim every line: Int { result.sum(it => numbered(it, line)) == numbered(hers, line) }
   claim every lines in result {
     not lines.is_empty() and every entry in lines { hers.has(entry) }
@@ -219,7 +221,7 @@ fn split_into_visits(hers: [Entry], gaps: [Problem]) -> List<List<Entry>> {
       visits.sum(it => numbered(it, line)) == numbered(in_order[..at], line)
     }
 
-    if edit visits.last() is some(current) and is_move(entry, current, gaps) {
+    if edit visits.last() is some(current) and is_move(entry, current, unread_arrivals) {
       current.push(entry)
     } else {
       visits.push([entry])
@@ -229,18 +231,18 @@ fn split_into_visits(hers: [Entry], gaps: [Problem]) -> List<List<Entry>> {
   visits
 }
 
-fn is_move(entry: Entry, current: [Entry], gaps: [Problem]) -> Bool {
+fn is_move(entry: Entry, current: [Entry], unread_arrivals: [UnreadArrival]) -> Bool {
   previous = current.last() else return false
   if previous.left == entry.at { return true }
   if entry.length is not none { return false }
   if visit.departures(current).max() is some(left) { return entry.at < left }
 
   // A move that follows an unread arrival belongs to that visit, and mustn't stretch this one.
-  not gaps.any(gap => comes_between(gap, previous, entry))
+  not unread_arrivals.any(it => comes_between(it, previous, entry))
 }
 
 // If its time can't be read, its place in the sheet is all that there is to go by.
-fn comes_between(gap: Problem, earlier: Entry, later: Entry) -> Bool {
-  if gap.at is some(at) { return earlier.at < at <= later.at }
-  min(earlier.line, later.line) < gap.line < max(earlier.line, later.line)
+fn comes_between(arrival: UnreadArrival, earlier: Entry, later: Entry) -> Bool {
+  if arrival.at is some(at) { return earlier.at < at <= later.at }
+  min(earlier.line, later.line) < arrival.line < max(earlier.line, later.line)
 }

@@ -25,18 +25,18 @@ test "a boat that comes back has two stays" {
 
 test "a move after she has left is reported, and her stay is kept" {
   logbook = read_lines(["Noor,@0,10,1,30,@0,@50,@60", "Noor,@70,50,1"])
-  expect logbook.stays.size == 1 and logbook.problems.map(it => it.line) == [3]
+  expect logbook.stays.size == 1 and logbook.left_out.map(it => it.line) == [3]
 }
 
 test "a move in the minute that she leaves is reported, and her stay is kept" {
   logbook = read_lines(["Noor,@0,10,2,30,@0,@50,@60", "Noor,@20,10,1", "Noor,@60,50,1"])
   expect logbook.stays.map(it => it.during) == [Span(0, 60)]
-  expect logbook.problems.map(it => it.line) == [4]
+  expect logbook.left_out.map(it => it.line) == [4]
 }
 
 test "a move in the minute that she arrives is refused with her arrival, whichever is written first" {
   logbook = read_lines(["Noor,@0,50,1", "Noor,@0,10,2,30,@0,@50"])
-  expect logbook.stays.is_empty() and logbook.problems.map(it => it.line) == [2, 3]
+  expect logbook.stays.is_empty() and logbook.left_out.map(it => it.line) == [2, 3]
 }
 
 test "a second space in her name doesn't make her another boat" {
@@ -58,7 +58,7 @@ test "no line is lost or used twice" (
 
   logbook = read_lines(lines, cut_off: cut_off.map(it => Int(it)), is_ticked: is_ticked)
   accounted_for = all_moorings(logbook.stays).map(it => it.line)
-    + logbook.problems.map(it => it.line)
+    + logbook.left_out.map(it => it.line)
     + logbook.replaced_lines
   expect accounted_for.sorted() == List.filled_by(rows.size, i => i + 2)
 }
@@ -108,7 +108,7 @@ test "visits read back as they were written, in any order and with either kind o
   }
 
   logbook = read_lines(lines.sorted_by(it => it.0).map(it => it.1))
-  expect logbook.problems == []
+  expect logbook.left_out == []
   found = logbook.stays.map(stay => {
     places = stay.moorings.map(it => (it.along.from, it.during.to))
     (
@@ -138,20 +138,20 @@ test "what can't be seen in a cell doesn't change how it's read" {
 test "a move whose arrival can't be read doesn't stretch an earlier stay" {
   logbook = read_lines(["Noor,@0,10,1,30,@0,@50", "Noor,soon,10,2,30,@910,@950", "Noor,@900,50,1"])
   expect logbook.stays.map(it => it.during) == [Span(0, 50)]
-  expect logbook.problems.map(it => it.line) == [3, 4]
+  expect logbook.left_out.map(it => it.line) == [3, 4]
 }
 
 test "an unread arrival cuts off its move in a sheet that has the latest line first" {
   logbook = read_lines(["Noor,@900,50,1", "NOOR,soon,10,2,30,@910,@950", "Noor,@0,10,1,30,@0,@50"])
   expect logbook.stays.map(it => it.during) == [Span(0, 50)]
-  expect logbook.problems.map(it => it.line) == [2, 3]
+  expect logbook.left_out.map(it => it.line) == [2, 3]
 }
 
 test "an unread arrival cuts off its move, even from further down the sheet" {
   logbook =
     read_lines(["Noor,@0,10,1,30,@0,@50", "Noor,@900,50,1", "Noor,@800,10,outer,30,@910,@950"])
   expect logbook.stays.map(it => it.during) == [Span(0, 50)]
-  expect logbook.problems.map(it => it.line) == [3, 4]
+  expect logbook.left_out.map(it => it.line) == [3, 4]
 }
 
 test "an unread arrival with no time takes a move that's below it, and not one that's above" {
@@ -167,13 +167,13 @@ test "an unread arrival with no time takes a move that's below it, and not one t
 test "an unread move doesn't cut off her next one" {
   logbook = read_lines(["Noor,@0,10,3,30,@20,@50", "Noor,@10,10,second", "Noor,@20,10,1"])
   expect all_moorings(logbook.stays).map(it => it.line) == [2, 4]
-  expect logbook.problems.map(it => it.line) == [3]
+  expect logbook.left_out.map(it => it.line) == [3]
 }
 
 test "another boat's unread line doesn't cut off her move" {
   logbook = read_lines(["Noor,@0,10,2,30,@0,@50", "Dana,soon,10,2,30", "Noor,@20,50,1"])
   expect all_moorings(logbook.stays).map(it => it.line) == [2, 4]
-  expect logbook.problems.map(it => it.line) == [3]
+  expect logbook.left_out.map(it => it.line) == [3]
 }
 
 // One of her lines, which are an hour apart. They're put in the sheet in order of `rank`.
@@ -313,8 +313,8 @@ test "a sheet reads as it would if she had blanked each move that can't be read"
   expected = read_lines(blanked, under: top, cut_off: end, is_ticked: is_ticked)
 
   moves = List.filled_by(drawn.size, i => i + 2).filter(line => drawn[line - 2].is_unread_move())
-  expect book.problems.map(it => it.line).filter(line => moves.has(line)) == moves
-  expect book.problems.filter(it => not moves.has(it.line)) == expected.problems
+  expect book.left_out.map(it => it.line).filter(line => moves.has(line)) == moves
+  expect book.left_out.filter(it => not moves.has(it.line)) == expected.left_out
   expect book.stays == expected.stays and book.doubts == expected.doubts
   expect book.replaced_lines == expected.replaced_lines
 }

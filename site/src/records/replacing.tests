@@ -38,7 +38,7 @@ test "a line that can't be read neither replaces nor is replaced" {
 test "replaced lines don't come back if the lowest one's stay is left out" {
   book = read_records("{two_pages}\n{amal_without_left}2025-11-03 07:00")
   expect flags(book) == ["left out 6"]
-  expect book.problems[0].message == "She leaves before her loading ends."
+  expect book.left_out[0].message == "She leaves before her loading ends."
   expect book.replaced_lines == [2, 3, 4] and book.stays.size == 1
   expect totals(book) == ["18 h", "24 h", "0 h", "1 h"]
 }
@@ -59,7 +59,7 @@ test "a move with a corrected time or row replaces nothing" {
 
   further_out = read_records("{moved}\nBahar,2025-11-04 09:00,100,2")
   expect flags(further_out) == ["left out 3", "left out 4", "left out 5"]
-  expect further_out.problems.all(it => it.message == "She ties up twice in the same minute.")
+  expect further_out.left_out.all(it => it.message == "She ties up twice in the same minute.")
   expect totals(further_out) == ["24 h", "0 h", "0 h", "27 h"]
 }
 
@@ -167,7 +167,7 @@ test "a sheet reads as it would if she had blanked each old line by hand" (
   expected = read_lines(by_hand, under: written_headings, cut_off: end, is_ticked: is_ticked)
   expect book.replaced_lines == blanked and expected.replaced_lines == []
   expect book.stays == expected.stays and book.later_lines() == expected.later_lines()
-  expect book.problems == expected.problems and book.doubts == expected.doubts
+  expect book.left_out == expected.left_out and book.doubts == expected.doubts
 }
 
 test "pasting a sheet's lines again beneath it changes no boat's hours" (

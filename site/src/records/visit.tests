@@ -29,7 +29,7 @@ test "times that are out of order are reported, and not adjusted" {
   )
 
   logbook = read_lines([line])
-  expect logbook.stays.is_empty() and logbook.problems.map(it => it.message) == [reason]
+  expect logbook.stays.is_empty() and logbook.left_out.map(it => it.message) == [reason]
 }
 
 test "lines of one stay that disagree are all reported, and neither is preferred" {
@@ -43,7 +43,7 @@ test "lines of one stay that disagree are all reported, and neither is preferred
 
   logbook = read_lines(["Noor,@0,10,2,30,@5,@15,@20", second])
   expect logbook.stays.is_empty()
-  expect logbook.problems.map(it => (it.line, it.message)) == [(2, reason), (3, reason)]
+  expect logbook.left_out.map(it => (it.line, it.message)) == [(2, reason), (3, reason)]
 }
 
 test "a stay whose loading is in dispute or has no end is left out, and has no doubts" {
@@ -54,7 +54,7 @@ test "a stay whose loading is in dispute or has no end is left out, and has no d
 
   logbook = read_lines(["Noor,@0,10,1,30,{first}", "Noor,@90000,50,1,,{second}"])
   expect logbook.stays.is_empty() and logbook.doubts == []
-  expect logbook.problems.map(it => (it.line, it.message)) == [(2, reason), (3, reason)]
+  expect logbook.left_out.map(it => (it.line, it.message)) == [(2, reason), (3, reason)]
 }
 
 test "only the three kinds of unfinished loading are open, unless the box is ticked" {
@@ -79,7 +79,7 @@ test "only the three kinds of unfinished loading are open, unless the box is tic
   expect ticked.stays.map(it => (it.during, it.departure)) == [(Span(10, forever), :still_here)]
   if endless is some(loading) {
     expect unticked == ticked and ticked.stays[0].loading == loading
-    expect uncut.problems.map(it => it.message.contains("“Records up to”")) == [true]
+    expect uncut.left_out.map(it => it.message.contains("“Records up to”")) == [true]
   } else {
     expect unticked.stays == uncut.stays and uncut.stays[0].departure == :estimated
     expect ticked.stays[0].loading == uncut.stays[0].loading
@@ -100,8 +100,8 @@ test "a stay that no cut-off would open is left out, and its flag doesn't sugges
   ).map(it => "{it}")
 
   logbook = read_lines(lines, cut_off: each(none, some(500)), is_ticked: each(false, true))
-  expect logbook.stays.is_empty() and logbook.problems.size == lines.size
-  expect not logbook.problems.any(it => it.message.contains("Records up to"))
+  expect logbook.stays.is_empty() and logbook.left_out.size == lines.size
+  expect not logbook.left_out.any(it => it.message.contains("Records up to"))
 }
 
 test "only her last stay is open, even if that's after the cut-off or is left out" {
@@ -111,14 +111,14 @@ test "only her last stay is open, even if that's after the cut-off or is left ou
   logbook = read_lines([later, earlier], cut_off: 500, is_ticked: true)
   expect logbook.stays.filter(it => it.departure == :still_here).map(it => it.id) == open
   expect logbook.stays.filter(it => it.id == 3).map(it => it.departure) == kept
-  expect not read_lines([later, earlier]).problems
+  expect not read_lines([later, earlier]).left_out
     .any(it => it.line == 3 and it.message.contains("Records up to"))
 }
 
 test "a later line that can't be read doesn't stop her stay from being open" {
   logbook = read_lines(["Noor,@0,0,2,30", "Noor,@900,0,outer,30"], cut_off: 500)
   expect logbook.stays.map(it => it.departure) == [:still_here]
-  expect logbook.problems.map(it => it.line) == [3]
+  expect logbook.left_out.map(it => it.line) == [3]
 }
 
 test "boats that are waiting or loading are kept, and so is the one that they box in" {

@@ -55,7 +55,7 @@ const bahars_stay = 3
 
 fn season_of(text: Str) -> Season {
   book = read_records(text)
-  expect book.problems == []
+  expect book.left_out == []
   Season(book.stays)
 }
 
@@ -158,7 +158,7 @@ test "a line that was left out ends nobody's stay" {
   )
 
   book = read_records("{amal_and_bahar}\n{line}")
-  expect book.problems.map(it => it.line) == [4]
+  expect book.left_out.map(it => it.line) == [4]
   expect outcome(Season(book.stays), amals_stay) == "8 Nov 14:00 estimated, boxed in 102 h by Bahar"
 }
 
@@ -171,7 +171,7 @@ test "the sample has much the same figures without its departures" {
   expect totals(blanked) == ["15,006 h", "10,912 h 15 min", "4,382 h 30 min", "580 h 15 min"]
   expect blanked.season().clashes.size == 5
 
-  for book in [recorded, blanked] { expect book.problems == [] and book.doubts == [] }
+  for book in [recorded, blanked] { expect book.left_out == [] and book.doubts == [] }
 }
 
 test "the page shows that she left as her place was taken, and flags nothing" with test_tabs {

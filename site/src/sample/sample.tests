@@ -3,7 +3,7 @@ import ../testing/reading { read_records }
 
 test "every line of the sample is read, and just its two slips are flagged" {
   book = read_records(records())
-  expect book.problems == [] and book.stays.size > 200
+  expect book.left_out == [] and book.stays.size > 200
 
   true_lines = write(simulation.play(seed))
   var slips = List<Int>()

@@ -34,7 +34,8 @@ pub live records: Sheet = if @shows_sample {
 
 live book = @records.read()
 
-pub live problems = @book.problems
+pub live refusal = @book.refusal
+pub live left_out = @book.left_out
 pub live doubts = @book.doubts
 pub live ignored_headings = @book.ignored_headings
 pub live metre_headings = @book.metre_headings

@@ -6,8 +6,11 @@ import ../rules/roll_call { roll_call }
 import ../rules/stay { Stay }
 import ../rules/timeline { Activity }
 
+// The test fails if the sheet is refused.
 pub fn read_records(text: Str, cut_off: Str = "", is_ticked: Bool = false) -> Logbook {
-  Logbook.read(text, cut_off: clock.parse(cut_off), is_blank_still_here: is_ticked)
+  book = Logbook.read(text, cut_off: clock.parse(cut_off), is_blank_still_here: is_ticked)
+  expect book.refusal is none
+  book
 }
 
 const every_heading = "Boat,Arrived,Position,Row,Length,Loading from,Loading to,Left,Loading hours"
@@ -46,7 +49,7 @@ pub fn listed(book: Logbook) -> List<Text> {
 
 // Each flag, with the numbers of its lines.
 pub fn flags(book: Logbook) -> List<Text> {
-  book.problems.map(it => "left out {it.line}")
+  book.left_out.map(it => "left out {it.line}")
     + book.doubts.map(it => match it.guess {
       :stayed => "stayed {it.line}"
       :not_back_on(line) => "nameless {line} before {it.line}"
@@ -59,6 +62,6 @@ pub fn flags(book: Logbook) -> List<Text> {
 // The one stay that the lines make, with none of them left out.
 pub fn only_stay(lines: List<Text>) -> Stay {
   logbook = read_lines(lines)
-  expect logbook.problems == [] and logbook.stays.size == 1
+  expect logbook.left_out == [] and logbook.stays.size == 1
   logbook.stays[0]
 }

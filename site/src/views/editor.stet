@@ -8,9 +8,9 @@ import ../records/logbook { Logbook }
 import ../sample/sample
 import ../state/draft
 import ../state/wharf
-import ./unread { IgnoredColumns, LaterLines, MetreColumns, ReplacedLines }
+import ./unread { Faults, IgnoredColumns, LaterLines, MetreColumns, ReplacedLines }
 
-const most_problems_listed = 3
+const most_left_out_listed = 3
 
 pub view Editor() {
   live book = draft.edited.read()
@@ -63,10 +63,16 @@ pub view Editor() {
 }
 
 fn marks(book: Logbook) -> List<code_view.Mark> {
-  book.problems.filter_map(problem => code_view.Mark {
-    line: problem.line,
+  lines: List<Int> = if book.refusal is some(refusal) {
+    [refusal.line]
+  } else {
+    book.left_out.map(it => it.line)
+  }
+
+  lines.filter_map(line => code_view.Mark {
+    line,
     start: 0,
-    end: (try draft.lines.get(problem.line - 1)).size,
+    end: (try draft.lines.get(line - 1)).size,
   })
 }
 
@@ -78,19 +84,17 @@ view Preview(book: Logbook) {
     } else if dates_of(book) is some(dates) {
       <p class="success">"Read {book.stays_begun().with_noun("stay", "stays")}, {dates}."</p>
       <LaterLines count={book.later_lines()}/>
-    } else if book.problems.is_empty() {
+    } else if book.refusal is none and book.left_out.is_empty() {
       <p class="muted">"There are no boats here yet."</p>
     }
     <ReplacedLines count={book.replaced_lines.size}/>
     if draft.edited.is_blank_still_here and book.cut_off is none {
       <p class="muted">"The tick counts only with a time in “Records up to”."</p>
     }
-    for problem in book.problems.first_items(most_problems_listed) {
-      <p class="danger">"Line {problem.line}: {problem.message}"</p>
-    }
-    if not book.problems.is_empty() and not book.stays.is_empty() {
+    <Faults refusal={book.refusal} left_out={book.left_out.first_items(most_left_out_listed)}/>
+    if not book.left_out.is_empty() and not book.stays.is_empty() {
       <p>
-        "{book.problems.size.with_noun("line", "lines")} will be left out, and listed under Flagged records."
+        "{book.left_out.size.with_noun("line", "lines")} will be left out, and listed under Flagged records."
       </p>
     }
     if not book.doubts.is_empty() { <Doubts doubts={book.doubts}/> }

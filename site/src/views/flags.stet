@@ -10,7 +10,7 @@ import ../state/selection
 import ../state/spotlight
 import ../state/wharf
 
-live flag_count = wharf.current.clashes.size + wharf.problems.size + wharf.doubts.size
+live flag_count = wharf.current.clashes.size + wharf.left_out.size + wharf.doubts.size
 
 pub view FlagsLink() {
   if @flag_count > 0 {
@@ -36,9 +36,9 @@ pub view Caveat() {
       "This includes {@doubt_count.with_noun("doubt", "doubts")}, counted as recorded."
     </p>
   }
-  if not wharf.problems.is_empty() {
+  if not wharf.left_out.is_empty() {
     <p class="caveat">
-      "This leaves out {wharf.problems.size.with_noun("line", "lines")} that couldn't be used."
+      "This leaves out {wharf.left_out.size.with_noun("line", "lines")} that couldn't be used."
     </p>
   }
 }
@@ -59,13 +59,13 @@ pub view Flags() {
       </p>
     }
     <ul>
-      for problem in wharf.problems row_height 70 {
+      for unused in wharf.left_out row_height 70 {
         <li class="left-out">
           <b>
-            <LineLink line={problem.line}/> " was left out"
-            if not problem.boat.is_empty() { " ({problem.boat})" }
+            <LineLink line={unused.line}/> " was left out"
+            if not unused.boat.is_empty() { " ({unused.boat})" }
           </b>
-          <span>{problem.message}</span>
+          <span>{unused.message}</span>
         </li>
       }
       for i, doubt in wharf.doubts key i row_height 110 {

@@ -1,6 +1,17 @@
 // Says which columns were ignored or taken to be metres, how many lines were replaced or are past
 // the cut-off, or why a sheet wasn't read at all.
+import ../records/faults { LeftOut, Refusal }
 import ../state/wharf
+
+// Why the whole sheet was refused, or else why each of these lines was left out.
+pub view Faults(refusal: Refusal?, left_out: List<LeftOut>) {
+  if refusal is some(whole) { <Fault line={whole.line} message={whole.message}/> }
+  for unused in left_out { <Fault line={unused.line} message={unused.message}/> }
+}
+
+view Fault(line: Int, message: Str) {
+  <p class="fault danger">"Line {line}: {message}"</p>
+}
 
 pub view IgnoredColumns(headings: List<Text>) {
   if not headings.is_empty() {
@@ -40,13 +51,11 @@ pub view ReplacedLines(count: Int) {
 }
 
 // The dialog won't draw a sheet that's refused, but the browser may have one from an earlier visit.
-pub view Refusal() {
+pub view CannotBeDrawn() {
   <section class="panel refusal">
     <h2>"Your records can't be drawn"</h2>
     if wharf.cut_off_mistake is some(mistake) { <p class="danger">{mistake}</p> }
-    for problem in wharf.problems {
-      <p class="danger">"Line {problem.line}: {problem.message}"</p>
-    }
+    <Faults refusal={wharf.refusal} left_out={wharf.left_out}/>
     <ReplacedLines count={wharf.replaced_count}/>
     <IgnoredColumns headings={wharf.ignored_headings}/>
     <MetreColumns headings={wharf.metre_headings}/>

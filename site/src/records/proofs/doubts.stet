@@ -11,7 +11,7 @@ proof fn other_lines_dont_matter(
   hers: [Entry],
   stay: Stay,
   entries: [Entry],
-  nameless: [Nameless],
+  nameless: [UnreadArrival],
   cut_off: Int?,
 ) {
   require are_her_lines(hers, stay) and entries.all_distinct(entry => entry.line)
@@ -35,7 +35,7 @@ proof fn guesses_are_called_for(
   hers: [Entry],
   stay: Stay,
   i: Int,
-  nameless: [Nameless],
+  nameless: [UnreadArrival],
   cut_off: Int?,
 ) {
   require are_her_lines(hers, stay) and 0 <= i < hers.size

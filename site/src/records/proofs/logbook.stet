@@ -2,7 +2,7 @@
 part of logbook
 
 // Each line is used once at most, and a stay's number is one of her own lines.
-proof fn lines_tell_stays_apart(stays: [Stay], unused: [Problem], lines: [Entry]) {
+proof fn lines_tell_stays_apart(stays: [Stay], unused: [LeftOut], lines: [Entry]) {
   require lines.all_distinct(entry => entry.line)
   require every line: Int { uses(stays, unused, line) == numbered(lines, line) }
   require every stay in stays { stay.moorings.first()?.line == stay.id }
