@@ -3,8 +3,9 @@ import ../rules/season { Season }
 import ../rules/span { Span }
 import ../rules/stay { Stay, StayId }
 import ../rules/units { hour }
-import ./entries { Entry, as_shown }
+import ./entries { Entry }
 import ./faults { UnreadArrival }
+import ./spelling { as_shown }
 
 part proofs/doubts
 

@@ -3,9 +3,10 @@ import csv
 import unicode
 import ../rules/units { hour, metre }
 import ./clock
-import ./columns { Column }
+import ./columns { Column, read_headings }
 import ./faults { LeftOut, Refusal, UnreadArrival }
 import ./metres
+import ./spelling { as_shown }
 
 // These are far beyond any dhow wharf. They catch a number that's in the wrong column.
 const most_rows = 20
@@ -165,34 +166,6 @@ fn swallows_a_record(cell: Str, separator: csv.Separator) -> Bool {
     and pieces.any(piece => clock.parse(as_shown(piece)) is not none)
 }
 
-fn read_headings(line: Int, headings: [Text]) -> List<Column?> {
-  // Otherwise every boat would seem to have left without loading.
-  claim if succeeds {
-    result.has(Column.loading_from)
-      or result.has(Column.loading_to)
-      or result.has(Column.loading_hours)
-  }
-
-  columns = headings.map(heading => Column.with_heading(heading))
-  var missing = Column.all
-    .filter(column => column.is_required and not columns.has(column))
-    .map(column => "{column.heading}")
-  if not columns.any(it => it is some(:loading_from | :loading_to | :loading_hours)) {
-    missing.push("one of Loading from, Loading to or Loading hours")
-  }
-
-  if not missing.is_empty() {
-    names = missing.join(", ")
-    fail Refusal { line, message: "The first line has to name the columns. It's missing {names}." }
-  }
-
-  if Column.all.first_where(column => columns.count(it => it == column) > 1) is some(twice) {
-    fail Refusal { line, message: "Two columns both mean {twice.heading}. Rename one of them." }
-  }
-
-  columns
-}
-
 type Line { number: Int, columns: [Column?], cells: [Text] }
 
 fn Line.entry(self) -> Entry {
@@ -214,15 +187,6 @@ fn Line.entry(self) -> Entry {
     loading_minutes: @optional(:loading_hours),
     left: @optional(:left),
   }
-}
-
-// Names that look the same are one boat, whatever their capitals.
-pub fn boat_key(name: Str) -> Text { unicode.name_key(as_shown(name)) }
-
-// A page draws any run of spaces as one, and marks of direction not at all.
-pub fn as_shown(text: Str) -> Text {
-  visible = unicode.split_where(text, unicode.is_default_ignorable).join("")
-  unicode.words(visible).join(" ")
 }
 
 fn Line.cell(self, column: Column) -> Text { as_shown(@as_typed(column)) }

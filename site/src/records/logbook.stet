@@ -3,9 +3,10 @@ import ../rules/season { Season }
 import ../rules/stay { Stay, are_told_apart, never_ends_if_open }
 import ./columns
 import ./doubts { Doubt, find_doubts, could_be_anyones }
-import ./entries { Entry, Reading, boat_key, read_entries }
+import ./entries { Entry, Reading, read_entries }
 import ./faults { LeftOut, Refusal, UnreadArrival }
 import ./replacing { set_aside_replaced }
+import ./spelling { boat_key }
 import ./visit { Opening }
 
 part proofs/logbook

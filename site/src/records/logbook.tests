@@ -39,11 +39,6 @@ test "a move in the minute that she arrives is refused with her arrival, whichev
   expect logbook.stays.is_empty() and logbook.left_out.map(it => it.line) == [2, 3]
 }
 
-test "a second space in her name doesn't make her another boat" {
-  logbook = read_lines(["Al Noor,@0,10,1,30,@0,@50", "Al  Noor,@20,10,2,30,@20,@90"])
-  expect logbook.stays.map(it => it.boat) == ["Al Noor", "Al Noor"]
-}
-
 type Small = Int where 0 <= it <= 6
 
 test "no line is lost or used twice" (
@@ -121,17 +116,6 @@ test "visits read back as they were written, in any order and with either kind o
   })
 
   expect found.sorted() == expected.sorted()
-}
-
-test "what can't be seen in a cell doesn't change how it's read" {
-  cells = ["Al Noor", "1/1/1970 12:20 AM", "50 m", "1", "", "", "", "1970-01-01 01:30", ""]
-  (changed, space) = (each(0..cells.size), each(" ", "  ", "\u{a0}", "\u{202f}"))
-  mark = each("", "\u{200e}", "\u{200f}", "\u{61c}", "\u{200b}")
-  var typed = cells.map(it => "{it}")
-  typed[changed] = "{mark}{cells[changed].replace(" ", "{mark}{space}")}{space}{mark}"
-
-  arrival = "Al Noor,@0,10,2,30,@25,@50"
-  expect only_stay([arrival, typed.join(",")]) == only_stay([arrival, cells.join(",")])
 }
 
 // The rest of this file is about lines that can't be read, and what they take with them.

@@ -1,5 +1,6 @@
 // Finds the lines that a lower one replaces, as when one day's page is pasted under the last.
-import ./entries { Entry, boat_key }
+import ./entries { Entry }
+import ./spelling { boat_key }
 
 // Returns the lines to use, and the numbers of those that they replace. Both keep their order.
 pub fn set_aside_replaced(lines: [Entry]) -> (List<Entry>, List<Int>) {

@@ -1,7 +1,7 @@
 // The records and their two settings, just as they were typed. They're edited and saved together.
 import ./clock
-import ./entries { as_shown }
 import ./logbook { Logbook }
+import ./spelling { as_shown }
 
 pub data Sheet { text: Text = "", up_to: Text = "", is_blank_still_here: Bool = false }
 
