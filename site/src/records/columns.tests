@@ -3,8 +3,8 @@ import test_tabs { css }
 import ../rules/span { Span }
 import ../rules/stay { all_moorings }
 import ../testing/browsing { open_records, paste_records, retype_records, shown_totals }
-import ../testing/reading { flags, read_records, totals }
-import ../testing/sheets { headings, small_sheet }
+import ../testing/reading { entries_in, flags, read_records, totals }
+import ../testing/sheets { headings, hours_headings, small_sheet }
 import ./clock
 import ./logbook { Logbook }
 
@@ -32,6 +32,23 @@ const with_cargo = """
   """
 
 const no_loading_column = "The first line has to name the columns. It's missing one of Loading from, Loading to or Loading hours."
+
+test "text with missing or doubled headings is refused whole" {
+  expect entries_in("Boat,Arrived,Length,Loading to") fails Refusal {
+    message: "The first line has to name the columns. It's missing Position, Row.",
+    ..,
+  }
+
+  expect entries_in("Boat,Arrived,Length") fails Refusal {
+    message: "The first line has to name the columns. It's missing Position, Row, one of Loading from, Loading to or Loading hours.",
+    ..,
+  }
+
+  expect entries_in("Name,{hours_headings}\n") fails Refusal {
+    message: "Two columns both mean Boat. Rename one of them.",
+    ..,
+  }
+}
 
 test "a sheet with no known heading for loading is refused" with test_tabs {
   (text, ignored) = each(

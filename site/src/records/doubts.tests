@@ -103,7 +103,7 @@ test "doubts add to the other flags, and lines that are left out don't hide them
     ]
 }
 
-const hours_headings = "Boat,Arrived,Position,Row,Length,Loading hours,Left"
+const visit_headings = "Boat,Arrived,Position,Row,Length,Loading hours,Left"
 const first_visit = "Amal,2025-11-03 06:00,10,1,30,24,2025-11-05 06:00"
 const second_visit = "Amal,2025-11-05 06:00,60,1,30,24,2025-11-07 06:00"
 
@@ -113,7 +113,7 @@ test "two visits that meet in one minute are one stay, with a doubt on the later
     with test_tabs {
   set_time_limit(120s)
   (lines, line) = each(([first_visit, second_visit], 3), ([second_visit, first_visit], 2))
-  tab = paste_records("{hours_headings}\n{lines.join("\n")}")
+  tab = paste_records("{visit_headings}\n{lines.join("\n")}")
   expect tab.texts(css(".doubts p")) == ["Line {line} (Amal): {counted_once}"]
   tab.click("Draw the season")
   expect tab.has_text(css(".masthead p"), "1 stay,")
@@ -129,14 +129,14 @@ test "there's no doubt if the second visit starts a minute later, or gives no ho
     (second_visit.replace(",24,", ",,"), "1 stay,", "24 h"),
   )
 
-  tab = open_records("{hours_headings}\n{first_visit}\n{second}")
+  tab = open_records("{visit_headings}\n{first_visit}\n{second}")
   expect tab.has_text(css(".masthead p"), stays) and shown_totals(tab)[0] == working
   expect tab.count(css(".flag-link, .caveat")) == 0
 }
 
 test "one line can have both doubts" with test_tabs {
   tab = open_records(
-    "{hours_headings}\nAmal,2025-11-03 06:00,10,1,30,24\nAmal,2026-01-05 06:00,60,1,,24"
+    "{visit_headings}\nAmal,2025-11-03 06:00,10,1,30,24\nAmal,2026-01-05 06:00,60,1,,24"
   )
   expect shown_flags(tab) == List.filled(2, "Line 3 is kept, but in doubt (Amal)")
   expect tab.texts(css(".flag-link, .caveat, #flags li span"))

@@ -1,10 +1,11 @@
-// Reads pasted text a line at a time. A line that can't be read is reported, and never guessed at.
-import csv
+// Reads a sheet's cells a line at a time. A line that can't be read is left out, and never guessed
+// at.
 import unicode
 import ../rules/units { hour, metre }
 import ./clock
 import ./columns { Column, read_headings }
-import ./faults { LeftOut, Refusal, UnreadArrival }
+import ./faults { LeftOut, UnreadArrival }
+import ./grid { Grid }
 import ./metres
 import ./spelling { as_shown }
 
@@ -13,15 +14,6 @@ const most_rows = 20
 const longest_quay = 20_000 * metre
 const longest_boat = 500 * metre
 const longest_loading = 10_000 * hour
-
-// A move has just a boat, a time, a position and a row.
-const fewest_cells = 4
-
-// Trying each separator on the whole of a long sheet would be slow, so only this much is used.
-const room_for_headings = 10_000
-
-const leniency = csv.Leniency { quotes: :allow_bare, trim_around_quotes: true }
-const stray_quote = "A quote mark here runs on into the next record. Remove it, or if it's a ditto mark, write the cell out."
 
 // One line, on which a boat ties up somewhere.
 pub data Entry {
@@ -45,34 +37,20 @@ pub data Reading {
 }
 
 // Fails with a Refusal if nothing at all can be read.
-pub fn read_entries(text: Str) -> Reading {
+pub fn read_entries(grid: Grid) -> Reading {
   claim if succeeds { result.entries.all_distinct(entry => entry.line) }
 
-  // What's above a ditto mark is still split, so that the sheet is refused at its first fault.
-  separator = separator_of(text)
-  ditto = find_ditto(text, separator)
-  above = text[..ditto else text.size]
-  rows = read_rows(above, separator) catch csv.ParseError(error) {
-    fail Refusal {
-      line: error.line,
-      message: "The text can't be split into cells: {error.kind.message()}.",
-    }
-  }
-
-  if ditto is not none {
-    fail Refusal { line: line_breaks(above) + 1, message: stray_quote }
-  }
-
-  (heading_line, headings) = rows.first() else return Reading {}
-  columns = read_headings(heading_line, headings)
+  rows = grid.body()
+  headings = grid.headings else return Reading {}
+  columns = read_headings(headings.line, headings.cells)
   var entries = List<Entry>(), left_out = List<LeftOut>()
   var unread_arrivals = List<UnreadArrival>()
-  for at, (number, cells) in rows[1..] {
+  for at, row in rows {
     invariant every entry in entries {
-      any row in rows[..at + 1] { row.0 == entry.line }
+      any seen in rows[..at] { seen.line == entry.line }
     }
 
-    line = Line { number, columns, cells }
+    line = Line { number: row.line, columns, cells: row.cells }
     entries.push(line.entry()) catch unread {
       left_out.push(unread)
       if line.as_unread_arrival() is some(arrival) { unread_arrivals.push(arrival) }
@@ -80,90 +58,6 @@ pub fn read_entries(text: Str) -> Reading {
   }
 
   Reading { entries, left_out, unread_arrivals }
-}
-
-// The headings, as they were typed. Nothing below them is read, so they're found even in a sheet
-// that's refused.
-pub fn typed_headings(text: Str) -> List<Text> { first_row(text, separator_of(text)) }
-
-// The guess goes by the lines below the headings too, and a bad line can sway it. So it gives way
-// to a separator that makes sense of the headings.
-fn separator_of(text: Str) -> csv.Separator {
-  guess = csv.guess_separator(text)
-  top = text.first_bytes(room_for_headings)
-  for separator in [guess, ',', '\t', ';', '|'] {
-    _ = read_headings(1, first_row(top, separator)) catch _ { continue }
-    return separator
-  }
-
-  guess
-}
-
-fn first_row(text: Str, separator: csv.Separator) -> List<Text> {
-  // If the first line can't be split, there are no headings, and read_entries says why.
-  rows = read_rows(text, separator, most: 1) catch _ { return [] }
-  rows.first()?.1 else []
-}
-
-// The cells of each line that isn't blank, with the line's number.
-fn read_rows(text: Str, separator: csv.Separator, most: Int? = none) -> List<(Int, List<Text>)> {
-  claim if succeeds { result.all_distinct(row => row.0) }
-
-  repaired = csv.repair(text, separator, leniency)
-  var reader = csv.reader(repaired, separator), rows = List<(Int, List<Text>)>()
-  while rows.size != most and reader.next() {
-    invariant if rows.last() is some(last) {
-      every row in rows { row.0 <= last.0 }
-    }
-
-    // Stays and flags are known by these numbers, and csv doesn't claim that they rise.
-    if rows.last() is some(last) and reader.line <= last.0 {
-      panic("each row starts on a later line")
-    }
-
-    if reader.row.any(cell => swallows_a_record(cell, separator)) {
-      fail Refusal { line: reader.line, message: stray_quote }
-    }
-
-    if not reader.row.all(cell => cell.is_blank()) { rows.push((reader.line, reader.row)) }
-  }
-
-  rows
-}
-
-// Where the first cell starts that shows nothing but a quote mark, up to its separator or its
-// line's end. The rows can't tell, since to the reader that mark opens a quoted cell.
-fn find_ditto(text: Str, separator: csv.Separator) -> Int? {
-  if not text.has('"') { return none }
-
-  // Inside a quoted cell, such a mark only closes it. The repairer is run just to tell which it is.
-  var repairer = csv.Repairer(separator, leniency, text.size), repaired = List<u8>()
-  var start = 0
-  for piece in split_at_every_break(text, separator) {
-    if piece.has('"') and not repairer.is_in_quotes() and as_shown(piece) == "\"" { return start }
-    next = min(start + piece.size + 1, text.size)
-    repairer.add(text.bytes[start..next], edit repaired)
-    start = next
-  }
-
-  none
-}
-
-fn split_at_every_break(text: Str, separator: csv.Separator) -> List<Str> {
-  unicode.split_where(text, it => it is '\n' | '\r' or it == Char(separator))
-}
-
-fn line_breaks(text: Str) -> Int {
-  text.replace("\r\n", "\n").bytes.count(it => it is '\n' | '\r')
-}
-
-// All that lies between two stray quotes is read as one cell. Unlike a note of several lines, it
-// has a record's worth of separators, and a time among them.
-fn swallows_a_record(cell: Str, separator: csv.Separator) -> Bool {
-  if not cell.has('\n') and not cell.has('\r') { return false }
-  pieces = split_at_every_break(cell, separator)
-  cell.split(separator).list().size >= fewest_cells
-    and pieces.any(piece => clock.parse(as_shown(piece)) is not none)
 }
 
 type Line { number: Int, columns: [Column?], cells: [Text] }

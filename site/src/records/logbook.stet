@@ -5,6 +5,7 @@ import ./columns
 import ./doubts { Doubt, find_doubts, could_be_anyones }
 import ./entries { Entry, Reading, read_entries }
 import ./faults { LeftOut, Refusal, UnreadArrival }
+import ./grid { Grid }
 import ./replacing { set_aside_replaced }
 import ./spelling { boat_key }
 import ./visit { Opening }
@@ -43,8 +44,9 @@ pub type Logbook {
 
 // The stays depend on whether there's a cut-off, but not on when it is. The season cuts them.
 pub fn Logbook.read(text: Str, cut_off: Int? = none, is_blank_still_here: Bool = false) -> Logbook {
+  grid = Grid(text)
   var refusal: Refusal? = none
-  reading = read_entries(text) catch reason {
+  reading = read_entries(grid) catch reason {
     refusal = reason
     Reading {}
   }
@@ -57,7 +59,7 @@ pub fn Logbook.read(text: Str, cut_off: Int? = none, is_blank_still_here: Bool =
     any entry in kept { entry.line == doubt.line }
   }
 
-  headings = entries.typed_headings(text)
+  headings = grid.headings?.cells else []
   Logbook {
     cut_off,
     refusal,

@@ -205,15 +205,6 @@ test "she keeps her earlier place until her next move, and is still here" {
   expect book.stays[1].moorings.map(it => it.row) == [3, 1]
 }
 
-test "a move that's jotted down with a comma doesn't get the sheet refused" {
-  book = read_records("""
-    Boat;Arrived;Position;Row;Length;Loading hours;Cargo
-    Amal moved, time tbc
-    Amal;2025-11-03 06:00;10;1;30;24;Rice, tea
-    """)
-  expect flags(book) == ["left out 2"] and totals(book) == ["24 h", "0 h", "0 h", "0 h"]
-}
-
 test "a line with anything in Length still takes its moves with it" {
   (row, length) = each(("two", "30"), ("2", "tbc"), ("2", "0"), ("2", "-"))
   book = read_records("""

@@ -3,6 +3,7 @@
 import browser
 import extra/code_view
 import widgets/toasts
+import ../records/line_ends { lines_of }
 import ../records/sheet { Sheet }
 import ../sample/sample
 import ./wharf
@@ -71,11 +72,6 @@ fn lines_before(saved_line: Int) -> Int {
   // Correcting a copy that a lower line replaces would change nothing.
   replaced = if matches.size > 1 { @edited.read().replaced_lines } else { [] }
   matches.min_by(i => (replaced.has(i + 1), (i - was_at).abs())) else was_at
-}
-
-// As in the field and the CSV reader, a lone CR ends a line too.
-fn lines_of(records: Str) -> List<Text> {
-  records.replace("\r\n", "\n").replace("\r", "\n").lines().map(line => "{line}")
 }
 
 pub fn close() { @is_open = false }

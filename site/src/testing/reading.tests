@@ -1,5 +1,7 @@
 // Reads a sheet with no browser, and sums up what it holds.
 import ../records/clock
+import ../records/entries { Reading, read_entries }
+import ../records/grid { Grid }
 import ../records/logbook { Logbook }
 import ../rules/report
 import ../rules/roll_call { roll_call }
@@ -12,6 +14,9 @@ pub fn read_records(text: Str, cut_off: Str = "", is_ticked: Bool = false) -> Lo
   expect book.refusal is none
   book
 }
+
+// The lines as they're read, before any is replaced or gathered into a stay.
+pub fn entries_in(text: Str) -> Reading { read_entries(Grid(text)) }
 
 const every_heading = "Boat,Arrived,Position,Row,Length,Loading from,Loading to,Left,Loading hours"
 

@@ -77,3 +77,6 @@ pub const nameless_return = """
   Amal,2025-11-10 06:00,100,1
   Carim,2025-11-06 06:00,15,2,30,,,2025-11-09 06:00
   """
+
+// The fewest headings that a sheet can have.
+pub const hours_headings = "Boat,Arrived,Position,Row,Length,Loading hours"
