@@ -13,7 +13,7 @@ import ./views/stay_card { StayCard }
 import ./views/stays { Stays }
 import ./views/still_at_wharf { StillAtWharf }
 import ./views/toolbar { Toolbar }
-import ./views/unread { CannotBeDrawn }
+import ./views/notices { CannotBeDrawn }
 import ./views/worst { WorstStretches }
 
 view Page() {

@@ -10,7 +10,7 @@ import ./spelling { as_shown }
 part proofs/doubts
 
 const longest_silence = 168 * hour
-const longest_open_stay = 504 * hour
+pub const longest_open_stay = 504 * hour
 
 // `not_back_on` has the number of a nameless line, which may be her return.
 pub type Guess = stayed | not_back_on(line: Int) | loaded_once | still_here

@@ -32,15 +32,7 @@ pub live records: Sheet = if @shows_sample {
   @own_records
 }
 
-live book = @records.read()
-
-pub live refusal = @book.refusal
-pub live left_out = @book.left_out
-pub live doubts = @book.doubts
-pub live ignored_headings = @book.ignored_headings
-pub live metre_headings = @book.metre_headings
-pub live later_lines = @book.later_lines()
-pub live replaced_count = @book.replaced_lines.size
+pub live book = @records.read()
 pub live cut_off_mistake = @records.mistake(@book)
 pub live is_refused = not @records.can_be_drawn(@book)
 pub live current = @book.season()

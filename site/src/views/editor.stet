@@ -3,12 +3,13 @@ import uploads
 import extra/code_view
 import widgets/dialog
 import ../records/clock
-import ../records/doubts { Doubt }
+import ../records/doubts { Doubt, longest_open_stay }
 import ../records/logbook { Logbook }
+import ../rules/units { hour }
 import ../sample/sample
 import ../state/draft
 import ../state/wharf
-import ./unread { Faults, IgnoredColumns, LaterLines, MetreColumns, ReplacedLines }
+import ./notices { Faults, LaterLines, Notices }
 
 const most_left_out_listed = 3
 
@@ -83,23 +84,22 @@ view Preview(book: Logbook) {
       <p class="danger">{mistake}</p>
     } else if dates_of(book) is some(dates) {
       <p class="success">"Read {book.stays_begun().with_noun("stay", "stays")}, {dates}."</p>
-      <LaterLines count={book.later_lines()}/>
+      <LaterLines book={book}/>
     } else if book.refusal is none and book.left_out.is_empty() {
       <p class="muted">"There are no boats here yet."</p>
     }
-    <ReplacedLines count={book.replaced_lines.size}/>
-    if draft.edited.is_blank_still_here and book.cut_off is none {
-      <p class="muted">"The tick counts only with a time in “Records up to”."</p>
-    }
-    <Faults refusal={book.refusal} left_out={book.left_out.first_items(most_left_out_listed)}/>
-    if not book.left_out.is_empty() and not book.stays.is_empty() {
-      <p>
-        "{book.left_out.size.with_noun("line", "lines")} will be left out, and listed under Flagged records."
-      </p>
-    }
-    if not book.doubts.is_empty() { <Doubts doubts={book.doubts}/> }
-    <IgnoredColumns headings={book.ignored_headings}/>
-    <MetreColumns headings={book.metre_headings}/>
+    <Notices book={book}>
+      if draft.edited.is_blank_still_here and book.cut_off is none {
+        <p class="muted">"The tick counts only with a time in “Records up to”."</p>
+      }
+      <Faults refusal={book.refusal} left_out={book.left_out.first_items(most_left_out_listed)}/>
+      if not book.left_out.is_empty() and not book.stays.is_empty() {
+        <p>
+          "{book.left_out.size.with_noun("line", "lines")} will be left out, and listed under Flagged records."
+        </p>
+      }
+      if not book.doubts.is_empty() { <Doubts doubts={book.doubts}/> }
+    </Notices>
   </div>
 }
 
@@ -146,7 +146,7 @@ view ColumnGuide() {
     </dd>
     <dt>"Records up to"</dt>
     <dd>
-      "In mid-season, give a cut-off. Nothing from then on is drawn or counted. If a boat's last stay has no Left, she's still here if she has no loading times, only Loading from, or only Loading hours and never reaches row 1. She keeps her place, blocks as any boat does, and is listed under Still at the wharf. After 504 hours, that's flagged as a doubt."
+      "In mid-season, give a cut-off. Nothing from then on is drawn or counted. If a boat's last stay has no Left, she's still here if she has no loading times, only Loading from, or only Loading hours and never reaches row 1. She keeps her place, blocks as any boat does, and is listed under Still at the wharf. After {longest_open_stay / hour} hours, that's flagged as a doubt."
     </dd>
     <dt>"Blank Left means still here"</dt>
     <dd>

@@ -10,7 +10,7 @@ import ../state/selection
 import ../state/spotlight
 import ../state/wharf
 
-live flag_count = wharf.current.clashes.size + wharf.left_out.size + wharf.doubts.size
+live flag_count = wharf.current.clashes.size + wharf.book.left_out.size + wharf.book.doubts.size
 
 pub view FlagsLink() {
   if @flag_count > 0 {
@@ -24,7 +24,7 @@ pub view FlagsLink() {
 // Says when the period's figures rest on records that are flagged.
 pub view Caveat() {
   live clash_count = wharf.current.clashes.count(it => it.during().overlaps(selection.period))
-  live doubt_count = count_doubts(wharf.doubts, wharf.current, selection.period)
+  live doubt_count = count_doubts(wharf.book.doubts, wharf.current, selection.period)
 
   if @clash_count > 0 {
     <p class="caveat">
@@ -36,9 +36,9 @@ pub view Caveat() {
       "This includes {@doubt_count.with_noun("doubt", "doubts")}, counted as recorded."
     </p>
   }
-  if not wharf.left_out.is_empty() {
+  if not wharf.book.left_out.is_empty() {
     <p class="caveat">
-      "This leaves out {wharf.left_out.size.with_noun("line", "lines")} that couldn't be used."
+      "This leaves out {wharf.book.left_out.size.with_noun("line", "lines")} that couldn't be used."
     </p>
   }
 }
@@ -59,7 +59,7 @@ pub view Flags() {
       </p>
     }
     <ul>
-      for unused in wharf.left_out row_height 70 {
+      for unused in wharf.book.left_out row_height 70 {
         <li class="left-out">
           <b>
             <LineLink line={unused.line}/> " was left out"
@@ -68,7 +68,7 @@ pub view Flags() {
           <span>{unused.message}</span>
         </li>
       }
-      for i, doubt in wharf.doubts key i row_height 110 {
+      for i, doubt in wharf.book.doubts key i row_height 110 {
         <li>
           <b><LineLink line={doubt.line}/> " is kept, but in doubt ({doubt.boat})"</b>
           <span>{doubt.guess.message()}</span>

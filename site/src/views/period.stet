@@ -8,7 +8,7 @@ import ../state/selection
 import ../state/viewport
 import ../state/wharf
 import ./flags { Caveat }
-import ./unread { IgnoredColumns, LaterLines, MetreColumns, ReplacedLines }
+import ./notices { LaterLines, Notices }
 
 pub view Period() {
   <section class="period" aria-label="The period">
@@ -25,10 +25,8 @@ pub view Period() {
     <PeriodFields/>
     <Totals tally={report.total(wharf.current, selection.period)}/>
     <Caveat/>
-    <LaterLines count={wharf.later_lines}/>
-    <ReplacedLines count={wharf.replaced_count}/>
-    <IgnoredColumns headings={wharf.ignored_headings}/>
-    <MetreColumns headings={wharf.metre_headings}/>
+    <LaterLines book={wharf.book}/>
+    <Notices book={wharf.book}/>
   </section>
 }
 
