@@ -8,6 +8,7 @@ import ../records/logbook { Logbook }
 import ../rules/units { hour }
 import ../sample/sample
 import ../state/draft
+import ../state/files
 import ../state/wharf
 import ./notices { Faults, LaterLines, Notices }
 
@@ -21,7 +22,7 @@ pub view Editor() {
     <p class="muted">
       "Paste them from a spreadsheet, with their headings, or drop in a CSV file. They stay in this browser."
     </p>
-    <uploads.DropZone on.files={draft.open_files(value)}>
+    <uploads.DropZone on.files={files.open(value)}>
       <draft.Field marks={marks(@book)}/>
     </uploads.DropZone>
     <div class="settings">
@@ -36,11 +37,7 @@ pub view Editor() {
     }
     <Preview book={@book}/>
     <footer>
-      <uploads.FileButton
-        accept=".csv,.tsv,.txt"
-        multiple={false}
-        on.files={draft.open_files(value)}
-      >
+      <uploads.FileButton accept=".csv,.tsv,.txt" multiple={false} on.files={files.open(value)}>
         "Choose a file"
       </uploads.FileButton>
       if draft.edited.text.is_blank() {

@@ -1,7 +1,7 @@
 // The dialog's preview and its guide.
-import test_tabs { css, open_tab }
-import ../testing/browsing { open_records, paste_records, retype_records, summary }
-import ../testing/sheets { headings, march_summary, march_wharf }
+import test_tabs { css }
+import ../testing/browsing { open_records, paste_records, retype_records }
+import ../testing/sheets { headings, march_wharf }
 
 with test_tabs
 
@@ -23,18 +23,6 @@ test "headings alone are no fault, but can't be drawn" {
   tab = paste_records(headings)
   expect tab.texts(css(".preview p")) == ["There are no boats here yet."]
   expect tab.is_disabled("Draw the season")
-}
-
-test "a dropped file is read, unless it isn't text" {
-  tab = open_tab("/")
-  tab.click("Paste records")
-  tab.add_file("log.csv", "text/csv", "\u{feff}{march_wharf.replace("\n", "\r\n")}".bytes)
-  tab.add_file("log.xlsx", "application/zip", [0x50, 0x4b, 0xff, 0xfe])
-  tab.drop_files("Records", ["log.csv"])
-  tab.drop_files("Records", ["log.xlsx"])
-  expect tab.has_text(css(".toast"), "That file isn't text.")
-  tab.click("Draw the season")
-  expect summary(tab) == march_summary
 }
 
 test "the note on Left gives each way that an estimated stay ends" {

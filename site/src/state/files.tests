@@ -1,7 +1,7 @@
 // Files that are dropped on the page.
-import test_tabs { BrowserTab, css }
-import ./testing/browsing { open_records }
-import ./testing/sheets { amal, bahar, headings, tbc_move }
+import test_tabs { BrowserTab, css, open_tab }
+import ../testing/browsing { open_records, summary }
+import ../testing/sheets { amal, bahar, headings, march_summary, march_wharf, tbc_move }
 
 with test_tabs
 
@@ -18,6 +18,18 @@ fn open_dialog() -> BrowserTab {
 
 fn errors(tab: BrowserTab) -> List<Text> {
   tab.texts(css(".toast[data-kind=error]")).map(it => it.replace(" ×", ""))
+}
+
+test "a dropped file is read, unless it isn't text" {
+  tab = open_tab("/")
+  tab.click("Paste records")
+  tab.add_file("log.csv", "text/csv", "\u{feff}{march_wharf.replace("\n", "\r\n")}".bytes)
+  tab.add_file("log.xlsx", "application/zip", [0x50, 0x4b, 0xff, 0xfe])
+  tab.drop_files("Records", ["log.csv"])
+  tab.drop_files("Records", ["log.xlsx"])
+  expect tab.has_text(css(".toast"), "That file isn't text.")
+  tab.click("Draw the season")
+  expect summary(tab) == march_summary
 }
 
 test "of two files that are dropped together, neither is read, and her text and settings stay" {
