@@ -5,7 +5,7 @@ import ../records/doubts { count_doubts }
 import ../records/metres
 import ../rules/clashes { Clash }
 import ../rules/stay { Departure, Mooring }
-import ../state/draft
+import ../state/flagged_line
 import ../state/selection
 import ../state/spotlight
 import ../state/wharf
@@ -105,7 +105,7 @@ view LineLink(line: Int) {
   if wharf.shows_sample {
     "Line {line}"
   } else {
-    <button class="link" on.click={draft.open_at(line)}>"Line {line}"</button>
+    <button class="link" on.click={flagged_line.go_to(line)}>"Line {line}"</button>
   }
 }
 

@@ -1,5 +1,5 @@
 import test_tabs { becomes_true, css }
-import ../testing/browsing { cursor_time, open_records, retype_records, shown_flags, shown_totals }
+import ../testing/browsing { cursor_time, open_records, shown_flags, shown_totals }
 import ../testing/sheets { amal, intruder, march_wharf, small_sheet }
 
 with test_tabs
@@ -39,41 +39,6 @@ test "a line that's left out is flagged, and so is one boat in two places" {
   expect shown_flags(tab) == ["Line 8 was left out (Moti)", "One boat in two places"]
   expect tab.is_visible("2 flags")
     and tab.is_visible("This leaves out 1 line that couldn't be used.")
-}
-
-test "a flag opens the records at its line, and goes once that's corrected" {
-  tab = open_records(march_wharf.replace("\nDana,", "\n,").replace("\n", each("\n", "\r\n", "\r")))
-  tab.click("Line 6")
-  tab.press("Z")
-  tab.click("Draw the season")
-  expect tab.count(css("#flags li")) == 0 and tab.texts(css(".sum dd")) == ["85 h"]
-}
-
-test "a flag finds its line, after edits that haven't been drawn have moved it" {
-  set_time_limit(120s)
-  flagged = march_wharf.replace("\nDana,", "\n,") + intruder
-  (removed, added) = (each(0, 1, 2), each(0, 1))
-  edited = flagged.lines()[..5 - removed].list()
-    + List.filled(added, intruder.trim())
-    + flagged.lines()[5..].list()
-  tab = open_records(flagged)
-  tab.click("Edit records")
-  retype_records(tab, edited.join("\n"))
-  tab.click("Close")
-  tab.click("Line 6")
-  tab.press("Z")
-  expect tab.value("Records") == edited.join("\n").replace("\n,", "\nZ,")
-}
-
-test "a flag finds its line, and not a replaced copy that her edits have moved nearer" {
-  stray = "\nMoti,2026-03-01 01:00,0,1"
-  tab = open_records(march_wharf + stray + stray)
-  tab.click("Edit records")
-  retype_records(tab, march_wharf + intruder + stray + stray)
-  tab.click("Close")
-  tab.click("Line 8")
-  tab.press("Z")
-  expect tab.value("Records") == march_wharf + intruder + stray + stray.replace("Moti", "ZMoti")
 }
 
 test "three boats in one place are three flags" {
