@@ -5,15 +5,7 @@ import extra/code_view
 import widgets/toasts
 import ../records/line_ends { lines_of }
 import ../records/sheet { Sheet }
-import ../sample/sample
 import ./wharf
-
-const example = """
-  {sample.headings}
-  Al Noor,2025-11-03 06:00,10,1,32,2025-11-03 08:00,2025-11-05 14:00,2025-11-06 09:00
-  Bahar,2025-11-04 11:30,18,2,28,2025-11-06 10:00,2025-11-08 17:00,
-  Bahar,2025-11-06 09:00,12,1
-  """
 
 pub var is_open = false
 pub var edited = Sheet {}
@@ -82,23 +74,15 @@ pub fn forget() {
 }
 
 // The fields edit the draft directly, and only this file may do that.
-pub view Field(marks: List<code_view.Mark>) {
-  <div on.mount={leave_tab_to_browser(element)}>
-    <code_view.CodeField
-      id="records"
-      aria-label="Records"
-      placeholder={example}
-      autofocus
-      marks={marks}
-      value={edit @edited.text}
-    />
-  </div>
-}
-
-// The code field indents on Tab, and only lets go after Escape, which closes the dialog. So Tab is
-// stopped on its way down to the field, and the browser moves the focus as usual.
-fn leave_tab_to_browser(frame: HTMLElement) {
-  frame.on_keydown(event => if event.key == "Tab" { event.stop_propagation() }, capture: true)
+pub view TextField(marks: List<code_view.Mark>, placeholder: Str) {
+  <code_view.CodeField
+    id="records"
+    aria-label="Records"
+    placeholder={placeholder}
+    autofocus
+    marks={marks}
+    value={edit @edited.text}
+  />
 }
 
 // It's plain text, since a browser's date field reads as blank while it's half typed.

@@ -1,6 +1,5 @@
 // The dialog in which records are pasted and corrected.
 import uploads
-import extra/code_view
 import widgets/dialog
 import ../records/clock
 import ../records/doubts { Doubt, longest_open_stay }
@@ -11,6 +10,7 @@ import ../state/draft
 import ../state/files
 import ../state/wharf
 import ./notices { Faults, LaterLines, Notices }
+import ./text_box { TextBox }
 
 const most_left_out_listed = 3
 
@@ -23,7 +23,7 @@ pub view Editor() {
       "Paste them from a spreadsheet, with their headings, or drop in a CSV file. They stay in this browser."
     </p>
     <uploads.DropZone on.files={files.open(value)}>
-      <draft.Field marks={marks(@book)}/>
+      <TextBox book={@book}/>
     </uploads.DropZone>
     <div class="settings">
       <label>"Records up to" <draft.CutOffField/></label>
@@ -58,20 +58,6 @@ pub view Editor() {
     // It's below the buttons, or it would push them off a laptop's screen, or under a toast.
     <ColumnGuide/>
   </dialog.Dialog>
-}
-
-fn marks(book: Logbook) -> List<code_view.Mark> {
-  lines: List<Int> = if book.refusal is some(refusal) {
-    [refusal.line]
-  } else {
-    book.left_out.map(it => it.line)
-  }
-
-  lines.filter_map(line => code_view.Mark {
-    line,
-    start: 0,
-    end: (try draft.lines.get(line - 1)).size,
-  })
 }
 
 // The dates are spelled out here, so that a mix-up of days and months shows before it's drawn.

@@ -1,8 +1,8 @@
-// Using the dialog with no pointer.
+// The dialog's text box: its marks, and getting past it with no pointer.
 import json
 import test_tabs { BrowserTab, css, open_tab }
-import ./testing/browsing { open_records, shown_totals }
-import ./testing/sheets { nameless_return, small_sheet }
+import ../testing/browsing { open_records, shown_totals }
+import ../testing/sheets { nameless_return, small_sheet }
 
 with test_tabs
 
