@@ -8,6 +8,7 @@ import ../testing/sheets { amal_without_left, bahar, headings }
 import ./fixtures { moored }
 import ./report
 import ./season { Season }
+import ../views/blame { by_whom }
 
 fn unrecorded(id: Int, row: Int, along: Span, loading: Span) -> Stay {
   Stay(moored(id, row, along, loading, loading).moorings, loading, departure: :estimated)
@@ -65,7 +66,7 @@ fn outcome(season: Season, id: Int) -> Text {
   history = season.timeline(id) else panic("there's no such stay")
   stay = history.stay
   minutes = history.spells.filter(it => it.activity == :boxed_in).sum(it => it.during.length())
-  "{clock.short(stay.during.to)} {stay.departure.label}, boxed in {clock.duration(minutes)}{history.cause(stay.during)}"
+  "{clock.short(stay.during.to)} {stay.departure.label}, boxed in {clock.duration(minutes)}{by_whom(history, stay.during)}"
 }
 
 fn clash_times(season: Season) -> List<Text> { season.clashes.map(it => clock.range(it.during())) }

@@ -178,10 +178,10 @@ test "moving the cut-off later changes no place, category or blockers before it"
   for minute in 0..cut_off { expect seen(sooner, minute) == seen(later, minute) }
 }
 
-fn seen(season: Season, minute: Int) -> List<(Int, Int, Span, Activity, Text?)> {
+fn seen(season: Season, minute: Int) -> List<(Int, Int, Span, Activity, List<Text>?)> {
   season.at(minute).map(it => {
-    cause = season.timeline(it.mooring.stay)?.cause(Span(minute, minute + 1))
-    (it.mooring.stay, it.mooring.row, it.mooring.along, it.activity, cause)
+    blockers = season.timeline(it.mooring.stay)?.blockers(Span(minute, minute + 1))
+    (it.mooring.stay, it.mooring.row, it.mooring.along, it.activity, blockers)
   })
 }
 

@@ -130,12 +130,6 @@ pub proof fn names_who_was_in_the_way(timeline: Timeline, wharf: [Mooring], peri
   }
 }
 
-// The words that follow "Boxed in", such as " by Dana, Bahar". They're empty if she wasn't.
-pub fn Timeline.cause(self, period: Span) -> Text {
-  boats = @blockers(period)
-  if boats.is_empty() { "" } else { " by {boats.join(", ")}" }
-}
-
 pub spec fn spells_over(spells: [Spell], minute: Int) -> Int {
   spells.count(spell => spell.during.from <= minute < spell.during.to)
 }

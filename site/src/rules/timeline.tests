@@ -51,9 +51,10 @@ test "a boat that shifts while she's in the way is named once, and only for her 
   shifting = Stay([first, Mooring { ..first, line: 3, row: 2, during: Span(50, 70) }], Span(30, 70))
   earlier = moored(4, 2, Span(0, 30), Span(0, 40), Span(0, 40))
   timeline = Timeline(stay, all_moorings([stay, shifting, earlier]))
-  expect timeline.cause(Span(10, 70)) == " by Boat 4, Dana"
-  expect timeline.cause(Span(10, 30)) == " by Boat 4" and timeline.cause(Span(40, 70)) == " by Dana"
-  expect timeline.cause(Span(0, 10)) == "" and timeline.cause(Span(70, 100)) == ""
+  expect timeline.blockers(Span(10, 70)) == ["Boat 4", "Dana"]
+  expect timeline.blockers(Span(10, 30)) == ["Boat 4"]
+    and timeline.blockers(Span(40, 70)) == ["Dana"]
+  expect timeline.blockers(Span(0, 10)) == [] and timeline.blockers(Span(70, 100)) == []
 }
 
 test "loading across another boat's deck is work" {

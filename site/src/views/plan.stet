@@ -10,6 +10,7 @@ import ../state/cursor
 import ../state/spotlight
 import ../state/viewport
 import ../state/wharf
+import ./blame { by_whom }
 
 // The cursor's time, and a key to the colours that counts the boats in each.
 pub view MomentBar() {
@@ -85,7 +86,7 @@ view Boat(piece: Piece, is_flagged: Bool) {
 fn describe(piece: Piece, is_flagged: Bool) -> Text {
   place = piece.mooring
   now = Span(cursor.minute, cursor.minute + 1)
-  cause = wharf.current.timeline(place.stay)?.cause(now) else ""
+  cause = wharf.current.timeline(place.stay).map(it => by_whom(it, now)) else ""
   flag = if is_flagged { " Her record is flagged." } else { "" }
   "{place.boat}, row {place.row}, {metres.range(place.along)}. {piece.activity.label}{cause}.{flag}"
 }

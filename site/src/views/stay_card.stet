@@ -5,6 +5,7 @@ import ../records/clock
 import ../rules/timeline { Spell, Timeline }
 import ../state/cursor
 import ../state/spotlight
+import ./blame { by_whom }
 
 pub view StayCard() {
   <div class="stay-card" tabindex="-1">
@@ -83,5 +84,5 @@ view Story(history: Timeline) {
 }
 
 fn describe(history: Timeline, spell: Spell) -> Text {
-  "{spell.activity.label} {clock.duration(spell.during.length())}{history.cause(spell.during)}"
+  "{spell.activity.label} {clock.duration(spell.during.length())}{by_whom(history, spell.during)}"
 }

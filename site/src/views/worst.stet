@@ -7,6 +7,7 @@ import ../rules/timeline { Activity }
 import ../state/selection
 import ../state/spotlight
 import ../state/wharf
+import ./blame { by_whom }
 
 const most_listed = 5
 
@@ -45,7 +46,7 @@ pub view WorstStretches() {
 }
 
 view DelayRow(delay: Delay) {
-  live cause = wharf.current.timeline(delay.stay)?.cause(delay.during) else ""
+  live cause = wharf.current.timeline(delay.stay).map(it => by_whom(it, delay.during)) else ""
 
   <li>
     <button class="plain" on.click={spotlight.visit(delay.stay, delay.during)}>
