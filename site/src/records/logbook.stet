@@ -205,6 +205,8 @@ fn add_visits(
   }
 }
 
+// Whether a cut-off would save these lines. A stay may be left out for a second reason that the
+// first one hid, so the only sure way to tell is to make it again as if there were a cut-off.
 fn would_be_open(lines: [Entry]) -> Bool {
   stay = visit.to_stay(lines[0].boat, lines, :if_unfinished) catch _ { return false }
   stay.departure == :still_here

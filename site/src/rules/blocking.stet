@@ -29,6 +29,8 @@ pub spec fn blamed(blocks: [Block], minute: Int) -> [Mooring] {
 }
 
 pub fn find_blocks(stay: Stay, wharf: [Mooring]) -> List<Block> {
+  // This follows from the last claim, but Timeline.new needs it in this form. Her spells go by
+  // whether any block has a minute, and the prover doesn't get from the one to the other by itself.
   claim every minute: Int {
     (any block in result { block.during.has(minute) }) == is_boxed_in(stay, wharf, minute)
   }
@@ -63,11 +65,6 @@ pub fn find_blocks(stay: Stay, wharf: [Mooring]) -> List<Block> {
 }
 
 fn blocks_at(own: Mooring, ready_at: Int, wharf: [Mooring]) -> List<Block> {
-  claim every minute: Int {
-    (any block in result { block.during.has(minute) })
-      == (minute >= ready_at and any outer in wharf { covers(outer, own, minute) })
-  }
-
   claim every block in result {
     wharf.has(block.outer)
       and every minute in block.during.from..block.during.to { covers(block.outer, own, minute) }

@@ -1,6 +1,5 @@
 // Works out when a boat left, where the records don't say.
 import ./clashes { contradict, have_one_place }
-import ./span { Span }
 import ./stay { Mooring, Stay, all_moorings }
 
 part proofs/departures

@@ -6,6 +6,7 @@ import ../testing/browsing { open_records }
 import ../testing/reading { flags, read_lines, read_records, totals }
 import ../testing/sheets { amal_without_left, bahar, headings }
 import ./fixtures { moored }
+import ./span { Span }
 import ./report
 import ./season { Season }
 import ../views/blame { by_whom }

@@ -2,9 +2,7 @@
 import ./season { Season }
 import ./span { Span }
 import ./stay { Mooring }
-import ./timeline {
-  Activity, Spell, Timeline, divides_truly, has_whole_spells, is_doing, spells_over,
-}
+import ./timeline { Activity, Spell, Timeline, divides_truly, has_whole_spells, is_doing }
 
 // `spell` is as long as she has been doing that unbroken. `blockers` are in her way at its end.
 pub data Standing { mooring: Mooring, spell: Spell, blockers: List<Text> }
