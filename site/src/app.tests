@@ -2,7 +2,9 @@ import test_tabs { becomes_true, css, open_tab }
 import ./records/clock
 import ./rules/units { day, hour }
 import ./sample/sample
-import ./testing/browsing { open_records, paste_records, shown_flags, shown_totals, summary }
+import ./testing/browsing {
+  measure, open_records, paste_records, shown_flags, shown_totals, summary,
+}
 import ./testing/sheets { intruder, march_wharf, mid_season, noon }
 
 with test_tabs
@@ -24,6 +26,8 @@ test "the example in README.md has the figures that it gives" {
   tab.click("Draw the season")
   expect summary(tab).contains(": 2 stays,") and shown_flags(tab) == []
   expect shown_totals(tab) == ["109 h", "45 h 30 min", "19 h", "3 h", "176 h 30 min"]
+  measure(tab, "2025-11-05T00:00", "2025-11-06T00:00")
+  expect shown_totals(tab) == ["14 h", "24 h", "10 h", "0 h", "48 h"]
 }
 
 test "nothing spills off a phone, and a laptop shows every column of the table" {

@@ -1,15 +1,12 @@
 // Lines that are kept, though the records can't settle what they mean.
-import test_tabs { BrowserTab, css }
-import ../testing/browsing { open_records, paste_records, shown_flags, shown_totals }
+import test_tabs { css }
+import ../testing/browsing {
+  measure, open_records, paste_records, shown_flags, shown_totals, summary,
+}
 import ../testing/reading { flags, read_records, totals }
 import ../testing/sheets { headings, mid_season, nameless_return, noon }
 import ./clock
 import ./logbook { Logbook }
-
-fn measure(tab: BrowserTab, from: Str, to: Str) {
-  tab.type("From", from)
-  tab.type("To", to)
-}
 
 // Amal comes back in January, with Length blank.
 const returning = """
@@ -30,7 +27,7 @@ test "a move that may be a return is counted as a move, and flagged as a doubt" 
   ]
 
   tab.click("Draw the season")
-  expect tab.has_text(css(".masthead p"), "2 stays")
+  expect summary(tab).contains("2 stays")
   expect shown_totals(tab)[0] == "144 h" and shown_totals(tab)[2] == "122 h"
   expect tab.texts(css(".flag-link, #flags li :is(b, span)"))
     == ["1 flag", "Line 4 is kept, but in doubt (Amal)", stayed]
@@ -116,7 +113,7 @@ test "two visits that meet in one minute are one stay, with a doubt on the later
   tab = paste_records("{visit_headings}\n{lines.join("\n")}")
   expect tab.texts(css(".doubts p")) == ["Line {line} (Amal): {counted_once}"]
   tab.click("Draw the season")
-  expect tab.has_text(css(".masthead p"), "1 stay,")
+  expect summary(tab).contains("1 stay,")
   expect shown_totals(tab) == ["24 h", "0 h", "0 h", "72 h", "96 h"]
   expect tab.texts(css(".flag-link, #flags li :is(b, span)"))
     == ["1 flag", "Line {line} is kept, but in doubt (Amal)", counted_once]
@@ -130,7 +127,7 @@ test "there's no doubt if the second visit starts a minute later, or gives no ho
   )
 
   tab = open_records("{visit_headings}\n{first_visit}\n{second}")
-  expect tab.has_text(css(".masthead p"), stays) and shown_totals(tab)[0] == working
+  expect summary(tab).contains(stays) and shown_totals(tab)[0] == working
   expect tab.count(css(".flag-link, .caveat")) == 0
 }
 

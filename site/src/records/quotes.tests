@@ -1,6 +1,6 @@
 // Sheets with quote marks, and above all those that stand for "the same as above".
 import test_tabs { css }
-import ../testing/browsing { open_records, paste_records, shown_totals }
+import ../testing/browsing { open_records, paste_records, shown_totals, summary }
 import ../testing/reading { entries_in }
 import ../testing/sheets { hours_headings }
 import ./entries { Reading }
@@ -37,7 +37,7 @@ test "a note of two lines and an empty quoted cell aren't ditto marks" with test
     and a car"
     Dana,2025-11-03 08:00,110,1,30,24,""
     """)
-  expect tab.has_text(css(".masthead p"), "3 stays")
+  expect summary(tab).contains("3 stays")
   expect shown_totals(tab)[0] == "72 h" and tab.count(css(".flag-link")) == 0
 }
 

@@ -140,7 +140,7 @@ test "the sample replaces just the text, and can then be cut" {
   tab.click("Start from the sample")
   expect tab.count(css(".toast")) == 0
   tab.click("Draw the season")
-  expect tab.has_text(css(".masthead p"), ": 121 stays,") and shown_totals(tab)[2] == "1,427 h"
+  expect summary(tab).contains(": 121 stays,") and shown_totals(tab)[2] == "1,427 h"
   expect tab.texts(css(".flag-link, .later-lines"))
     == ["3 flags", "283 later lines tie up at or after the cut-off."]
 }

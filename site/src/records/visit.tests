@@ -144,8 +144,8 @@ test "once her way is clear she's taken to have left, unless the box is ticked" 
   book = read_records(bahar_moving_in, cut_off: noon)
   expect totals(book) == ["56 h", "42 h", "22 h", "6 h"]
   expect listed(book) == ["Dana working 26 h", "Bahar working 6 h"]
-  amal = book.season().timelines[0].stay
-  expect amal.departure == :estimated and clock.short(amal.during.to) == "5 Nov 06:00"
+  her_stay = book.season().timelines[0].stay
+  expect her_stay.departure == :estimated and clock.short(her_stay.during.to) == "5 Nov 06:00"
 
   ticked = read_records(bahar_moving_in, cut_off: noon, is_ticked: true)
   expect totals(ticked) == ["56 h", "42 h", "22 h", "12 h"]

@@ -51,12 +51,13 @@ test "the book as it stood that day has the same figures, if the box is ticked" 
   expect totals(unticked)[2] == "1,289 h 45 min" and listed(unticked).size == 15
 }
 
-const last_minute = "Wed 5 Nov 2025, 11:59"
+const just_before_noon = "Wed 5 Nov 2025, 11:59"
 
 test "the chart ends at the cut-off and marks it, and the cursor opens just before it"
     with test_tabs {
   tab = open_records("{mid_season}\nLulwa,2025-11-05 12:00,300,4,30,,,,", cut_off: noon)
-  expect cursor_time(tab) == last_minute and tab.texts(css(".boat")) == ["Amal", "Bahar", "Dana"]
+  expect cursor_time(tab) == just_before_noon
+    and tab.texts(css(".boat")) == ["Amal", "Bahar", "Dana"]
   expect measured(tab) == "2025-11-03T00:00 to 2025-11-05T12:00"
   expect tab.attribute(css("#chart svg"), "viewBox") == "0 0 15000 3600"
   expect tab.attribute(css(".band.boxed_in"), "d") == "M1000 1920h3000v1680h-3000z"
@@ -65,7 +66,7 @@ test "the chart ends at the cut-off and marks it, and the cursor opens just befo
 
   tab.focus(css("#chart"))
   tab.press("pagedown")
-  expect cursor_time(tab) == last_minute
+  expect cursor_time(tab) == just_before_noon
   for key in ["+", "pageup", "pageup"] { tab.press(key) }
   expect tab.count(css(".cut-off")) == 0
 }

@@ -1,7 +1,7 @@
 // Files that are dropped on the page.
 import test_tabs { BrowserTab, css, open_tab }
 import ../testing/browsing { open_records, summary }
-import ../testing/sheets { amal, bahar, headings, march_summary, march_wharf, tbc_move }
+import ../testing/sheets { amal, bahar, headings, march_summary, march_wharf, noon, tbc_move }
 
 with test_tabs
 
@@ -34,11 +34,11 @@ test "a dropped file is read, unless it isn't text" {
 
 test "of two files that are dropped together, neither is read, and her text and settings stay" {
   tab = open_dialog()
-  tab.type("Records up to", "2025-11-05 12:00")
+  tab.type("Records up to", noon)
   tab.click("Blank Left means still here")
   tab.drop_files("Records", ["amal.csv", "bahar.csv"])
   expect tab.value("Records") == tbc_move and errors(tab) == [one_at_a_time]
-  expect tab.value("Records up to") == "2025-11-05 12:00"
+  expect tab.value("Records up to") == noon
   expect tab.is_checked("Blank Left means still here")
 
   tab.drop_files("Records", ["amal.csv"])

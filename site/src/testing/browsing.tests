@@ -71,6 +71,11 @@ pub fn select_hours(tab: BrowserTab, from: F64, to: F64) {
   tab.pointer_up()
 }
 
+pub fn measure(tab: BrowserTab, from: Str, to: Str) {
+  tab.type("From", from)
+  tab.type("To", to)
+}
+
 pub fn measured(tab: BrowserTab) -> Text { "{tab.value("From")} to {tab.value("To")}" }
 
 // The hours at which an element starts and ends, inside a frame that's `hours` tall.

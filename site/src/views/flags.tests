@@ -1,5 +1,5 @@
 import test_tabs { becomes_true, css }
-import ../testing/browsing { cursor_time, open_records, shown_flags, shown_totals }
+import ../testing/browsing { cursor_time, open_records, shown_flags, shown_totals, summary }
 import ../testing/sheets { amal, intruder, march_wharf, small_sheet }
 
 with test_tabs
@@ -68,7 +68,7 @@ test "a corrected position is one boat in two places, and a corrected name is tw
   (name, title) = each(("AMAL", "One boat in two places"), ("Amel", "Two boats in one place"))
   tab = open_records("{small_sheet}\n{amal.replace("Amal", name).replace(",10,", ",11,")}")
   expect shown_flags(tab) == [title] and tab.is_visible("Show lines 2 and 4")
-  expect tab.has_text(css(".masthead p"), "3 stays")
+  expect summary(tab).contains("3 stays")
   expect shown_totals(tab)[..4] == ["66 h", "24 h", "46 h", "9 h"]
 
   // It's the 29 m that both lines claim that's hatched.

@@ -16,11 +16,11 @@ test "the page opens at the worst moment, and says who's in whose way" {
 test "a boat is drawn to scale, over her place on the chart, and outside the inner row" {
   tab = open_records(march_wharf)
   chart = tab.bounding_box(css("#chart"))
-  amal = tab.bounding_box(css(".boat", text: "Amal"))
-  bahar = tab.bounding_box(css(".boat", text: "Bahar"))
-  expect ((bahar.x - chart.x) / chart.width * 150.0).round() == 30.0
-  expect (bahar.width / chart.width * 150.0).round() == 40.0
-  expect (bahar.y + bahar.height - amal.y).abs() < 1.0
+  inner = tab.bounding_box(css(".boat", text: "Amal"))
+  outer = tab.bounding_box(css(".boat", text: "Bahar"))
+  expect ((outer.x - chart.x) / chart.width * 150.0).round() == 30.0
+  expect (outer.width / chart.width * 150.0).round() == 40.0
+  expect (outer.y + outer.height - inner.y).abs() < 1.0
 }
 
 test "the cursor follows the pointer, and goes back to where it was last pinned" {

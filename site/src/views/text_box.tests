@@ -2,7 +2,7 @@
 import json
 import test_tabs { BrowserTab, css, open_tab }
 import ../testing/browsing { open_records, shown_totals }
-import ../testing/sheets { nameless_return, small_sheet }
+import ../testing/sheets { nameless_return, noon, small_sheet }
 
 with test_tabs
 
@@ -24,7 +24,7 @@ test "records can be pasted, given a cut-off and drawn by keyboard alone" {
 
   tab.press("tab")
   expect tab.is_focused("Records up to")
-  tab.type("Records up to", "2025-11-05 12:00")
+  tab.type("Records up to", noon)
   tab.press("tab")
   tab.press("space")
   expect tab.is_checked("Blank Left means still here")
