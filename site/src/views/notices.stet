@@ -54,12 +54,12 @@ pub view LaterLines(book: Logbook) {
 
 // Why the whole sheet was refused, or else why each of these lines was left out.
 pub view Faults(refusal: Refusal?, left_out: List<LeftOut>) {
-  if refusal is some(whole) { <Fault line={whole.line} message={whole.message}/> }
-  for unused in left_out { <Fault line={unused.line} message={unused.message}/> }
-}
-
-view Fault(line: Int, message: Str) {
-  <p class="fault danger">"Line {line}: {message}"</p>
+  if refusal is some(whole) {
+    <p class="fault danger">"Line {whole.line}: {whole.message}"</p>
+  }
+  for unused in left_out {
+    <p class="fault danger">"Line {unused.line}: {unused.message}"</p>
+  }
 }
 
 // The dialog won't draw a sheet that's refused, but the browser may have one from an earlier visit.
